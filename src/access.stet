@@ -1,0 +1,61 @@
+// Who may call what. Each kind of caller has its own list of tokens, and a type that a handler
+// takes as its first parameter.
+import error
+import settings
+import server/auth
+import server/config
+import server/http { SignedIn }
+import server/verbs
+
+// The library's roles are numbers. These aren't ranks, so they're only compared for equality.
+const finance_role = 1
+const operations_role = 2
+const region_role = 3
+
+pub type Tokens { regions: config.Tokens, operations: config.Tokens, finance: config.Tokens }
+
+pub fn tokens_from_settings() -> Tokens {
+  regions = config.tokens_from_env("REGION_TOKENS")
+  operations = config.tokens_from_env("OPERATIONS_TOKENS")
+  finance = config.tokens_from_env("FINANCE_TOKENS")
+  if share_a_caller(operations, regions) {
+    fail settings.invalid("OPERATIONS_TOKENS", "shares a name or a token with another list")
+  }
+
+  if share_a_caller(finance, regions) or share_a_caller(finance, operations) {
+    fail settings.invalid("FINANCE_TOKENS", "shares a name or a token with another list")
+  }
+
+  Tokens { regions, operations, finance }
+}
+
+fn share_a_caller(one: config.Tokens, other: config.Tokens) -> Bool {
+  one.overlaps(other) or one.names().any(name => other.has(name))
+}
+
+pub fn Tokens.region_names(self) -> List<Text> { @regions.names() }
+
+pub fn Tokens.sign_in(self, request: http.SignInRequest) -> auth.SignIn<Text> {
+  if auth.verify_token(request.bearer(), @regions) is some(proof) {
+    return auth.by_proof(proof, region_role)
+  }
+
+  if auth.verify_token(request.bearer(), @operations) is some(proof) {
+    return auth.by_proof(proof, operations_role)
+  }
+
+  auth.by_proof(auth.verify_token(request.bearer(), @finance), finance_role)
+}
+
+// A member of the operations staff.
+pub check Operations {}
+
+pub Operations is verbs.Caller<Text> {
+  checks = ["operations"]
+  fn admit(take by: SignedIn<Text>, _given: (), edit _tx: verbs.NoDatabase) -> Operations {
+    claim succeeds == (by.role == operations_role)
+
+    if by.role != operations_role { fail error.forbidden() }
+    Operations {}
+  }
+}

@@ -1,0 +1,49 @@
+// Merges numbered order streams from several regions, and says which sales totals are final.
+// NOTES.md lists the rules that always hold, and `State.rules` in state.stet enforces them.
+
+import cores
+import settings
+import system
+import server/config
+import server/http
+import server/rules
+import server/saved_state
+import ./access
+import ./state { database }
+import ./status
+
+fn add_routes(edit router: http.Router<Text>) {
+  status.add_routes(edit router)
+  router.health("/healthz", () => true)
+}
+
+fn main() {
+  system.private_file_modes()  // so that this machine's other users can't read what it saves
+  host = settings.host("HOST") else "127.0.0.1"
+  port = settings.port("PORT") else 8080
+  tokens = access.tokens_from_settings()
+  http_config = http.Config {}
+
+  // Check the settings first, since opening the data may upgrade it, and that can't be undone.
+  http_config.validate(host)
+  with saved_state.Store = database.open() {
+    // Regions are added before any request, so that one that has never called still holds up
+    // every open period.
+    regions = tokens.region_names()
+    database.change(rules.no_caller(), (state, _) => {
+      for region in regions { state.streams.add_region(region) }
+    })
+
+    cores.each(config.core_count(port), _ => {
+      http.serve(
+        host,
+        port,
+        http_config,
+        request => tokens.sign_in(request),
+        http.coded_errors,
+        add_routes,
+        store: database.upkeep(),
+      )
+    })
+  }
+}

@@ -1,0 +1,19 @@
+// Helpers for the tests that run the real server on a simulated network, disk and clock.
+import server/scenarios { TestClient, as_user }
+import ./main
+
+fn token(name: Str) -> Text { "{name}-0123456789abcdef" }
+
+pub fn token_list(names: [Str]) -> Text { names.map(name => "{name}:{token(name)}").join(",") }
+
+// Runs a server whose regions are "eu" and "us".
+pub fn with_server(scene: fn()) {
+  regions = "REGION_TOKENS={token_list(["eu", "us"])}"
+  operations = "OPERATIONS_TOKENS={token_list(["operations"])}"
+  finance = "FINANCE_TOKENS={token_list(["finance"])}"
+  scenarios.run(main.main, settings: [regions, operations, finance], scene)
+}
+
+pub fn client(name: Str) -> TestClient {
+  as_user(name).with_header("authorization", "Bearer {token(name)}")
+}
