@@ -59,3 +59,19 @@ pub Operations is verbs.Caller<Text> {
     Operations {}
   }
 }
+
+// The region that the path names. Comparing the two keeps a region that was given another's token
+// by mistake from mixing up their streams.
+pub check OwnRegion { pub caller: SignedIn<Text> }
+
+pub data RegionPath { region: Text }
+
+pub OwnRegion is verbs.Caller<Text> {
+  checks = ["own_region"]
+  fn admit(take by: SignedIn<Text>, given: RegionPath, edit _tx: verbs.NoDatabase) -> OwnRegion {
+    claim succeeds == (old by.role == region_role and old by.id == given.region)
+
+    if by.role != region_role or by.id != given.region { fail error.forbidden() }
+    OwnRegion { caller: by }
+  }
+}

@@ -8,11 +8,14 @@ import server/config
 import server/http
 import server/rules
 import server/saved_state
+import server/saved_state_disk
 import ./access
+import ./intake
 import ./state { database }
 import ./status
 
 fn add_routes(edit router: http.Router<Text>) {
+  intake.add_routes(edit router)
   status.add_routes(edit router)
   router.health("/healthz", () => true)
 }
@@ -26,7 +29,7 @@ fn main() {
 
   // Check the settings first, since opening the data may upgrade it, and that can't be undone.
   http_config.validate(host)
-  with saved_state.Store = database.open() {
+  with saved_state.Store = saved_state_disk.open(database) {
     // Regions are added before any request, so that one that has never called still holds up
     // every open period.
     regions = tokens.region_names()

@@ -1,5 +1,8 @@
 // Helpers for the tests that run the real server on a simulated network, disk and clock.
-import server/scenarios { TestClient, as_user }
+import format { Flat }
+import json { Json }
+import server/scenarios { Reply, TestClient, as_user }
+import ./events { Event }
 import ./main
 
 fn token(name: Str) -> Text { "{name}-0123456789abcdef" }
@@ -16,4 +19,12 @@ pub fn with_server(scene: fn()) {
 
 pub fn client(name: Str) -> TestClient {
   as_user(name).with_header("authorization", "Bearer {token(name)}")
+}
+
+data Numbered is Json { sequence: Int, event: Flat<Event> }
+
+// Posts the events as the region, numbered from `first`.
+pub fn post(region: Str, first: Int, events: [Event]) -> Reply {
+  batch = List.filled_by(events.size, i => Numbered { sequence: first + i, event: Flat(events[i]) })
+  client(region).post("/regions/{region}/events", json.object().put("events", batch).finish())
 }

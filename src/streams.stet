@@ -1,16 +1,109 @@
-// Each region's numbered stream of events.
+// Each region's numbered stream of events, and the holes in it.
 import server/store
+import ./events { Event, Position, Sequence }
+
+// How far a region's clock may be ahead of this server's.
+const max_clock_skew = 5m
 
 pub data Stream {
-  highest: Int = 0,  // the highest sequence number that has arrived
+  highest: Position = 0,  // the highest number that has arrived
 }
 
-pub type Streams { pub readonly regions: store.Table<Text, Stream> = store.Table() }
+// A run of numbers that haven't arrived, though a later one has.
+pub data Hole { first: Sequence, last: Sequence }
+
+pub type Streams {
+  pub readonly regions: store.Table<Text, Stream> = store.Table(),
+  pub readonly events: store.Table<(Text, Int), Event, store.OnDisk> = store.Table(),
+  // Each hole's first number, by its region and its last.
+  holes: store.Table<(Text, Int), Sequence, store.OnDisk> = store.Table(),
+}
+
 pub Streams is store.Tables
+
+pub type Reason =
+  | sequence_reused
+  | time_before_1970
+  | time_in_future
+  | depends_on_unknown_region
+  | depends_on_later_event
+
+pub data Refusal { sequence: Sequence, reason: Reason }
 
 pub fn Streams.new() -> Streams { Streams {} }
 
 // Gives the region an empty stream, unless it has one.
 pub fn Streams.add_region(edit self, region: Str) {
   if not @regions.has(region) { @regions.insert(region, Stream {}) }
+}
+
+pub fn Streams.stream(self, region: Str) -> Stream {
+  @regions.get(region) else panic("regions are added at startup, and never removed")
+}
+
+// ## Receiving
+
+// Stores an event, or returns false if it has arrived before.
+pub fn Streams.receive(
+  edit self,
+  region: Str,
+  sequence: Sequence,
+  event: Event,
+  now: Moment,
+) -> Bool {
+  if @events.get((region, sequence)) is some(stored) {
+    if stored != event { fail Refusal { sequence, reason: :sequence_reused } }
+    return false
+  }
+
+  if @fault_in(region, sequence, event, now) is some(reason) { fail Refusal { sequence, reason } }
+  @events.insert((region, sequence), event)
+  @record_arrival(region, sequence)
+  true
+}
+
+fn Streams.fault_in(self, region: Str, sequence: Sequence, event: Event, now: Moment) -> Reason? {
+  if event.at < Moment.epoch() { return :time_before_1970 }
+
+  // A marker from a clock that has run away would vouch for periods that haven't happened.
+  if event.at > now + max_clock_skew { return :time_in_future }
+
+  for needed in event.depends_on {
+    if not @regions.has(needed.region) { return :depends_on_unknown_region }
+    if needed.region == region and needed.sequence >= sequence { return :depends_on_later_event }
+  }
+
+  none
+}
+
+// ## Holes
+
+// A new number either extends the stream, which may leave a hole behind it, or splits a hole.
+fn Streams.record_arrival(edit self, region: Str, sequence: Sequence) {
+  stream = @stream(region)
+  if sequence > stream.highest {
+    @add_hole(region, stream.highest + 1, sequence - 1)
+    @regions.put(region, Stream { highest: sequence })
+    return
+  }
+
+  [hole] = @holes_from(region, sequence, 1) else panic("a missing number is in a hole")
+  @holes.remove((region, hole.last))
+  @add_hole(region, hole.first, sequence - 1)
+  @add_hole(region, sequence + 1, hole.last)
+}
+
+fn Streams.add_hole(edit self, region: Str, first: Int, last: Int) {
+  if first <= last { @holes.insert((region, last), first) }
+}
+
+// Returns the first `limit` holes that end at `sequence` or later.
+pub fn Streams.holes_from(self, region: Str, sequence: Sequence, limit: Int) -> List<Hole> {
+  rows = @holes.all().under(region).from((region, sequence)).limit(limit)
+  rows.map(row => Hole { first: row.value(), last: row.key().1 })
+}
+
+// Returns how many numbers are missing in all of the region's holes.
+pub fn Streams.missing_count(self, region: Str) -> Int {
+  @stream(region).highest - @events.count_under(region)
 }

@@ -1,0 +1,53 @@
+// The routes by which regions send their events.
+import error
+import format { Flat }
+import json { Json }
+import server/http { Request, Response }
+import server/verbs { Verbs }
+import ./access { OwnRegion }
+import ./events { Event, Sequence }
+import ./state { database }
+import ./status
+import ./streams { Refusal }
+
+pub fn add_routes(edit router: http.Router<Text>) {
+  // allow(mass-assignment): an event is stored exactly as its region sent it
+  router.write("POST /regions/:region/events", post_events)
+}
+
+data NumberedEvent { sequence: Sequence, event: Flat<Event> }
+type NumberedEvents = List<NumberedEvent> where it.size <= 1_000
+data Batch is Json { events: NumberedEvents }
+data Receipt is Json { stored: Int, repeated: Int, stream: status.StreamStatus }
+
+// A batch is stored whole or not at all.
+fn post_events(sender: OwnRegion, request: Request, batch: Batch) -> Response {
+  database.write(request, sender.caller, (state, tx) => {
+    var stored = 0
+    for item in batch.events {
+      is_new = state.streams.receive(
+        tx.user_id, item.sequence, item.event.value, tx.now,
+      ) catch refusal {
+        fail to_error(refusal)
+      }
+
+      if is_new { stored += 1 }
+    }
+
+    stream = status.of_stream(state.streams, tx.user_id)
+    http.json_of(200, Receipt { stored, repeated: batch.events.size - stored, stream })
+  })
+}
+
+fn to_error(refusal: Refusal) -> error.Error {
+  Refusal { sequence, reason } = refusal
+  match reason {
+    :sequence_reused => error.conflict("another event has the number {sequence}", code: "{reason}")
+    :time_before_1970 => error.new(422, "event {sequence} is dated before 1970", code: "{reason}")
+    :time_in_future => error.new(422, "event {sequence} is dated in the future", code: "{reason}")
+    :depends_on_unknown_region =>
+      error.new(422, "event {sequence} depends on an unknown region", code: "{reason}")
+    :depends_on_later_event =>
+      error.new(422, "event {sequence} depends on itself or a later one", code: "{reason}")
+  }
+}

@@ -1,0 +1,81 @@
+import server/scenarios { Reply, power_loss, start }
+import ./samples { marker, needing, order }
+import ./scenes { client, post, with_server }
+
+with scenarios
+
+const an_order = `{"sequence":1,"type":"order","at":"2027-03-01T02:10:00+01:00","order_id":"a",`
+  + `"amount":500,"currency":"EUR","depends_on":[{"region":"us","sequence":7}]}`
+
+fn post_json(sender: Str, event: Str) -> Reply {
+  client(sender).post("/regions/eu/events", `{"events":[` + event + "]}")
+}
+
+test "an event outlasts a power loss, and its number can't be given to another" {
+  with_server(() => {
+    expect post_json("eu", an_order).int_at("stored") == 1
+    power_loss()
+    start([])
+    expect post("eu", 1, [needing("us", 7, order("01:10", "a", 500))]).int_at("repeated") == 1
+
+    refused = post_json("eu", an_order.replace("500", "501"))
+    expect refused.status() == 409 and refused.text_at("error") == "sequence_reused"
+  })
+}
+
+test "a region is told which numbers are missing" {
+  with_server(() => {
+    expect post("eu", 6, [marker("01:00")]).json_at("stream.holes") == `[{"first":1,"last":5}]`
+    _ = post("eu", 2, [marker("01:00"), marker("01:00")])
+    stream = client("eu").get("/regions/eu")
+    expect stream.json_at("holes") == `[{"first":1,"last":1},{"first":4,"last":5}]`
+    expect stream.int_at("missing") == 3
+    expect client("us").get("/regions/us").json_at("holes") == "[]"
+  })
+}
+
+test "only a region itself can use its stream" {
+  with_server(() => {
+    for name in ["us", "operations", "finance"] {
+      expect post_json(name, an_order).status() == 403
+      expect client(name).get("/regions/eu").status() == 403
+    }
+
+    expect post("finance", 1, [marker("01:00")]).status() == 403
+  })
+}
+
+test "a malformed event is refused" {
+  with_server(() => {
+    slips = [
+      ("500", "-1"),
+      ("500", "5.5"),
+      ("EUR", "eur"),
+      (`"a"`, `""`),
+      (":1,", ":0,"),
+      (`"order"`, `"marker"`),
+      ("depends_on", "depend_on"),
+    ]
+    for (right, wrong) in slips {
+      expect post_json("eu", an_order.replace(right, wrong)).status() == 400
+    }
+
+    expect post_json("eu", an_order.replace("2027", "0001")).text_at("error") == "time_before_1970"
+  })
+}
+
+test "one impossible event refuses its whole batch" {
+  with_server(() => {
+    cases = [
+      (marker("09:06"), "time_in_future"),
+      (needing("mars", 1, marker("01:00")), "depends_on_unknown_region"),
+      (needing("eu", 2, marker("01:00")), "depends_on_later_event"),
+    ]
+    for (event, code) in cases {
+      refused = post("eu", 1, [order("01:10", "a", 500), event])
+      expect refused.status() == 422 and refused.text_at("error") == code
+    }
+
+    expect post("eu", 1, [marker("09:05"), needing("eu", 1, marker("09:05"))]).int_at("stored") == 2
+  })
+}
