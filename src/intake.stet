@@ -6,6 +6,7 @@ import server/http { Request, Response }
 import server/verbs { Verbs }
 import ./access { OwnRegion }
 import ./events { Event, Sequence }
+import ./merging
 import ./state { database }
 import ./status
 import ./streams { Refusal }
@@ -34,6 +35,7 @@ fn post_events(sender: OwnRegion, request: Request, batch: Batch) -> Response {
       if is_new { stored += 1 }
     }
 
+    merging.advance(edit state)
     stream = status.of_stream(state.streams, tx.user_id)
     http.json_of(200, Receipt { stored, repeated: batch.events.size - stored, stream })
   })

@@ -1,10 +1,11 @@
-// The routes that show how far each stream has got.
+// The routes that show how far each stream has got, and what is holding it up.
 import json { Json }
+import time { Timestamp }
 import server/http { Request }
 import server/verbs { Verbs }
 import ./access { Operations, OwnRegion }
 import ./state { database }
-import ./streams { Hole, Streams }
+import ./streams { Holdup, Hole, Streams }
 
 const max_holes_shown = 100
 
@@ -13,16 +14,29 @@ pub fn add_routes(edit router: http.Router<Text>) {
   router.read("GET /regions/:region", show_own_stream)
 }
 
-pub data StreamStatus { region: Text, highest: Int, missing: Int, holes: List<Hole> }
-pub StreamStatus is Json { writes_null = true }
+pub data StreamStatus is Json {
+  region: Text,
+  highest: Int,
+  merged: Int,
+  waiting: Int,  // events that have arrived, and aren't merged
+  missing: Int,
+  holes: List<Hole>,
+  vouched_before: Timestamp,
+  held_up_by: Holdup,
+}
 
 pub fn of_stream(streams: Streams, region: Str) -> StreamStatus {
   stream = streams.stream(region)
+  missing = streams.missing_count(region)
   StreamStatus {
     region,
     highest: stream.highest,
-    missing: streams.missing_count(region),
+    merged: stream.merged,
+    waiting: stream.highest - missing - stream.merged,
+    missing,
     holes: streams.holes_from(region, 1, max_holes_shown),
+    vouched_before: Timestamp.of(stream.vouched_before),
+    held_up_by: streams.holdup(region),
   }
 }
 

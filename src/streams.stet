@@ -1,12 +1,18 @@
-// Each region's numbered stream of events, and the holes in it.
+// Each region's numbered stream of events, the holes in it, and the consistent point.
+//
+// An event is *merged* once the one before it and all that it depends on have been. The streams'
+// merged positions together are the consistent point, and only what's within it is ever counted.
+import json { Json }
 import server/store
-import ./events { Event, Position, Sequence }
+import ./events { Event, Position, Reference, Sequence }
 
 // How far a region's clock may be ahead of this server's.
 const max_clock_skew = 5m
 
 pub data Stream {
   highest: Position = 0,  // the highest number that has arrived
+  merged: Position = 0,
+  vouched_before: Moment = Moment.epoch(),  // the latest time of any merged marker
 }
 
 // A run of numbers that haven't arrived, though a later one has.
@@ -83,11 +89,11 @@ fn Streams.record_arrival(edit self, region: Str, sequence: Sequence) {
   stream = @stream(region)
   if sequence > stream.highest {
     @add_hole(region, stream.highest + 1, sequence - 1)
-    @regions.put(region, Stream { highest: sequence })
+    @regions.put(region, Stream { ..stream, highest: sequence })
     return
   }
 
-  [hole] = @holes_from(region, sequence, 1) else panic("a missing number is in a hole")
+  hole = @hole_at(region, sequence)
   @holes.remove((region, hole.last))
   @add_hole(region, hole.first, sequence - 1)
   @add_hole(region, sequence + 1, hole.last)
@@ -95,6 +101,10 @@ fn Streams.record_arrival(edit self, region: Str, sequence: Sequence) {
 
 fn Streams.add_hole(edit self, region: Str, first: Int, last: Int) {
   if first <= last { @holes.insert((region, last), first) }
+}
+
+fn Streams.hole_at(self, region: Str, missing: Sequence) -> Hole {
+  @holes_from(region, missing, 1).first() else panic("a missing number is in a hole")
 }
 
 // Returns the first `limit` holes that end at `sequence` or later.
@@ -106,4 +116,72 @@ pub fn Streams.holes_from(self, region: Str, sequence: Sequence, limit: Int) -> 
 // Returns how many numbers are missing in all of the region's holes.
 pub fn Streams.missing_count(self, region: Str) -> Int {
   @stream(region).highest - @events.count_under(region)
+}
+
+// ## Merging
+
+// Moves the consistent point on by one event and returns it, or none if no stream can move.
+pub fn Streams.merge_next(edit self) -> (Reference, Event)? {
+  for region in @regions.all().keys() {
+    if @merge_next_of(region) is some(merged) { return merged }
+  }
+
+  none
+}
+
+fn Streams.merge_next_of(edit self, region: Str) -> (Reference, Event)? {
+  var stream = @stream(region)
+  sequence = stream.merged + 1
+  event = try @events.get((region, sequence))
+  if @unmet_dependency(event) is not none { return none }
+
+  stream.merged = sequence
+  if event.body.value is :marker { stream.vouched_before = max(stream.vouched_before, event.at) }
+  @regions.put(region, stream)
+  (Reference { region, sequence }, event)
+}
+
+fn Streams.unmet_dependency(self, event: Event) -> Reference? {
+  event.depends_on.first_where(needed => @stream(needed.region).merged < needed.sequence)
+}
+
+// ## Holdups
+
+pub data Dependency { sequence: Sequence, depends_on: Reference }
+
+// What keeps a region from vouching for a later time.
+pub type Holdup =
+  | hole(Hole)
+  | dependency(Dependency)
+  | circular_dependency(Dependency)  // Waiting will never clear this one.
+  | backlog                          // The server has yet to merge what's ready.
+  | marker                           // All that has arrived is merged.
+
+pub Holdup is Json { tag = :member("type") }
+
+pub fn Streams.holdup(self, region: Str) -> Holdup {
+  stream = @stream(region)
+  if stream.merged == stream.highest { return :marker }
+
+  sequence = stream.merged + 1
+  if not @events.has((region, sequence)) { return :hole(@hole_at(region, sequence)) }
+
+  dependency = Dependency { sequence, depends_on: @awaited_by(region) else return :backlog }
+  if @awaits_itself(region) { :circular_dependency(dependency) } else { :dependency(dependency) }
+}
+
+// Returns the event of another region that this one's next event is waiting for.
+fn Streams.awaited_by(self, region: Str) -> Reference? {
+  @unmet_dependency(try @events.get((region, @stream(region).merged + 1)))
+}
+
+fn Streams.awaits_itself(self, region: Str) -> Bool {
+  var waiting: Text = region
+  for _ in 0..@regions.size() {
+    awaited = @awaited_by(waiting) else return false
+    if awaited.region == region { return true }
+    waiting = awaited.region
+  }
+
+  false
 }

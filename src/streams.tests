@@ -1,4 +1,4 @@
-import ./samples { at, marker }
+import ./samples { at, marker, needing, order }
 
 type SmallSequence = Int where 1 <= it <= 12
 
@@ -21,4 +21,59 @@ test "the holes are exactly the runs of missing numbers" (arrivals: List<SmallSe
 
   expect streams.holes_from("eu", 1, 100) == expected
   expect streams.missing_count("eu") == expected.sum(hole => hole.last - hole.first + 1)
+}
+
+fn three_regions() -> Streams {
+  var streams = Streams()
+  for region in ["asia", "eu", "us"] { streams.add_region(region) }
+  streams
+}
+
+fn Streams.deliver(edit self, region: Str, sequence: Sequence, event: Event) {
+  _ = @receive(region, sequence, event, at("09:00"))
+  while @merge_next() is not none {}
+}
+
+fn Streams.point(self) -> List<Int> { @regions.all().values().map(stream => stream.merged) }
+
+test "a marker behind a hole vouches for nothing" {
+  var streams = three_regions()
+  streams.deliver("eu", 2, marker("02:00"))
+  expect streams.stream("eu").vouched_before == Moment.epoch()
+  expect streams.holdup("eu") == :hole(Hole { first: 1, last: 1 })
+
+  streams.deliver("eu", 1, order("01:10", "a", 500))
+  expect streams.stream("eu").vouched_before == at("02:00")
+  expect streams.holdup("eu") == :marker
+}
+
+test "neither an earlier marker nor an order moves what a region has vouched for" {
+  var streams = three_regions()
+  streams.deliver("eu", 1, marker("02:00"))
+  streams.deliver("eu", 2, marker("01:00"))
+  streams.deliver("eu", 3, order("03:00", "a", 500))
+  expect streams.stream("eu").vouched_before == at("02:00")
+}
+
+test "an event waits for all that it depends on, and for what those wait for" {
+  var streams = three_regions()
+  streams.deliver("eu", 1, marker("01:00"))
+  streams.deliver("asia", 1, needing("us", 1, needing("eu", 1, marker("01:00"))))
+  streams.deliver("asia", 2, marker("02:00"))
+  streams.deliver("us", 1, needing("eu", 2, marker("01:00")))
+  expect streams.point() == [0, 1, 0]
+  expect streams.holdup("asia") is :dependency(held) and held.depends_on.region == "us"
+
+  streams.deliver("eu", 2, marker("01:00"))
+  expect streams.point() == [2, 2, 1]
+}
+
+test "regions that wait for each other are told apart from one that waits for them" {
+  var streams = three_regions()
+  streams.deliver("asia", 1, needing("eu", 1, marker("01:00")))
+  streams.deliver("eu", 1, needing("us", 1, marker("01:00")))
+  streams.deliver("us", 1, needing("eu", 1, marker("01:00")))
+  expect streams.point() == [0, 0, 0]
+  expect streams.holdup(each("eu", "us")) is :circular_dependency(_)
+  expect streams.holdup("asia") is :dependency(_)
 }
