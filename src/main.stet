@@ -11,11 +11,13 @@ import server/saved_state
 import server/saved_state_disk
 import ./access
 import ./intake
+import ./reports
 import ./state { database }
 import ./status
 
 fn add_routes(edit router: http.Router<Text>) {
   intake.add_routes(edit router)
+  reports.add_routes(edit router)
   status.add_routes(edit router)
   router.health("/healthz", () => true)
 }

@@ -1,6 +1,13 @@
-// Moves the consistent point on.
+// Moves the consistent point on, and feeds the ledger with what it passes.
 import ./state { State }
 
 pub fn advance(edit state: State) {
-  while state.streams.merge_next() is not none {}
+  while step(edit state) {}
+}
+
+// Returns false if there was nothing to do.
+fn step(edit state: State) -> Bool {
+  (source, event) = state.streams.merge_next() else return false
+  if event.body.value is :order(order) { state.ledger.add_order(source, event.at, order) }
+  true
 }

@@ -4,6 +4,7 @@ import json { Json }
 import server/scenarios { Reply, TestClient, as_user }
 import ./events { Event }
 import ./main
+import ./samples { at }
 
 fn token(name: Str) -> Text { "{name}-0123456789abcdef" }
 
@@ -27,4 +28,10 @@ data Numbered is Json { sequence: Int, event: Flat<Event> }
 pub fn post(region: Str, first: Int, events: [Event]) -> Reply {
   batch = List.filled_by(events.size, i => Numbered { sequence: first + i, event: Flat(events[i]) })
   client(region).post("/regions/{region}/events", json.object().put("events", batch).finish())
+}
+
+pub fn range(from: Str, to: Str) -> Text { "from={at(from)}&to={at(to)}" }
+
+pub fn provisional(from: Str, to: Str) -> Reply {
+  client("operations").get("/totals/provisional?{range(from, to)}")
 }

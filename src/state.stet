@@ -1,26 +1,46 @@
 // The stored data, and the rules that every change to it has to follow.
 import server/saved_state { Tx }
 import server/store
+import ./ledger { Ledger }
 import ./streams { Streams }
 
-pub type State { pub streams: Streams = Streams() }
+pub type State { pub streams: Streams = Streams(), pub ledger: Ledger = Ledger() }
 pub State is store.Tables
 
 pub const database = saved_state.Database<State>.new()
 
 pub State is saved_state.Stored {
   fn rules(before: State, after: State, edit tx: Tx) {
-    State { streams } = after
-
-    regions_stay =
-      streams.regions.all_changes(before.streams.regions, (_, _, stream) => stream is not none)
-    tx.guard_rule("no region is forgotten", regions_stay)
-
-    events_stay = streams.events.all_old_rows(before.streams.events, _ => false)
-    tx.guard_rule("a stored event never changes", events_stay)
-
-    only_own_events =
-      streams.events.all_changes(before.streams.events, ((region, _), _, _) => region == tx.user_id)
-    tx.guard_rule("a region writes only its own events", only_own_events)
+    State { streams, ledger } = after
+    stream_rules(before.streams, streams, edit tx)
+    order_rules(before.ledger, ledger, edit tx)
   }
+}
+
+fn stream_rules(before: Streams, after: Streams, edit tx: Tx) {
+  regions_stay = after.regions.all_changes(before.regions, (_, _, stream) => stream is not none)
+  tx.guard_rule("no region is forgotten", regions_stay)
+
+  events_stay = after.events.all_old_rows(before.events, _ => false)
+  tx.guard_rule("a stored event never changes", events_stay)
+
+  only_own_events =
+    after.events.all_changes(before.events, ((region, _), _, _) => region == tx.user_id)
+  tx.guard_rule("a region writes only its own events", only_own_events)
+}
+
+// An order's id is its row's key, so these two mean that it counts once.
+fn order_rules(before: Ledger, after: Ledger, edit tx: Tx) {
+  orders_stay = after.orders.all_old_rows(before.orders, _ => false)
+  tx.guard_rule("a counted order never changes", orders_stay)
+
+  sales_add_up = after.orders.totals_match(
+    before.orders,
+    key: order => (order.period, order.currency),
+    amount: order => order.amount,
+    totals: after.totals,
+    totals_before: before.totals,
+    total: total => total.sales,
+  )
+  tx.guard_rule("a period's sales are the sum of its orders", sales_add_up)
 }

@@ -40,12 +40,12 @@ pub fn of_stream(streams: Streams, region: Str) -> StreamStatus {
   }
 }
 
-data Status is Json { regions: List<StreamStatus> }
+data Status is Json { duplicates_removed: Int, regions: List<StreamStatus> }
 
 fn show_status(_: Operations, request: Request) -> Status {
   database.read(request, state => {
     regions = state.streams.regions.all().keys().map(region => of_stream(state.streams, region))
-    Status { regions }
+    Status { duplicates_removed: state.ledger.duplicates_removed, regions }
   })
 }
 

@@ -1,0 +1,31 @@
+import ./samples { at }
+
+const source = Reference { region: "eu", sequence: 1 }
+
+fn Ledger.sell(edit self, clock: Str, order_id: Str, amount: Amount) {
+  @add_order(source, at(clock), Order { order_id, amount, currency: "EUR" })
+}
+
+fn Ledger.euros(self, clock: Str) -> Total { @total(at(clock), "EUR") }
+
+test "an order on the hour is in the period that starts then" {
+  var ledger = Ledger()
+  ledger.sell("01:59", "a", 1)
+  ledger.sell("02:00", "b", 20)
+  expect ledger.euros("01:00").sales == 1 and ledger.euros("02:00").sales == 20
+}
+
+test "only the first copy of an order counts, even if another has a different time" {
+  var ledger = Ledger()
+  ledger.sell("01:10", "a", 500)
+  ledger.sell(each("01:10", "02:10"), "a", each(500, 700))
+  expect ledger.totals.all().values() == [Total { orders: 1, sales: 500 }]
+  expect ledger.duplicates_removed == 1
+}
+
+test "an order that would overflow its period's total counts in the next" {
+  var ledger = Ledger()
+  ledger.totals.put((at("01:00"), "EUR"), Total { orders: 1, sales: Int.max_value() - 499 })
+  ledger.sell("01:10", "a", 500)
+  expect ledger.euros("01:00").orders == 1 and ledger.euros("02:00").sales == 500
+}
