@@ -60,6 +60,19 @@ pub Operations is verbs.Caller<Text> {
   }
 }
 
+// Someone who may see final figures: finance, or the operations staff.
+pub check FinalReader {}
+
+pub FinalReader is verbs.Caller<Text> {
+  checks = ["finance_or_operations"]
+  fn admit(take by: SignedIn<Text>, _given: (), edit _tx: verbs.NoDatabase) -> FinalReader {
+    claim succeeds == (by.role == finance_role or by.role == operations_role)
+
+    if by.role != finance_role and by.role != operations_role { fail error.forbidden() }
+    FinalReader {}
+  }
+}
+
 // The region that the path names. Comparing the two keeps a region that was given another's token
 // by mistake from mixing up their streams.
 pub check OwnRegion { pub caller: SignedIn<Text> }

@@ -28,12 +28,18 @@ pub type Ledger {
   pub readonly orders: store.Table<Text, CountedOrder, store.OnDisk> = store.Table(),
   // by period and currency
   pub readonly totals: store.Table<(Moment, Text), Total> = store.Table(),
+  pub readonly final_before: Moment = Moment.epoch(),  // the start of the first open period
   pub readonly duplicates_removed: Int = 0,
 }
 
 pub Ledger is store.Tables
 
 pub fn Ledger.new() -> Ledger { Ledger {} }
+
+// Makes final every period that has ended by `time`. One that's already final stays so.
+pub fn Ledger.finalize(edit self, time: Moment) {
+  @final_before = max(@final_before, periods.containing(time))
+}
 
 pub fn Ledger.add_order(edit self, source: Reference, at: Moment, order: Order) {
   Order { order_id, amount, currency } = order
@@ -46,9 +52,9 @@ pub fn Ledger.add_order(edit self, source: Reference, at: Moment, order: Order) 
   @orders.insert(order_id, CountedOrder { source, at, amount, currency, period })
 }
 
-// Adds `part` to the first period from `earliest` that can take it, and returns that period.
+// Adds `part` to the first period from `earliest` that is open and has room, and returns it.
 fn Ledger.book(edit self, earliest: Moment, currency: Str, part: Total) -> Moment {
-  var period = earliest
+  var period = max(earliest, @final_before)
   while @total(period, currency).plus(part) is none { period += periods.length }
 
   sum = @total(period, currency).plus(part) else panic("this period has room")

@@ -8,6 +8,11 @@ pub fn advance(edit state: State) {
 // Returns false if there was nothing to do.
 fn step(edit state: State) -> Bool {
   (source, event) = state.streams.merge_next() else return false
-  if event.body.value is :order(order) { state.ledger.add_order(source, event.at, order) }
+  match event.body.value {
+    :order(order) => state.ledger.add_order(source, event.at, order)
+    :refund(_) => {}
+    :marker => state.ledger.finalize(state.streams.all_vouched_before())
+  }
+
   true
 }

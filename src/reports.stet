@@ -5,16 +5,19 @@ import json { Json }
 import time { Timestamp }
 import server/http { Request }
 import server/verbs { Verbs }
-import ./access { Operations }
+import ./access { FinalReader, Operations }
 import ./ledger { Ledger, Total }
 import ./periods
 import ./state { database }
+import ./status { StreamStatus }
 
 // A line is one currency in one period, so this is a year of eleven currencies.
 const max_lines = 100_000
 
 pub fn add_routes(edit router: http.Router<Text>) {
   router.read("GET /totals/provisional", show_provisional)
+  router.read("GET /totals/final", show_final)
+  router.read("GET /finality", show_finality)
 }
 
 type Boundary = Moment where periods.is_boundary(it), "must be on the hour"
@@ -23,8 +26,8 @@ type Boundary = Moment where periods.is_boundary(it), "must be on the hour"
 data Range is http.Query { from: Boundary, to: Boundary }
 
 data Line { currency: Text, total: Flat<Total> }
-data PeriodReport { start: Timestamp, totals: List<Line> = [] }
-data Report is Json { totals: List<Line>, periods: List<PeriodReport> }
+data PeriodReport { start: Timestamp, is_final: Bool, totals: List<Line> = [] }
+data Report is Json { is_final: Bool, totals: List<Line>, periods: List<PeriodReport> }
 
 fn Line.new(currency: Str, total: Total) -> Line { Line { currency, total: Flat(total) } }
 
@@ -39,19 +42,54 @@ fn report(book: Ledger, range: Range) -> Report {
   var by_period = List<PeriodReport>(), sums = Map<Text, Total>()
   for ((period, currency), total) in rows {
     start = Timestamp.of(period)
-    if by_period.last()?.start != start { by_period.push(PeriodReport { start }) }
+    is_final = period < book.final_before
+    if by_period.last()?.start != start { by_period.push(PeriodReport { start, is_final }) }
     by_period[by_period.size - 1].totals.push(Line(currency, total))
     sums[currency] = total.plus(sums.get(currency) else Total {}) else fail range_too_large()
   }
 
   totals = sums.map((currency, sum) => Line(currency, sum)).sorted_by(line => line.currency[..])
-  Report { totals, periods: by_period }
+  Report { is_final: range.to <= book.final_before, totals, periods: by_period }
 }
 
 fn range_too_large() -> error.Error {
   error.new(422, "ask for a shorter range", code: "range_too_large")
 }
 
-fn show_provisional(_: Operations, request: Request, range: Range) -> Report {
-  database.read(request, state => report(state.ledger, range))
+// ## For operations
+
+// `waiting_for` has the regions that have yet to vouch for the range.
+data ProvisionalReport is Json { report: Flat<Report>, waiting_for: List<StreamStatus> }
+
+fn show_provisional(_: Operations, request: Request, range: Range) -> ProvisionalReport {
+  database.read(request, state => {
+    figures = report(state.ledger, range)
+    waiting_for = status.of_all_streams(state.streams)
+      .filter(stream => not figures.is_final and stream.vouched_before.moment() < range.to)
+    ProvisionalReport { report: Flat(figures), waiting_for }
+  })
+}
+
+// ## For finance
+
+fn show_final(_: FinalReader, request: Request, range: Range) -> Report {
+  database.read(request, state => final_report(state.ledger, range))
+}
+
+// Refuses a range that's only partly final, since the sum of that part could be taken for the
+// whole.
+fn final_report(book: Ledger, range: Range) -> Report {
+  if range.to > book.final_before {
+    fail error.conflict("totals are final only before {book.final_before}", code: "not_final")
+  }
+
+  report(book, range)
+}
+
+data Finality is Json { final_before: Timestamp }
+
+fn show_finality(_: FinalReader, request: Request) -> Finality {
+  database.read(request, state => Finality {
+    final_before: Timestamp.of(state.ledger.final_before),
+  })
 }

@@ -1,6 +1,6 @@
-import server/scenarios
-import ./samples { order }
-import ./scenes { client, post, provisional, with_server }
+import server/scenarios { power_loss, start }
+import ./samples { marker, needing, order }
+import ./scenes { client, final, post, provisional, range, token_list, with_server }
 
 with scenarios
 
@@ -31,5 +31,86 @@ test "a range has to be of whole periods, in order" {
     expect provisional("01:30", "03:00").status() == 400
     expect provisional("01:00", "02:30").status() == 400
     expect provisional("03:00", "01:00").status() == 400
+  })
+}
+
+test "a period is final once every region has vouched for all of it, with no holes" {
+  with_server(() => {
+    _ = post("eu", 1, [order("01:10", "a", 500), marker("05:00")])
+    refused = final("01:00", "02:00")
+    expect refused.status() == 409 and refused.text_at("error") == "not_final"
+
+    _ = post("us", 1, [marker("01:59")])
+    _ = post("us", 3, [marker("02:30")])
+    expect final("01:00", "02:00").status() == 409
+    open = provisional("01:00", "02:00")
+    expect open.json_at("is_final") == "false" and open.int_at("waiting_for.size") == 1
+    expect open.text_at("waiting_for.0.held_up_by.type") == "hole"
+
+    _ = post("us", 2, [order("01:59", "b", 30)])
+    expect final("01:00", "02:00").int_at("totals.0.sales") == 530
+    expect provisional("01:00", "02:00").json_at("waiting_for") == "[]"
+    expect client("finance").get("/finality").text_at("final_before") == "2027-03-01T02:00:00Z"
+  })
+}
+
+test "a marker vouches for nothing while an event before it waits for another region's" {
+  with_server(() => {
+    _ = post("eu", 1, [marker("02:00")])
+    _ = post("us", 1, [needing("eu", 2, order("01:10", "a", 500)), marker("02:00")])
+    expect final("01:00", "02:00").status() == 409
+    expect provisional("01:00", "02:00").json_at("totals") == "[]"
+
+    _ = post("eu", 2, [marker("02:00")])
+    expect final("01:00", "02:00").int_at("totals.0.sales") == 500
+  })
+}
+
+// Leaves 500 in the final period at 01:00, and 7 in the open one at 02:00.
+fn finalize_one_period() {
+  _ = post("eu", 1, [order("01:10", "a", 500), marker("02:00"), order("02:10", "b", 7)])
+  _ = post("us", 1, [marker("02:00")])
+}
+
+test "finance is given nothing provisional, and a region no totals at all" {
+  with_server(() => {
+    finalize_one_period()
+    both = provisional("01:00", "03:00")
+    expect both.json_at("periods.0.is_final") == "true"
+    expect both.json_at("periods.1.is_final") == "false"
+    expect final("01:00", "03:00").status() == 409
+
+    query = range("01:00", "02:00")
+    expect client("finance").get("/totals/provisional?{query}").status() == 403
+    expect client("operations").get("/totals/final?{query}").body == final("01:00", "02:00").body
+    for path in ["/totals/provisional", "/totals/final", "/finality"] {
+      expect client("eu").get("{path}?{query}").status() == 403
+    }
+  })
+}
+
+test "a late order counts in the first open period, and a late replay in none" {
+  with_server(() => {
+    finalize_one_period()
+    published = final("01:00", "02:00")
+    power_loss()
+    start([])
+    _ = post("us", 2, [order("01:10", "a", 500), order("01:20", "late", 30)])
+    expect final("01:00", "02:00").body == published.body
+    expect provisional("02:00", "03:00").int_at("totals.0.sales") == 37
+  })
+}
+
+test "a new region holds up the open periods, and reopens none" {
+  with_server(() => {
+    finalize_one_period()
+    start(["REGION_TOKENS={token_list(["asia", "eu", "us"])}"])
+    _ = post("eu", 4, [marker("03:00")])
+    _ = post("us", 2, [marker("03:00")])
+    expect final("01:00", "02:00").status() == 200 and final("02:00", "03:00").status() == 409
+    expect provisional("01:00", "02:00").json_at("waiting_for") == "[]"
+
+    _ = post("asia", 1, [marker("03:00")])
+    expect final("02:00", "03:00").status() == 200
   })
 }

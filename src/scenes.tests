@@ -35,3 +35,7 @@ pub fn range(from: Str, to: Str) -> Text { "from={at(from)}&to={at(to)}" }
 pub fn provisional(from: Str, to: Str) -> Reply {
   client("operations").get("/totals/provisional?{range(from, to)}")
 }
+
+pub fn final(from: Str, to: Str) -> Reply {
+  client("finance").get("/totals/final?{range(from, to)}")
+}

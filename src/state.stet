@@ -14,6 +14,7 @@ pub State is saved_state.Stored {
     State { streams, ledger } = after
     stream_rules(before.streams, streams, edit tx)
     order_rules(before.ledger, ledger, edit tx)
+    finality_rules(before.ledger, ledger, streams, edit tx)
   }
 }
 
@@ -43,4 +44,18 @@ fn order_rules(before: Ledger, after: Ledger, edit tx: Tx) {
     total: total => total.sales,
   )
   tx.guard_rule("a period's sales are the sum of its orders", sales_add_up)
+}
+
+fn finality_rules(before: Ledger, after: Ledger, streams: Streams, edit tx: Tx) {
+  tx.guard_rule("a final period stays final", before.final_before <= after.final_before)
+
+  only_open_totals = after.totals.all_changes(before.totals, ((period, _), _, _) => {
+    period >= before.final_before
+  })
+
+  tx.guard_rule("a final period's totals never change", only_open_totals)
+
+  all_vouched = after.final_before == before.final_before
+    or streams.regions.all().values().all(stream => stream.vouched_before >= after.final_before)
+  tx.guard_rule("a period is final only when every region has vouched for it", all_vouched)
 }

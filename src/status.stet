@@ -40,11 +40,15 @@ pub fn of_stream(streams: Streams, region: Str) -> StreamStatus {
   }
 }
 
+pub fn of_all_streams(streams: Streams) -> List<StreamStatus> {
+  streams.regions.all().keys().map(region => of_stream(streams, region))
+}
+
 data Status is Json { duplicates_removed: Int, regions: List<StreamStatus> }
 
 fn show_status(_: Operations, request: Request) -> Status {
   database.read(request, state => {
-    regions = state.streams.regions.all().keys().map(region => of_stream(state.streams, region))
+    regions = of_all_streams(state.streams)
     Status { duplicates_removed: state.ledger.duplicates_removed, regions }
   })
 }

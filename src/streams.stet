@@ -145,6 +145,11 @@ fn Streams.unmet_dependency(self, event: Event) -> Reference? {
   event.depends_on.first_where(needed => @stream(needed.region).merged < needed.sequence)
 }
 
+// Returns the time before which every region has vouched for its stream.
+pub fn Streams.all_vouched_before(self) -> Moment {
+  @regions.all().values().map(stream => stream.vouched_before).min() else Moment.epoch()
+}
+
 // ## Holdups
 
 pub data Dependency { sequence: Sequence, depends_on: Reference }
