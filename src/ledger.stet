@@ -1,17 +1,19 @@
-// Counts each merged order once, and keeps each period's totals.
+// Counts each merged order and refund once, and keeps each period's totals.
 import json { Json }
 import server/store
-import ./events { Amount, Order, Reference }
+import ./events { Amount, Order, Reference, Refund }
 import ./periods
 
 // The figures of one currency.
-pub data Total is Json { orders: Int = 0, sales: Int = 0 }
+pub data Total is Json { orders: Int = 0, sales: Int = 0, refunds: Int = 0, refunded: Int = 0 }
 
 // Returns none if a figure would be too large for an Int.
 pub fn Total.plus(self, other: Total) -> Total? {
   Total {
     orders: try @orders.checked_add(other.orders),
     sales: try @sales.checked_add(other.sales),
+    refunds: try @refunds.checked_add(other.refunds),
+    refunded: try @refunded.checked_add(other.refunded),
   }
 }
 
@@ -24,8 +26,26 @@ pub data CountedOrder {
   period: Moment,
 }
 
+// The first copy of a refund.
+pub data MergedRefund { source: Reference, at: Moment, order_id: Text, amount: Amount }
+
+pub data CountedRefund { refund: MergedRefund, currency: Text, period: Moment }
+
+pub data RefundIndexes { order_id: store.Index<Text> }
+
+pub RefundIndexes is store.Indexes<Text, MergedRefund> {
+  fn add_keys(edit self, _id: Text, refund: MergedRefund) { @order_id.add(refund.order_id) }
+}
+
 pub type Ledger {
   pub readonly orders: store.Table<Text, CountedOrder, store.OnDisk> = store.Table(),
+  pub readonly refunds: store.Table<Text, CountedRefund, store.OnDisk> = store.Table(),
+  // Refunds that came before their order, and are in no total.
+  pub readonly held_refunds: store.Table<Text, MergedRefund, store.OnDisk, RefundIndexes> =
+    store.Table(),
+  // The order that has just been counted, while its held refunds are released. It may have more of
+  // them than fit in one change.
+  releasing: Text? = none,
   // by period and currency
   pub readonly totals: store.Table<(Moment, Text), Total> = store.Table(),
   pub readonly final_before: Moment = Moment.epoch(),  // the start of the first open period
@@ -50,6 +70,49 @@ pub fn Ledger.add_order(edit self, source: Reference, at: Moment, order: Order) 
 
   period = @book(periods.containing(at), currency, Total { orders: 1, sales: amount })
   @orders.insert(order_id, CountedOrder { source, at, amount, currency, period })
+  if @held_refund_of(order_id) is not none { @releasing = order_id }
+}
+
+pub fn Ledger.add_refund(edit self, source: Reference, at: Moment, refund: Refund) {
+  Refund { refund_id, order_id, amount } = refund
+  if @refunds.has(refund_id) or @held_refunds.has(refund_id) {
+    @duplicates_removed += 1
+    return
+  }
+
+  merged = MergedRefund { source, at, order_id, amount }
+  if @orders.has(order_id) {
+    @count_refund(refund_id, merged)
+  } else {
+    @held_refunds.insert(refund_id, merged)
+  }
+}
+
+// Counts one refund that was held for the latest order, or returns false if none is left. Call it
+// until then before adding anything else.
+pub fn Ledger.release_refund(edit self) -> Bool {
+  order_id = @releasing else return false
+  (refund_id, refund) = @held_refund_of(order_id) else {
+    @releasing = none
+    return false
+  }
+
+  @held_refunds.remove(refund_id)
+  @count_refund(refund_id, refund)
+  true
+}
+
+fn Ledger.held_refund_of(self, order_id: Str) -> (Text, MergedRefund)? {
+  @held_refunds.all_with_key(it => it.order_id, order_id).limit(1).to_list().first()
+}
+
+fn Ledger.count_refund(edit self, refund_id: Str, refund: MergedRefund) {
+  order = @orders.get(refund.order_id) else panic("a refund is held until its order is counted")
+
+  // Regions' clocks differ, so a refund can be dated before its order.
+  earliest = max(periods.containing(refund.at), order.period)
+  period = @book(earliest, order.currency, Total { refunds: 1, refunded: refund.amount })
+  @refunds.insert(refund_id, CountedRefund { refund, currency: order.currency, period })
 }
 
 // Adds `part` to the first period from `earliest` that is open and has room, and returns it.

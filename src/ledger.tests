@@ -4,6 +4,11 @@ const source = Reference { region: "eu", sequence: 1 }
 
 fn Ledger.sell(edit self, clock: Str, order_id: Str, amount: Amount) {
   @add_order(source, at(clock), Order { order_id, amount, currency: "EUR" })
+  while @release_refund() {}
+}
+
+fn Ledger.pay_back(edit self, clock: Str, refund_id: Str, order_id: Str, amount: Amount) {
+  @add_refund(source, at(clock), Refund { refund_id, order_id, amount })
 }
 
 fn Ledger.euros(self, clock: Str) -> Total { @total(at(clock), "EUR") }
@@ -28,4 +33,27 @@ test "an order that would overflow its period's total counts in the next" {
   ledger.totals.put((at("01:00"), "EUR"), Total { orders: 1, sales: Int.max_value() - 499 })
   ledger.sell("01:10", "a", 500)
   expect ledger.euros("01:00").orders == 1 and ledger.euros("02:00").sales == 500
+}
+
+test "an order releases its own held refunds, and a replay of one counts once" {
+  var ledger = Ledger()
+  ledger.pay_back("01:20", "r1", "a", 1)
+  ledger.pay_back("01:20", "r1", "a", 1)
+  ledger.pay_back("01:20", "r2", "a", 20)
+  ledger.pay_back("01:20", "r3", "ab", 300)
+  expect ledger.totals.size() == 0
+
+  ledger.sell("01:10", "a", 500)
+  ledger.pay_back("01:20", "r2", "a", 20)
+  expect ledger.euros("01:00") == Total { orders: 1, sales: 500, refunds: 2, refunded: 21 }
+  expect ledger.held_refunds.all().keys() == ["r3"]
+}
+
+test "a refund counts in its own period, but never before its order's" {
+  var ledger = Ledger()
+  ledger.sell("02:00", "a", 500)
+  ledger.pay_back("01:59", "early", "a", 1)
+  ledger.pay_back("03:10", "later", "a", 20)
+  expect ledger.euros("01:00") == Total {}
+  expect ledger.euros("02:00").refunded == 1 and ledger.euros("03:00").refunded == 20
 }

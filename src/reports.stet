@@ -25,11 +25,13 @@ type Boundary = Moment where periods.is_boundary(it), "must be on the hour"
 // The periods that start at `from` or later, and before `to`.
 data Range is http.Query { from: Boundary, to: Boundary }
 
-data Line { currency: Text, total: Flat<Total> }
+data Line { currency: Text, total: Flat<Total>, net: Int }
 data PeriodReport { start: Timestamp, is_final: Bool, totals: List<Line> = [] }
 data Report is Json { is_final: Bool, totals: List<Line>, periods: List<PeriodReport> }
 
-fn Line.new(currency: Str, total: Total) -> Line { Line { currency, total: Flat(total) } }
+fn Line.new(currency: Str, total: Total) -> Line {
+  Line { currency, total: Flat(total), net: total.sales - total.refunded }
+}
 
 fn report(book: Ledger, range: Range) -> Report {
   if range.from > range.to {

@@ -1,5 +1,5 @@
 import server/scenarios { power_loss, start }
-import ./samples { marker, needing, order }
+import ./samples { marker, needing, order, refund }
 import ./scenes { client, final, post, provisional, range, token_list, with_server }
 
 with scenarios
@@ -112,5 +112,18 @@ test "a new region holds up the open periods, and reopens none" {
 
     _ = post("asia", 1, [marker("03:00")])
     expect final("02:00", "03:00").status() == 200
+  })
+}
+
+test "a refund with no order is in no total, and doesn't keep its period open" {
+  with_server(() => {
+    _ = post("eu", 1, [refund("01:20", "r", "a", 200), marker("02:00")])
+    _ = post("us", 1, [marker("02:00")])
+    expect final("01:00", "02:00").json_at("totals") == "[]"
+
+    _ = post("us", 2, [order("01:10", "a", 500, "USD")])
+    expect final("01:00", "02:00").json_at("totals") == "[]"
+    expect provisional("02:00", "03:00").json_at("totals")
+      == `[{"currency":"USD","orders":1,"sales":500,"refunds":1,"refunded":200,"net":300}]`
   })
 }

@@ -14,6 +14,10 @@ pub fn order(clock: Str, order_id: Str, amount: Amount, currency: Str = "EUR") -
   event(clock, :order(Order { order_id, amount, currency }))
 }
 
+pub fn refund(clock: Str, refund_id: Str, order_id: Str, amount: Amount) -> Event {
+  event(clock, :refund(Refund { refund_id, order_id, amount }))
+}
+
 pub fn marker(clock: Str) -> Event { event(clock, :marker) }
 
 pub fn needing(region: Str, sequence: Sequence, take dependent: Event) -> Event {

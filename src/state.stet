@@ -14,6 +14,7 @@ pub State is saved_state.Stored {
     State { streams, ledger } = after
     stream_rules(before.streams, streams, edit tx)
     order_rules(before.ledger, ledger, edit tx)
+    refund_rules(before.ledger, ledger, edit tx)
     finality_rules(before.ledger, ledger, streams, edit tx)
   }
 }
@@ -44,6 +45,29 @@ fn order_rules(before: Ledger, after: Ledger, edit tx: Tx) {
     total: total => total.sales,
   )
   tx.guard_rule("a period's sales are the sum of its orders", sales_add_up)
+}
+
+fn refund_rules(before: Ledger, after: Ledger, edit tx: Tx) {
+  refunds_stay = after.refunds.all_old_rows(before.refunds, _ => false)
+  tx.guard_rule("a counted refund never changes", refunds_stay)
+
+  refunds_add_up = after.refunds.totals_match(
+    before.refunds,
+    key: counted => (counted.period, counted.currency),
+    amount: counted => counted.refund.amount,
+    totals: after.totals,
+    totals_before: before.totals,
+    total: total => total.refunded,
+  )
+  tx.guard_rule("what a period refunded is the sum of its refunds", refunds_add_up)
+
+  orders_come_first = after.refunds.all_changes(before.refunds, (_, _, row) => {
+    counted = row else return true
+    order = after.orders.get(counted.refund.order_id) else return false
+    order.period <= counted.period and order.currency == counted.currency
+  })
+
+  tx.guard_rule("no refund counts without its order", orders_come_first)
 }
 
 fn finality_rules(before: Ledger, after: Ledger, streams: Streams, edit tx: Tx) {
