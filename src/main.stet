@@ -11,6 +11,7 @@ import server/saved_state
 import server/saved_state_disk
 import ./access
 import ./intake
+import ./merging
 import ./reports
 import ./state { database }
 import ./status
@@ -19,6 +20,7 @@ fn add_routes(edit router: http.Router<Text>) {
   intake.add_routes(edit router)
   reports.add_routes(edit router)
   status.add_routes(edit router)
+  router.background(merging.clear_backlog)
   router.health("/healthz", () => true)
 }
 

@@ -1,5 +1,8 @@
-import server/scenarios { anonymous, kill, run_command, start }
-import ./scenes { client, token_list, with_server }
+import tasks
+import server/scenarios { anonymous, becomes_true, kill, run_command, start }
+import ./events { Event }
+import ./samples { marker, order, refund }
+import ./scenes { client, final, post, token_list, with_server }
 
 with scenarios
 
@@ -25,5 +28,51 @@ test "the server won't start if one caller has two roles" {
     kill()
     outcome = run_command("FINANCE_TOKENS={token_list([each("operations", "eu")])}")
     expect outcome.exit_code == 2
+  })
+}
+
+test "a backlog too long for one change is merged in the background, even after a crash" {
+  set_time_limit(120s)
+  with_server(() => {
+    for first in [2, 1_002] {
+      _ = post("eu", first, List.filled_by(1_000, i => order("01:10", "{first + i}", 1)))
+    }
+
+    _ = post("eu", 2_002, [marker("02:00")])
+    _ = post("us", 1, [marker("02:00")])
+    expect post("eu", 1, [order("01:10", "1", 1)]).text_at("stream.held_up_by.type") == "backlog"
+    kill()
+    start([])
+    expect becomes_true(5s, () => final("01:00", "02:00").status() == 200)
+    expect final("01:00", "02:00").int_at("totals.0.orders") == 2_001
+  })
+}
+
+// Both regions send the same order and refund, as after a failover, and one order of their own.
+fn failover_batch(region: Str) -> List<Event> {
+  [
+    order("01:10", "a", 500),
+    refund("01:20", "r", "a", 200),
+    order("01:30", region, 1),
+    marker("02:00"),
+  ]
+}
+
+test "whatever fails while two regions post, nothing acknowledged is lost or counted twice" {
+  set_time_limit(5m)
+  with_server(() => {
+    regions = ["eu", "us"]
+    replies = simulate(() => {
+      tasks.map_index(2, i => post(regions[i], 1, failover_batch(regions[i])))
+    })
+
+    for i, region in regions {
+      retry = post(region, 1, failover_batch(region))
+      expect retry.status() == 200
+      if replies[i].end is :status(200) { expect retry.int_at("stored") == 0 }
+    }
+
+    expect final("01:00", "02:00").json_at("totals")
+      == `[{"currency":"EUR","orders":3,"sales":502,"refunds":1,"refunded":200,"net":302}]`
   })
 }

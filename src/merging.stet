@@ -1,8 +1,28 @@
 // Moves the consistent point on, and feeds the ledger with what it passes.
-import ./state { State }
+import tasks
+import server/rules
+import ./state { State, database }
 
-pub fn advance(edit state: State) {
-  while step(edit state) {}
+// Filling one hole can free any number of events, and every other writer waits for a change. So a
+// change does this much, which is more than a batch adds, and leaves the rest to `clear_backlog`.
+const steps_per_change = 2_000
+
+pub fn advance(edit state: State, max_steps: Int = steps_per_change) {
+  for _ in 0..max_steps {
+    state.has_backlog = step(edit state)
+    if not state.has_backlog { return }
+  }
+}
+
+// Runs until the server stops.
+pub fn clear_backlog() {
+  while not tasks.is_canceled() {
+    if database.state().has_backlog {
+      database.change(rules.no_caller(), (state, _) => advance(edit state))
+    } else {
+      _ = tasks.sleep(1s)
+    }
+  }
 }
 
 // Returns false if there was nothing to do.

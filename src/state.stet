@@ -4,14 +4,19 @@ import server/store
 import ./ledger { Ledger }
 import ./streams { Streams }
 
-pub type State { pub streams: Streams = Streams(), pub ledger: Ledger = Ledger() }
+pub type State {
+  pub streams: Streams = Streams(),
+  pub ledger: Ledger = Ledger(),
+  pub has_backlog: Bool = false,  // whether the last change may have left something to merge
+}
+
 pub State is store.Tables
 
 pub const database = saved_state.Database<State>.new()
 
 pub State is saved_state.Stored {
   fn rules(before: State, after: State, edit tx: Tx) {
-    State { streams, ledger } = after
+    State { streams, ledger, has_backlog: _ } = after
     stream_rules(before.streams, streams, edit tx)
     order_rules(before.ledger, ledger, edit tx)
     refund_rules(before.ledger, ledger, edit tx)
