@@ -1,5 +1,6 @@
 // Counts each merged order and refund once, and keeps each period's totals.
 import json { Json }
+import time { Timestamp }
 import server/store
 import ./events { Amount, Order, Reference, Refund }
 import ./periods
@@ -37,6 +38,18 @@ pub RefundIndexes is store.Indexes<Text, MergedRefund> {
   fn add_keys(edit self, _id: Text, refund: MergedRefund) { @order_id.add(refund.order_id) }
 }
 
+pub data Conflict { first_copy: Reference }
+pub data Moved { period: Timestamp }
+
+pub type Problem =
+  | conflict(Conflict)  // It was removed as a duplicate, but differs from the first copy.
+  | moved(Moved)        // It counts in a later period than its time is in.
+
+pub Problem is Json { tag = :member("type") }
+
+// Something about an order or a refund that a person should look at.
+pub data Notice is Json { id: Text, event: Reference, problem: Problem }
+
 pub type Ledger {
   pub readonly orders: store.Table<Text, CountedOrder, store.OnDisk> = store.Table(),
   pub readonly refunds: store.Table<Text, CountedRefund, store.OnDisk> = store.Table(),
@@ -50,6 +63,7 @@ pub type Ledger {
   pub readonly totals: store.Table<(Moment, Text), Total> = store.Table(),
   pub readonly final_before: Moment = Moment.epoch(),  // the start of the first open period
   pub readonly duplicates_removed: Int = 0,
+  pub readonly notices: store.Table<Int, Notice, store.OnDisk> = store.Table(),  // oldest first
 }
 
 pub Ledger is store.Tables
@@ -61,23 +75,26 @@ pub fn Ledger.finalize(edit self, time: Moment) {
   @final_before = max(@final_before, periods.containing(time))
 }
 
+// ## Orders and refunds
+
 pub fn Ledger.add_order(edit self, source: Reference, at: Moment, order: Order) {
   Order { order_id, amount, currency } = order
-  if @orders.has(order_id) {
-    @duplicates_removed += 1
-    return
+  if @orders.get(order_id) is some(first) {
+    is_same = first.at == at and first.amount == amount and first.currency == currency
+    return @remove_duplicate(order_id, source, first.source, is_same)
   }
 
   period = @book(periods.containing(at), currency, Total { orders: 1, sales: amount })
   @orders.insert(order_id, CountedOrder { source, at, amount, currency, period })
+  @note_if_moved(order_id, source, at, period)
   if @held_refund_of(order_id) is not none { @releasing = order_id }
 }
 
 pub fn Ledger.add_refund(edit self, source: Reference, at: Moment, refund: Refund) {
   Refund { refund_id, order_id, amount } = refund
-  if @refunds.has(refund_id) or @held_refunds.has(refund_id) {
-    @duplicates_removed += 1
-    return
+  if (@refunds.get(refund_id)?.refund else @held_refunds.get(refund_id)) is some(first) {
+    is_same = first.at == at and first.amount == amount and first.order_id == order_id
+    return @remove_duplicate(refund_id, source, first.source, is_same)
   }
 
   merged = MergedRefund { source, at, order_id, amount }
@@ -113,7 +130,10 @@ fn Ledger.count_refund(edit self, refund_id: Str, refund: MergedRefund) {
   earliest = max(periods.containing(refund.at), order.period)
   period = @book(earliest, order.currency, Total { refunds: 1, refunded: refund.amount })
   @refunds.insert(refund_id, CountedRefund { refund, currency: order.currency, period })
+  @note_if_moved(refund_id, refund.source, refund.at, period)
 }
+
+// ## Totals
 
 // Adds `part` to the first period from `earliest` that is open and has room, and returns it.
 fn Ledger.book(edit self, earliest: Moment, currency: Str, part: Total) -> Moment {
@@ -128,3 +148,26 @@ fn Ledger.book(edit self, earliest: Moment, currency: Str, part: Total) -> Momen
 fn Ledger.total(self, period: Moment, currency: Str) -> Total {
   @totals.get((period, currency)) else Total {}
 }
+
+// ## Notices
+
+fn Ledger.remove_duplicate(
+  edit self,
+  id: Str,
+  event: Reference,
+  first_copy: Reference,
+  is_same: Bool,
+) {
+  @duplicates_removed += 1
+  if not is_same {
+    @note(Notice { id, event, problem: :conflict(Conflict { first_copy }) })
+  }
+}
+
+fn Ledger.note_if_moved(edit self, id: Str, event: Reference, at: Moment, period: Moment) {
+  if period != periods.containing(at) {
+    @note(Notice { id, event, problem: :moved(Moved { period: Timestamp.of(period) }) })
+  }
+}
+
+fn Ledger.note(edit self, take notice: Notice) { @notices.insert(@notices.size(), notice) }

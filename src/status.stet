@@ -1,9 +1,11 @@
-// The routes that show how far each stream has got, and what is holding it up.
+// The routes that show how far each stream has got, what is holding it up, and what looks wrong.
 import json { Json }
 import time { Timestamp }
 import server/http { Request }
 import server/verbs { Verbs }
 import ./access { Operations, OwnRegion }
+import ./events { Reference }
+import ./ledger { Notice }
 import ./state { database }
 import ./streams { Holdup, Hole, Streams }
 
@@ -12,6 +14,8 @@ const max_holes_shown = 100
 pub fn add_routes(edit router: http.Router<Text>) {
   router.read("GET /status", show_status)
   router.read("GET /regions/:region", show_own_stream)
+  router.read("GET /notices", list_notices)
+  router.read("GET /held-refunds", list_held_refunds)
 }
 
 pub data StreamStatus is Json {
@@ -44,16 +48,62 @@ pub fn of_all_streams(streams: Streams) -> List<StreamStatus> {
   streams.regions.all().keys().map(region => of_stream(streams, region))
 }
 
-data Status is Json { duplicates_removed: Int, regions: List<StreamStatus> }
+data Status is Json {
+  final_before: Timestamp,
+  duplicates_removed: Int,
+  held_refunds: Int,
+  notices: Int,
+  regions: List<StreamStatus>,
+}
 
 fn show_status(_: Operations, request: Request) -> Status {
   database.read(request, state => {
-    regions = of_all_streams(state.streams)
-    Status { duplicates_removed: state.ledger.duplicates_removed, regions }
+    book = state.ledger
+    Status {
+      final_before: Timestamp.of(book.final_before),
+      duplicates_removed: book.duplicates_removed,
+      held_refunds: book.held_refunds.size(),
+      notices: book.notices.size(),
+      regions: of_all_streams(state.streams),
+    }
   })
 }
 
 // A region that restarts asks this to learn what it has to send again.
 fn show_own_stream(sender: OwnRegion, request: Request) -> StreamStatus {
   database.read(request, state => of_stream(state.streams, sender.caller.id))
+}
+
+// ## Lists
+
+type PageSize = Int where 1 <= it <= 1_000
+data Paging is http.Query { cursor: Text = "", limit: PageSize = 100 }
+
+data Notices is Json { notices: List<Notice>, next: Text? }
+
+fn list_notices(_: Operations, request: Request, paging: Paging) -> Notices {
+  database.read(request, state => {
+    newest_first = state.ledger.notices.all().reversed()
+    page = newest_first.page(paging.cursor, paging.limit, (_, notice) => some(copy notice))
+    Notices { notices: page.items, next: page.next }
+  })
+}
+
+data HeldRefund { refund_id: Text, order_id: Text, amount: Int, at: Timestamp, event: Reference }
+data HeldRefunds is Json { refunds: List<HeldRefund>, next: Text? }
+
+fn list_held_refunds(_: Operations, request: Request, paging: Paging) -> HeldRefunds {
+  database.read(request, state => {
+    page = state.ledger.held_refunds.all().page(paging.cursor, paging.limit, (refund_id, held) => {
+      HeldRefund {
+        refund_id,
+        order_id: held.order_id,
+        amount: held.amount,
+        at: Timestamp.of(held.at),
+        event: held.source,
+      }
+    })
+
+    HeldRefunds { refunds: page.items, next: page.next }
+  })
 }

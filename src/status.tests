@@ -1,5 +1,5 @@
 import server/scenarios
-import ./samples { marker, needing, order }
+import ./samples { marker, needing, order, refund }
 import ./scenes { client, post, with_server }
 
 with scenarios
@@ -17,5 +17,38 @@ test "the status shows the consistent point, and what holds up each region" {
         + `"held_up_by":{"type":"hole","first":2,"last":3}}`
     expect reply.json_at("regions.1.held_up_by")
       == `{"type":"dependency","sequence":1,"depends_on":{"region":"eu","sequence":3}}`
+  })
+}
+
+test "operations are told of a late order and of a replay that differs, newest first" {
+  with_server(() => {
+    _ = post("eu", 1, [order("01:10", "a", 500), marker("02:00")])
+    _ = post("us", 1, [order("01:10", "a", 500), order("01:10", "a", 700), marker("02:00")])
+    _ = post("us", 4, [order("01:20", "late", 30)])
+
+    newest = client("operations").get("/notices?limit=1")
+    expect newest.text_at("notices.0.id") == "late"
+    expect newest.json_at("notices.0.problem") == `{"type":"moved","period":"2027-03-01T02:00:00Z"}`
+    expect client("operations").get("/notices?cursor={newest.text_at("next")}").json_at("notices")
+      == `[{"id":"a","event":{"region":"us","sequence":2},`
+        + `"problem":{"type":"conflict","first_copy":{"region":"eu","sequence":1}}}]`
+  })
+}
+
+test "operations see a refund for as long as it's held" {
+  with_server(() => {
+    _ = post("eu", 1, [refund("01:20", "r", "a", 200), refund("01:20", "r", "b", 200)])
+    expect client("operations").get("/held-refunds").text_at("refunds.0.order_id") == "a"
+    expect client("operations").get("/notices").text_at("notices.0.problem.type") == "conflict"
+    expect client("operations").get("/status").int_at("held_refunds") == 1
+
+    _ = post("us", 1, [order("01:10", "a", 500)])
+    expect client("operations").get("/held-refunds").json_at("refunds") == "[]"
+  })
+}
+
+test "nobody else sees the notices or the held refunds" {
+  with_server(() => {
+    expect client(each("finance", "eu")).get(each("/notices", "/held-refunds")).status() == 403
   })
 }
