@@ -14,6 +14,9 @@ import ./streams { Refusal }
 pub fn add_routes(edit router: http.Router<Text>) {
   // allow(mass-assignment): an event is stored exactly as its region sent it
   router.write("POST /regions/:region/events", post_events)
+
+  // allow(mass-assignment): so is a corrected one
+  router.write("PUT /regions/:region/events/:sequence", correct_event)
 }
 
 data NumberedEvent { sequence: Sequence, event: Flat<Event> }
@@ -41,10 +44,28 @@ fn post_events(sender: OwnRegion, request: Request, batch: Batch) -> Response {
   })
 }
 
+fn correct_event(
+  sender: OwnRegion,
+  request: Request,
+  sequence: Sequence,
+  event: Event,
+) -> Response {
+  database.write(request, sender.caller, (state, tx) => {
+    state.streams.correct(tx.user_id, sequence, event, tx.now) catch refusal {
+      fail to_error(refusal)
+    }
+
+    merging.advance(edit state)
+    http.json_of(200, status.of_stream(state.streams, tx.user_id))
+  })
+}
+
 fn to_error(refusal: Refusal) -> error.Error {
   Refusal { sequence, reason } = refusal
   match reason {
     :sequence_reused => error.conflict("another event has the number {sequence}", code: "{reason}")
+    :no_such_event => error.new(404, "event {sequence} hasn't arrived", code: "{reason}")
+    :already_merged => error.conflict("event {sequence} is already merged", code: "{reason}")
     :time_before_1970 => error.new(422, "event {sequence} is dated before 1970", code: "{reason}")
     :time_in_future => error.new(422, "event {sequence} is dated in the future", code: "{reason}")
     :depends_on_unknown_region =>

@@ -1,3 +1,4 @@
+import json
 import server/scenarios { Reply, power_loss, start }
 import ./samples { marker, needing, order }
 import ./scenes { client, post, with_server }
@@ -77,5 +78,26 @@ test "one impossible event refuses its whole batch" {
     }
 
     expect post("eu", 1, [marker("09:05"), needing("eu", 1, marker("09:05"))]).int_at("stored") == 2
+  })
+}
+
+fn correct(sender: Str, sequence: Int, clock: Str) -> Reply {
+  client(sender).put("/regions/eu/events/{sequence}", json.encode(marker(clock)))
+}
+
+test "a region can correct an event until it's merged" {
+  with_server(() => {
+    _ = post("eu", 1, [needing("us", 1, marker("01:00"))])
+    stuck = post("us", 1, [needing("eu", 1, marker("01:00"))])
+    expect stuck.text_at("stream.held_up_by.type") == "circular_dependency"
+
+    expect correct("us", 1, "01:00").status() == 403
+    expect correct("eu", 2, "01:00").status() == 404
+    expect correct("eu", 1, "23:00").status() == 422
+
+    // The second time is a retry, which comes after the event was merged.
+    for _ in 0..2 { expect correct("eu", 1, "01:00").int_at("merged") == 1 }
+    expect client("us").get("/regions/us").int_at("merged") == 1
+    expect correct("eu", 1, "02:00").text_at("error") == "already_merged"
   })
 }

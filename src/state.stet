@@ -28,8 +28,11 @@ fn stream_rules(before: Streams, after: Streams, edit tx: Tx) {
   regions_stay = after.regions.all_changes(before.regions, (_, _, stream) => stream is not none)
   tx.guard_rule("no region is forgotten", regions_stay)
 
-  events_stay = after.events.all_old_rows(before.events, _ => false)
-  tx.guard_rule("a stored event never changes", events_stay)
+  events_stay = after.events.all_changes(before.events, ((region, sequence), was, event) => {
+    was is none or (event is not none and sequence > (before.regions.get(region)?.merged else 0))
+  })
+
+  tx.guard_rule("no event is removed, and a merged one never changes", events_stay)
 
   only_own_events =
     after.events.all_changes(before.events, ((region, _), _, _) => region == tx.user_id)

@@ -29,6 +29,8 @@ pub Streams is store.Tables
 
 pub type Reason =
   | sequence_reused
+  | no_such_event
+  | already_merged
   | time_before_1970
   | time_in_future
   | depends_on_unknown_region
@@ -66,6 +68,17 @@ pub fn Streams.receive(
   @events.insert((region, sequence), event)
   @record_arrival(region, sequence)
   true
+}
+
+// Replaces an event that hasn't been merged. Without this, one wrong dependency would keep every
+// later period open for good.
+pub fn Streams.correct(edit self, region: Str, sequence: Sequence, event: Event, now: Moment) {
+  stored = @events.get((region, sequence)) else fail Refusal { sequence, reason: :no_such_event }
+  if stored == event { return }
+
+  if sequence <= @stream(region).merged { fail Refusal { sequence, reason: :already_merged } }
+  if @fault_in(region, sequence, event, now) is some(reason) { fail Refusal { sequence, reason } }
+  @events.put((region, sequence), event)
 }
 
 fn Streams.fault_in(self, region: Str, sequence: Sequence, event: Event, now: Moment) -> Reason? {
