@@ -25,8 +25,9 @@ pub data Order { order_id: Id, amount: Amount, currency: Currency }
 // A refund is in the currency of its order.
 pub data Refund { refund_id: Id, order_id: Id, amount: Amount }
 
-// A marker promises that no later event of its stream has an earlier time.
-pub type Body = order(Order) | refund(Refund) | marker
+// A marker promises that no later event of its stream has an earlier time. A retirement is a marker
+// that also promises no more orders or refunds at all.
+pub type Body = order(Order) | refund(Refund) | marker | retirement
 pub Body is Json { tag = :member("type") }
 
 pub data Reference is Json { region: Text, sequence: Sequence }

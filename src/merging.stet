@@ -33,7 +33,7 @@ fn step(edit state: State) -> Bool {
   match event.body.value {
     :order(order) => state.ledger.add_order(source, event.at, order)
     :refund(refund) => state.ledger.add_refund(source, event.at, refund)
-    :marker => state.ledger.finalize(state.streams.all_vouched_before())
+    :marker | :retirement => state.ledger.finalize(state.streams.all_vouched_before())
   }
 
   true

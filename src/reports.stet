@@ -66,8 +66,12 @@ data ProvisionalReport is Json { report: Flat<Report>, waiting_for: List<StreamS
 fn show_provisional(_: Operations, request: Request, range: Range) -> ProvisionalReport {
   database.read(request, state => {
     figures = report(state.ledger, range)
-    waiting_for = status.of_all_streams(state.streams)
-      .filter(stream => not figures.is_final and stream.vouched_before.moment() < range.to)
+    waiting_for = if figures.is_final {
+      List<StreamStatus>()
+    } else {
+      status.of_streams_behind(state.streams, range.to)
+    }
+
     ProvisionalReport { report: Flat(figures), waiting_for }
   })
 }

@@ -1,5 +1,5 @@
 import server/scenarios { power_loss, start }
-import ./samples { marker, needing, order, refund }
+import ./samples { marker, needing, order, refund, retirement }
 import ./scenes { client, final, post, provisional, range, token_list, with_server }
 
 with scenarios
@@ -125,5 +125,29 @@ test "a refund with no order is in no total, and doesn't keep its period open" {
     expect final("01:00", "02:00").json_at("totals") == "[]"
     expect provisional("02:00", "03:00").json_at("totals")
       == `[{"currency":"USD","orders":1,"sales":500,"refunds":1,"refunded":200,"net":300}]`
+  })
+}
+
+test "a region that retires with no holes holds up nothing, until its next marker" {
+  with_server(() => {
+    _ = post("eu", 1, [marker("03:00")])
+    _ = post("us", 2, [retirement("01:30")])
+    expect final("01:00", "02:00").status() == 409
+
+    _ = post("us", 1, [order("01:10", "a", 500)])
+    expect final("01:00", "03:00").int_at("totals.0.sales") == 500
+    expect provisional("03:00", "04:00").int_at("waiting_for.size") == 1
+
+    _ = post("us", 3, [marker("03:30")])
+    _ = post("eu", 2, [marker("05:00")])
+    expect final("03:00", "04:00").status() == 409
+  })
+}
+
+test "the future stays open when every region has retired" {
+  with_server(() => {
+    _ = post("eu", 1, [retirement("03:00")])
+    _ = post("us", 1, [retirement("01:30")])
+    expect client("finance").get("/finality").text_at("final_before") == "2027-03-01T03:00:00Z"
   })
 }

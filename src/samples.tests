@@ -20,6 +20,8 @@ pub fn refund(clock: Str, refund_id: Str, order_id: Str, amount: Amount) -> Even
 
 pub fn marker(clock: Str) -> Event { event(clock, :marker) }
 
+pub fn retirement(clock: Str) -> Event { event(clock, :retirement) }
+
 pub fn needing(region: Str, sequence: Sequence, take dependent: Event) -> Event {
   dependent.depends_on.push(Reference { region, sequence })
   dependent

@@ -88,6 +88,8 @@ fn finality_rules(before: Ledger, after: Ledger, streams: Streams, edit tx: Tx) 
   tx.guard_rule("a final period's totals never change", only_open_totals)
 
   all_vouched = after.final_before == before.final_before
-    or streams.regions.all().values().all(stream => stream.vouched_before >= after.final_before)
+    or streams.regions.all()
+      .values()
+      .all(stream => stream.is_retired or stream.vouched_before >= after.final_before)
   tx.guard_rule("a period is final only when every region has vouched for it", all_vouched)
 }

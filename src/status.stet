@@ -26,7 +26,8 @@ pub data StreamStatus is Json {
   missing: Int,
   holes: List<Hole>,
   vouched_before: Timestamp,
-  held_up_by: Holdup,
+  is_retired: Bool,
+  held_up_by: Holdup?,
 }
 
 pub fn of_stream(streams: Streams, region: Str) -> StreamStatus {
@@ -40,11 +41,19 @@ pub fn of_stream(streams: Streams, region: Str) -> StreamStatus {
     missing,
     holes: streams.holes_from(region, 1, max_holes_shown),
     vouched_before: Timestamp.of(stream.vouched_before),
+    is_retired: stream.is_retired,
     held_up_by: streams.holdup(region),
   }
 }
 
-pub fn of_all_streams(streams: Streams) -> List<StreamStatus> {
+// Returns the regions that have yet to vouch for all that came before `end`.
+pub fn of_streams_behind(streams: Streams, end: Moment) -> List<StreamStatus> {
+  regions = streams.regions.all().keys()
+  behind = regions.filter(region => not streams.stream(region).vouches_before(end))
+  behind.map(region => of_stream(streams, region))
+}
+
+fn of_all_streams(streams: Streams) -> List<StreamStatus> {
   streams.regions.all().keys().map(region => of_stream(streams, region))
 }
 

@@ -14,7 +14,7 @@ test "the status shows the consistent point, and what holds up each region" {
     expect reply.json_at("regions.0")
       == `{"region":"eu","highest":4,"merged":1,"waiting":1,"missing":2,`
         + `"holes":[{"first":2,"last":3}],"vouched_before":"2027-03-01T01:00:00Z",`
-        + `"held_up_by":{"type":"hole","first":2,"last":3}}`
+        + `"is_retired":false,"held_up_by":{"type":"hole","first":2,"last":3}}`
     expect reply.json_at("regions.1.held_up_by")
       == `{"type":"dependency","sequence":1,"depends_on":{"region":"eu","sequence":3}}`
   })

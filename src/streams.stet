@@ -13,6 +13,17 @@ pub data Stream {
   highest: Position = 0,  // the highest number that has arrived
   merged: Position = 0,
   vouched_before: Moment = Moment.epoch(),  // the latest time of any merged marker
+  is_retired: Bool = false,                 // A retired region vouches for every period.
+}
+
+pub fn Stream.vouches_before(self, time: Moment) -> Bool { @is_retired or time <= @vouched_before }
+
+fn Stream.merge(edit self, event: Event) {
+  @merged += 1
+  if event.body.value is :marker | :retirement {
+    @vouched_before = max(@vouched_before, event.at)
+    @is_retired = event.body.value is :retirement
+  }
 }
 
 // A run of numbers that haven't arrived, though a later one has.
@@ -148,8 +159,7 @@ fn Streams.merge_next_of(edit self, region: Str) -> (Reference, Event)? {
   event = try @events.get((region, sequence))
   if @unmet_dependency(event) is not none { return none }
 
-  stream.merged = sequence
-  if event.body.value is :marker { stream.vouched_before = max(stream.vouched_before, event.at) }
+  stream.merge(event)
   @regions.put(region, stream)
   (Reference { region, sequence }, event)
 }
@@ -158,9 +168,14 @@ fn Streams.unmet_dependency(self, event: Event) -> Reference? {
   event.depends_on.first_where(needed => @stream(needed.region).merged < needed.sequence)
 }
 
-// Returns the time before which every region has vouched for its stream.
+// Returns the time before which every region has vouched for its stream. If all have retired,
+// it's when the last one did, which leaves later periods open for a new region.
 pub fn Streams.all_vouched_before(self) -> Moment {
-  @regions.all().values().map(stream => stream.vouched_before).min() else Moment.epoch()
+  all = @regions.all().values()
+  slowest = all.filter(stream => not stream.is_retired).min_by(stream => stream.vouched_before)
+  if slowest is some(stream) { return stream.vouched_before }
+
+  all.map(stream => stream.vouched_before).max() else Moment.epoch()
 }
 
 // ## Holdups
@@ -177,9 +192,12 @@ pub type Holdup =
 
 pub Holdup is Json { tag = :member("type") }
 
-pub fn Streams.holdup(self, region: Str) -> Holdup {
+// Returns none for a retired region that has nothing left to merge.
+pub fn Streams.holdup(self, region: Str) -> Holdup? {
   stream = @stream(region)
-  if stream.merged == stream.highest { return :marker }
+  if stream.merged == stream.highest {
+    return if stream.is_retired { none } else { :marker }
+  }
 
   sequence = stream.merged + 1
   if not @events.has((region, sequence)) { return :hole(@hole_at(region, sequence)) }
