@@ -1,0 +1,123 @@
+#!/usr/bin/env python3
+"""Runs the built server on the largest batches and reports, and kills it during a long merge."""
+import json
+import os
+import subprocess
+import time
+import urllib.error
+import urllib.request
+from concurrent.futures import ThreadPoolExecutor
+from datetime import datetime, timedelta
+
+LINES = 100_000  # the most that a report has
+CURRENCIES = [letter * 3 for letter in "ABCDEFGHIJ"]
+HOURS = LINES // len(CURRENCIES)
+MAX_AMOUNT = 10**12
+REFUNDS = 5_000  # more than one change releases
+
+
+def token(name):
+    return f"{name}-0123456789abcdef"
+
+
+def call(name, path, body=None):
+    data = body and json.dumps(body, separators=(",", ":")).encode()
+    headers = {"authorization": f"Bearer {token(name)}", "content-type": "application/json"}
+    request = urllib.request.Request(os.environ["URL"] + path, data, headers)
+    try:
+        with urllib.request.urlopen(request, timeout=60) as reply:
+            return reply.status, json.load(reply)
+    except urllib.error.HTTPError as reply:
+        return reply.code, json.load(reply)
+
+
+def wait_until(condition):
+    deadline = time.monotonic() + 120
+    while not condition():
+        assert time.monotonic() < deadline, "timed out"
+        time.sleep(0.1)
+
+
+def is_up():
+    try:
+        return call("finance", "/finality")[0] == 200
+    except OSError:
+        return False
+
+
+def start():
+    tokens = {
+        "REGION_TOKENS": f"eu:{token('eu')},us:{token('us')}",
+        "OPERATIONS_TOKENS": f"operations:{token('operations')}",
+        "FINANCE_TOKENS": f"finance:{token('finance')}",
+    }
+    return subprocess.Popen([os.environ["PROGRAM"]], env=os.environ | tokens)
+
+
+def hour(number):
+    return (datetime(2020, 1, 1) + timedelta(hours=number)).isoformat() + "Z"
+
+
+def long_id(number):
+    return str(number).zfill(200)
+
+
+def order(number):
+    period, currency = divmod(number, len(CURRENCIES))
+    return {"type": "order", "at": hour(period), "order_id": long_id(number),
+            "amount": MAX_AMOUNT, "currency": CURRENCIES[currency]}
+
+
+def refund(number):
+    return {"type": "refund", "at": hour(0), "refund_id": long_id(number),
+            "order_id": long_id(0), "amount": 1}
+
+
+def post(region, first, events):
+    numbered = [event | {"sequence": first + i} for i, event in enumerate(events)]
+    for at in range(0, len(numbered), 1_000):
+        batch = {"events": numbered[at:at + 1_000]}
+        status, reply = call(region, f"/regions/{region}/events", batch)
+        assert status == 200, reply
+    return reply
+
+
+def final(hours):
+    return call("finance", f"/totals/final?from={hour(0)}&to={hour(hours)}")
+
+
+server = start()
+try:
+    wait_until(is_up)
+
+    # Both regions send the same events at once, behind a hole at number 1.
+    first_marker = {"type": "marker", "at": hour(0)}
+    last_marker = {"type": "marker", "at": hour(HOURS + 1)}
+    events = [*map(refund, range(REFUNDS)), *map(order, range(LINES + 1)), last_marker]
+    with ThreadPoolExecutor() as pool:
+        list(pool.map(lambda region: post(region, 2, events), ["eu", "us"]))
+    for region in ["eu", "us"]:
+        assert post(region, 1, [first_marker])["stream"]["held_up_by"] == {"type": "backlog"}
+
+    server.kill()
+    server.wait()
+    server = start()
+    wait_until(is_up)
+    wait_until(lambda: call("finance", "/finality")[1]["final_before"] == hour(HOURS + 1))
+
+    status, report = final(HOURS)
+    assert status == 200 and len(report["periods"]) == HOURS, status
+    assert [line["sales"] for line in report["totals"]] == [HOURS * MAX_AMOUNT] * len(CURRENCIES)
+    assert report["totals"][0]["refunded"] == REFUNDS
+    assert final(HOURS + 1)[1]["error"] == "range_too_large"
+
+    # This body is just under 2 MB.
+    needs = [{"region": "us", "sequence": number} for number in range(1, 101)]
+    reply = post("eu", len(events) + 2, [last_marker | {"depends_on": needs}] * 640)
+    assert reply["stream"]["waiting"] == 0, reply
+
+    reply = post("us", 2**53 - 1, [last_marker])
+    assert reply["stream"]["holes"] == [{"first": len(events) + 2, "last": 2**53 - 2}], reply
+finally:
+    server.kill()
+    server.wait()
