@@ -128,7 +128,7 @@ test "a refund with no order is in no total, and doesn't keep its period open" {
   })
 }
 
-test "a region that retires with no holes holds up nothing, until its next marker" {
+test "a region that retires with no holes holds up nothing" {
   with_server(() => {
     _ = post("eu", 1, [marker("03:00")])
     _ = post("us", 2, [retirement("01:30")])
@@ -137,10 +137,6 @@ test "a region that retires with no holes holds up nothing, until its next marke
     _ = post("us", 1, [order("01:10", "a", 500)])
     expect final("01:00", "03:00").int_at("totals.0.sales") == 500
     expect provisional("03:00", "04:00").int_at("waiting_for.size") == 1
-
-    _ = post("us", 3, [marker("03:30")])
-    _ = post("eu", 2, [marker("05:00")])
-    expect final("03:00", "04:00").status() == 409
   })
 }
 
@@ -149,5 +145,14 @@ test "the future stays open when every region has retired" {
     _ = post("eu", 1, [retirement("03:00")])
     _ = post("us", 1, [retirement("01:30")])
     expect client("finance").get("/finality").text_at("final_before") == "2027-03-01T03:00:00Z"
+  })
+}
+
+test "a marker doesn't take back a retirement" {
+  with_server(() => {
+    _ = post("eu", 1, [marker("03:00")])
+    expect post("us", 1, [retirement("01:30"), marker("01:40")]).status() == 200
+    _ = post("eu", 2, [marker("04:00")])
+    expect final("01:00", "04:00").status() == 200
   })
 }

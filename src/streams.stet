@@ -20,10 +20,9 @@ pub fn Stream.vouches_before(self, time: Moment) -> Bool { @is_retired or time <
 
 fn Stream.merge(edit self, event: Event) {
   @merged += 1
-  if event.body.value is :marker | :retirement {
-    @vouched_before = max(@vouched_before, event.at)
-    @is_retired = event.body.value is :retirement
-  }
+  if event.body.value is :marker | :retirement { @vouched_before = max(@vouched_before, event.at) }
+
+  if event.body.value is :retirement { @is_retired = true }
 }
 
 // A run of numbers that haven't arrived, though a later one has.
