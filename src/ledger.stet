@@ -78,6 +78,9 @@ pub fn Ledger.finalize(edit self, time: Moment) {
 // ## Orders and refunds
 
 pub fn Ledger.add_order(edit self, source: Reference, at: Moment, order: Order) {
+  claim @orders.row(order.order_id) is not none
+  claim @follows(old self)
+
   Order { order_id, amount, currency } = order
   if @orders.get(order_id) is some(first) {
     is_same = first.at == at and first.amount == amount and first.currency == currency
@@ -91,6 +94,8 @@ pub fn Ledger.add_order(edit self, source: Reference, at: Moment, order: Order) 
 }
 
 pub fn Ledger.add_refund(edit self, source: Reference, at: Moment, refund: Refund) {
+  claim @follows(old self)
+
   Refund { refund_id, order_id, amount } = refund
   if (@refunds.get(refund_id)?.refund else @held_refunds.get(refund_id)) is some(first) {
     is_same = first.at == at and first.amount == amount and first.order_id == order_id
@@ -108,6 +113,8 @@ pub fn Ledger.add_refund(edit self, source: Reference, at: Moment, refund: Refun
 // Counts one refund that was held for the latest order, or returns false if none is left. Call it
 // until then before adding anything else.
 pub fn Ledger.release_refund(edit self) -> Bool {
+  claim @follows(old self)
+
   order_id = @releasing else return false
   (refund_id, refund) = @held_refund_of(order_id) else {
     @releasing = none
@@ -137,11 +144,22 @@ fn Ledger.count_refund(edit self, refund_id: Str, refund: MergedRefund) {
 
 // Adds `part` to the first period from `earliest` that is open and has room, and returns it.
 fn Ledger.book(edit self, earliest: Moment, currency: Str, part: Total) -> Moment {
-  var period = max(earliest, @final_before)
-  while @total(period, currency).plus(part) is none { period += periods.length }
-
+  period = @first_with_room(max(earliest, @final_before), currency, part)
   sum = @total(period, currency).plus(part) else panic("this period has room")
   @totals.put((period, currency), sum)
+  period
+}
+
+fn Ledger.first_with_room(self, earliest: Moment, currency: Str, part: Total) -> Moment {
+  claim result >= earliest
+
+  var period = earliest
+  while @total(period, currency).plus(part) is none {
+    invariant period >= earliest
+
+    period += periods.length
+  }
+
   period
 }
 
@@ -171,3 +189,48 @@ fn Ledger.note_if_moved(edit self, id: Str, event: Reference, at: Moment, period
 }
 
 fn Ledger.note(edit self, take notice: Notice) { @notices.insert(@notices.size(), notice) }
+
+// ## What the proofs say of the ledger
+
+pub spec fn Ledger.follows(self, earlier: Ledger) -> Bool {
+  @has_final_totals_of(earlier) and @adds_up_since(earlier) and @only_adds_rows_to(earlier)
+}
+
+spec fn Ledger.has_final_totals_of(self, earlier: Ledger) -> Bool {
+  @final_before >= earlier.final_before and every key: (Moment, Text) {
+    if key.0 < earlier.final_before { @totals.row(key) == earlier.totals.row(key) }
+  }
+}
+
+// Each total has moved by as much as the orders and refunds of its period and currency.
+pub spec fn Ledger.adds_up_since(self, earlier: Ledger) -> Bool {
+  every key: (Moment, Text) {
+    total = @totals.row(key) else Total {}
+    was = earlier.totals.row(key) else Total {}
+    sold = @orders.sum_change(earlier.orders, order => {
+      if (order.period, order.currency) == key { order.amount } else { 0 }
+    })
+
+    refunded = @refunds.sum_change(earlier.refunds, counted => {
+      if (counted.period, counted.currency) == key { counted.refund.amount } else { 0 }
+    })
+
+    sold == total.sales - was.sales and refunded == total.refunded - was.refunded
+  }
+}
+
+// Every order and refund is as it was, and each new refund has its order.
+spec fn Ledger.only_adds_rows_to(self, earlier: Ledger) -> Bool {
+  every id: Text {
+    keeps_order = earlier.orders.row(id) is none or @orders.row(id) == earlier.orders.row(id)
+    is_new_refund = earlier.refunds.row(id) is none
+      and @refunds.row(id) is some(counted)
+      and @has_order_of(counted)
+    keeps_order and (is_new_refund or @refunds.row(id) == earlier.refunds.row(id))
+  }
+}
+
+spec fn Ledger.has_order_of(self, counted: CountedRefund) -> Bool {
+  order = @orders.row(counted.refund.order_id) else return false
+  order.period <= counted.period and order.currency == counted.currency
+}

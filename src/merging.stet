@@ -8,7 +8,11 @@ import ./state { State, database }
 const steps_per_change = 2_000
 
 pub fn advance(edit state: State, max_steps: Int = steps_per_change) {
+  claim follows(state, old state)
+
   for _ in 0..max_steps {
+    invariant follows(state, old state)
+
     state.has_backlog = step(edit state)
     if not state.has_backlog { return }
   }
@@ -27,6 +31,8 @@ pub fn clear_backlog() {
 
 // Returns false if there was nothing to do.
 fn step(edit state: State) -> Bool {
+  claim follows(state, old state)
+
   if state.ledger.release_refund() { return true }
 
   (source, event) = state.streams.merge_next() else return false
@@ -37,4 +43,12 @@ fn step(edit state: State) -> Bool {
   }
 
   true
+}
+
+// What any number of steps leave true, which `State.rules` is proved from.
+spec fn follows(state: State, earlier: State) -> Bool {
+  end = state.ledger.final_before
+  state.streams.follows(earlier.streams)
+    and state.ledger.follows(earlier.ledger)
+    and (end == earlier.ledger.final_before or state.streams.all_vouch_before(end))
 }

@@ -15,35 +15,67 @@ pub State is store.Tables
 pub const database = saved_state.Database<State>.new()
 
 pub State is saved_state.Stored {
+  // Each rule is proved for every change that the program can make, and is also tested before a
+  // change is saved.
   fn rules(before: State, after: State, edit tx: Tx) {
     State { streams, ledger, has_backlog: _ } = after
-    stream_rules(before.streams, streams, edit tx)
-    order_rules(before.ledger, ledger, edit tx)
-    refund_rules(before.ledger, ledger, edit tx)
-    finality_rules(before.ledger, ledger, streams, edit tx)
+
+    kept_history =
+      tx.keeps_rule("no region or event is lost", keeps_history(before.streams, streams))
+    proved require kept_history
+
+    kept_ownership = tx.keeps_rule(
+      "a region writes only its own events",
+      writes_only(tx.user_id, before.streams, streams),
+    )
+    proved require kept_ownership
+
+    kept_once = tx.keeps_rule("nothing counts twice", counts_once(before.ledger, ledger))
+    proved require kept_once
+
+    tx.guard_rule("totals are the sums of what's counted", totals_add_up(before.ledger, ledger))
+    if not tx.skips_proof {
+      proved require ledger.adds_up_since(before.ledger)
+    }
+
+    kept_pairs =
+      tx.keeps_rule("a refund needs its order", refunds_have_orders(before.ledger, ledger))
+    proved require kept_pairs
+
+    kept_final =
+      tx.keeps_rule("final totals never change", keeps_final_totals(before.ledger, ledger))
+    proved require kept_final
+
+    kept_vouching =
+      tx.keeps_rule("every region has to vouch", finalizes_only_vouched(before, after))
+    proved require kept_vouching
   }
 }
 
-fn stream_rules(before: Streams, after: Streams, edit tx: Tx) {
-  regions_stay = after.regions.all_changes(before.regions, (_, _, stream) => stream is not none)
-  tx.guard_rule("no region is forgotten", regions_stay)
+// An event that isn't merged yet may be corrected, but none is removed.
+inline fn keeps_history(before: Streams, after: Streams) -> Bool {
+  regions_stay = after.regions.all_changes(before.regions, (_, was, stream) => {
+    stream is some(current) and current.merged >= (was?.merged else 0)
+  })
 
   events_stay = after.events.all_changes(before.events, ((region, sequence), was, event) => {
     was is none or (event is not none and sequence > (before.regions.get(region)?.merged else 0))
   })
 
-  tx.guard_rule("no event is removed, and a merged one never changes", events_stay)
-
-  only_own_events =
-    after.events.all_changes(before.events, ((region, _), _, _) => region == tx.user_id)
-  tx.guard_rule("a region writes only its own events", only_own_events)
+  regions_stay and events_stay
 }
 
-// An order's id is its row's key, so these two mean that it counts once.
-fn order_rules(before: Ledger, after: Ledger, edit tx: Tx) {
-  orders_stay = after.orders.all_old_rows(before.orders, _ => false)
-  tx.guard_rule("a counted order never changes", orders_stay)
+inline fn writes_only(sender: Str, before: Streams, after: Streams) -> Bool {
+  after.events.all_changes(before.events, ((region, _), _, _) => region == sender)
+}
 
+// An order's or a refund's id is the key of a row that never changes.
+inline fn counts_once(before: Ledger, after: Ledger) -> Bool {
+  after.orders.all_old_rows(before.orders, _ => false)
+    and after.refunds.all_old_rows(before.refunds, _ => false)
+}
+
+inline fn totals_add_up(before: Ledger, after: Ledger) -> Bool {
   sales_add_up = after.orders.totals_match(
     before.orders,
     key: order => (order.period, order.currency),
@@ -52,13 +84,6 @@ fn order_rules(before: Ledger, after: Ledger, edit tx: Tx) {
     totals_before: before.totals,
     total: total => total.sales,
   )
-  tx.guard_rule("a period's sales are the sum of its orders", sales_add_up)
-}
-
-fn refund_rules(before: Ledger, after: Ledger, edit tx: Tx) {
-  refunds_stay = after.refunds.all_old_rows(before.refunds, _ => false)
-  tx.guard_rule("a counted refund never changes", refunds_stay)
-
   refunds_add_up = after.refunds.totals_match(
     before.refunds,
     key: counted => (counted.period, counted.currency),
@@ -67,29 +92,28 @@ fn refund_rules(before: Ledger, after: Ledger, edit tx: Tx) {
     totals_before: before.totals,
     total: total => total.refunded,
   )
-  tx.guard_rule("what a period refunded is the sum of its refunds", refunds_add_up)
+  sales_add_up and refunds_add_up
+}
 
-  orders_come_first = after.refunds.all_changes(before.refunds, (_, _, row) => {
+inline fn refunds_have_orders(before: Ledger, after: Ledger) -> Bool {
+  after.refunds.all_changes(before.refunds, (_, _, row) => {
     counted = row else return true
     order = after.orders.get(counted.refund.order_id) else return false
     order.period <= counted.period and order.currency == counted.currency
   })
-
-  tx.guard_rule("no refund counts without its order", orders_come_first)
 }
 
-fn finality_rules(before: Ledger, after: Ledger, streams: Streams, edit tx: Tx) {
-  tx.guard_rule("a final period stays final", before.final_before <= after.final_before)
+inline fn keeps_final_totals(before: Ledger, after: Ledger) -> Bool {
+  before.final_before <= after.final_before
+    and after.totals.all_changes(
+      before.totals,
+      ((period, _), _, _) => period >= before.final_before,
+    )
+}
 
-  only_open_totals = after.totals.all_changes(before.totals, ((period, _), _, _) => {
-    period >= before.final_before
-  })
-
-  tx.guard_rule("a final period's totals never change", only_open_totals)
-
-  all_vouched = after.final_before == before.final_before
-    or streams.regions.all()
-      .values()
-      .all(stream => stream.is_retired or stream.vouched_before >= after.final_before)
-  tx.guard_rule("a period is final only when every region has vouched for it", all_vouched)
+inline fn finalizes_only_vouched(before: State, after: State) -> Bool {
+  end = after.ledger.final_before
+  streams = after.streams.regions.all().values()
+  end == before.ledger.final_before
+    or streams.all(stream => stream.is_retired or stream.vouched_before >= end)
 }

@@ -145,7 +145,11 @@ pub fn Streams.missing_count(self, region: Str) -> Int {
 
 // Moves the consistent point on by one event and returns it, or none if no stream can move.
 pub fn Streams.merge_next(edit self) -> (Reference, Event)? {
+  claim @follows(old self)
+
   for region in @regions.all().keys() {
+    invariant identical(self, old self)
+
     if @merge_next_of(region) is some(merged) { return merged }
   }
 
@@ -170,6 +174,8 @@ fn Streams.unmet_dependency(self, event: Event) -> Reference? {
 // Returns the time before which every region has vouched for its stream. If all have retired,
 // it's when the last one did, which leaves later periods open for a new region.
 pub fn Streams.all_vouched_before(self) -> Moment {
+  claim @all_vouch_before(result)
+
   all = @regions.all().values()
   slowest = all.filter(stream => not stream.is_retired).min_by(stream => stream.vouched_before)
   if slowest is some(stream) { return stream.vouched_before }
@@ -219,4 +225,26 @@ fn Streams.awaits_itself(self, region: Str) -> Bool {
   }
 
   false
+}
+
+// ## What the proofs say of the streams
+
+pub spec fn Streams.all_vouch_before(self, end: Moment) -> Bool {
+  every region: Text {
+    if @regions.row(region) is some(stream) { stream.is_retired or stream.vouched_before >= end }
+  }
+}
+
+// The two have the same regions, and none has gone back.
+pub spec fn Streams.follows(self, earlier: Streams) -> Bool {
+  every region: Text {
+    if earlier.regions.row(region) is some(was) {
+      @regions.row(region) is some(stream)
+        and stream.merged >= was.merged
+        and stream.vouched_before >= was.vouched_before
+        and (stream.is_retired or not was.is_retired)
+    } else {
+      @regions.row(region) is none
+    }
+  }
 }
