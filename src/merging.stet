@@ -51,4 +51,5 @@ spec fn follows(state: State, earlier: State) -> Bool {
   state.streams.follows(earlier.streams)
     and state.ledger.follows(earlier.ledger)
     and (end == earlier.ledger.final_before or state.streams.all_vouch_before(end))
+    and (state.streams.is_valid() or not earlier.streams.is_valid())
 }

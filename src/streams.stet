@@ -52,6 +52,8 @@ pub fn Streams.new() -> Streams { Streams {} }
 
 // Gives the region an empty stream, unless it has one.
 pub fn Streams.add_region(edit self, region: Str) {
+  claim if (old self).is_valid() { @is_valid() }
+
   if not @regions.has(region) { @regions.insert(region, Stream {}) }
 }
 
@@ -69,6 +71,8 @@ pub fn Streams.receive(
   event: Event,
   now: Moment,
 ) -> Bool {
+  claim if (old self).is_valid() { @is_valid() }
+
   if @events.get((region, sequence)) is some(stored) {
     if stored != event { fail Refusal { sequence, reason: :sequence_reused } }
     return false
@@ -83,6 +87,8 @@ pub fn Streams.receive(
 // Replaces an event that hasn't been merged. Without this, one wrong dependency would keep every
 // later period open for good.
 pub fn Streams.correct(edit self, region: Str, sequence: Sequence, event: Event, now: Moment) {
+  claim if (old self).is_valid() { @is_valid() }
+
   stored = @events.get((region, sequence)) else fail Refusal { sequence, reason: :no_such_event }
   if stored == event { return }
 
@@ -146,6 +152,7 @@ pub fn Streams.missing_count(self, region: Str) -> Int {
 // Moves the consistent point on by one event and returns it, or none if no stream can move.
 pub fn Streams.merge_next(edit self) -> (Reference, Event)? {
   claim @follows(old self)
+  claim if (old self).is_valid() { @is_valid() }
 
   for region in @regions.all().keys() {
     invariant identical(self, old self)
@@ -157,6 +164,8 @@ pub fn Streams.merge_next(edit self) -> (Reference, Event)? {
 }
 
 fn Streams.merge_next_of(edit self, region: Str) -> (Reference, Event)? {
+  claim if (old self).is_valid() { @is_valid() }
+
   var stream = @stream(region)
   sequence = stream.merged + 1
   event = try @events.get((region, sequence))
@@ -248,3 +257,46 @@ pub spec fn Streams.follows(self, earlier: Streams) -> Bool {
     }
   }
 }
+
+spec fn Streams.position(self, region: Text) -> Int { @regions.row(region)?.merged else 0 }
+
+// Every event within the consistent point has arrived, and all that it depends on is within it too.
+spec fn Streams.is_consistent(self) -> Bool {
+  every region: Text {
+    every sequence: Int {
+      if 1 <= sequence <= @position(region) {
+        @events.row((region, sequence)) is some(event)
+          and every needed in event.depends_on { needed.sequence <= @position(needed.region) }
+      }
+    }
+  }
+}
+
+// A region is only taken to vouch for what an event of its own says, within the consistent point.
+spec fn Streams.vouches_are_backed(self) -> Bool {
+  every region: Text {
+    if @regions.row(region) is some(stream) {
+      (stream.vouched_before == Moment.epoch() or @has_merged_marker(region, stream.vouched_before))
+        and (not stream.is_retired or @has_merged_retirement(region))
+    }
+  }
+}
+
+spec fn Streams.has_merged_marker(self, region: Text, at: Moment) -> Bool {
+  any sequence: Int {
+    1 <= sequence <= @position(region)
+      and @events.row((region, sequence)) is some(event)
+      and event.at == at
+      and event.body.value is :marker | :retirement
+  }
+}
+
+spec fn Streams.has_merged_retirement(self, region: Text) -> Bool {
+  any sequence: Int {
+    1 <= sequence <= @position(region)
+      and @events.row((region, sequence)) is some(event)
+      and event.body.value is :retirement
+  }
+}
+
+pub spec fn Streams.is_valid(self) -> Bool { @is_consistent() and @vouches_are_backed() }
