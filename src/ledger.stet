@@ -72,6 +72,9 @@ pub fn Ledger.new() -> Ledger { Ledger {} }
 
 // Makes final every period that has ended by `time`. One that's already final stays so.
 pub fn Ledger.finalize(edit self, time: Moment) {
+  claim @final_before == old @final_before
+    or (periods.is_boundary(@final_before) and @final_before <= time)
+
   @final_before = max(@final_before, periods.containing(time))
 }
 

@@ -1,4 +1,6 @@
+import server/saved_state
 import ./samples { at }
+import ./state { State }
 
 const source = Reference { region: "eu", sequence: 1 }
 
@@ -56,4 +58,40 @@ test "a refund counts in its own period, but never before its order's" {
   ledger.pay_back("03:10", "later", "a", 20)
   expect ledger.euros("01:00") == Total {}
   expect ledger.euros("02:00").refunded == 1 and ledger.euros("03:00").refunded == 20
+}
+
+// ## The store's rules
+// The routes never break these, so nothing else would notice if one were weakened.
+
+// Returns the rule that the edit breaks, in a ledger whose period at 01:00 is final.
+fn rule_broken_by(make_edit: fn(edit Ledger)) -> Text? {
+  var before = State {}
+  before.streams.add_region("eu")
+  before.ledger.sell("01:10", "a", 500)
+  before.ledger.sell("03:10", "b", 500)
+  before.ledger.finalize(at("02:00"))
+  var after = copy before, tx = saved_state.fake_tx("eu", at("09:00"))
+  make_edit(edit after.ledger)
+  saved_state.run_rules(before, after, edit tx)
+  tx.broken_rule.map(rule => "{rule.text()}")
+}
+
+test "the rules protect final periods" {
+  expect rule_broken_by(ledger => ledger.sell("01:20", "late", 1)) is none
+  expect rule_broken_by(ledger => ledger.finalize(at("03:00"))) == "every region has to vouch"
+  expect rule_broken_by(ledger => ledger.final_before = at("01:00")) == "final totals never change"
+  expect rule_broken_by(ledger => ledger.totals.put((at("01:00"), "USD"), Total {}))
+    == "final totals never change"
+}
+
+test "the rules keep an order from counting twice" {
+  expect rule_broken_by(ledger => ledger.orders.remove("a")) == "nothing counts twice"
+  expect rule_broken_by(ledger => { _ = ledger.book(at("03:00"), "EUR", Total { sales: 500 }) })
+    == "totals are the sums of what's counted"
+}
+
+test "the rules refuse a refund whose order is unknown, or in a later period" {
+  refund = MergedRefund { source, at: at("02:10"), order_id: each("unknown", "b"), amount: 0 }
+  counted = CountedRefund { refund, currency: "EUR", period: at("02:00") }
+  expect rule_broken_by(ledger => ledger.refunds.insert("r", counted)) == "a refund needs its order"
 }

@@ -85,6 +85,8 @@ fn show_final(_: FinalReader, request: Request, range: Range) -> Report {
 // Refuses a range that's only partly final, since the sum of that part could be taken for the
 // whole.
 fn final_report(book: Ledger, range: Range) -> Report {
+  claim if succeeds { result.is_final and range.to <= book.final_before }
+
   if range.to > book.final_before {
     fail error.conflict("totals are final only before {book.final_before}", code: "not_final")
   }

@@ -1,4 +1,6 @@
+import server/saved_state
 import ./samples { at, marker, needing, order }
+import ./state { State }
 
 type SmallSequence = Int where 1 <= it <= 12
 
@@ -76,4 +78,25 @@ test "regions that wait for each other are told apart from one that waits for th
   expect streams.point() == [0, 0, 0]
   expect streams.holdup(each("eu", "us")) is :circular_dependency(_)
   expect streams.holdup("asia") is :dependency(_)
+}
+
+// Returns the store's rule that "eu" breaks by the edit, once its event 1 is merged and 3 is
+// waiting.
+fn rule_broken_by(make_edit: fn(edit Streams)) -> Text? {
+  var before = State { streams: three_regions() }
+  for sequence in [1, 3] { before.streams.deliver("eu", sequence, marker("01:00")) }
+  var after = copy before, tx = saved_state.fake_tx("eu", at("09:00"))
+  make_edit(edit after.streams)
+  saved_state.run_rules(before, after, edit tx)
+  tx.broken_rule.map(rule => "{rule.text()}")
+}
+
+test "the rules protect what has arrived" {
+  lost = "no region or event is lost"
+  expect rule_broken_by(streams => streams.regions.remove("us")) == lost
+  expect rule_broken_by(streams => streams.events.remove(("eu", 3))) == lost
+  expect rule_broken_by(streams => streams.events.put(("eu", 1), marker("02:00"))) == lost
+  expect rule_broken_by(streams => streams.events.put(("eu", 3), marker("02:00"))) is none
+  expect rule_broken_by(streams => streams.events.put(("us", 1), marker("02:00")))
+    == "a region writes only its own events"
 }
