@@ -34,17 +34,17 @@ test "the server won't start if one caller has two roles" {
 test "a backlog too long for one change is merged in the background, even after a crash" {
   set_time_limit(120s)
   with_server(() => {
-    for first in [2, 1_002] {
+    for first in [2, 1_002, 2_002] {
       _ = post("eu", first, List.filled_by(1_000, i => order("01:10", "{first + i}", 1)))
     }
 
-    _ = post("eu", 2_002, [marker("02:00")])
+    _ = post("eu", 3_002, [marker("02:00")])
     _ = post("us", 1, [marker("02:00")])
     expect post("eu", 1, [order("01:10", "1", 1)]).text_at("stream.held_up_by.type") == "backlog"
     kill()
     start([])
     expect becomes_true(5s, () => final("01:00", "02:00").status() == 200)
-    expect final("01:00", "02:00").int_at("totals.0.orders") == 2_001
+    expect final("01:00", "02:00").int_at("totals.0.orders") == 3_001
   })
 }
 

@@ -7,15 +7,28 @@ import ./state { State, database }
 // change does this much, which is more than a batch adds, and leaves the rest to `clear_backlog`.
 const steps_per_change = 2_000
 
+// Takes the regions in turn, each as far as it can go, until all are stuck or the steps run out.
 pub fn advance(edit state: State, max_steps: Int = steps_per_change) {
   claim follows(state, old state)
 
-  for _ in 0..max_steps {
+  regions = state.streams.regions.all().keys()
+  var turn = 0, stuck_in_a_row = 0
+
+  // The extra steps let a change reach every region, however many there are.
+  for _ in 0..max_steps + regions.size {
     invariant follows(state, old state)
 
-    state.has_backlog = step(edit state)
-    if not state.has_backlog { return }
+    if stuck_in_a_row == regions.size { break }
+
+    if step(edit state, regions[turn]) {
+      stuck_in_a_row = 0
+    } else {
+      stuck_in_a_row += 1
+      turn = (turn + 1) % regions.size
+    }
   }
+
+  state.has_backlog = stuck_in_a_row < regions.size
 }
 
 // Runs until the server stops.
@@ -29,13 +42,13 @@ pub fn clear_backlog() {
   }
 }
 
-// Returns false if there was nothing to do.
-fn step(edit state: State) -> Bool {
+// Returns false if the region is stuck.
+fn step(edit state: State, region: Str) -> Bool {
   claim follows(state, old state)
 
   if state.ledger.release_refund() { return true }
 
-  (source, event) = state.streams.merge_next() else return false
+  (source, event) = state.streams.merge_next(region) else return false
   match event.body.value {
     :order(order) => state.ledger.add_order(source, event.at, order)
     :refund(refund) => state.ledger.add_refund(source, event.at, refund)

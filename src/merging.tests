@@ -104,7 +104,7 @@ fn new_state() -> State {
   state
 }
 
-// Takes one step at a time, as if each were the last that fit in its change.
+// Merges in the smallest changes possible, so that the work is often cut short.
 fn deliver(edit state: State, item: Sent) {
   _ = state.streams.receive(item.region, item.sequence, item.event, at("09:00"))
   advance(edit state, max_steps: 1)

@@ -149,21 +149,9 @@ pub fn Streams.missing_count(self, region: Str) -> Int {
 
 // ## Merging
 
-// Moves the consistent point on by one event and returns it, or none if no stream can move.
-pub fn Streams.merge_next(edit self) -> (Reference, Event)? {
+// Merges the region's next event and returns it, or none if that is missing or has to wait.
+pub fn Streams.merge_next(edit self, region: Str) -> (Reference, Event)? {
   claim @follows(old self)
-  claim if (old self).is_valid() { @is_valid() }
-
-  for region in @regions.all().keys() {
-    invariant identical(self, old self)
-
-    if @merge_next_of(region) is some(merged) { return merged }
-  }
-
-  none
-}
-
-fn Streams.merge_next_of(edit self, region: Str) -> (Reference, Event)? {
   claim if (old self).is_valid() { @is_valid() }
 
   var stream = @stream(region)

@@ -1,4 +1,5 @@
 import server/saved_state
+import ./merging
 import ./samples { at, marker, needing, order }
 import ./state { State }
 
@@ -33,7 +34,9 @@ fn three_regions() -> Streams {
 
 fn Streams.deliver(edit self, region: Str, sequence: Sequence, event: Event) {
   _ = @receive(region, sequence, event, at("09:00"))
-  while @merge_next() is not none {}
+  var state = State { streams: copy self }
+  merging.advance(edit state)
+  self = state.streams
 }
 
 fn Streams.point(self) -> List<Int> { @regions.all().values().map(stream => stream.merged) }

@@ -45,9 +45,9 @@ def is_up():
         return False
 
 
-def start():
+def start(more_regions=()):
     tokens = {
-        "REGION_TOKENS": f"eu:{token('eu')},us:{token('us')}",
+        "REGION_TOKENS": ",".join(f"{name}:{token(name)}" for name in ["eu", "us", *more_regions]),
         "OPERATIONS_TOKENS": f"operations:{token('operations')}",
         "FINANCE_TOKENS": f"finance:{token('finance')}",
     }
@@ -118,6 +118,19 @@ try:
 
     reply = post("us", 2**53 - 1, [last_marker])
     assert reply["stream"]["holes"] == [{"first": len(events) + 2, "last": 2**53 - 2}], reply
+
+    # Many stuck regions, each costly to check, mustn't use up another's CPU limit.
+    stuck = [f"asia-{number}" for number in range(50)]
+    server.terminate()
+    assert server.wait() == 0
+    server = start(stuck)
+    wait_until(is_up)
+    needs[-1]["sequence"] = 10**9
+    for region in stuck:
+        post(region, 1, [last_marker | {"depends_on": needs}])
+    post("us", len(events) + 3, [last_marker] * 3_000)
+    post("us", len(events) + 2, [last_marker])
+    wait_until(lambda: call("us", "/regions/us")[1]["merged"] == len(events) + 3_002)
 finally:
     server.kill()
     server.wait()
