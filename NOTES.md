@@ -3,11 +3,17 @@
 ## Open questions
 - **Which period does a refund belong to?** Its order's period may be final already, so a refund
   counts in its own period, and never in one before its order's. "Without its order" is read as
-  "before its order has been counted, in that period or an earlier one".
+  "before its order has been counted, in that period or an earlier one". So a range can have a
+  refund whose order is in an earlier range, and its net can be negative.
 - **What if a region breaks its marker's promise?** Refusing the event would leave a hole for good,
   and dropping it would lose money. So it counts in its own period if that is still open, and
-  otherwise in the first open one.
-- **How long is a period?** An hour of UTC. A day or a month is a range of them.
+  otherwise in the first open one. The same goes for an event after a retirement.
+- **Should a refund with no order keep its period open?** It doesn't, since the order may never
+  come. A region that wants the period to wait names the order's event in `depends_on`.
+- **What if a region is lost for good?** Later periods stay open, and staff have no override.
+  Whoever has its token has to fill its holes (markers will do) and post its retirement.
+- **How long is a period?** An hour of UTC. A day or a month is a range of them, except in a time
+  zone that isn't a whole number of hours from UTC.
 
 ## Rules that always hold
 1. A period is final only when every region has vouched for it, with no holes before its marker.
@@ -17,3 +23,22 @@
 5. No event counts before the earlier events of its stream and the events that it depends on.
 6. Finance never sees a figure that isn't final.
 7. An event that was acknowledged is never lost, and only its own region can write it.
+
+## Other rules
+- If copies of an order or a refund differ, the first to be merged counts.
+- Refunds aren't limited to their order's amount, and currencies are never converted.
+- A sequence number that's posted again with other contents gets 409.
+- An event gets 422 if it's dated before 1970 or over five minutes ahead of the server's clock, or
+  depends on an unknown region, on itself or on a later event of its own stream.
+- An id has 1 to 200 bytes and is compared exactly, an amount is 0 to 10^12, a currency is any three
+  capital letters, and a sequence number is below 2^53.
+- A marker that's earlier than the last takes nothing back, and nothing takes back a retirement. A
+  region that reopens needs a new name.
+- A hole after a marker doesn't hold up the periods that the marker vouches for.
+- A new region holds up every open period, and reopens none.
+- The server won't start if two of its token lists share a name or a token.
+- `vouched_before` and `final_before` start at the beginning of 1970.
+- An amount that would overflow a period's 64-bit total counts in the next period, with a notice.
+- A report leaves out empty periods. It gets 422 if it would have over 100,000 lines (one for each
+  period and currency), or a sum that overflows.
+- A stream shows its first 100 holes, and `missing` counts the numbers in all of them.
