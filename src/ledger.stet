@@ -157,11 +157,7 @@ fn Ledger.first_with_room(self, earliest: Moment, currency: Str, part: Total) ->
   claim result >= earliest
 
   var period = earliest
-  while @total(period, currency).plus(part) is none {
-    invariant period >= earliest
-
-    period += periods.length
-  }
+  while @total(period, currency).plus(part) is none { period += periods.length }
 
   period
 }
