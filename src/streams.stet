@@ -157,15 +157,15 @@ pub fn Streams.merge_next(edit self, region: Str) -> (Reference, Event)? {
   var stream = @stream(region)
   sequence = stream.merged + 1
   event = try @events.get((region, sequence))
-  if @unmet_dependency(event) is not none { return none }
+  if not event.depends_on.all(needed => @is_merged(needed)) { return none }
 
   stream.merge(event)
   @regions.put(region, stream)
   (Reference { region, sequence }, event)
 }
 
-fn Streams.unmet_dependency(self, event: Event) -> Reference? {
-  event.depends_on.first_where(needed => @stream(needed.region).merged < needed.sequence)
+fn Streams.is_merged(self, event: Reference) -> Bool {
+  event.sequence <= @stream(event.region).merged
 }
 
 // Returns the time before which every region has vouched for its stream. If all have retired,
@@ -204,24 +204,31 @@ pub fn Streams.holdup(self, region: Str) -> Holdup? {
   sequence = stream.merged + 1
   if not @events.has((region, sequence)) { return :hole(@hole_at(region, sequence)) }
 
-  dependency = Dependency { sequence, depends_on: @awaited_by(region) else return :backlog }
-  if @awaits_itself(region) { :circular_dependency(dependency) } else { :dependency(dependency) }
-}
-
-// Returns the event of another region that this one's next event is waiting for.
-fn Streams.awaited_by(self, region: Str) -> Reference? {
-  @unmet_dependency(try @events.get((region, @stream(region).merged + 1)))
-}
-
-fn Streams.awaits_itself(self, region: Str) -> Bool {
-  var waiting: Text = region
-  for _ in 0..@regions.size() {
-    awaited = @awaited_by(waiting) else return false
-    if awaited.region == region { return true }
-    waiting = awaited.region
+  if @circular_dependency(region) is some(depends_on) {
+    return :circular_dependency(Dependency { sequence, depends_on })
   }
 
-  false
+  :dependency(Dependency { sequence, depends_on: @awaited_by(region).first() else return :backlog })
+}
+
+// Returns the events of other regions that this one's next event is waiting for.
+fn Streams.awaited_by(self, region: Str) -> List<Reference> {
+  event = @events.get((region, @stream(region).merged + 1)) else return []
+  event.depends_on.filter(needed => not @is_merged(needed))
+}
+
+// Returns an event that the region is waiting for, and that is itself waiting for the region.
+fn Streams.circular_dependency(self, region: Str) -> Reference? {
+  var visited = Set<Text>()
+  for needed in @awaited_by(region) {
+    var to_visit: List<Reference> = [needed]
+    while to_visit.pop() is some(awaited) {
+      if awaited.region == region { return needed }
+      if visited.add(awaited.region) { to_visit.append(@awaited_by(awaited.region)) }
+    }
+  }
+
+  none
 }
 
 // ## What the proofs say of the streams

@@ -83,6 +83,14 @@ test "regions that wait for each other are told apart from one that waits for th
   expect streams.holdup("asia") is :dependency(_)
 }
 
+test "regions wait for each other even if one is also waiting for a third" {
+  var streams = three_regions()
+  streams.deliver("eu", 1, needing("us", 1, needing("asia", 1, marker("01:00"))))
+  streams.deliver("us", 1, needing("eu", 1, marker("01:00")))
+  expect streams.holdup("eu") is :circular_dependency(held) and held.depends_on.region == "us"
+  expect streams.holdup("us") is :circular_dependency(_)
+}
+
 // Returns the store's rule that "eu" breaks by the edit, once its event 1 is merged and 3 is
 // waiting.
 fn rule_broken_by(make_edit: fn(edit Streams)) -> Text? {

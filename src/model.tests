@@ -1,0 +1,169 @@
+// A slow, plain version of the service, written from README.md and NOTES.md. It shares the server's
+// records, and none of its code.
+import time { Timestamp }
+import ./events { Event, Order, Reference, Refund }
+import ./ledger { Conflict, CountedOrder, CountedRefund, MergedRefund, Moved, Notice, Total }
+import ./streams { Reason }
+
+pub data Model {
+  merged: Map<Text, Int> = Map(),  // by region
+  events: Map<(Text, Int), Event> = Map(),
+  orders: Map<Text, CountedOrder> = Map(),
+  refunds: Map<Text, MergedRefund> = Map(),  // whether counted or held
+  counted_refunds: Map<Text, CountedRefund> = Map(),
+  final_before: Moment = Moment.epoch(),
+  duplicates: Int = 0,
+  notices: List<Notice> = [],
+}
+
+// ## Arrivals
+
+// Returns why the event is refused, if it is.
+pub fn Model.post(edit self, region: Str, sequence: Int, event: Event) -> Reason? {
+  stored = @events.get((region, sequence)) else return @store(region, sequence, event)
+  if stored == event { none } else { :sequence_reused }
+}
+
+pub fn Model.correct(edit self, region: Str, sequence: Int, event: Event) -> Reason? {
+  stored = @events.get((region, sequence)) else return :no_such_event
+  if stored != event and sequence <= @merged[region] { return :already_merged }
+  @store(region, sequence, event)
+}
+
+fn Model.store(edit self, region: Str, sequence: Int, event: Event) -> Reason? {
+  for needed in event.depends_on {
+    if not @merged.has(needed.region) { return :depends_on_unknown_region }
+    if needed.region == region and needed.sequence >= sequence { return :depends_on_later_event }
+  }
+
+  @events[(region, sequence)] = event
+  none
+}
+
+// ## Merging
+
+pub fn Model.next_event(self, region: Str) -> Event? { @events.get((region, @merged[region] + 1)) }
+
+// Returns the unmerged events that the region's next one depends on.
+pub fn Model.awaited_by(self, region: Str) -> List<Reference> {
+  event = @next_event(region) else return []
+  event.depends_on.filter(needed => needed.sequence > @merged[needed.region])
+}
+
+pub fn Model.can_merge(self, region: Str) -> Bool {
+  @next_event(region) is not none and @awaited_by(region).is_empty()
+}
+
+// Whether `region` waits for `other`, through at most `links` dependencies.
+pub fn Model.waits_for(self, region: Str, other: Str, links: Int) -> Bool {
+  links > 0
+    and @awaited_by(region)
+      .any(needed => needed.region == other or @waits_for(needed.region, other, links - 1))
+}
+
+pub fn Model.merge_next(edit self, region: Str) {
+  event = @next_event(region) else panic("only a region that can merge is asked to")
+  @merged[region] += 1
+  source = Reference { region, sequence: @merged[region] }
+  match event.body.value {
+    :order(order) => @add_order(source, event.at, order)
+    :refund(refund) => @add_refund(source, event.at, refund)
+    :marker | :retirement => {}
+  }
+
+  for id in @refunds.keys() { @count_refund_if_due(id) }
+  @final_before = max(@final_before, hour_of(@all_vouched_before()))
+}
+
+// ## Finality
+
+fn hour_of(time: Moment) -> Moment { Moment.from_seconds(time.seconds() / 3_600 * 3_600) }
+
+fn Model.promises_of(self, region: Str) -> List<Event> {
+  merged = List.filled_by(@merged[region], i => copy @events[(region, i + 1)])
+  merged.filter(event => event.body.value is :marker | :retirement)
+}
+
+pub fn Model.is_retired(self, region: Str) -> Bool {
+  @promises_of(region).any(event => event.body.value is :retirement)
+}
+
+fn Model.vouched_before(self, region: Str) -> Moment {
+  @promises_of(region).map(event => event.at).max() else Moment.epoch()
+}
+
+fn Model.all_vouched_before(self) -> Moment {
+  regions = @merged.keys()
+  active = regions.filter(region => not @is_retired(region))
+  active.map(region => @vouched_before(region)).min()
+    else regions.map(region => @vouched_before(region)).max()
+    else Moment.epoch()
+}
+
+// ## Counting
+
+fn Model.add_order(edit self, source: Reference, at: Moment, order: Order) {
+  Order { order_id, amount, currency } = order
+  if @orders.get(order_id) is some(first) {
+    differs = first.at != at or first.amount != amount or first.currency != currency
+    return @drop_copy(order_id, source, first.source, differs)
+  }
+
+  period = max(hour_of(at), @final_before)
+  @orders[order_id] = CountedOrder { source, at, amount, currency, period }
+  @note_period(order_id, source, at, period)
+}
+
+fn Model.add_refund(edit self, source: Reference, at: Moment, refund: Refund) {
+  Refund { refund_id, order_id, amount } = refund
+  if @refunds.get(refund_id) is some(first) {
+    differs = first.at != at or first.amount != amount or first.order_id != order_id
+    return @drop_copy(refund_id, source, first.source, differs)
+  }
+
+  @refunds[refund_id] = MergedRefund { source, at, order_id, amount }
+}
+
+fn Model.count_refund_if_due(edit self, id: Str) {
+  if @counted_refunds.has(id) { return }
+  refund = @refunds[id]
+  order = @orders.get(refund.order_id) else return
+  period = max(max(hour_of(refund.at), order.period), @final_before)
+  @counted_refunds[id] = CountedRefund { refund, currency: order.currency, period }
+  @note_period(id, refund.source, refund.at, period)
+}
+
+fn Model.drop_copy(edit self, id: Str, event: Reference, first_copy: Reference, differs: Bool) {
+  @duplicates += 1
+  if differs {
+    @notices.push(Notice { id, event, problem: :conflict(Conflict { first_copy }) })
+  }
+}
+
+fn Model.note_period(edit self, id: Str, event: Reference, at: Moment, period: Moment) {
+  if period == hour_of(at) { return }
+  @notices.push(Notice { id, event, problem: :moved(Moved { period: Timestamp.of(period) }) })
+}
+
+pub fn Model.held_refunds(self) -> Map<Text, MergedRefund> {
+  var held = copy @refunds
+  held.retain((id, _) => not @counted_refunds.has(id))
+  held
+}
+
+pub fn Model.totals(self) -> Map<(Moment, Text), Total> {
+  var totals = Map<(Moment, Text), Total>()
+  for _, order in @orders {
+    edit total = totals.get_or_insert((order.period, order.currency), Total {})
+    total.orders += 1
+    total.sales += order.amount
+  }
+
+  for _, counted in @counted_refunds {
+    edit total = totals.get_or_insert((counted.period, counted.currency), Total {})
+    total.refunds += 1
+    total.refunded += counted.refund.amount
+  }
+
+  totals
+}

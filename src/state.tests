@@ -1,0 +1,214 @@
+// Takes the state and the model through long, untidy histories, and compares them at every change.
+import random { Rng }
+import ./events { Event, Sequence }
+import ./merging
+import ./model { Model }
+import ./samples { at, marker, needing, order, refund, retirement }
+import ./streams { Reason }
+
+// "asia" joins partway through a history, or never.
+const regions: [Str; 3] = ["asia", "eu", "us"]
+const hours = 6
+const actions_per_hour = 12
+
+// What a history can come across.
+type Situation =
+  | repeated_post
+  | correction
+  | refusal
+  | late_region
+  | retired_region
+  | circular_dependency
+  | conflicting_copy
+  | moved_event
+  | arrival_during_backlog
+  | unfinished_release
+
+type Trial {
+  rng: Rng,
+  hour: Int = 0,
+  state: State = State {},
+  model: Model = Model {},
+  seen: List<Situation> = [],
+}
+
+fn run_history(seed: u64) -> List<Situation> {
+  var trial = Trial { rng: random.new(seed) }
+  for region in ["eu", "us"] { trial.add_region(region) }
+  for hour in 1..=hours {
+    trial.hour = hour
+    for _ in 0..actions_per_hour { trial.act() }
+  }
+
+  while trial.state.has_backlog { trial.merge_some() }
+  trial.seen
+}
+
+test "the state matches the model at every change of an untidy history" (seed: u64) {
+  _ = run_history(seed)
+}
+
+test "the histories come across every situation" {
+  seen = List.filled_by(40, seed => run_history(u64(seed)))
+  for situation in Situation.all { expect seen.any(history => history.has(situation)) }
+}
+
+// ## What the regions do
+
+fn Trial.act(edit self) {
+  known = @model.merged.keys()
+  region = known[@rng.below(known.size)]
+  next = @model.merged[region] + 1
+  unused = @first_unused(region)
+  match @rng.below(20) {
+    0 => @add_region("asia")
+    1 => while @state.has_backlog { @merge_some() }
+    2 => @repeat(region, 1 + @rng.below(unused))
+    3 => @post(region, 1 + @rng.below(unused), @any_event())
+    4 => @correct(region, 1 + @rng.below(unused), @any_event())
+    5..=6 => @correct(region, next, @independent_event())
+    7..=10 => @post(region, unused + 1 + @rng.below(3), @any_event())
+    else => @post(region, unused, @any_event())
+  }
+}
+
+fn Trial.first_unused(self, region: Str) -> Int {
+  var sequence = 1
+  while @model.events.has((region, sequence)) { sequence += 1 }
+  sequence
+}
+
+// Ids are few, so that most events are copies, and many of those differ from the first.
+fn Trial.independent_event(edit self) -> Event {
+  clock = "0{max(@hour + 1 - @rng.below(4), 0)}:{["00", "59"][@rng.below(2)]}"
+  order_id = "order-{@hour + @rng.below(3)}"
+  amount = 1 + @rng.below(2)
+  match @rng.below(40) {
+    0 => retirement(clock)
+    1..=15 => marker(clock)
+    16..=25 => order(clock, order_id, 100 * amount, ["EUR", "USD"][@rng.below(2)])
+    else => refund(clock, "refund-{2 * @hour + @rng.below(4)}", order_id, amount)
+  }
+}
+
+// It may depend on events that nobody has sent yet, which is how regions come to wait for each
+// other.
+fn Trial.any_event(edit self) -> Event {
+  var event = @independent_event()
+  for _ in 0..2 {
+    if @rng.below(6) > 0 { continue }
+    other = regions[@rng.below(regions.size)]
+    event = needing(other, max((@model.merged.get(other) else 0) + @rng.below(4), 1), event)
+  }
+
+  event
+}
+
+// ## Each action, on both
+
+fn Trial.add_region(edit self, region: Str) {
+  @state.streams.add_region(region)
+  if @model.merged.has(region) { return }
+  @model.merged[region] = 0
+  @note(:late_region, @model.final_before > Moment.epoch())
+}
+
+fn Trial.post(edit self, region: Str, sequence: Sequence, event: Event) {
+  @note(:arrival_during_backlog, @model.merged.any((other, _) => @model.can_merge(other)))
+  refusal = refusal_of(() => {
+    _ = @state.streams.receive(region, sequence, event, at("09:00"))
+  })
+
+  expect refusal == @model.post(region, sequence, event)
+  @note(:refusal, refusal is not none)
+  @merge_some()
+}
+
+fn Trial.repeat(edit self, region: Str, sequence: Sequence) {
+  @post(region, sequence, @model.events.get((region, sequence)) else return)
+  @note(:repeated_post, true)
+}
+
+fn Trial.correct(edit self, region: Str, sequence: Sequence, event: Event) {
+  refusal = refusal_of(() => @state.streams.correct(region, sequence, event, at("09:00")))
+  expect refusal == @model.correct(region, sequence, event)
+  @note(:correction, refusal is none)
+  @merge_some()
+}
+
+fn refusal_of(send: fn() fails streams.Refusal) -> Reason? {
+  send() catch refusal { return refusal.reason }
+  none
+}
+
+// The change is small, so that it often leaves a backlog.
+fn Trial.merge_some(edit self) {
+  merging.advance(edit @state, max_steps: 1 + @rng.below(2))
+
+  // The model releases all of an order's refunds at once.
+  var settled = copy @state
+  while settled.ledger.release_refund() { @note(:unfinished_release, true) }
+  explained = merged_to_match(@model, settled)
+  expect explained is not none
+  @model = explained else return
+
+  for region in @model.merged.keys() { @check_holdup(region) }
+  @note(:conflicting_copy, @model.notices.any(notice => notice.problem is :conflict(_)))
+  @note(:moved_event, @model.notices.any(notice => notice.problem is :moved(_)))
+}
+
+fn Trial.note(edit self, situation: Situation, has_come_up: Bool) {
+  if has_come_up { _ = @seen.push_unique(situation) }
+}
+
+// ## Comparing them
+
+// Which copy is first depends on the order that regions are merged in, and that's the server's
+// choice. So this tries every order that reaches the state's consistent point.
+fn merged_to_match(plain: Model, state: State) -> Model? {
+  behind = plain.merged.keys()
+    .filter(region => plain.merged[region] != state.streams.stream(region).merged)
+  if behind.is_empty() and agree(plain, state) { return copy plain }
+
+  for region in behind {
+    if not plain.can_merge(region) { continue }
+    var further = copy plain
+    further.merge_next(region)
+    if merged_to_match(further, state) is some(found) { return found }
+  }
+
+  none
+}
+
+fn agree(plain: Model, state: State) -> Bool {
+  book = state.ledger
+  notices = book.notices.all().values()
+  state.streams.events.all().to_map() == plain.events
+    and book.final_before == plain.final_before
+    and book.totals.all().to_map() == plain.totals()
+    and book.orders.all().to_map() == plain.orders
+    and book.refunds.all().to_map() == plain.counted_refunds
+    and book.held_refunds.all().to_map() == plain.held_refunds()
+    and book.duplicates_removed == plain.duplicates
+    and notices.size == plain.notices.size
+    and plain.notices.all(notice => notices.has(notice))
+}
+
+fn Trial.check_holdup(edit self, region: Str) {
+  next = @model.merged[region] + 1
+  waiting = @model.events.keys().filter(key => key.0 == region and key.1 >= next).map(key => key.1)
+  is_circular = @model.waits_for(region, region, regions.size)
+  match @state.streams.holdup(region) {
+    none => expect waiting.is_empty() and @model.is_retired(region)
+    some(:marker) => expect waiting.is_empty() and not @model.is_retired(region)
+    some(:backlog) => expect @model.can_merge(region) and @state.has_backlog
+    some(:hole(hole)) => expect hole.first == next and waiting.min() == hole.last + 1
+    some(:dependency(held)) =>
+      expect @model.awaited_by(region).has(held.depends_on) and not is_circular
+    some(:circular_dependency(held)) => expect @model.awaited_by(region).has(held.depends_on)
+      and @model.waits_for(held.depends_on.region, region, regions.size)
+  }
+
+  @note(:circular_dependency, is_circular)
+  @note(:retired_region, @model.is_retired(region))
+}
