@@ -204,18 +204,36 @@ spec fn Ledger.has_final_totals_of(self, earlier: Ledger) -> Bool {
 // Each total has moved by as much as the orders and refunds of its period and currency.
 pub spec fn Ledger.adds_up_since(self, earlier: Ledger) -> Bool {
   every key: (Moment, Text) {
-    total = @totals.row(key) else Total {}
-    was = earlier.totals.row(key) else Total {}
-    sold = @orders.sum_change(earlier.orders, order => {
-      if (order.period, order.currency) == key { order.amount } else { 0 }
-    })
-
-    refunded = @refunds.sum_change(earlier.refunds, counted => {
-      if (counted.period, counted.currency) == key { counted.refund.amount } else { 0 }
-    })
-
-    sold == total.sales - was.sales and refunded == total.refunded - was.refunded
+    @orders_add_up_since(earlier, key) and @refunds_add_up_since(earlier, key)
   }
+}
+
+spec fn Ledger.total_at(self, key: (Moment, Text)) -> Total { @totals.row(key) else Total {} }
+
+spec fn Ledger.orders_add_up_since(self, earlier: Ledger, key: (Moment, Text)) -> Bool {
+  count = @orders.sum_change(earlier.orders, order => {
+    if (order.period, order.currency) == key { 1 } else { 0 }
+  })
+
+  sold = @orders.sum_change(earlier.orders, order => {
+    if (order.period, order.currency) == key { order.amount } else { 0 }
+  })
+
+  count == @total_at(key).orders - earlier.total_at(key).orders
+    and sold == @total_at(key).sales - earlier.total_at(key).sales
+}
+
+spec fn Ledger.refunds_add_up_since(self, earlier: Ledger, key: (Moment, Text)) -> Bool {
+  count = @refunds.sum_change(earlier.refunds, counted => {
+    if (counted.period, counted.currency) == key { 1 } else { 0 }
+  })
+
+  refunded = @refunds.sum_change(earlier.refunds, counted => {
+    if (counted.period, counted.currency) == key { counted.refund.amount } else { 0 }
+  })
+
+  count == @total_at(key).refunds - earlier.total_at(key).refunds
+    and refunded == @total_at(key).refunded - earlier.total_at(key).refunded
 }
 
 // Every order and refund is as it was, and each new refund has its order.
