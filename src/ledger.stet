@@ -32,12 +32,6 @@ pub data MergedRefund { source: Reference, at: Moment, order_id: Text, amount: A
 
 pub data CountedRefund { refund: MergedRefund, currency: Text, period: Moment }
 
-pub data RefundIndexes { order_id: store.Index<Text> }
-
-pub RefundIndexes is store.Indexes<Text, MergedRefund> {
-  fn add_keys(edit self, _id: Text, refund: MergedRefund) { @order_id.add(refund.order_id) }
-}
-
 pub data Conflict { first_copy: Reference }
 pub data Moved { period: Timestamp }
 
@@ -54,8 +48,10 @@ pub type Ledger {
   pub readonly orders: store.Table<Text, CountedOrder, store.OnDisk> = store.Table(),
   pub readonly refunds: store.Table<Text, CountedRefund, store.OnDisk> = store.Table(),
   // Refunds that came before their order, and are in no total.
-  pub readonly held_refunds: store.Table<Text, MergedRefund, store.OnDisk, RefundIndexes> =
-    store.Table(),
+  pub readonly held_refunds: store.Table<Text, MergedRefund, store.OnDisk> = store.Table(),
+  // Each held refund's order id and its own. This is a table because a proof can't tell that an
+  // index on disk misses no row.
+  held_by_order: store.Table<(Text, Text), (), store.OnDisk> = store.Table(),
   // The order that has just been counted, while its held refunds are released. It may have more of
   // them than fit in one change.
   releasing: Text? = none,
@@ -110,6 +106,7 @@ pub fn Ledger.add_refund(edit self, source: Reference, at: Moment, refund: Refun
     @count_refund(refund_id, merged)
   } else {
     @held_refunds.insert(refund_id, merged)
+    @held_by_order.put((order_id, refund_id), ())
   }
 }
 
@@ -119,18 +116,38 @@ pub fn Ledger.release_refund(edit self) -> Bool {
   claim @follows(old self)
 
   order_id = @releasing else return false
-  (refund_id, refund) = @held_refund_of(order_id) else {
+  refund_id = @held_refund_of(order_id) else {
     @releasing = none
     return false
   }
 
+  refund = @held_refunds.get(refund_id) else panic("only a held refund is listed under its order")
   @held_refunds.remove(refund_id)
+  @held_by_order.remove((order_id, refund_id))
   @count_refund(refund_id, refund)
   true
 }
 
-fn Ledger.held_refund_of(self, order_id: Str) -> (Text, MergedRefund)? {
-  @held_refunds.all_with_key(it => it.order_id, order_id).limit(1).to_list().first()
+fn Ledger.held_refund_of(self, order_id: Str) -> Text? {
+  claim if result is some(found) {
+    @held_by_order.row((order_id, found)) is not none
+  } else {
+    every id: Text { @held_by_order.row((order_id, id)) is none }
+  }
+
+  (_, refund_id) = try @held_by_order.all().under(order_id).limit(1).keys().first()
+  refund_id
+}
+
+// Upgrades data that was saved before `held_by_order` existed. Lists the next `limit` held refunds
+// under their orders, and returns the id to go on after, or none once all are listed.
+pub fn Ledger.list_held_by_order(edit self, after: Str, limit: Int) -> Text? {
+  if @held_by_order.size() == @held_refunds.size() { return none }
+
+  rows = @held_refunds.all().after(after).limit(limit).to_list()
+  for (refund_id, refund) in rows { @held_by_order.put((refund.order_id, refund_id), ()) }
+  (last_id, _) = try rows.last()
+  last_id
 }
 
 fn Ledger.count_refund(edit self, refund_id: Str, refund: MergedRefund) {

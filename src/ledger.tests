@@ -51,6 +51,24 @@ test "an order releases its own held refunds, and a replay of one counts once" {
   expect ledger.held_refunds.all().keys() == ["r3"]
 }
 
+test "refunds that an older release held are released after the upgrade, even if it was cut short" {
+  var ledger = Ledger()
+  for number in 0..5 {
+    ledger.pay_back("01:20", "r{number}", ["a", "b"][number % 2], 1 << number)
+  }
+
+  ledger.held_by_order.clear()
+  if each(false, true) { _ = ledger.list_held_by_order("", 2) }
+
+  var cursor: Text? = ""
+  while cursor is some(last_id) { cursor = ledger.list_held_by_order(last_id, 2) }
+  expect ledger.list_held_by_order("", 2) is none
+
+  ledger.sell("01:10", "a", 500)
+  expect ledger.euros("01:00").refunded == 1 + 4 + 16
+  expect ledger.held_refunds.all().keys() == ["r1", "r3"]
+}
+
 test "a refund counts in its own period, but never before its order's" {
   var ledger = Ledger()
   ledger.sell("02:00", "a", 500)

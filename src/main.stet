@@ -24,6 +24,16 @@ fn add_routes(edit router: http.Router<Text>) {
   router.health("/healthz", () => true)
 }
 
+// Does nothing to data that's up to date, and starts again if it was cut short.
+fn upgrade_held_refunds() {
+  var cursor: Text? = ""
+  while cursor is some(last_id) {
+    cursor = database.change(rules.no_caller(), (state, _) => {
+      state.ledger.list_held_by_order(after: last_id, limit: 2_000)
+    })
+  }
+}
+
 fn main() {
   system.private_file_modes()  // so that this machine's other users can't read what it saves
   host = settings.host("HOST") else "127.0.0.1"
@@ -34,6 +44,8 @@ fn main() {
   // Check the settings first, since opening the data may upgrade it, and that can't be undone.
   http_config.validate(host)
   with saved_state.Store = saved_state_disk.open(database) {
+    upgrade_held_refunds()
+
     // Regions are added before any request, so that one that has never called still holds up
     // every open period.
     regions = tokens.region_names()
