@@ -2,6 +2,8 @@
 //
 // An event is *merged* once the one before it and all that it depends on have been. The streams'
 // merged positions together are the consistent point, and only what's within it is ever counted.
+part streams_spec
+
 import json { Json }
 import server/store
 import ./events { Event, Position, Reference, Sequence }
@@ -230,68 +232,3 @@ fn Streams.circular_dependency(self, region: Str) -> Reference? {
 
   none
 }
-
-// ## What the proofs say of the streams
-
-pub spec fn Streams.all_vouch_before(self, end: Moment) -> Bool {
-  every region: Text {
-    if @regions.row(region) is some(stream) { stream.is_retired or stream.vouched_before >= end }
-  }
-}
-
-// The two have the same regions, and none has gone back.
-pub spec fn Streams.follows(self, earlier: Streams) -> Bool {
-  every region: Text {
-    if earlier.regions.row(region) is some(was) {
-      @regions.row(region) is some(stream)
-        and stream.merged >= was.merged
-        and stream.vouched_before >= was.vouched_before
-        and (stream.is_retired or not was.is_retired)
-    } else {
-      @regions.row(region) is none
-    }
-  }
-}
-
-spec fn Streams.position(self, region: Text) -> Int { @regions.row(region)?.merged else 0 }
-
-// Every event within the consistent point has arrived, and all that it depends on is within it too.
-spec fn Streams.is_consistent(self) -> Bool {
-  every region: Text {
-    every sequence: Int {
-      if 1 <= sequence <= @position(region) {
-        @events.row((region, sequence)) is some(event)
-          and every needed in event.depends_on { needed.sequence <= @position(needed.region) }
-      }
-    }
-  }
-}
-
-// A region is only taken to vouch for what an event of its own says, within the consistent point.
-spec fn Streams.vouches_are_backed(self) -> Bool {
-  every region: Text {
-    if @regions.row(region) is some(stream) {
-      (stream.vouched_before == Moment.epoch() or @has_merged_marker(region, stream.vouched_before))
-        and (not stream.is_retired or @has_merged_retirement(region))
-    }
-  }
-}
-
-spec fn Streams.has_merged_marker(self, region: Text, at: Moment) -> Bool {
-  any sequence: Int {
-    1 <= sequence <= @position(region)
-      and @events.row((region, sequence)) is some(event)
-      and event.at == at
-      and event.body.value is :marker | :retirement
-  }
-}
-
-spec fn Streams.has_merged_retirement(self, region: Text) -> Bool {
-  any sequence: Int {
-    1 <= sequence <= @position(region)
-      and @events.row((region, sequence)) is some(event)
-      and event.body.value is :retirement
-  }
-}
-
-pub spec fn Streams.is_valid(self) -> Bool { @is_consistent() and @vouches_are_backed() }
