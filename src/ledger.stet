@@ -72,6 +72,7 @@ pub fn Ledger.new() -> Ledger { Ledger {} }
 pub fn Ledger.finalize(edit self, time: Moment) {
   claim @final_before == old @final_before
     or (periods.is_boundary(@final_before) and @final_before <= time)
+  claim if (old self).is_valid() and not (old self).is_releasing() { @is_valid() }
 
   @final_before = max(@final_before, periods.containing(time))
 }
@@ -81,6 +82,7 @@ pub fn Ledger.finalize(edit self, time: Moment) {
 pub fn Ledger.add_order(edit self, source: Reference, at: Moment, order: Order) {
   claim @orders.row(order.order_id) is not none
   claim @follows(old self)
+  claim if (old self).is_valid() and not (old self).is_releasing() { @is_valid() }
 
   Order { order_id, amount, currency } = order
   if @orders.get(order_id) is some(first) {
@@ -96,6 +98,7 @@ pub fn Ledger.add_order(edit self, source: Reference, at: Moment, order: Order) 
 
 pub fn Ledger.add_refund(edit self, source: Reference, at: Moment, refund: Refund) {
   claim @follows(old self)
+  claim if (old self).is_valid() { @is_valid() }
 
   Refund { refund_id, order_id, amount } = refund
   if (@refunds.get(refund_id)?.refund else @held_refunds.get(refund_id)) is some(first) {
@@ -116,6 +119,8 @@ pub fn Ledger.add_refund(edit self, source: Reference, at: Moment, refund: Refun
 // until then before adding anything else.
 pub fn Ledger.release_refund(edit self) -> Bool {
   claim @follows(old self)
+  claim if (old self).is_valid() { @is_valid() }
+  claim result == @is_releasing()
 
   order_id = @releasing else return false
   refund_id = @held_refund_of(order_id) else {
@@ -144,6 +149,8 @@ fn Ledger.held_refund_of(self, order_id: Str) -> Text? {
 // Upgrades data that was saved before `held_by_order` existed. Lists the next `limit` held refunds
 // under their orders, and returns the id to go on after, or none once all are listed.
 pub fn Ledger.list_held_by_order(edit self, after: Str, limit: Int) -> Text? {
+  claim if (old self).is_valid() { @is_valid() }
+
   if @held_by_order.size() == @held_refunds.size() { return none }
 
   rows = @held_refunds.all().after(after).limit(limit).to_list()

@@ -61,3 +61,25 @@ spec fn Ledger.has_order_of(self, counted: CountedRefund) -> Bool {
   order = @orders.row(counted.refund.order_id) else return false
   order.period <= counted.period and order.currency == counted.currency
 }
+
+// ## Held refunds
+
+pub spec fn Ledger.is_releasing(self) -> Bool { @releasing is not none }
+
+// A refund is held only until its order is counted and its refunds are released, and the order's
+// period stays open until then.
+pub spec fn Ledger.is_valid(self) -> Bool {
+  release_is_in_open_period = if @releasing is some(order_id) {
+    @orders.row(order_id) is some(order) and order.period >= @final_before
+  } else {
+    true
+  }
+
+  release_is_in_open_period and every id: Text {
+    if @held_refunds.row(id) is some(held) {
+      @refunds.row(id) is none
+        and @held_by_order.row((held.order_id, id)) is not none
+        and (@orders.row(held.order_id) is none or @releasing == held.order_id)
+    }
+  }
+}

@@ -50,14 +50,18 @@ pub State is saved_state.Stored {
       tx.keeps_rule("every region has to vouch", finalizes_only_vouched(before, after))
     proved require kept_vouching
 
-    // This would take too long to test, since it's about every event.
+    // These would take too long to test, since they're about every row.
     if not tx.skips_proof {
       proved require if before.streams.is_valid() { streams.is_valid() }
+      proved require if before.ledger.is_valid() { ledger.is_valid() }
     }
   }
 }
 
-pub proof fn new_state_is_valid() { claim State {}.streams.is_valid() }
+pub proof fn new_state_is_valid() {
+  claim State {}.streams.is_valid()
+  claim State {}.ledger.is_valid()
+}
 
 // An event that isn't merged yet may be corrected, but none is removed.
 inline fn keeps_history(before: Streams, after: Streams) -> Bool {
