@@ -4,7 +4,7 @@ part ledger_spec
 import json { Json }
 import time { Timestamp }
 import server/store
-import ./events { Amount, Order, Reference, Refund }
+import ./events { Amount, Event, Order, Reference, Refund }
 import ./periods
 
 // The figures of one currency.
@@ -121,6 +121,7 @@ pub fn Ledger.release_refund(edit self) -> Bool {
   claim @follows(old self)
   claim if (old self).is_valid() { @is_valid() }
   claim result == @is_releasing()
+  claim every id: Text { @refund(id) == (old self).refund(id) }
 
   order_id = @releasing else return false
   refund_id = @held_refund_of(order_id) else {

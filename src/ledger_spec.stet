@@ -2,7 +2,10 @@
 part of ledger
 
 pub spec fn Ledger.follows(self, earlier: Ledger) -> Bool {
-  @has_final_totals_of(earlier) and @adds_up_since(earlier) and @only_adds_rows_to(earlier)
+  @has_final_totals_of(earlier)
+    and @adds_up_since(earlier)
+    and @only_adds_rows_to(earlier)
+    and @keeps_refunds_of(earlier)
 }
 
 spec fn Ledger.has_final_totals_of(self, earlier: Ledger) -> Bool {
@@ -60,6 +63,28 @@ spec fn Ledger.only_adds_rows_to(self, earlier: Ledger) -> Bool {
 spec fn Ledger.has_order_of(self, counted: CountedRefund) -> Bool {
   order = @orders.row(counted.refund.order_id) else return false
   order.period <= counted.period and order.currency == counted.currency
+}
+
+// ## What is counted
+
+// The refund with this id, whether it's counted or held.
+pub spec fn Ledger.refund(self, id: Text) -> MergedRefund? {
+  if @refunds.row(id) is some(counted) { counted.refund } else { @held_refunds.row(id) }
+}
+
+// A later copy doesn't replace a refund, even while it's held.
+spec fn Ledger.keeps_refunds_of(self, earlier: Ledger) -> Bool {
+  every id: Text {
+    earlier.refund(id) is none or @refund(id) == earlier.refund(id)
+  }
+}
+
+pub spec fn Ledger.has_id_of(self, event: Event) -> Bool {
+  match event.body.value {
+    :order(order) => @orders.row(order.order_id) is not none
+    :refund(refund) => @refund(refund.refund_id) is not none
+    :marker | :retirement => true
+  }
 }
 
 // ## Held refunds

@@ -65,5 +65,5 @@ spec fn follows(state: State, earlier: State) -> Bool {
     and state.ledger.follows(earlier.ledger)
     and (end == earlier.ledger.final_before or state.streams.all_vouch_before(end))
     and (state.streams.is_valid() or not earlier.streams.is_valid())
-    and (state.ledger.is_valid() or not earlier.ledger.is_valid())
+    and (state.is_valid() or not earlier.is_valid())
 }

@@ -1,7 +1,10 @@
 // The stored data, and the rules that every change to it has to follow.
+part state_spec
+
 import server/saved_state { Tx }
 import server/store
-import ./ledger { Ledger }
+import ./events { Reference }
+import ./ledger { CountedOrder, Ledger, MergedRefund }
 import ./streams { Streams }
 
 pub type State {
@@ -53,14 +56,9 @@ pub State is saved_state.Stored {
     // These would take too long to test, since they're about every row.
     if not tx.skips_proof {
       proved require if before.streams.is_valid() { streams.is_valid() }
-      proved require if before.ledger.is_valid() { ledger.is_valid() }
+      proved require if before.is_valid() { after.is_valid() }
     }
   }
-}
-
-pub proof fn new_state_is_valid() {
-  claim State {}.streams.is_valid()
-  claim State {}.ledger.is_valid()
 }
 
 // An event that isn't merged yet may be corrected, but none is removed.

@@ -54,7 +54,7 @@ pub fn Streams.new() -> Streams { Streams {} }
 
 // Gives the region an empty stream, unless it has one.
 pub fn Streams.add_region(edit self, region: Str) {
-  claim if (old self).is_valid() { @is_valid() }
+  claim if (old self).is_valid() { @is_valid() and @has_merged_events_of(old self) }
 
   if not @regions.has(region) { @regions.insert(region, Stream {}) }
 }
@@ -73,7 +73,7 @@ pub fn Streams.receive(
   event: Event,
   now: Moment,
 ) -> Bool {
-  claim if (old self).is_valid() { @is_valid() }
+  claim if (old self).is_valid() { @is_valid() and @has_merged_events_of(old self) }
 
   if @events.get((region, sequence)) is some(stored) {
     if stored != event { fail Refusal { sequence, reason: :sequence_reused } }
@@ -89,7 +89,7 @@ pub fn Streams.receive(
 // Replaces an event that hasn't been merged. Without this, one wrong dependency would keep every
 // later period open for good.
 pub fn Streams.correct(edit self, region: Str, sequence: Sequence, event: Event, now: Moment) {
-  claim if (old self).is_valid() { @is_valid() }
+  claim if (old self).is_valid() { @is_valid() and @has_merged_events_of(old self) }
 
   stored = @events.get((region, sequence)) else fail Refusal { sequence, reason: :no_such_event }
   if stored == event { return }

@@ -23,6 +23,15 @@ pub spec fn Streams.follows(self, earlier: Streams) -> Bool {
 
 spec fn Streams.position(self, region: Text) -> Int { @regions.row(region)?.merged else 0 }
 
+pub spec fn Streams.merged_event(self, source: Reference) -> Event? {
+  if source.sequence > @position(source.region) { return none }
+  @events.row((source.region, source.sequence))
+}
+
+spec fn Streams.has_merged_events_of(self, other: Streams) -> Bool {
+  every source: Reference { identical(@merged_event(source), other.merged_event(source)) }
+}
+
 // Every event within the consistent point has arrived, and all that it depends on is within it too.
 spec fn Streams.is_consistent(self) -> Bool {
   every region: Text {
