@@ -28,7 +28,12 @@ data Receipt is Json { stored: Int, repeated: Int, stream: status.StreamStatus }
 fn post_events(sender: OwnRegion, request: Request, batch: Batch) -> Response {
   database.write(request, sender.caller, (state, tx) => {
     var stored = 0
+    spec before = state.streams
     for item in batch.events {
+      invariant if before.is_valid() {
+        state.streams.is_valid() and state.streams.has_point_of(before)
+      }
+
       is_new = state.streams.receive(
         tx.user_id, item.sequence, item.event.value, tx.now,
       ) catch refusal {

@@ -82,6 +82,7 @@ pub fn Ledger.finalize(edit self, time: Moment) {
 pub fn Ledger.add_order(edit self, source: Reference, at: Moment, order: Order) {
   claim @orders.row(order.order_id) is not none
   claim @follows(old self)
+  claim @books_promptly_since(old self)
   claim if (old self).is_valid() and not (old self).is_releasing() { @is_valid() }
 
   Order { order_id, amount, currency } = order
@@ -97,7 +98,16 @@ pub fn Ledger.add_order(edit self, source: Reference, at: Moment, order: Order) 
 }
 
 pub fn Ledger.add_refund(edit self, source: Reference, at: Moment, refund: Refund) {
+  claim every id: Text {
+    if id == refund.refund_id and (old self).refund(id) is none {
+      @refund(id) == MergedRefund { source, at, order_id: refund.order_id, amount: refund.amount }
+    } else {
+      @refund(id) == (old self).refund(id) and @refunds.row(id) == (old @refunds).row(id)
+    }
+  }
+
   claim @follows(old self)
+  claim @books_promptly_since(old self)
   claim if (old self).is_valid() { @is_valid() }
 
   Refund { refund_id, order_id, amount } = refund
@@ -119,6 +129,7 @@ pub fn Ledger.add_refund(edit self, source: Reference, at: Moment, refund: Refun
 // until then before adding anything else.
 pub fn Ledger.release_refund(edit self) -> Bool {
   claim @follows(old self)
+  claim @books_promptly_since(old self)
   claim if (old self).is_valid() { @is_valid() }
   claim result == @is_releasing()
   claim every id: Text { @refund(id) == (old self).refund(id) }
@@ -174,6 +185,8 @@ fn Ledger.count_refund(edit self, refund_id: Str, refund: MergedRefund) {
 
 // Adds `part` to the first period from `earliest` that is open and has room, and returns it.
 fn Ledger.book(edit self, earliest: Moment, currency: Str, part: Total) -> Moment {
+  proved require part.is_single()
+
   period = @first_with_room(max(earliest, @final_before), currency, part)
   sum = @total(period, currency).plus(part) else panic("this period has room")
   @totals.put((period, currency), sum)
@@ -181,10 +194,16 @@ fn Ledger.book(edit self, earliest: Moment, currency: Str, part: Total) -> Momen
 }
 
 fn Ledger.first_with_room(self, earliest: Moment, currency: Str, part: Total) -> Moment {
+  proved require part.is_single()
   claim result >= earliest
+  claim result == earliest or @follows_full_total(result, currency)
 
   var period = earliest
-  while @total(period, currency).plus(part) is none { period += periods.length }
+  while @total(period, currency).plus(part) is none {
+    invariant period == earliest or @follows_full_total(period, currency)
+
+    period += periods.length
+  }
 
   period
 }

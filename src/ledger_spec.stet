@@ -6,6 +6,7 @@ pub spec fn Ledger.follows(self, earlier: Ledger) -> Bool {
     and @adds_up_since(earlier)
     and @only_adds_rows_to(earlier)
     and @keeps_refunds_of(earlier)
+    and @keeps_full_totals_of(earlier)
 }
 
 spec fn Ledger.has_final_totals_of(self, earlier: Ledger) -> Bool {
@@ -87,6 +88,78 @@ pub spec fn Ledger.has_id_of(self, event: Event) -> Bool {
   }
 }
 
+// ## Which period it counts in
+
+const max_amount = 1_000_000_000_000
+
+// An amount counts in the period that it's due in. If it's late, it may move as far as the first
+// open one. Otherwise it only moves past a total that's full.
+pub spec fn Ledger.may_count_in(
+  self,
+  period: Moment,
+  currency: Text,
+  due: Moment,
+  is_late: Bool,
+) -> Bool {
+  if period <= due { return period == due }
+  (is_late and period <= @final_before and periods.is_boundary(period))
+    or @follows_full_total(period, currency)
+}
+
+// Each order and refund that's new since `earlier` went to the first period that could take it.
+spec fn Ledger.books_promptly_since(self, earlier: Ledger) -> Bool {
+  orders_are_prompt = every id: Text {
+    if earlier.orders.row(id) is none and @orders.row(id) is some(order) {
+      @is_first_open(order.period, order.currency, periods.containing(order.at))
+    }
+  }
+
+  refunds_are_prompt = every id: Text {
+    if earlier.refunds.row(id) is none and @refunds.row(id) is some(counted) {
+      @is_first_open(counted.period, counted.currency, @due_period(counted.refund))
+    }
+  }
+
+  @final_before == earlier.final_before and orders_are_prompt and refunds_are_prompt
+}
+
+// A refund is due in the later of its own period and its order's.
+pub spec fn Ledger.due_period(self, refund: MergedRefund) -> Moment {
+  own = periods.containing(refund.at)
+  max(own, @orders.row(refund.order_id)?.period else own)
+}
+
+spec fn Ledger.is_first_open(self, period: Moment, currency: Text, due: Moment) -> Bool {
+  first = max(due, @final_before)
+  period == first or (period > first and @follows_full_total(period, currency))
+}
+
+spec fn Ledger.follows_full_total(self, period: Moment, currency: Text) -> Bool {
+  any previous: Moment {
+    previous + periods.length == period and @is_full((previous, currency))
+  }
+}
+
+// One more order or refund could overflow this total.
+spec fn Ledger.is_full(self, key: (Moment, Text)) -> Bool {
+  Total { orders, sales, refunds, refunded } = @total_at(key)
+  max(max(orders, sales), max(refunds, refunded)) > Int.max_value() - max_amount
+}
+
+// These are the figures of at most one order or refund.
+spec fn Total.is_single(self) -> Bool {
+  0 <= @orders <= 1
+    and 0 <= @sales <= max_amount
+    and 0 <= @refunds <= 1
+    and 0 <= @refunded <= max_amount
+}
+
+spec fn Ledger.keeps_full_totals_of(self, earlier: Ledger) -> Bool {
+  every key: (Moment, Text) {
+    if earlier.is_full(key) { @is_full(key) }
+  }
+}
+
 // ## Held refunds
 
 pub spec fn Ledger.is_releasing(self) -> Bool { @releasing is not none }
@@ -100,7 +173,7 @@ pub spec fn Ledger.is_valid(self) -> Bool {
     true
   }
 
-  release_is_in_open_period and every id: Text {
+  periods.is_boundary(@final_before) and release_is_in_open_period and every id: Text {
     if @held_refunds.row(id) is some(held) {
       @refunds.row(id) is none
         and @held_by_order.row((held.order_id, id)) is not none

@@ -44,9 +44,18 @@ pub fn clear_backlog() {
 
 // Returns false if the region is stuck.
 fn step(edit state: State, region: Str) -> Bool {
+  claim if (old state).is_valid() { state.is_valid() }
+  claim if (old state).is_valid() { state.has_right_periods_since(old state) }
   claim follows(state, old state)
 
-  if state.ledger.release_refund() { return true }
+  state.ledger.release_refund() or merge_next(edit state, region)
+}
+
+fn merge_next(edit state: State, region: Str) -> Bool {
+  proved require not state.ledger.is_releasing()
+  claim if (old state).is_valid() { state.is_valid() }
+  claim if (old state).is_valid() { state.has_right_periods_since(old state) }
+  claim follows(state, old state)
 
   (source, event) = state.streams.merge_next(region) else return false
   match event.body.value {
@@ -65,5 +74,5 @@ spec fn follows(state: State, earlier: State) -> Bool {
     and state.ledger.follows(earlier.ledger)
     and (end == earlier.ledger.final_before or state.streams.all_vouch_before(end))
     and (state.streams.is_valid() or not earlier.streams.is_valid())
-    and (state.is_valid() or not earlier.is_valid())
+    and (not earlier.is_valid() or (state.is_valid() and state.has_right_periods_since(earlier)))
 }

@@ -5,6 +5,7 @@ import server/saved_state { Tx }
 import server/store
 import ./events { Reference }
 import ./ledger { CountedOrder, Ledger, MergedRefund }
+import ./periods
 import ./streams { Streams }
 
 pub type State {
@@ -57,6 +58,7 @@ pub State is saved_state.Stored {
     if not tx.skips_proof {
       proved require if before.streams.is_valid() { streams.is_valid() }
       proved require if before.is_valid() { after.is_valid() }
+      proved require if before.is_valid() { after.has_right_periods_since(before) }
     }
   }
 }

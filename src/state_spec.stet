@@ -42,3 +42,38 @@ spec fn State.refund_was_sent(self, id: Text, refund: MergedRefund) -> Bool {
     and sent.order_id == refund.order_id
     and sent.amount == refund.amount
 }
+
+// ## Which period it counts in
+
+// Each order that's new since `earlier` is due in its own period, and each refund in the later of
+// its own and its order's.
+pub spec fn State.has_right_periods_since(self, earlier: State) -> Bool {
+  @places_orders_since(earlier) and @places_refunds_since(earlier)
+}
+
+spec fn State.places_orders_since(self, earlier: State) -> Bool {
+  every id: Text {
+    if earlier.ledger.orders.row(id) is none and @ledger.orders.row(id) is some(order) {
+      due = periods.containing(order.at)
+      is_late = @is_late(earlier, order.source, order.at)
+      @ledger.may_count_in(order.period, order.currency, due, is_late)
+    }
+  }
+}
+
+spec fn State.places_refunds_since(self, earlier: State) -> Bool {
+  every id: Text {
+    if earlier.ledger.refunds.row(id) is none and @ledger.refunds.row(id) is some(counted) {
+      due = @ledger.due_period(counted.refund)
+      is_late = @is_late(earlier, counted.refund.source, counted.refund.at)
+      @ledger.may_count_in(counted.period, counted.currency, due, is_late)
+    }
+  }
+}
+
+// The two ways for an event to find its period final: it breaks its region's promise, or its region
+// was added later and has yet to vouch for all the final periods.
+spec fn State.is_late(self, earlier: State, source: Reference, at: Moment) -> Bool {
+  @streams.breaks_promise(source, at)
+    or not earlier.streams.region_vouches_before(source.region, earlier.ledger.final_before)
+}

@@ -54,7 +54,7 @@ pub fn Streams.new() -> Streams { Streams {} }
 
 // Gives the region an empty stream, unless it has one.
 pub fn Streams.add_region(edit self, region: Str) {
-  claim if (old self).is_valid() { @is_valid() and @has_merged_events_of(old self) }
+  claim if (old self).is_valid() { @is_valid() and @has_point_of(old self) }
 
   if not @regions.has(region) { @regions.insert(region, Stream {}) }
 }
@@ -73,7 +73,7 @@ pub fn Streams.receive(
   event: Event,
   now: Moment,
 ) -> Bool {
-  claim if (old self).is_valid() { @is_valid() and @has_merged_events_of(old self) }
+  claim if (old self).is_valid() { @is_valid() and @has_point_of(old self) }
 
   if @events.get((region, sequence)) is some(stored) {
     if stored != event { fail Refusal { sequence, reason: :sequence_reused } }
@@ -89,7 +89,7 @@ pub fn Streams.receive(
 // Replaces an event that hasn't been merged. Without this, one wrong dependency would keep every
 // later period open for good.
 pub fn Streams.correct(edit self, region: Str, sequence: Sequence, event: Event, now: Moment) {
-  claim if (old self).is_valid() { @is_valid() and @has_merged_events_of(old self) }
+  claim if (old self).is_valid() { @is_valid() and @has_point_of(old self) }
 
   stored = @events.get((region, sequence)) else fail Refusal { sequence, reason: :no_such_event }
   if stored == event { return }
@@ -154,6 +154,18 @@ pub fn Streams.missing_count(self, region: Str) -> Int {
 // Merges the region's next event and returns it, or none if that is missing or has to wait.
 pub fn Streams.merge_next(edit self, region: Str) -> (Reference, Event)? {
   claim @follows(old self)
+  claim every other: Reference {
+    if result is some((source, event)) and source == other {
+      identical(@merged_event(other), some(event)) and (old self).merged_event(other) is none
+    } else {
+      identical(@merged_event(other), (old self).merged_event(other))
+    }
+  }
+
+  claim if (old self).is_valid() and result is some((source, event)) {
+    @breaks_promise(source, event.at) or not (old self).has_vouched_for(source.region, event.at)
+  }
+
   claim if (old self).is_valid() { @is_valid() }
 
   var stream = @stream(region)

@@ -7,6 +7,23 @@ pub spec fn Streams.all_vouch_before(self, end: Moment) -> Bool {
   }
 }
 
+pub spec fn Streams.region_vouches_before(self, region: Text, end: Moment) -> Bool {
+  @regions.row(region) is some(stream) and (stream.is_retired or stream.vouched_before >= end)
+}
+
+spec fn Streams.has_vouched_for(self, region: Text, time: Moment) -> Bool {
+  @regions.row(region) is some(stream) and (stream.is_retired or stream.vouched_before > time)
+}
+
+// An earlier event of the source's stream promised that nothing dated `at` would follow.
+pub spec fn Streams.breaks_promise(self, source: Reference, at: Moment) -> Bool {
+  any sequence: Int {
+    1 <= sequence < source.sequence
+      and @events.row((source.region, sequence)) is some(event)
+      and (event.body.value is :retirement or (event.body.value is :marker and event.at > at))
+  }
+}
+
 // The two have the same regions, and none has gone back.
 pub spec fn Streams.follows(self, earlier: Streams) -> Bool {
   every region: Text {
@@ -28,8 +45,17 @@ pub spec fn Streams.merged_event(self, source: Reference) -> Event? {
   @events.row((source.region, source.sequence))
 }
 
-spec fn Streams.has_merged_events_of(self, other: Streams) -> Bool {
-  every source: Reference { identical(@merged_event(source), other.merged_event(source)) }
+// The two have merged the same events, and vouch for the same times.
+pub spec fn Streams.has_point_of(self, other: Streams) -> Bool {
+  same_events = every source: Reference {
+    identical(@merged_event(source), other.merged_event(source))
+  }
+
+  same_events and every region: Text {
+    stream = @regions.row(region) else Stream {}
+    was = other.regions.row(region) else Stream {}
+    stream.vouched_before == was.vouched_before and stream.is_retired == was.is_retired
+  }
 }
 
 // Every event within the consistent point has arrived, and all that it depends on is within it too.
@@ -71,4 +97,12 @@ spec fn Streams.has_merged_retirement(self, region: Text) -> Bool {
   }
 }
 
-pub spec fn Streams.is_valid(self) -> Bool { @is_consistent() and @vouches_are_backed() }
+spec fn Streams.starts_in_1970(self) -> Bool {
+  every key: (Text, Int) {
+    if @events.row(key) is some(event) { event.at >= Moment.epoch() }
+  }
+}
+
+pub spec fn Streams.is_valid(self) -> Bool {
+  @is_consistent() and @vouches_are_backed() and @starts_in_1970()
+}
