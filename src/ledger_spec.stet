@@ -164,20 +164,25 @@ spec fn Ledger.keeps_full_totals_of(self, earlier: Ledger) -> Bool {
 
 pub spec fn Ledger.is_releasing(self) -> Bool { @releasing is not none }
 
-// A refund is held only until its order is counted and its refunds are released, and the order's
-// period stays open until then.
-pub spec fn Ledger.is_valid(self) -> Bool {
-  release_is_in_open_period = if @releasing is some(order_id) {
-    @orders.row(order_id) is some(order) and order.period >= @final_before
-  } else {
-    true
-  }
-
-  periods.is_boundary(@final_before) and release_is_in_open_period and every id: Text {
+// A refund is held only until its order is counted and its refunds are released.
+spec fn Ledger.holds_only_unmatched_refunds(self) -> Bool {
+  every id: Text {
     if @held_refunds.row(id) is some(held) {
       @refunds.row(id) is none
         and @held_by_order.row((held.order_id, id)) is not none
         and (@orders.row(held.order_id) is none or @releasing == held.order_id)
     }
   }
+}
+
+spec fn Ledger.releases_in_open_period(self) -> Bool {
+  order_id = @releasing else return true
+  @orders.row(order_id) is some(order) and order.period >= @final_before
+}
+
+pub spec fn Ledger.is_valid(self) -> Bool {
+  @final_before >= Moment.epoch()
+    and periods.is_boundary(@final_before)
+    and @holds_only_unmatched_refunds()
+    and @releases_in_open_period()
 }

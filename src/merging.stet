@@ -10,6 +10,7 @@ const steps_per_change = 2_000
 // Takes the regions in turn, each as far as it can go, until all are stuck or the steps run out.
 pub fn advance(edit state: State, max_steps: Int = steps_per_change) {
   claim follows(state, old state)
+  claim if (old state).is_valid() { state.flags_its_backlog() }
 
   regions = state.streams.regions.all().keys()
   var turn = 0, stuck_in_a_row = 0
@@ -17,6 +18,13 @@ pub fn advance(edit state: State, max_steps: Int = steps_per_change) {
   // The extra steps let a change reach every region, however many there are.
   for _ in 0..max_steps + regions.size {
     invariant follows(state, old state)
+    invariant 0 <= stuck_in_a_row <= regions.size
+      and (0 <= turn < regions.size or regions.is_empty())
+    invariant stuck_in_a_row == 0 or not state.ledger.is_releasing()
+    invariant every i, region in regions {
+      turns_ago = if i < turn { turn - i } else { turn - i + regions.size }
+      turns_ago > stuck_in_a_row or not state.streams.can_merge(region)
+    }
 
     if stuck_in_a_row == regions.size { break }
 
@@ -47,6 +55,11 @@ fn step(edit state: State, region: Str) -> Bool {
   claim if (old state).is_valid() { state.is_valid() }
   claim if (old state).is_valid() { state.has_right_periods_since(old state) }
   claim follows(state, old state)
+  claim if not result {
+    identical(state.streams, (old state).streams)
+      and not state.streams.can_merge(region)
+      and not state.ledger.is_releasing()
+  }
 
   state.ledger.release_refund() or merge_next(edit state, region)
 }
@@ -56,6 +69,9 @@ fn merge_next(edit state: State, region: Str) -> Bool {
   claim if (old state).is_valid() { state.is_valid() }
   claim if (old state).is_valid() { state.has_right_periods_since(old state) }
   claim follows(state, old state)
+  claim if not result {
+    identical(state, old state) and not state.streams.can_merge(region)
+  }
 
   (source, event) = state.streams.merge_next(region) else return false
   match event.body.value {

@@ -59,6 +59,9 @@ pub State is saved_state.Stored {
       proved require if before.streams.is_valid() { streams.is_valid() }
       proved require if before.is_valid() { after.is_valid() }
       proved require if before.is_valid() { after.has_right_periods_since(before) }
+      proved require if before.is_valid() and before.flags_its_backlog() {
+        after.flags_its_backlog()
+      }
     }
   }
 }

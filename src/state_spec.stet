@@ -3,10 +3,14 @@ part of state
 
 // True of a new server, and kept true by every change.
 pub spec fn State.is_valid(self) -> Bool {
-  @streams.is_valid() and @ledger.is_valid() and @leaves_nothing_out() and @makes_nothing_up()
+  @streams.is_valid()
+    and @ledger.is_valid()
+    and @leaves_nothing_out()
+    and @makes_nothing_up()
+    and @finalizes_promptly()
 }
 
-pub proof fn new_state_is_valid() { claim State {}.is_valid() }
+pub proof fn new_state_is_valid() { claim State {}.is_valid() and State {}.flags_its_backlog() }
 
 // ## What is counted
 
@@ -76,4 +80,21 @@ spec fn State.places_refunds_since(self, earlier: State) -> Bool {
 spec fn State.is_late(self, earlier: State, source: Reference, at: Moment) -> Bool {
   @streams.breaks_promise(source, at)
     or not earlier.streams.region_vouches_before(source.region, earlier.ledger.final_before)
+}
+
+// ## Progress
+// A server that never merged or finalized anything would keep all the rules above.
+
+// A period is final as soon as every region has vouched for it.
+spec fn State.finalizes_promptly(self) -> Bool {
+  every time: Moment {
+    if @streams.have_reached(time) { periods.containing(time) <= @ledger.final_before }
+  }
+}
+
+// The consistent point is the latest, and no refund is held whose order is counted, unless the
+// background task has been told to go on.
+pub spec fn State.flags_its_backlog(self) -> Bool {
+  @has_backlog
+    or (not @ledger.is_releasing() and every region: Text { not @streams.can_merge(region) })
 }

@@ -154,6 +154,8 @@ pub fn Streams.missing_count(self, region: Str) -> Int {
 // Merges the region's next event and returns it, or none if that is missing or has to wait.
 pub fn Streams.merge_next(edit self, region: Str) -> (Reference, Event)? {
   claim @follows(old self)
+  claim (result is not none) == (old self).can_merge(region)
+  claim if result is none { identical(self, old self) }
   claim every other: Reference {
     if result is some((source, event)) and source == other {
       identical(@merged_event(other), some(event)) and (old self).merged_event(other) is none
@@ -186,6 +188,9 @@ fn Streams.is_merged(self, event: Reference) -> Bool {
 // it's when the last one did, which leaves later periods open for a new region.
 pub fn Streams.all_vouched_before(self) -> Moment {
   claim @all_vouch_before(result)
+  claim every time: Moment {
+    if @have_reached(time) { time <= result }
+  }
 
   all = @regions.all().values()
   slowest = all.filter(stream => not stream.is_retired).min_by(stream => stream.vouched_before)

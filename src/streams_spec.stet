@@ -7,6 +7,13 @@ pub spec fn Streams.all_vouch_before(self, end: Moment) -> Bool {
   }
 }
 
+// Retirements alone don't reach past the last of them.
+pub spec fn Streams.have_reached(self, time: Moment) -> Bool {
+  @all_vouch_before(time) and any region: Text {
+    @regions.row(region) is some(stream) and stream.vouched_before >= time
+  }
+}
+
 pub spec fn Streams.region_vouches_before(self, region: Text, end: Moment) -> Bool {
   @regions.row(region) is some(stream) and (stream.is_retired or stream.vouched_before >= end)
 }
@@ -43,6 +50,12 @@ spec fn Streams.position(self, region: Text) -> Int { @regions.row(region)?.merg
 pub spec fn Streams.merged_event(self, source: Reference) -> Event? {
   if source.sequence > @position(source.region) { return none }
   @events.row((source.region, source.sequence))
+}
+
+// The region's next event has arrived, and all that it depends on is merged.
+pub spec fn Streams.can_merge(self, region: Text) -> Bool {
+  @events.row((region, @position(region) + 1)) is some(event)
+    and every needed in event.depends_on { needed.sequence <= @position(needed.region) }
 }
 
 // The two have merged the same events, and vouch for the same times.
@@ -97,12 +110,27 @@ spec fn Streams.has_merged_retirement(self, region: Text) -> Bool {
   }
 }
 
-spec fn Streams.starts_in_1970(self) -> Bool {
+// And a region is taken to vouch for all that those events say.
+spec fn Streams.misses_no_marker(self) -> Bool {
+  every source: Reference {
+    if @merged_event(source) is some(event) and @regions.row(source.region) is some(stream) {
+      match event.body.value {
+        :marker => stream.vouched_before >= event.at
+        :retirement => stream.vouched_before >= event.at and stream.is_retired
+        :order(_) | :refund(_) => true
+      }
+    }
+  }
+}
+
+spec fn Streams.has_only_possible_events(self) -> Bool {
   every key: (Text, Int) {
-    if @events.row(key) is some(event) { event.at >= Moment.epoch() }
+    if @events.row(key) is some(event) {
+      @regions.row(key.0) is not none and event.at >= Moment.epoch()
+    }
   }
 }
 
 pub spec fn Streams.is_valid(self) -> Bool {
-  @is_consistent() and @vouches_are_backed() and @starts_in_1970()
+  @is_consistent() and @vouches_are_backed() and @misses_no_marker() and @has_only_possible_events()
 }
