@@ -7,9 +7,9 @@ import server/verbs { Verbs }
 import ./access { OwnRegion }
 import ./events { Event, Sequence }
 import ./merging
-import ./state { database }
+import ./state { arrivals_keep_it_valid, arrivals_make_nothing_late, database }
 import ./status
-import ./streams { Refusal }
+import ./streams { Refusal, Streams }
 
 pub fn add_routes(edit router: http.Router<Text>) {
   // allow(mass-assignment): an event is stored exactly as its region sent it
@@ -27,26 +27,38 @@ data Receipt is Json { stored: Int, repeated: Int, stream: status.StreamStatus }
 // A batch is stored whole or not at all.
 fn post_events(sender: OwnRegion, request: Request, batch: Batch) -> Response {
   database.write(request, sender.caller, (state, tx) => {
-    var stored = 0
-    spec before = state.streams
-    for item in batch.events {
-      invariant if before.is_valid() {
-        state.streams.is_valid() and state.streams.has_point_of(before)
-      }
-
-      is_new = state.streams.receive(
-        tx.user_id, item.sequence, item.event.value, tx.now,
-      ) catch refusal {
-        fail to_error(refusal)
-      }
-
-      if is_new { stored += 1 }
+    spec before = state
+    stored = receive_all(edit state.streams, tx.user_id, batch, tx.now) catch refusal {
+      fail to_error(refusal)
     }
 
+    spec received = state
+    proof arrivals_keep_it_valid(before, received)
     merging.advance(edit state)
+    proof arrivals_make_nothing_late(before, received, state)
+
     stream = status.of_stream(state.streams, tx.user_id)
     http.json_of(200, Receipt { stored, repeated: batch.events.size - stored, stream })
   })
+}
+
+// Returns how many of the events are new.
+fn receive_all(edit streams: Streams, region: Str, batch: Batch, now: Moment) -> Int {
+  claim if succeeds {
+    every item in batch.events {
+      streams.events.row((region, item.sequence)) == item.event.value
+    }
+  }
+
+  claim streams.follows(old streams)
+  claim if (old streams).is_valid() { streams.is_valid() and streams.has_point_of(old streams) }
+
+  var stored = 0
+  for item in batch.events {
+    if streams.receive(region, item.sequence, item.event.value, now) { stored += 1 }
+  }
+
+  stored
 }
 
 fn correct_event(

@@ -98,3 +98,22 @@ pub spec fn State.flags_its_backlog(self) -> Bool {
   @has_backlog
     or (not @ledger.is_releasing() and every region: Text { not @streams.can_merge(region) })
 }
+
+// ## Lemmas about events that arrive
+
+spec fn State.only_received_since(self, before: State) -> Bool {
+  identical(@ledger, before.ledger)
+    and @streams.is_valid()
+    and @streams.follows(before.streams)
+    and @streams.has_point_of(before.streams)
+}
+
+pub proof fn arrivals_keep_it_valid(before: State, received: State) {
+  claim if before.is_valid() and received.only_received_since(before) { received.is_valid() }
+}
+
+pub proof fn arrivals_make_nothing_late(before: State, received: State, merged: State) {
+  claim if received.only_received_since(before) and merged.has_right_periods_since(received) {
+    merged.has_right_periods_since(before)
+  }
+}

@@ -73,6 +73,13 @@ pub fn Streams.receive(
   event: Event,
   now: Moment,
 ) -> Bool {
+  claim succeeds == match (old @events).row((region, sequence)) {
+    some(first) => first == event
+    none => (old self).is_possible(region, sequence, event, now)
+  }
+
+  claim if succeeds { @events.row((region, sequence)) == event }
+  claim @follows(old self)
   claim if (old self).is_valid() { @is_valid() and @has_point_of(old self) }
 
   if @events.get((region, sequence)) is some(stored) {
@@ -89,6 +96,15 @@ pub fn Streams.receive(
 // Replaces an event that hasn't been merged. Without this, one wrong dependency would keep every
 // later period open for good.
 pub fn Streams.correct(edit self, region: Str, sequence: Sequence, event: Event, now: Moment) {
+  claim succeeds == match (old @events).row((region, sequence)) {
+    some(first) => first == event
+      or (sequence > (old self).position(region)
+        and (old self).is_possible(region, sequence, event, now))
+    none => false
+  }
+
+  claim if succeeds { @events.row((region, sequence)) == event }
+  claim @follows(old self)
   claim if (old self).is_valid() { @is_valid() and @has_point_of(old self) }
 
   stored = @events.get((region, sequence)) else fail Refusal { sequence, reason: :no_such_event }

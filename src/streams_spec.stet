@@ -1,6 +1,14 @@
 // What the proofs say of the streams.
 part of streams
 
+// The only grounds for refusing a new event, as NOTES.md gives them.
+spec fn Streams.is_possible(self, region: Text, sequence: Int, event: Event, now: Moment) -> Bool {
+  Moment.epoch() <= event.at <= now + 5m and every needed in event.depends_on {
+    @regions.row(needed.region) is not none
+      and (needed.region != region or needed.sequence < sequence)
+  }
+}
+
 pub spec fn Streams.all_vouch_before(self, end: Moment) -> Bool {
   every region: Text {
     if @regions.row(region) is some(stream) { stream.is_retired or stream.vouched_before >= end }
