@@ -1,4 +1,6 @@
 // The routes that show totals.
+part reports_spec
+
 import error
 import format { Flat }
 import json { Json }
@@ -25,6 +27,9 @@ type Boundary = Moment where periods.is_boundary(it), "must be on the hour"
 // The periods that start at `from` or later, and before `to`.
 data Range is http.Query { from: Boundary, to: Boundary }
 
+// A period and a currency, with their total.
+type Row = ((Moment, Text), Total)
+
 data Line { currency: Text, total: Flat<Total>, net: Int }
 data PeriodReport { start: Timestamp, is_final: Bool, totals: List<Line> = [] }
 data Report is Json { is_final: Bool, totals: List<Line>, periods: List<PeriodReport> }
@@ -34,24 +39,64 @@ fn Line.new(currency: Str, total: Total) -> Line {
 }
 
 fn report(book: Ledger, range: Range) -> Report {
+  claim if succeeds { lists_just(result.periods, stored_rows(book, range)) }
+  claim if succeeds { adds_up(result.totals, stored_rows(book, range)) }
+
   if range.from > range.to {
     fail error.bad_request("`from` is after `to`", code: "reversed_range")
   }
 
-  rows = book.totals.all().from(range.from).before(range.to).limit(max_lines + 1).to_list()
-  if rows.size > max_lines { fail range_too_large() }
+  rows = rows_in(book, range)
+  Report {
+    is_final: range.to <= book.final_before,
+    totals: by_currency(rows),
+    periods: by_period(rows, book.final_before),
+  }
+}
 
-  var by_period = List<PeriodReport>(), sums = Map<Text, Total>()
+fn rows_in(book: Ledger, range: Range) -> List<Row> {
+  claim succeeds == (stored_rows(book, range).size <= max_lines)
+  claim if succeeds { result == stored_rows(book, range) }
+
+  rows = book.totals.all().from(range.from).before(range.to).limit(max_lines + 1).to_list()
+  proof compare_with_stored(rows, book, range)
+  if rows.size > max_lines { fail range_too_large() }
+  rows
+}
+
+fn by_period(rows: [Row], final_before: Moment) -> List<PeriodReport> {
+  claim lists_just(result, rows)
+  claim every period in result {
+    any row in rows {
+      period.start == Timestamp.of(row.0.0) and period.is_final == (row.0.0 < final_before)
+    }
+  }
+
+  var listed = List<PeriodReport>()
   for ((period, currency), total) in rows {
     start = Timestamp.of(period)
-    is_final = period < book.final_before
-    if by_period.last()?.start != start { by_period.push(PeriodReport { start, is_final }) }
-    by_period[by_period.size - 1].totals.push(Line(currency, total))
+    is_final = period < final_before
+    if listed.last()?.start != start { listed.push(PeriodReport { start, is_final }) }
+    listed[listed.size - 1].totals.push(Line(currency, total))
+  }
+
+  listed
+}
+
+fn by_currency(rows: [Row]) -> List<Line> {
+  claim if succeeds { adds_up(result, rows) }
+
+  var sums = Map<Text, Total>()
+  for done, ((_, currency), total) in rows {
+    invariant every row in rows[..done] { sums.has(row.0.1) }
+    invariant every other: Text {
+      is_sum_of(sums.get(other) else Total {}, other, rows[..done])
+    }
+
     sums[currency] = total.plus(sums.get(currency) else Total {}) else fail range_too_large()
   }
 
-  totals = sums.map((currency, sum) => Line(currency, sum)).sorted_by(line => line.currency[..])
-  Report { is_final: range.to <= book.final_before, totals, periods: by_period }
+  sums.map((currency, sum) => Line(currency, sum)).sorted_by(line => line.currency[..])
 }
 
 fn range_too_large() -> error.Error {
@@ -86,6 +131,12 @@ fn show_final(_: FinalReader, request: Request, range: Range) -> Report {
 // whole.
 fn final_report(book: Ledger, range: Range) -> Report {
   claim if succeeds { result.is_final and range.to <= book.final_before }
+  claim if succeeds {
+    every period in result.periods { period.is_final }
+  }
+
+  claim if succeeds { lists_just(result.periods, stored_rows(book, range)) }
+  claim if succeeds { adds_up(result.totals, stored_rows(book, range)) }
 
   if range.to > book.final_before {
     fail error.conflict("totals are final only before {book.final_before}", code: "not_final")

@@ -1,5 +1,5 @@
 import server/scenarios { power_loss, start }
-import ./samples { marker, needing, order, refund, retirement }
+import ./samples { at, marker, needing, order, refund, retirement }
 import ./scenes { client, final, post, provisional, range, token_list, with_server }
 
 with scenarios
@@ -24,6 +24,16 @@ test "a report has just its range, and keeps currencies apart" {
     expect reply.text_at("periods.1.start") == "2027-03-01T02:00:00Z"
     expect reply.int_at("periods.1.totals.1.sales") == 50_000
   })
+}
+
+test "a sum that would overflow is refused" {
+  row: Row = ((at("01:00"), "EUR"), Total { sales: Int.max_value() - 1 })
+  next = at("02:00")
+  expect by_currency([row, ((next, "EUR"), Total { sales: 1 })])[0].net == Int.max_value()
+  expect by_currency([row, ((next, "EUR"), Total { sales: 2 })]) fails error.Error {
+    status: 422,
+    ..,
+  }
 }
 
 test "a range has to be of whole periods, in order" {

@@ -1,0 +1,82 @@
+// What the proofs say of reports.
+part of reports
+
+// ## The rows of a range
+
+spec fn stored_rows(book: Ledger, range: Range) -> [Row] {
+  opaque
+
+  claim is_in_order(result)
+  claim has_only_stored(result, book, range)
+  claim has_all_stored(result, book, range)
+
+  book.totals.entries().filter(row => range.from <= row.0.0 < range.to)
+}
+
+spec fn is_in_order(rows: [Row]) -> Bool { rows.strictly_sorted((a, b) => a.0 < b.0) }
+
+spec fn has_only_stored(rows: [Row], book: Ledger, range: Range) -> Bool {
+  every (key, total) in rows {
+    range.from <= key.0 < range.to and book.totals.row(key) == total
+  }
+}
+
+spec fn has_all_stored(rows: [Row], book: Ledger, range: Range) -> Bool {
+  every key: (Moment, Text) {
+    if range.from <= key.0 < range.to and book.totals.row(key) is some(total) {
+      rows.has((key, total))
+    }
+  }
+}
+
+proof fn compare_with_stored(rows: [Row], book: Ledger, range: Range) {
+  require is_in_order(rows), has_only_stored(rows, book, range)
+  claim rows.size <= stored_rows(book, range).size
+  claim if has_all_stored(rows, book, range) { rows == stored_rows(book, range) }
+
+  stored = stored_rows(book, range)
+  pigeonhole(rows, row => row, stored)
+  if has_all_stored(rows, book, range) { same_members_sorted(rows, stored, (a, b) => a.0 < b.0) }
+}
+
+// ## What a report shows
+
+spec fn Line.shows(self, row: Row) -> Bool {
+  ((_, currency), total) = row
+  @currency == currency and @total.value == total and @net == total.sales - total.refunded
+}
+
+// Each row is a line of its period, and there are no other lines.
+spec fn lists_just(listed: [PeriodReport], rows: [Row]) -> Bool {
+  has_every_row = every row in rows {
+    any period in listed {
+      period.start == Timestamp.of(row.0.0) and any line in period.totals { line.shows(row) }
+    }
+  }
+
+  has_every_row and every period in listed {
+    every line in period.totals {
+      any row in rows { period.start == Timestamp.of(row.0.0) and line.shows(row) }
+    }
+  }
+}
+
+spec fn is_sum_of(sum: Total, currency: Text, rows: [Row]) -> Bool {
+  own = rows.filter(row => row.0.1 == currency)
+  sum.orders == own.sum(row => row.1.orders)
+    and sum.sales == own.sum(row => row.1.sales)
+    and sum.refunds == own.sum(row => row.1.refunds)
+    and sum.refunded == own.sum(row => row.1.refunded)
+}
+
+// Each currency has a line, with the sums of its rows.
+spec fn adds_up(lines: [Line], rows: [Row]) -> Bool {
+  has_every_currency = every row in rows {
+    any line in lines { line.currency == row.0.1 }
+  }
+
+  has_every_currency and every line in lines {
+    sum = line.total.value
+    is_sum_of(sum, line.currency, rows) and line.net == sum.sales - sum.refunded
+  }
+}
