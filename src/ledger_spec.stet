@@ -9,7 +9,7 @@ pub spec fn Ledger.follows(self, earlier: Ledger) -> Bool {
     and @keeps_full_totals_of(earlier)
 }
 
-spec fn Ledger.has_final_totals_of(self, earlier: Ledger) -> Bool {
+pub spec fn Ledger.has_final_totals_of(self, earlier: Ledger) -> Bool {
   @final_before >= earlier.final_before and every key: (Moment, Text) {
     if key.0 < earlier.final_before { @totals.row(key) == earlier.totals.row(key) }
   }
@@ -74,7 +74,7 @@ pub spec fn Ledger.refund(self, id: Text) -> MergedRefund? {
 }
 
 // A later copy doesn't replace a refund, even while it's held.
-spec fn Ledger.keeps_refunds_of(self, earlier: Ledger) -> Bool {
+pub spec fn Ledger.keeps_refunds_of(self, earlier: Ledger) -> Bool {
   every id: Text {
     earlier.refund(id) is none or @refund(id) == earlier.refund(id)
   }

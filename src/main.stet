@@ -10,6 +10,7 @@ import server/rules
 import server/saved_state
 import server/saved_state_disk
 import ./access
+import ./finance
 import ./intake
 import ./merging
 import ./reports
@@ -17,6 +18,7 @@ import ./state { database }
 import ./status
 
 fn add_routes(edit router: http.Router<Text>) {
+  finance.add_routes(edit router)
   intake.add_routes(edit router)
   reports.add_routes(edit router)
   status.add_routes(edit router)

@@ -1,4 +1,4 @@
-// The routes that show totals.
+// Adds up a range of periods, and shows operations the provisional totals.
 part reports_spec
 
 import error
@@ -7,7 +7,7 @@ import json { Json }
 import time { Timestamp }
 import server/http { Request }
 import server/verbs { Verbs }
-import ./access { FinalReader, Operations }
+import ./access { Operations }
 import ./ledger { Ledger, Total }
 import ./periods
 import ./state { database }
@@ -18,50 +18,53 @@ const max_lines = 100_000
 
 pub fn add_routes(edit router: http.Router<Text>) {
   router.read("GET /totals/provisional", show_provisional)
-  router.read("GET /totals/final", show_final)
-  router.read("GET /finality", show_finality)
 }
 
-type Boundary = Moment where periods.is_boundary(it), "must be on the hour"
+pub type Boundary = Moment where periods.is_boundary(it), "must be on the hour"
 
 // The periods that start at `from` or later, and before `to`.
-data Range is http.Query { from: Boundary, to: Boundary }
+pub data Range is http.Query { from: Boundary, to: Boundary }
 
 // A period and a currency, with their total.
 type Row = ((Moment, Text), Total)
 
-data Line { currency: Text, total: Flat<Total>, net: Int }
-data PeriodReport { start: Timestamp, is_final: Bool, totals: List<Line> = [] }
-data Report is Json { is_final: Bool, totals: List<Line>, periods: List<PeriodReport> }
+pub data Line { currency: Text, total: Flat<Total>, net: Int }
+pub data PeriodReport { start: Timestamp, is_final: Bool, totals: List<Line> = [] }
+pub data Report is Json { is_final: Bool, totals: List<Line>, periods: List<PeriodReport> }
 
 fn Line.new(currency: Str, total: Total) -> Line {
   Line { currency, total: Flat(total), net: total.sales - total.refunded }
 }
 
-fn report(book: Ledger, range: Range) -> Report {
-  claim if succeeds { lists_just(result.periods, stored_rows(book, range)) }
-  claim if succeeds { adds_up(result.totals, stored_rows(book, range)) }
+pub fn report(book: Ledger, range: Range) -> Report {
+  claim if succeeds { result.has_figures_of(book, range) }
+  claim if succeeds and range.to <= book.final_before {
+    result.periods.all(period => period.is_final)
+  }
 
   if range.from > range.to {
     fail error.bad_request("`from` is after `to`", code: "reversed_range")
   }
 
-  rows = rows_in(book, range)
+  rows = rows_in(book, range) else fail range_too_large()
+
+  // A final report mustn't depend on how far finality has gone past its range.
+  final_before = min(book.final_before, range.to)
   Report {
-    is_final: range.to <= book.final_before,
+    is_final: range.to <= final_before,
     totals: by_currency(rows),
-    periods: by_period(rows, book.final_before),
+    periods: by_period(rows, final_before),
   }
 }
 
-fn rows_in(book: Ledger, range: Range) -> List<Row> {
-  claim succeeds == (stored_rows(book, range).size <= max_lines)
-  claim if succeeds { result == stored_rows(book, range) }
+// Returns none if there are too many.
+fn rows_in(book: Ledger, range: Range) -> List<Row>? {
+  claim (result is none) == (stored_rows(book, range).size > max_lines)
+  claim if result is some(found) { found == stored_rows(book, range) }
 
   rows = book.totals.all().from(range.from).before(range.to).limit(max_lines + 1).to_list()
   proof compare_with_stored(rows, book, range)
-  if rows.size > max_lines { fail range_too_large() }
-  rows
+  if rows.size > max_lines { none } else { rows }
 }
 
 fn by_period(rows: [Row], final_before: Moment) -> List<PeriodReport> {
@@ -118,37 +121,5 @@ fn show_provisional(_: Operations, request: Request, range: Range) -> Provisiona
     }
 
     ProvisionalReport { report: Flat(figures), waiting_for }
-  })
-}
-
-// ## For finance
-
-fn show_final(_: FinalReader, request: Request, range: Range) -> Report {
-  database.read(request, state => final_report(state.ledger, range))
-}
-
-// Refuses a range that's only partly final, since the sum of that part could be taken for the
-// whole.
-fn final_report(book: Ledger, range: Range) -> Report {
-  claim if succeeds { result.is_final and range.to <= book.final_before }
-  claim if succeeds {
-    every period in result.periods { period.is_final }
-  }
-
-  claim if succeeds { lists_just(result.periods, stored_rows(book, range)) }
-  claim if succeeds { adds_up(result.totals, stored_rows(book, range)) }
-
-  if range.to > book.final_before {
-    fail error.conflict("totals are final only before {book.final_before}", code: "not_final")
-  }
-
-  report(book, range)
-}
-
-data Finality is Json { final_before: Timestamp }
-
-fn show_finality(_: FinalReader, request: Request) -> Finality {
-  database.read(request, state => Finality {
-    final_before: Timestamp.of(state.ledger.final_before),
   })
 }

@@ -39,7 +39,19 @@ proof fn compare_with_stored(rows: [Row], book: Ledger, range: Range) {
   if has_all_stored(rows, book, range) { same_members_sorted(rows, stored, (a, b) => a.0 < b.0) }
 }
 
+pub proof fn final_rows_agree(earlier: Ledger, later: Ledger, range: Range) {
+  require later.has_final_totals_of(earlier), range.to <= earlier.final_before
+  claim stored_rows(later, range) == stored_rows(earlier, range)
+
+  compare_with_stored(stored_rows(later, range), earlier, range)
+}
+
 // ## What a report shows
+
+pub spec fn Report.has_figures_of(self, book: Ledger, range: Range) -> Bool {
+  rows = stored_rows(book, range)
+  lists_just(@periods, rows) and adds_up(@totals, rows)
+}
 
 spec fn Line.shows(self, row: Row) -> Bool {
   ((_, currency), total) = row

@@ -56,6 +56,8 @@ pub State is saved_state.Stored {
 
     // These would take too long to test, since they're about every row.
     if not tx.skips_proof {
+      proved require ledger.has_final_totals_of(before.ledger)
+      proved require ledger.keeps_refunds_of(before.ledger)
       proved require if before.streams.is_valid() { streams.is_valid() }
       proved require if before.is_valid() { after.is_valid() }
       proved require if before.is_valid() { after.has_right_periods_since(before) }

@@ -1,0 +1,68 @@
+// The only routes that a finance token reaches. Each handler just passes the ledger to a function
+// that the proofs below cover, so put any new logic there.
+import error
+import json { Json }
+import time { Timestamp }
+import server/http { Request }
+import server/verbs { Verbs }
+import ./access { FinalReader }
+import ./ledger { Ledger }
+import ./reports { Range, Report }
+import ./state { database }
+
+pub fn add_routes(edit router: http.Router<Text>) {
+  router.read("GET /totals/final", show_final)
+  router.read("GET /finality", show_finality)
+}
+
+fn show_final(_: FinalReader, request: Request, range: Range) -> Report {
+  database.read(request, state => final_report(state.ledger, range))
+}
+
+// Refuses a range that's only partly final, since the sum of that part could be taken for the
+// whole.
+fn final_report(book: Ledger, range: Range) -> Report {
+  claim if succeeds { result.is_final and range.to <= book.final_before }
+  claim if succeeds { result.periods.all(period => period.is_final) }
+  claim if succeeds { result.has_figures_of(book, range) }
+
+  if range.to > book.final_before {
+    fail error.conflict("totals are final only before {book.final_before}", code: "not_final")
+  }
+
+  reports.report(book, range)
+}
+
+data Finality is Json { final_before: Timestamp }
+
+fn show_finality(_: FinalReader, request: Request) -> Finality {
+  database.read(request, state => finality(state.ledger))
+}
+
+fn finality(book: Ledger) -> Finality { Finality { final_before: Timestamp.of(book.final_before) } }
+
+// ## Proofs that compare two replies
+
+type Outcome = replied(Report) | refused(error.Error)
+
+fn outcome(book: Ledger, range: Range) -> Outcome {
+  :replied(final_report(book, range) catch refusal { return :refused(refusal) })
+}
+
+// Once a range is final, it gets the same reply after any change.
+pub proof fn a_final_report_never_changes(earlier: Ledger, later: Ledger, range: Range) {
+  require later.has_final_totals_of(earlier), range.to <= earlier.final_before
+  claim identical(outcome(later, range), outcome(earlier, range))
+
+  reports.final_rows_agree(earlier, later, range)
+}
+
+// Two ledgers with the same final periods give the same replies and refusals, whatever else is in
+// them.
+pub proof fn no_reply_depends_on_provisional_figures(one: Ledger, other: Ledger, range: Range) {
+  require other.has_final_totals_of(one), other.final_before == one.final_before
+  claim identical(outcome(other, range), outcome(one, range))
+  claim identical(finality(other), finality(one))
+
+  if range.to <= one.final_before { reports.final_rows_agree(one, other, range) }
+}
