@@ -8,3 +8,6 @@ limits src/main.stet
   may edit ($DATA or data) including $MORE_DATA
   // A change that skipped its proof would be outside all that README.md calls proved.
   nobody may use saved_state.Tx.skip_proof
+  // Any of the library's callers could let a finance token reach a route outside src/finance.stet.
+  nobody may use http.Anyone.admit, http.SignedIn.admit, http.IfSignedIn.admit, http.Visitor.admit
+  nobody may use http.Staff.admit, http.MaybeStaff.admit, verbs.HasRole.admit

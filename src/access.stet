@@ -1,5 +1,5 @@
 // Who may call what. Each kind of caller has its own list of tokens, and a type that a handler
-// takes as its first parameter.
+// takes as its first parameter. Finance's type is in finance.stet.
 import error
 import settings
 import server/auth
@@ -8,8 +8,8 @@ import server/http { SignedIn }
 import server/verbs
 
 // The library's roles are numbers. These aren't ranks, so they're only compared for equality.
-const finance_role = 1
-const operations_role = 2
+pub const finance_role = 1
+pub const operations_role = 2
 const region_role = 3
 
 pub type Tokens { regions: config.Tokens, operations: config.Tokens, finance: config.Tokens }
@@ -57,19 +57,6 @@ pub Operations is verbs.Caller<Text> {
 
     if by.role != operations_role { fail error.forbidden() }
     Operations {}
-  }
-}
-
-// Someone who may see final figures: finance, or the operations staff.
-pub check FinalReader {}
-
-pub FinalReader is verbs.Caller<Text> {
-  checks = ["finance_or_operations"]
-  fn admit(take by: SignedIn<Text>, _given: (), edit _tx: verbs.NoDatabase) -> FinalReader {
-    claim succeeds == (by.role == finance_role or by.role == operations_role)
-
-    if by.role != finance_role and by.role != operations_role { fail error.forbidden() }
-    FinalReader {}
   }
 }
 

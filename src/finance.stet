@@ -3,12 +3,26 @@
 import error
 import json { Json }
 import time { Timestamp }
-import server/http { Request }
+import server/http { Request, SignedIn }
 import server/verbs { Verbs }
-import ./access { FinalReader }
+import ./access { finance_role, operations_role }
 import ./ledger { Ledger }
 import ./reports { Range, Report }
 import ./state { database }
+
+// Someone who may see final figures: finance, or the operations staff. It's private, so that no
+// other module can give finance a route.
+check FinalReader {}
+
+FinalReader is verbs.Caller<Text> {
+  checks = ["finance_or_operations"]
+  fn admit(take by: SignedIn<Text>, _given: (), edit _tx: verbs.NoDatabase) -> FinalReader {
+    claim succeeds == (by.role == finance_role or by.role == operations_role)
+
+    if by.role != finance_role and by.role != operations_role { fail error.forbidden() }
+    FinalReader {}
+  }
+}
 
 pub fn add_routes(edit router: http.Router<Text>) {
   router.read("GET /totals/final", show_final)

@@ -1,0 +1,31 @@
+import server/scenarios { anonymous }
+import server/two_worlds
+import ./samples { marker, order, refund }
+import ./scenes { client, post, range, with_server }
+
+with scenarios
+
+test "finance can't tell what has happened since the last final period" {
+  set_time_limit(120s)
+  two_worlds.run(with_server, worlds => {
+    _ = post("eu", 1, [order("01:10", "a", 500), marker("02:00")])
+    _ = post("us", 1, [marker("02:00")])
+    provisional = [
+      order("02:00", "open", 7, "USD"),
+      order("01:20", "late", 30),
+      order("01:10", "a", 501),
+      refund("01:30", "counted", "a", 200),
+      refund("01:30", "held", "unknown", 9),
+      marker("04:00"),
+    ]
+    _ = worlds.secretly(
+      owner: client("operations"),
+      outsiders: [client("finance"), anonymous()],
+      () => post("eu", 3, provisional),
+    )
+
+    hours = ["01:00", "02:00", "03:00"]
+    worlds.also_get(hours.flat_map(from => hours.map(to => "/totals/final?{range(from, to)}")))
+    worlds.also_get(["/totals/provisional?{range("01:00", "03:00")}"])
+  })
+}
