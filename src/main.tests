@@ -1,5 +1,7 @@
 import tasks
-import server/scenarios { anonymous, becomes_true, kill, run_command, start }
+import server/scenarios {
+  anonymous, becomes_true, kill, power_loss, run_command, set_disk_fault, start, wait,
+}
 import ./events { Event }
 import ./samples { marker, order, refund }
 import ./scenes { client, final, post, token_list, with_server }
@@ -28,6 +30,7 @@ test "the server won't start if one caller has two roles" {
     kill()
     outcome = run_command("FINANCE_TOKENS={token_list([each("operations", "eu")])}")
     expect outcome.exit_code == 2
+    expect run_command("OPERATIONS_TOKENS={token_list(["eu"])}").exit_code == 2
   })
 }
 
@@ -45,6 +48,31 @@ test "a backlog too long for one change is merged in the background, even after 
     start([])
     expect becomes_true(5s, () => final("01:00", "02:00").status() == 200)
     expect final("01:00", "02:00").int_at("totals.0.orders") == 3_001
+  })
+}
+
+test "a period stays open through a long release, which outlasts a full disk and a power loss" {
+  set_time_limit(120s)
+  with_server(() => {
+    for first in [1, 1_001, 2_001] {
+      _ = post("us", first, List.filled_by(1_000, i => refund("01:20", "{first + i}", "a", 1)))
+    }
+
+    _ = post("us", 3_001, [marker("02:00")])
+    expect post("eu", 1, [order("01:10", "a", 5_000), marker("02:00")]).status() == 200
+    set_disk_fault(:full)
+    wait(5s)
+    expect final("01:00", "02:00").status() == 409
+
+    set_disk_fault(:ok)
+    if each(false, true) {
+      power_loss()
+      start([])
+    }
+
+    expect becomes_true(2m, () => final("01:00", "02:00").status() == 200)
+    expect final("01:00", "02:00").json_at("totals")
+      == `[{"currency":"EUR","orders":1,"sales":5000,"refunds":3000,"refunded":3000,"net":2000}]`
   })
 }
 
@@ -74,5 +102,30 @@ test "whatever fails while two regions post, nothing acknowledged is lost or cou
 
     expect final("01:00", "02:00").json_at("totals")
       == `[{"currency":"EUR","orders":3,"sales":502,"refunds":1,"refunded":200,"net":302}]`
+  })
+}
+
+test "whatever fails, a report that finance was once given stays the same" {
+  set_time_limit(5m)
+  with_server(() => {
+    _ = post("eu", 1, [order("01:10", "a", 500), marker("02:00")])
+
+    // The late order is in the report only if it's merged before the marker.
+    replies = simulate(() => tasks.map_index(2, i => {
+      _ = if i == 0 {
+        post("us", 1, [marker("02:00")])
+      } else {
+        post("eu", 3, [order("01:20", "late", 30)])
+      }
+
+      final("01:00", "02:00")
+    }))
+
+    power_loss()
+    start([])
+    expect post("eu", 3, [order("01:20", "late", 30), order("01:30", "later", 1)]).status() == 200
+    for given in replies {
+      if given.end is :status(200) { expect final("01:00", "02:00").body == given.body }
+    }
   })
 }
