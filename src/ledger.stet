@@ -199,11 +199,7 @@ fn Ledger.first_with_room(self, earliest: Moment, currency: Str, part: Total) ->
   claim result == earliest or @follows_full_total(result, currency)
 
   var period = earliest
-  while @total(period, currency).plus(part) is none {
-    invariant period == earliest or @follows_full_total(period, currency)
-
-    period += periods.length
-  }
+  while @total(period, currency).plus(part) is none { period += periods.length }
 
   period
 }
