@@ -21,6 +21,8 @@ pub fn advance(edit state: State, max_steps: Int = steps_per_change) {
     invariant 0 <= stuck_in_a_row <= regions.size
       and (0 <= turn < regions.size or regions.is_empty())
     invariant stuck_in_a_row == 0 or not state.ledger.is_releasing()
+
+    // None of the last `stuck_in_a_row` regions can merge.
     invariant every i, region in regions {
       turns_ago = if i < turn { turn - i } else { turn - i + regions.size }
       turns_ago > stuck_in_a_row or not state.streams.can_merge(region)
@@ -50,7 +52,8 @@ pub fn clear_backlog() {
   }
 }
 
-// Returns false if the region is stuck.
+// Returns false if the region is stuck. Held refunds go first, since the next event could make
+// their order's period final.
 fn step(edit state: State, region: Str) -> Bool {
   claim if (old state).is_valid() { state.is_valid() }
   claim if (old state).is_valid() { state.has_right_periods_since(old state) }

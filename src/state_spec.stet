@@ -47,6 +47,16 @@ spec fn State.refund_was_sent(self, id: Text, refund: MergedRefund) -> Bool {
     and sent.amount == refund.amount
 }
 
+// The harm to rule out: finance is given a sale as final, while a refund of it that has been merged
+// is in no total.
+pub proof fn no_final_order_has_a_held_refund(state: State, refund_id: Text) {
+  require state.is_valid()
+  claim if state.ledger.held_refunds.row(refund_id) is some(held)
+      and state.ledger.orders.row(held.order_id) is some(order) {
+    order.period >= state.ledger.final_before
+  }
+}
+
 // ## Which period it counts in
 
 // Each order that's new since `earlier` is due in its own period, and each refund in the later of
