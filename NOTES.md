@@ -18,8 +18,9 @@
 ## Rules that always hold
 1. A period is final only when every region has vouched for it, with no holes before its marker.
 2. A final period's totals never change.
-3. An order or a refund counts once, however many regions replay it.
-4. No total includes a refund without its order.
+3. A merged order or refund counts exactly once, however many regions replay it.
+4. No total includes a refund without its order. It's held until the order is counted, and is then
+   counted before the order's period becomes final.
 5. No event counts before the earlier events of its stream and the events that it depends on.
 6. Finance never sees a figure that isn't final.
 7. An event that was acknowledged is never lost, and only its own region can write it.
@@ -41,4 +42,5 @@
 - An amount that would overflow a period's 64-bit total counts in the next period, with a notice.
 - A report leaves out empty periods. It gets 422 if it would have over 100,000 lines (one for each
   period and currency), or a sum that overflows.
+- A stream that's in a circular dependency shows that, even if it's also waiting for something else.
 - A stream shows its first 100 holes, and `missing` counts the numbers in all of them.

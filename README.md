@@ -80,27 +80,64 @@ A stream's `held_up_by` has one of these types:
 
 ## What's proved, and what's tested
 
-Proved for every change that the server can make, taking the store's library on trust:
+The proofs take the store's library on trust, and cover the calls that return. A change that panics
+saves nothing.
 
-- A period becomes final only when every region has retired, or sent a marker for the period's end
-  or later, within the consistent point.
-- The consistent point has no holes, and includes everything that its events depend on.
+### Proved for every change that the server can make
+
+- The consistent point has no holes, and includes everything that its events depend on. It's the
+  latest such point, unless the change has flagged a backlog for the background task.
+- A period becomes final when, and only when, every region has retired or sent a marker for the
+  period's end or later, within the consistent point. If all have retired, it may stay open unless
+  one of those markers or retirements is dated that late.
 - A final period stays final, and its stored totals never change.
-- A stored period's `sales` and `refunded` are the sums of the orders and refunds counted in it, and
-  no id is counted twice.
+- Every merged order is counted exactly once, and every merged refund is counted once or held.
+  Nothing else is counted. Each has the amount and time of a merged copy, and an order has its
+  currency, and a later copy never replaces it.
+- A period's `orders`, `sales`, `refunds` and `refunded` are the counts and sums of what's counted
+  in it.
+- An order counts in its own period, and a refund in the later of its own and its order's. There
+  are two exceptions. One that breaks its region's promise, or comes from a new region that has yet
+  to vouch for the final periods, may move as far as the first open period. And one may move past a
+  total that's within 10^12 of overflowing.
 - A refund is counted only if its order is, in the same currency, in that period or an earlier one.
+- Once an order is counted, its period stays open until all of its held refunds are counted. That
+  happens in the same change, unless the change has flagged a backlog.
 - No stored event is removed, no merged one changes, and a caller writes only to the stream that
   has its name.
 
-It's also proved that a final report is refused for a range that isn't wholly final. Most of the
-rules above are checked again before each change is saved.
+These start from an empty store. That data from an earlier release meets them, after the upgrade at
+its first start, isn't proved.
 
-Only tested:
+### Proved of single functions
 
-- That the consistent point is the *latest* one, that periods do become final, and that just the
-  merged orders and refunds are counted, with the right amounts, counts and periods. Generated
-  streams, arriving in any order, are compared with a slow model.
-- Which token reaches which route, and so that finance has no other way to see figures.
-- Reading requests, adding up reports, and listing holes, holdups and notices.
-- That acknowledged events outlast crashes, power losses and disk faults, with regions posting at
-  once, and that the built server copes with its largest batches and reports.
+- An event or a correction is refused only on the grounds that this page and NOTES.md give. If a
+  batch is accepted, each of its events is stored as it was read.
+- A report has just the stored totals of its range, and their sums for each currency.
+- A final report has only final periods, and is refused if any of its range is open. Once a range is
+  final, its report or refusal is the same after every later change.
+- Neither of finance's two replies, refusals included, depends on anything stored but the final
+  totals and `final_before`. This says nothing of how long a reply takes.
+
+These stop at the handlers, which call those functions. Reading a request and writing its reply's
+JSON are only tested.
+
+### Checked at run time
+
+Before a change is saved, it's checked again that every region has vouched, that final totals,
+counted rows and merged events are unchanged, that `sales` and `refunded` add up, that a refund has
+its order, and that a region wrote only its own events.
+
+### Only tested
+
+- Which token reaches which route, and so that finance has no other way to see figures. Every route
+  that the server has is tried with every kind of caller, and finance's replies are compared with
+  and without provisional data. The compiler also keeps finance's kind of caller, and the library's
+  general ones, out of the other routes.
+- That the background task does clear a backlog, and that a final range does get its report.
+- Holes, holdups, notices and the count of duplicates. Generated histories are compared with a plain
+  model at every change. They have two currencies, copies that differ, retirements, corrections,
+  repeated posts, a new region, circular dependencies, and arrivals during a backlog.
+- That acknowledged events and final reports outlast crashes, power losses and disk faults, with
+  regions posting at once, and that the built server copes with its largest batches and reports.
+- The upgrade of held refunds that an earlier release saved.
