@@ -66,7 +66,8 @@ spec fn lists_just(listed: [PeriodReport], rows: [Row]) -> Bool {
     }
   }
 
-  has_every_row and every period in listed {
+  has_no_repeats = listed.sum(period => period.totals.size) == rows.size
+  has_every_row and has_no_repeats and every period in listed {
     every line in period.totals {
       any row in rows { period.start == Timestamp.of(row.0.0) and line.shows(row) }
     }
@@ -81,13 +82,17 @@ spec fn is_sum_of(sum: Total, currency: Text, rows: [Row]) -> Bool {
     and sum.refunded == own.sum(row => row.1.refunded)
 }
 
-// Each currency has a line, with the sums of its rows.
+// Each currency has one line, with the sums of its rows.
 spec fn adds_up(lines: [Line], rows: [Row]) -> Bool {
   has_every_currency = every row in rows {
     any line in lines { line.currency == row.0.1 }
   }
 
-  has_every_currency and every line in lines {
+  has_no_repeats = every j in 0..lines.size {
+    every i in 0..j { lines[i].currency != lines[j].currency }
+  }
+
+  has_every_currency and has_no_repeats and every line in lines {
     sum = line.total.value
     is_sum_of(sum, line.currency, rows) and line.net == sum.sales - sum.refunded
   }
