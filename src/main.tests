@@ -129,3 +129,15 @@ test "whatever fails, a report that finance was once given stays the same" {
     }
   })
 }
+
+test "finance still gets its report after a restart on a full disk" {
+  with_server(() => {
+    _ = post("eu", 1, [order("01:10", "a", 500), refund("01:20", "r", "b", 1), marker("02:00")])
+    _ = post("us", 1, [marker("02:00")])
+    set_disk_fault(:full)
+    kill()
+    start([])
+    expect post("us", 2, [marker("03:00")]).status() == 507
+    expect final("01:00", "02:00").int_at("totals.0.sales") == 500
+  })
+}
