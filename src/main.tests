@@ -1,3 +1,4 @@
+import json
 import tasks
 import server/scenarios {
   anonymous, becomes_true, kill, power_loss, run_command, set_disk_fault, start, wait,
@@ -22,6 +23,17 @@ test "a region stays when its token is taken away" {
   with_server(() => {
     start(["REGION_TOKENS={token_list(["asia", "eu"])}"])
     expect client("operations").get("/status").int_at("regions.size") == 3
+  })
+}
+
+test "a region with a slash in its name can use its stream" {
+  with_server(() => {
+    start(["REGION_TOKENS={token_list(["eu", "eu/west"])}"])
+    path = "/regions/eu%2Fwest"
+    expect post("eu/west", 2, [marker("01:00")]).status() == 200
+    expect client("eu/west").put("{path}/events/2", json.encode(marker("02:00"))).status() == 200
+    expect client("eu/west").get(path).int_at("missing") == 1
+    expect client("eu").get(path).status() == 403
   })
 }
 

@@ -27,7 +27,8 @@ data Numbered is Json { sequence: Int, event: Flat<Event> }
 // Posts the events as the region, numbered from `first`.
 pub fn post(region: Str, first: Int, events: [Event]) -> Reply {
   batch = List.filled_by(events.size, i => Numbered { sequence: first + i, event: Flat(events[i]) })
-  client(region).post("/regions/{region}/events", json.object().put("events", batch).finish())
+  path = "/regions/{region.percent_encode()}/events"
+  client(region).post(path, json.object().put("events", batch).finish())
 }
 
 pub fn range(from: Str, to: Str) -> Text { "from={at(from)}&to={at(to)}" }
