@@ -1,10 +1,12 @@
 import json
+import shlex
 import tasks
 import server/scenarios {
-  anonymous, becomes_true, kill, power_loss, run_command, set_disk_fault, start, wait,
+  anonymous, becomes_true, kill, power_loss, run_command, set_disk_fault, start, start_command,
+  wait,
 }
 import ./events { Event }
-import ./samples { marker, order, refund }
+import ./samples { marker, order, refund, retirement }
 import ./scenes { client, final, post, token_list, with_server }
 
 with scenarios
@@ -34,6 +36,34 @@ test "a region with a slash in its name can use its stream" {
     expect client("eu/west").put("{path}/events/2", json.encode(marker("02:00"))).status() == 200
     expect client("eu/west").get(path).int_at("missing") == 1
     expect client("eu").get(path).status() == 403
+  })
+}
+
+// Every ASCII character, some that aren't, and every short run of those that a path gives a
+// meaning.
+fn odd_names() -> List<Text> {
+  pieces = ["", "a", ".", "/", "\\", "%2F"]
+  runs = pieces.flat_map(a => pieces.flat_map(b => pieces.map(c => "{a}{b}{c}")))
+  characters = List.filled_by(127, i => "{Char(u8(i + 1))}")
+  others: List<Text> = ["é", "e\u{301}", "\u{85}", "\u{202e}", "東京", "é".repeat(127)]
+  Set.of(runs + characters + others).keys()
+}
+
+test "whatever its name, a region is either refused at the start or able to retire" {
+  set_time_limit(120s)
+  with_server(() => {
+    kill()
+    for name in odd_names() {
+      server = start_command("REGION_TOKENS={shlex.quote(token_list([name]))}")
+      if server.wait_for_exit(1s) == 2 { continue }
+      expect post(name, 1, [retirement("01:00")]).status() == 200
+      server.signal(:kill)
+    }
+
+    // A name that was refused has left nothing behind.
+    start([])
+    for region in ["eu", "us"] { _ = post(region, 1, [marker("02:00")]) }
+    expect final("01:00", "02:00").status() == 200
   })
 }
 

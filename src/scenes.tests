@@ -1,4 +1,5 @@
 // Helpers for the tests that run the real server on a simulated network, disk and clock.
+import codec
 import format { Flat }
 import json { Json }
 import server/scenarios { Reply, TestClient, as_user }
@@ -6,7 +7,7 @@ import ./events { Event }
 import ./main
 import ./samples { at }
 
-fn token(name: Str) -> Text { "{name}-0123456789abcdef" }
+fn token(name: Str) -> Text { "{codec.hex(name)}-0123456789abcdef" }
 
 pub fn token_list(names: [Str]) -> Text { names.map(name => "{name}:{token(name)}").join(",") }
 
