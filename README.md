@@ -65,6 +65,8 @@ Every event has a `sequence`, a `type` and a time `at`, and may list up to 100 e
 | `GET /held-refunds` | operations | Refunds whose order hasn't been counted. |
 | `GET /healthz` | anyone | A readiness check. |
 
+A region's name is percent-encoded in a path, so `eu/west` is `eu%2Fwest`.
+
 A period is an hour of UTC. `from` and `to` are on the hour, and `to` is excluded. The two lists take
 `limit`, and a reply's `next` as `cursor`. An error is `{"error": code, "message": text}`.
 

@@ -2,6 +2,7 @@
 // takes as its first parameter. Finance's type is in finance.stet.
 import error
 import settings
+import unicode
 import server/auth
 import server/config
 import server/http { SignedIn }
@@ -18,6 +19,12 @@ pub fn tokens_from_settings() -> Tokens {
   regions = config.tokens_from_env("REGION_TOKENS")
   operations = config.tokens_from_env("OPERATIONS_TOKENS")
   finance = config.tokens_from_env("FINANCE_TOKENS")
+
+  // A region that no path can name could never vouch or retire, and would hold up every period.
+  if not regions.names().all(name => fits_in_path(name)) {
+    fail settings.invalid("REGION_TOKENS", "has a name with a dot that follows no letter or digit")
+  }
+
   if share_a_caller(operations, regions) {
     fail settings.invalid("OPERATIONS_TOKENS", "shares a name or a token with another list")
   }
@@ -27,6 +34,18 @@ pub fn tokens_from_settings() -> Tokens {
   }
 
   Tokens { regions, operations, finance }
+}
+
+// The router refuses a path that anything could read as having a `.` or `..` segment, even if it's
+// encoded. No such dot comes after a letter or a digit.
+fn fits_in_path(name: Str) -> Bool {
+  var previous = '/'
+  for char in name.chars {
+    if char == '.' and not (unicode.is_letter(previous) or previous.is_digit()) { return false }
+    previous = char
+  }
+
+  true
 }
 
 fn share_a_caller(one: config.Tokens, other: config.Tokens) -> Bool {
@@ -64,14 +83,14 @@ pub Operations is verbs.Caller<Text> {
 // by mistake from mixing up their streams.
 pub check OwnRegion { pub caller: SignedIn<Text> }
 
-pub data RegionPath { region: Text }
+pub data RegionPath { region: http.WithSlashes }
 
 pub OwnRegion is verbs.Caller<Text> {
   checks = ["own_region"]
   fn admit(take by: SignedIn<Text>, given: RegionPath, edit _tx: verbs.NoDatabase) -> OwnRegion {
-    claim succeeds == (old by.role == region_role and old by.id == given.region)
+    claim succeeds == (old by.role == region_role and old by.id == given.region.text)
 
-    if by.role != region_role or by.id != given.region { fail error.forbidden() }
+    if by.role != region_role or by.id != given.region.text { fail error.forbidden() }
     OwnRegion { caller: by }
   }
 }

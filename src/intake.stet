@@ -13,10 +13,10 @@ import ./streams { Refusal, Streams }
 
 pub fn add_routes(edit router: http.Router<Text>) {
   // allow(mass-assignment): an event is stored exactly as its region sent it
-  router.write("POST /regions/:region/events", post_events)
+  router.write("POST /regions/:region*/events", post_events)
 
   // allow(mass-assignment): so is a corrected one
-  router.write("PUT /regions/:region/events/:sequence", correct_event)
+  router.write("PUT /regions/:region*/events/:sequence", correct_event)
 }
 
 data NumberedEvent { sequence: Sequence, event: Flat<Event> }

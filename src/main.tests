@@ -39,10 +39,18 @@ test "a region with a slash in its name can use its stream" {
   })
 }
 
+test "a region may have any ordinary name" {
+  with_server(() => {
+    names = ["eu-west-1", "us_1.shop.example", "São Paulo", "東京.2"]
+    start(["REGION_TOKENS={token_list(names)}"])
+    for name in names { expect post(name, 1, [marker("01:00")]).status() == 200 }
+  })
+}
+
 // Every ASCII character, some that aren't, and every short run of those that a path gives a
 // meaning.
 fn odd_names() -> List<Text> {
-  pieces = ["", "a", ".", "/", "\\", "%2F"]
+  pieces = ["", "a", ".", "/", "\\", "..", ";", " ", "%2E", "%2F"]
   runs = pieces.flat_map(a => pieces.flat_map(b => pieces.map(c => "{a}{b}{c}")))
   characters = List.filled_by(127, i => "{Char(u8(i + 1))}")
   others: List<Text> = ["é", "e\u{301}", "\u{85}", "\u{202e}", "東京", "é".repeat(127)]

@@ -13,7 +13,7 @@ const max_holes_shown = 100
 
 pub fn add_routes(edit router: http.Router<Text>) {
   router.read("GET /status", show_status)
-  router.read("GET /regions/:region", show_own_stream)
+  router.read("GET /regions/:region*", show_own_stream)
   router.read("GET /notices", list_notices)
   router.read("GET /held-refunds", list_held_refunds)
 }
