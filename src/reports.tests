@@ -158,6 +158,20 @@ test "the future stays open when every region has retired" {
   })
 }
 
+test "operations see what the last period needs when every region has retired" {
+  with_server(() => {
+    _ = post("eu", 1, [order("03:10", "a", 500), retirement("03:30")])
+    _ = post("us", 1, [retirement("01:30")])
+    expect final("03:00", "04:00").status() == 409
+    open = provisional("03:00", "04:00")
+    expect open.int_at("waiting_for.size") == 2
+    expect open.text_at("waiting_for.1.held_up_by.type") == "marker"
+
+    _ = post("us", 2, [marker("04:00")])
+    expect final("03:00", "04:00").int_at("totals.0.sales") == 500
+  })
+}
+
 test "a marker doesn't take back a retirement" {
   with_server(() => {
     _ = post("eu", 1, [marker("03:00")])
