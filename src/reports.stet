@@ -10,7 +10,7 @@ import server/verbs { Verbs }
 import ./access { Operations }
 import ./ledger { Ledger, Total }
 import ./periods
-import ./state { database }
+import ./state { State, database }
 import ./status { StreamStatus }
 
 // A line is one currency in one period, so this is a year of eleven currencies.
@@ -108,18 +108,23 @@ fn range_too_large() -> error.Error {
 
 // ## For operations
 
-// `waiting_for` has the regions that have yet to vouch for the range.
 data ProvisionalReport is Json { report: Flat<Report>, waiting_for: List<StreamStatus> }
 
 fn show_provisional(_: Operations, request: Request, range: Range) -> ProvisionalReport {
   database.read(request, state => {
     figures = report(state.ledger, range)
-    waiting_for = if figures.is_final {
-      List<StreamStatus>()
-    } else {
-      status.of_streams_behind(state.streams, range.to)
-    }
-
-    ProvisionalReport { report: Flat(figures), waiting_for }
+    ProvisionalReport { report: Flat(figures), waiting_for: streams_holding_up(state, range) }
   })
+}
+
+fn streams_holding_up(state: State, range: Range) -> List<StreamStatus> {
+  // An open range is never left unexplained.
+  claim if state.is_valid() and state.streams.has_regions() {
+    result.is_empty() == (range.to <= state.ledger.final_before)
+  }
+
+  claim every stream in result { stream.held_up_by is not none }
+
+  if range.to <= state.ledger.final_before { return [] }
+  status.of_streams_behind(state.streams, range.to)
 }

@@ -9,6 +9,10 @@ spec fn Streams.is_possible(self, region: Text, sequence: Int, event: Event, now
   }
 }
 
+pub spec fn Streams.has_regions(self) -> Bool {
+  any region: Text { @regions.row(region) is not none }
+}
+
 pub spec fn Streams.all_vouch_before(self, end: Moment) -> Bool {
   every region: Text {
     if @regions.row(region) is some(stream) { stream.is_retired or stream.vouched_before >= end }
