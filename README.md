@@ -77,7 +77,7 @@ A stream's `held_up_by` has one of these types:
 | `hole` | The region has to send the numbers from `first` to `last`. |
 | `dependency` | The other region's event in `depends_on` has to be merged. |
 | `circular_dependency` | Regions are waiting for each other, so one has to correct its event. |
-| `marker` | All that arrived is merged, and only a later marker will take it further. |
+| `marker` | All that arrived is merged, and only a later marker will take it further. If every region has retired, each shows this, and a marker from any one will do. |
 | `backlog` | Nothing. The server is catching up. |
 
 ## What's proved, and what's tested
@@ -118,6 +118,8 @@ its first start, isn't proved.
 - A report has just the stored totals of its range, and their sums for each currency.
 - A final report has only final periods, and is refused if any of its range is open. Once a range is
   final, its report or refusal is the same after every later change.
+- If the server has a region, `waiting_for` is empty just when the whole range is final. Each stream
+  in it has a `held_up_by`. That those are the right streams and reasons is only tested.
 - Neither of finance's two replies, refusals included, depends on anything stored but the final
   totals and `final_before`. This says nothing of how long a reply takes.
 

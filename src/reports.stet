@@ -126,5 +126,5 @@ fn streams_holding_up(state: State, range: Range) -> List<StreamStatus> {
   claim every stream in result { stream.held_up_by is not none }
 
   if range.to <= state.ledger.final_before { return [] }
-  status.of_streams_behind(state.streams, range.to)
+  state.streams.regions_behind(range.to).map(region => status.of_stream(state.streams, region))
 }

@@ -198,9 +198,11 @@ fn Trial.check_holdup(edit self, region: Str) {
   next = @model.merged[region] + 1
   waiting = @model.events.keys().filter(key => key.0 == region and key.1 >= next).map(key => key.1)
   is_circular = @model.waits_for(region, region, regions.size)
+  is_needed =
+    not @model.is_retired(region) or @model.merged.all((other, _) => @model.is_retired(other))
   match @state.streams.holdup(region) {
-    none => expect waiting.is_empty() and @model.is_retired(region)
-    some(:marker) => expect waiting.is_empty() and not @model.is_retired(region)
+    none => expect waiting.is_empty() and not is_needed
+    some(:marker) => expect waiting.is_empty() and is_needed
     some(:backlog) => expect @model.can_merge(region) and @state.has_backlog
     some(:hole(hole)) => expect hole.first == next and waiting.min() == hole.last + 1
     some(:dependency(held)) =>

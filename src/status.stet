@@ -31,6 +31,8 @@ pub data StreamStatus is Json {
 }
 
 pub fn of_stream(streams: Streams, region: Str) -> StreamStatus {
+  claim if streams.owes_markers(region) { result.held_up_by is not none }
+
   stream = streams.stream(region)
   missing = streams.missing_count(region)
   StreamStatus {
@@ -44,13 +46,6 @@ pub fn of_stream(streams: Streams, region: Str) -> StreamStatus {
     is_retired: stream.is_retired,
     held_up_by: streams.holdup(region),
   }
-}
-
-// Returns the regions that have yet to vouch for all that came before `end`.
-pub fn of_streams_behind(streams: Streams, end: Moment) -> List<StreamStatus> {
-  regions = streams.regions.all().keys()
-  behind = regions.filter(region => not streams.stream(region).vouches_before(end))
-  behind.map(region => of_stream(streams, region))
 }
 
 fn of_all_streams(streams: Streams) -> List<StreamStatus> {

@@ -18,8 +18,6 @@ pub data Stream {
   is_retired: Bool = false,                 // A retired region vouches for every period.
 }
 
-pub fn Stream.vouches_before(self, time: Moment) -> Bool { @is_retired or time <= @vouched_before }
-
 fn Stream.merge(edit self, event: Event) {
   @merged += 1
   if event.body.value is :marker | :retirement { @vouched_before = max(@vouched_before, event.at) }
@@ -229,11 +227,37 @@ pub type Holdup =
 
 pub Holdup is Json { tag = :member("type") }
 
-// Returns none for a retired region that has nothing left to merge.
+// A retired region owes no more markers, unless no other is left to close the last periods.
+fn Streams.is_excused(self, region: Str) -> Bool {
+  claim result == not @owes_markers(region)
+
+  @stream(region).is_retired and @regions.all().values().any(stream => not stream.is_retired)
+}
+
+// Returns the regions whose markers the periods before `end` are waiting for.
+pub fn Streams.regions_behind(self, end: Moment) -> List<Text> {
+  claim if result.is_empty() and @has_regions() { @have_reached(end) }
+  claim every region in result { @owes_markers(region) }
+
+  behind = @regions.all()
+    .keys()
+    .filter(region => @stream(region).vouched_before < end and not @is_excused(region))
+  prove every region: Text {
+    if @regions.row(region) is some(stream) and @owes_markers(region) {
+      stream.vouched_before >= end or behind.has(region)
+    }
+  }
+
+  behind
+}
+
+// Returns none for an excused region that has nothing left to merge.
 pub fn Streams.holdup(self, region: Str) -> Holdup? {
+  claim if @owes_markers(region) { result is not none }
+
   stream = @stream(region)
   if stream.merged == stream.highest {
-    return if stream.is_retired { none } else { :marker }
+    return if @is_excused(region) { none } else { :marker }
   }
 
   sequence = stream.merged + 1

@@ -13,6 +13,11 @@ pub spec fn Streams.has_regions(self) -> Bool {
   any region: Text { @regions.row(region) is not none }
 }
 
+pub spec fn Streams.owes_markers(self, region: Text) -> Bool {
+  @regions.row(region)?.is_retired == false
+    or every other: Text { @regions.row(other)?.is_retired != false }
+}
+
 pub spec fn Streams.all_vouch_before(self, end: Moment) -> Bool {
   every region: Text {
     if @regions.row(region) is some(stream) { stream.is_retired or stream.vouched_before >= end }
