@@ -115,7 +115,8 @@ its first start, isn't proved.
 
 - An event or a correction is refused only on the grounds that this page and NOTES.md give. If a
   batch is accepted, each of its events is stored as it was read.
-- A report has just the stored totals of its range, and their sums for each currency.
+- A report has just the stored totals of its range, and their sums for each currency. Its `is_final`
+  is true just when the range is final, and so is each period's.
 - A final report has only final periods, and is refused if any of its range is open. Once a range is
   final, its report or refusal is the same after every later change.
 - If the server has a region, `waiting_for` is empty just when the whole range is final. Each stream

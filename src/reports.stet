@@ -38,6 +38,7 @@ fn Line.new(currency: Str, total: Total) -> Line {
 
 pub fn report(book: Ledger, range: Range) -> Report {
   claim if succeeds { result.has_figures_of(book, range) }
+  claim if succeeds { result.says_what_is_final(book, range) }
   claim if succeeds and range.to <= book.final_before {
     result.periods.all(period => period.is_final)
   }
@@ -92,6 +93,12 @@ fn by_currency(rows: [Row]) -> List<Line> {
   var sums = Map<Text, Total>()
   for done, ((_, currency), total) in rows {
     invariant every row in rows[..done] { sums.has(row.0.1) }
+    invariant every other: Text {
+      if sums.has(other) {
+        any row in rows[..done] { row.0.1 == other }
+      }
+    }
+
     invariant every other: Text {
       is_sum_of(sums.get(other) else Total {}, other, rows[..done])
     }

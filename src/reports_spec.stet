@@ -53,6 +53,14 @@ pub spec fn Report.has_figures_of(self, book: Ledger, range: Range) -> Bool {
   lists_just(@periods, rows) and adds_up(@totals, rows)
 }
 
+spec fn Report.says_what_is_final(self, book: Ledger, range: Range) -> Bool {
+  @is_final == (range.to <= book.final_before) and every period in @periods {
+    any row in stored_rows(book, range) {
+      period.start == Timestamp.of(row.0.0) and period.is_final == (row.0.0 < book.final_before)
+    }
+  }
+}
+
 spec fn Line.shows(self, row: Row) -> Bool {
   ((_, currency), total) = row
   @currency == currency and @total.value == total and @net == total.sales - total.refunded
@@ -92,7 +100,11 @@ spec fn adds_up(lines: [Line], rows: [Row]) -> Bool {
     every i in 0..j { lines[i].currency != lines[j].currency }
   }
 
-  has_every_currency and has_no_repeats and every line in lines {
+  has_no_other = every line in lines {
+    any row in rows { line.currency == row.0.1 }
+  }
+
+  has_every_currency and has_no_repeats and has_no_other and every line in lines {
     sum = line.total.value
     is_sum_of(sum, line.currency, rows) and line.net == sum.sales - sum.refunded
   }
