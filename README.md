@@ -113,8 +113,9 @@ its first start, isn't proved.
 
 ### Proved of single functions
 
-- An event or a correction is refused only on the grounds that this page and NOTES.md give. If a
-  batch is accepted, each of its events is stored as it was read.
+- A batch or a correction is refused only on the grounds that this page and NOTES.md give. If it's
+  accepted, each of its events is stored as it was read. A batch replaces no event and adds only its
+  own, and a correction changes only the one that it names.
 - A report has just the stored totals of its range, and their sums for each currency. Its `is_final`
   is true just when the range is final, and so is each period's.
 - A final report has only final periods, and is refused if any of its range is open. Once a range is

@@ -44,10 +44,18 @@ fn post_events(sender: OwnRegion, request: Request, batch: Batch) -> Response {
 
 // Returns how many of the events are new.
 fn receive_all(edit streams: Streams, region: Str, batch: Batch, now: Moment) -> Int {
+  claim if batch.is_acceptable(old streams, region, now) { succeeds }
   claim if succeeds {
     every item in batch.events {
       streams.events.row((region, item.sequence)) == item.event.value
     }
+  }
+
+  // It replaces no event, and adds only its own.
+  claim every key: (Text, Int) {
+    was = (old streams).events.row(key)
+    streams.events.row(key) == was
+      or (was is none and any item in batch.events { key == (region, item.sequence) })
   }
 
   claim streams.follows(old streams)
@@ -55,10 +63,23 @@ fn receive_all(edit streams: Streams, region: Str, batch: Batch, now: Moment) ->
 
   var stored = 0
   for item in batch.events {
+    invariant if batch.is_acceptable(old streams, region, now) {
+      batch.is_acceptable(streams, region, now)
+    }
+
     if streams.receive(region, item.sequence, item.event.value, now) { stored += 1 }
   }
 
   stored
+}
+
+// Each event would be accepted alone, and no two different ones share a number.
+spec fn Batch.is_acceptable(self, streams: Streams, region: Text, now: Moment) -> Bool {
+  every item in @events {
+    streams.accepts(region, item.sequence, item.event.value, now) and every other in @events {
+      other.sequence != item.sequence or other.event.value == item.event.value
+    }
+  }
 }
 
 fn correct_event(

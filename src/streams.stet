@@ -71,12 +71,10 @@ pub fn Streams.receive(
   event: Event,
   now: Moment,
 ) -> Bool {
-  claim succeeds == match (old @events).row((region, sequence)) {
-    some(first) => first == event
-    none => (old self).is_possible(region, sequence, event, now)
-  }
-
+  claim succeeds == (old self).accepts(region, sequence, event, now)
   claim if succeeds { @events.row((region, sequence)) == event }
+  claim if fails { identical(self, old self) }
+  claim @events.differs_only_at(old @events, (region, sequence))
   claim @follows(old self)
   claim if (old self).is_valid() { @is_valid() and @has_point_of(old self) }
 
@@ -102,6 +100,7 @@ pub fn Streams.correct(edit self, region: Str, sequence: Sequence, event: Event,
   }
 
   claim if succeeds { @events.row((region, sequence)) == event }
+  claim @events.differs_only_at(old @events, (region, sequence))
   claim @follows(old self)
   claim if (old self).is_valid() { @is_valid() and @has_point_of(old self) }
 

@@ -9,6 +9,13 @@ spec fn Streams.is_possible(self, region: Text, sequence: Int, event: Event, now
   }
 }
 
+pub spec fn Streams.accepts(self, region: Text, sequence: Int, event: Event, now: Moment) -> Bool {
+  match @events.row((region, sequence)) {
+    some(first) => first == event
+    none => @is_possible(region, sequence, event, now)
+  }
+}
+
 pub spec fn Streams.has_regions(self) -> Bool {
   any region: Text { @regions.row(region) is not none }
 }
