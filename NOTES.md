@@ -11,7 +11,19 @@
 - **Should a refund with no order keep its period open?** It doesn't, since the order may never
   come. A region that wants the period to wait names the order's event in `depends_on`.
 - **What if a region is lost for good?** Later periods stay open, and staff have no override.
-  Whoever has its token has to fill its holes (markers will do) and post its retirement.
+  Whoever has its token has to fill its holes, and every number up to the last that another region
+  depends on, and then post its retirement. Fill them with markers dated 1970-01-01T00:00:00Z, since
+  a later date can push the orders behind a hole out of their own periods.
+- **Should a hole after a marker or a retirement hold anything up?** It doesn't, since the region
+  has promised that nothing earlier is in it. So a retired region that goes on selling is never
+  waited for, and its late orders move. The alternative is to make nothing final while any stream
+  has any hole, which a busy region could keep up all day.
+- **Should a correction be able to remove an order?** It can replace an unmerged event with any
+  other, and no record of the first is kept. The alternatives are to let it change only
+  `depends_on`, or to leave a notice.
+- **Should the last region's retirement close the period that it's in?** It doesn't, so that a
+  successor's orders can still count in that hour. Operations see that a marker is needed. The
+  alternative is to close it at once, and move such orders to the next hour.
 - **How long is a period?** An hour of UTC. A day or a month is a range of them, except in a time
   zone that isn't a whole number of hours from UTC.
 
@@ -23,7 +35,9 @@
    counted before the order's period becomes final.
 5. No event counts before the earlier events of its stream and the events that it depends on.
 6. Finance never sees a figure that isn't final.
-7. An event that was acknowledged is never lost, and only its own region can write it.
+7. An event that was acknowledged is never lost. Only its own region can write it, or replace it by
+   a correction before it's merged.
+8. Operations are shown what any open period is waiting for.
 
 ## Other rules
 - If copies of an order or a refund differ, the first to be merged counts.
@@ -35,7 +49,6 @@
   capital letters, and a sequence number is below 2^53.
 - A marker that's earlier than the last takes nothing back, and nothing takes back a retirement. A
   region that reopens needs a new name.
-- A hole after a marker doesn't hold up the periods that the marker vouches for.
 - A new region holds up every open period, and reopens none.
 - The server won't start if two of its token lists share a name or a token, or if a region's name has
   a dot that doesn't follow a letter or a digit.
@@ -43,5 +56,6 @@
 - An amount that would overflow a period's 64-bit total counts in the next period, with a notice.
 - A report leaves out empty periods. It gets 422 if it would have over 100,000 lines (one for each
   period and currency), or a sum that overflows.
-- A stream that's in a circular dependency shows that, even if it's also waiting for something else.
+- Streams whose next events wait for each other show a circular dependency, even if they're also
+  waiting for something else. A circle among later events shows once merging reaches it.
 - A stream shows its first 100 holes, and `missing` counts the numbers in all of them.

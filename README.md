@@ -140,6 +140,8 @@ its order, and that a region wrote only its own events.
   that the server has is tried with every kind of caller, and finance's replies are compared with
   and without provisional data. The compiler also keeps finance's kind of caller, and the library's
   general ones, out of the other routes.
+- That each region in `REGION_TOKENS` is stored before the first request, and can reach its routes
+  whatever its name. In the proofs, "every region" means those that are stored.
 - That the background task does clear a backlog, and that a final range does get its report.
 - Holes, holdups, notices and the count of duplicates. Generated histories are compared with a plain
   model at every change. They have two currencies, copies that differ, retirements, corrections,
