@@ -1,31 +1,9 @@
 # Notes
 
 ## Open questions
-- **Which period does a refund belong to?** Its order's period may be final already, so a refund
-  counts in its own period, and never in one before its order's. "Without its order" is read as
-  "before its order has been counted, in that period or an earlier one". So a range can have a
-  refund whose order is in an earlier range, and its net can be negative.
-- **What if a region breaks its marker's promise?** Refusing the event would leave a hole for good,
-  and dropping it would lose money. So it counts in its own period if that is still open, and
-  otherwise in the first open one. The same goes for an event after a retirement.
-- **Should a refund with no order keep its period open?** It doesn't, since the order may never
-  come. A region that wants the period to wait names the order's event in `depends_on`.
-- **What if a region is lost for good?** Later periods stay open, and staff have no override.
-  Whoever has its token has to fill its holes, and every number up to the last that another region
-  depends on, and then post its retirement. Fill them with markers dated 1970-01-01T00:00:00Z, since
-  a later date can push the orders behind a hole out of their own periods.
-- **Should a hole after a marker or a retirement hold anything up?** It doesn't, since the region
-  has promised that nothing earlier is in it. So a retired region that goes on selling is never
-  waited for, and its late orders move. The alternative is to make nothing final while any stream
-  has any hole, which a busy region could keep up all day.
 - **Should a correction be able to remove an order?** It can replace an unmerged event with any
   other, and no record of the first is kept. The alternatives are to let it change only
   `depends_on`, or to leave a notice.
-- **Should the last region's retirement close the period that it's in?** It doesn't, so that a
-  successor's orders can still count in that hour. Operations see that a marker is needed. The
-  alternative is to close it at once, and move such orders to the next hour.
-- **How long is a period?** An hour of UTC. A day or a month is a range of them, except in a time
-  zone that isn't a whole number of hours from UTC.
 
 ## Rules that always hold
 1. A period is final only when every region has vouched for it, with no holes before its marker.
@@ -40,6 +18,21 @@
 8. Operations are shown what any open period is waiting for.
 
 ## Other rules
+- A period is an hour of UTC.
+- A refund counts in its own period, and never in one before its order's. So a range may have a
+  refund whose order is in an earlier range, and its net can be negative.
+- An event that breaks its region's promise, whether a marker's or a retirement's, counts in its own
+  period if that's open, and otherwise in the first open one.
+- A refund with no order keeps no period open. A region that wants the period to wait names the
+  order's event in `depends_on`.
+- A lost region is retired with its own token, and staff have no override. Whoever has the token
+  fills its holes, and every number up to the last that another region depends on, and then posts
+  its retirement. Fill them with markers dated 1970-01-01T00:00:00Z, since a later date can push the
+  orders behind a hole out of their own periods.
+- A hole after a marker or a retirement doesn't hold up the periods that it vouched for. So a
+  retired region that goes on selling is never waited for, and its late orders move.
+- The last region's retirement doesn't close its own hour, so a successor's orders can still count
+  in it. Operations see that a marker is needed.
 - If copies of an order or a refund differ, the first to be merged counts.
 - Refunds aren't limited to their order's amount, and currencies are never converted.
 - A sequence number that's posted again with other contents gets 409.
