@@ -3,9 +3,12 @@ import format { Flat }
 import time
 import ./events { Amount, Body, Event, Order, Reference, Refund, Sequence }
 
-// Reads a time such as "08:30" on the day that scenes begin, which they do at 09:00.
+// Reads a time such as "08:30" on the day that scenes begin, which they do at 09:00, or one on
+// another day, such as "2026-12-01T08:30".
 pub fn at(clock: Str) -> Moment {
-  time.parse("2027-03-01T{clock}:00Z") else panic("a test's time is HH:MM")
+  time.parse("2027-03-01T{clock}:00Z")
+    else time.parse("{clock}:00Z")
+    else panic("a test's time ends with HH:MM")
 }
 
 fn event(clock: Str, take body: Body) -> Event { Event { at: at(clock), body: Flat(body) } }

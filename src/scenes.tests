@@ -32,6 +32,10 @@ pub fn post(region: Str, first: Int, events: [Event]) -> Reply {
   client(region).post(path, json.object().put("events", batch).finish())
 }
 
+pub fn correct(region: Str, sequence: Int, event: Event) -> Reply {
+  client(region).put("/regions/{region.percent_encode()}/events/{sequence}", json.encode(event))
+}
+
 pub fn range(from: Str, to: Str) -> Text { "from={at(from)}&to={at(to)}" }
 
 pub fn provisional(from: Str, to: Str) -> Reply {

@@ -1,0 +1,72 @@
+// The notices that corrections leave.
+import server/scenarios { Reply, kill, start }
+import ./samples { marker, needing, order, refund }
+import ./scenes { client, correct, final, post, with_server }
+
+with scenarios
+
+fn notices() -> Reply { client("operations").get("/notices") }
+
+fn notice_ids() -> List<Text> {
+  reply = notices()
+  List.filled_by(reply.int_at("notices.size"), i => reply.text_at("notices.{i}.id"))
+}
+
+test "a correction leaves a notice when it changes an order or a refund, and only then" {
+  with_server(() => {
+    first_order = order("2026-12-01T09:10", "A-1", 5_000)
+    _ = post("us", 1, [marker("2026-12-01T10:00")])
+    _ = post("eu", 1, [
+      needing("us", 9, first_order),
+      order("2026-12-01T09:20", "A-2", 700),
+      refund("2026-12-01T09:30", "R-1", "A-2", 200),
+      marker("2026-12-01T09:45"),
+    ])
+
+    // A new dependency, another offset and a replaced marker leave none.
+    with_offset = `{"type":"order","at":"2026-12-01T10:20:00+01:00","order_id":"A-2",`
+      + `"amount":700,"currency":"EUR"}`
+    expect correct("eu", 1, needing("us", 8, first_order)).int_at("merged") == 0
+    expect client("eu").put("/regions/eu/events/2", with_offset).int_at("merged") == 0
+    expect correct("eu", 4, marker("2026-12-01T10:00")).int_at("merged") == 0
+    expect notice_ids().is_empty()
+
+    // A new amount leaves one at once, however often it's sent.
+    for _ in 0..2 {
+      expect correct("eu", 2, order("2026-12-01T09:20", "A-2", 900)).int_at("merged") == 0
+    }
+
+    expect notices().json_at("notices")
+      == `[{"id":"A-2","event":{"region":"eu","sequence":2},"problem":{"type":"corrected",`
+        + `"was":{"type":"order","at":"2026-12-01T09:20:00Z","depends_on":[],`
+        + `"order_id":"A-2","amount":700,"currency":"EUR"},`
+        + `"now":{"type":"order","at":"2026-12-01T09:20:00Z","depends_on":[],`
+        + `"order_id":"A-2","amount":900,"currency":"EUR"}}}]`
+
+    // A notice has the id that was replaced. A refusal leaves none.
+    expect correct("eu", 3, refund("2026-12-01T09:30", "R-2", "A-2", 200)).status() == 200
+    expect correct("eu", 3, refund("1969-12-01T09:30", "R-3", "A-2", 200)).status() == 422
+    expect notice_ids() == ["R-1", "A-2"]
+    expect notices().text_at("notices.0.problem.was.refund_id") == "R-1"
+    expect notices().text_at("notices.0.problem.now.refund_id") == "R-2"
+
+    // An order that becomes a marker is in no total, but its notice shows it.
+    expect correct("eu", 1, marker("2026-12-01T09:00")).int_at("merged") == 4
+    expect final("2026-12-01T09:00", "2026-12-01T10:00").json_at("totals")
+      == `[{"currency":"EUR","orders":1,"sales":900,"refunds":1,"refunded":200,"net":700}]`
+    expect client("operations").get("/status").int_at("notices") == 3
+    expect notices().json_at("notices.0.problem")
+      == `{"type":"corrected","was":{"type":"order","at":"2026-12-01T09:10:00Z",`
+        + `"depends_on":[{"region":"us","sequence":8}],`
+        + `"order_id":"A-1","amount":5000,"currency":"EUR"},`
+        + `"now":{"type":"marker","at":"2026-12-01T09:00:00Z","depends_on":[]}}`
+
+    shown = notices()
+    too_late = correct("eu", 2, order("2026-12-01T09:20", "A-2", 1))
+    expect too_late.status() == 409 and too_late.text_at("error") == "already_merged"
+    kill()
+    start([])
+    expect notices().body == shown.body
+    expect notice_ids() == ["A-1", "R-1", "A-2"]
+  })
+}
