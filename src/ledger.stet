@@ -1,10 +1,11 @@
 // Counts each merged order and refund once, and keeps each period's totals.
 part ledger_spec
 
+import format { Flat }
 import json { Json }
 import time { Timestamp }
 import server/store
-import ./events { Amount, Event, Order, Reference, Refund }
+import ./events { Amount, Body, Event, Order, Reference, References, Refund }
 import ./periods
 
 // The figures of one currency.
@@ -34,12 +35,18 @@ pub data MergedRefund { source: Reference, at: Moment, order_id: Text, amount: A
 
 pub data CountedRefund { refund: MergedRefund, currency: Text, period: Moment }
 
+// An event in a notice. Its time is a Timestamp, as in every reply, since a Moment's JSON ends in
+// ".000Z".
+pub data NotedEvent { at: Timestamp, body: Flat<Body>, depends_on: References }
+
 pub data Conflict { first_copy: Reference }
 pub data Moved { period: Timestamp }
+pub data Corrected { was: NotedEvent, now: NotedEvent }
 
 pub type Problem =
-  | conflict(Conflict)  // It was removed as a duplicate, but differs from the first copy.
-  | moved(Moved)        // It counts in a later period than its time is in.
+  | conflict(Conflict)    // It was removed as a duplicate, but differs from the first copy.
+  | moved(Moved)          // It counts in a later period than its time is in.
+  | corrected(Corrected)  // Its region replaced it before it was merged.
 
 pub Problem is Json { tag = :member("type") }
 

@@ -81,12 +81,14 @@ test "a refund counts in its own period, but never before its order's" {
 // ## The store's rules
 // The routes never break these, so nothing else would notice if one were weakened.
 
-// Returns the rule that the edit breaks, in a ledger whose period at 01:00 is final.
+// Returns the rule that the edit breaks, in a ledger with one notice, whose period at 01:00 is
+// final.
 fn rule_broken_by(make_edit: fn(edit Ledger)) -> Text? {
   var before = State {}
   before.streams.add_region("eu")
   before.ledger.sell("01:10", "a", 500)
   before.ledger.sell("03:10", "b", 500)
+  before.ledger.sell("03:10", "b", 700)
   before.ledger.finalize(at("02:00"))
   var after = copy before, tx = saved_state.fake_tx("eu", at("09:00"))
   make_edit(edit after.ledger)
@@ -106,6 +108,13 @@ test "the rules keep an order from counting twice" {
   expect rule_broken_by(ledger => ledger.orders.remove("a")) == "nothing counts twice"
   expect rule_broken_by(ledger => { _ = ledger.book(at("03:00"), "EUR", Total { sales: 500 }) })
     == "totals are the sums of what's counted"
+}
+
+test "the rules keep every notice as it is" {
+  other = Notice { id: "z", event: source, problem: :conflict(Conflict { first_copy: source }) }
+  expect rule_broken_by(ledger => ledger.note(other)) is none
+  expect rule_broken_by(ledger => ledger.notices.put(0, other)) == "notices never change"
+  expect rule_broken_by(ledger => ledger.notices.remove(0)) == "notices never change"
 }
 
 test "the rules refuse a refund whose order is unknown, or in a later period" {

@@ -2,7 +2,9 @@
 // records, and none of its code.
 import time { Timestamp }
 import ./events { Event, Order, Reference, Refund }
-import ./ledger { Conflict, CountedOrder, CountedRefund, MergedRefund, Moved, Notice, Total }
+import ./ledger {
+  Conflict, Corrected, CountedOrder, CountedRefund, MergedRefund, Moved, NotedEvent, Notice, Total,
+}
 import ./streams { Reason }
 
 pub data Model {
@@ -27,7 +29,24 @@ pub fn Model.post(edit self, region: Str, sequence: Int, event: Event) -> Reason
 pub fn Model.correct(edit self, region: Str, sequence: Int, event: Event) -> Reason? {
   stored = @events.get((region, sequence)) else return :no_such_event
   if stored != event and sequence <= @merged[region] { return :already_merged }
-  @store(region, sequence, event)
+  if @store(region, sequence, event) is some(reason) { return reason }
+
+  id = match stored.body.value {
+    :order(order) => order.order_id
+    :refund(refund) => refund.refund_id
+    :marker | :retirement => return none
+  }
+
+  if event != (Event { ..stored, depends_on: event.depends_on }) {
+    change = Corrected { was: as_noted(stored), now: as_noted(event) }
+    @notices.push(Notice { id, event: Reference { region, sequence }, problem: :corrected(change) })
+  }
+
+  none
+}
+
+fn as_noted(event: Event) -> NotedEvent {
+  NotedEvent { at: Timestamp.of(event.at), body: event.body, depends_on: event.depends_on }
 }
 
 fn Model.store(edit self, region: Str, sequence: Int, event: Event) -> Reason? {

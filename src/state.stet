@@ -1,6 +1,7 @@
 // The stored data, and the rules that every change to it has to follow.
 part state_spec
 
+import time { Timestamp }
 import server/saved_state { Tx }
 import server/store
 import ./events { Reference }
@@ -27,6 +28,15 @@ pub State is saved_state.Stored {
     kept_history =
       tx.keeps_rule("no region or event is lost", keeps_history(before.streams, streams))
     proved require kept_history
+
+    kept_record = tx.keeps_rule(
+      "a replaced order or refund leaves a notice",
+      notes_what_it_replaces(before, after),
+    )
+    proved require kept_record
+
+    kept_notices = tx.keeps_rule("notices never change", keeps_notices(before.ledger, ledger))
+    proved require kept_notices
 
     kept_ownership = tx.keeps_rule(
       "a region writes only its own events",
@@ -79,6 +89,27 @@ inline fn keeps_history(before: Streams, after: Streams) -> Bool {
   })
 
   regions_stay and events_stay
+}
+
+// An order or a refund stays as it is, but for its dependencies, or else the change's first notice
+// shows it as it was.
+inline fn notes_what_it_replaces(before: State, after: State) -> Bool {
+  after.streams.events.all_changes(before.streams.events, (key, old_row, new_row) => {
+    was = old_row else return true
+    if was.body.value is :marker | :retirement { return true }
+    if new_row is some(now) and now.at == was.at and now.body == was.body { return true }
+
+    after.ledger.notices.get(before.ledger.notices.size()) is some(notice)
+      and (notice.event.region, Int(notice.event.sequence)) == key
+      and notice.problem is :corrected(shown)
+      and shown.was.at == Timestamp.of(was.at)
+      and shown.was.body == was.body
+      and shown.was.depends_on == was.depends_on
+  })
+}
+
+inline fn keeps_notices(before: Ledger, after: Ledger) -> Bool {
+  after.notices.all_old_rows(before.notices, _ => false)
 }
 
 inline fn writes_only(sender: Str, before: Streams, after: Streams) -> Bool {

@@ -15,6 +15,8 @@ const actions_per_hour = 12
 type Situation =
   | repeated_post
   | correction
+  | noted_correction
+  | corrected_dependencies
   | refusal
   | late_region
   | retired_region
@@ -60,7 +62,7 @@ fn Trial.act(edit self) {
   region = known[@rng.below(known.size)]
   next = @model.merged[region] + 1
   unused = @first_unused(region)
-  match @rng.below(20) {
+  match @rng.below(22) {
     0 => @add_region("asia")
     1 => while @state.has_backlog { @merge_some() }
     2 => @repeat(region, 1 + @rng.below(unused))
@@ -68,6 +70,7 @@ fn Trial.act(edit self) {
     4 => @correct(region, 1 + @rng.below(unused), @any_event())
     5..=6 => @correct(region, next, @independent_event())
     7..=10 => @post(region, unused + 1 + @rng.below(3), @any_event())
+    11..=12 => @correct_one_part(region, next + @rng.below(3))
     else => @post(region, unused, @any_event())
   }
 }
@@ -136,6 +139,20 @@ fn Trial.correct(edit self, region: Str, sequence: Sequence, event: Event) {
   @merge_some()
 }
 
+fn Trial.correct_one_part(edit self, region: Str, sequence: Sequence) {
+  stored = @model.events.get((region, sequence)) else return
+  other = @any_event()
+  event = match @rng.below(3) {
+    0 => Event { ..stored, at: other.at }
+    1 => Event { ..stored, body: other.body }
+    else => Event { ..stored, depends_on: other.depends_on }
+  }
+
+  @correct(region, sequence, event)
+  is_redirected = @model.events[(region, sequence)].depends_on != stored.depends_on
+  @note(:corrected_dependencies, is_redirected and stored.body.value is :order(_) | :refund(_))
+}
+
 fn refusal_of(send: fn() fails streams.Refusal) -> Reason? {
   send() catch refusal { return refusal.reason }
   none
@@ -155,6 +172,7 @@ fn Trial.merge_some(edit self) {
   for region in @model.merged.keys() { @check_holdup(region) }
   @note(:conflicting_copy, @model.notices.any(notice => notice.problem is :conflict(_)))
   @note(:moved_event, @model.notices.any(notice => notice.problem is :moved(_)))
+  @note(:noted_correction, @model.notices.any(notice => notice.problem is :corrected(_)))
 }
 
 fn Trial.note(edit self, situation: Situation, has_come_up: Bool) {

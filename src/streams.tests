@@ -91,11 +91,12 @@ test "regions wait for each other even if one is also waiting for a third" {
   expect streams.holdup("us") is :circular_dependency(_)
 }
 
-// Returns the store's rule that "eu" breaks by the edit, once its event 1 is merged and 3 is
-// waiting.
+// Returns the store's rule that "eu" breaks by the edit, once its event 1 is merged, and a marker
+// at 3 and an order at 4 are waiting.
 fn rule_broken_by(make_edit: fn(edit Streams)) -> Text? {
   var before = State { streams: three_regions() }
   for sequence in [1, 3] { before.streams.deliver("eu", sequence, marker("01:00")) }
+  before.streams.deliver("eu", 4, order("01:10", "a", 500))
   var after = copy before, tx = saved_state.fake_tx("eu", at("09:00"))
   make_edit(edit after.streams)
   saved_state.run_rules(before, after, edit tx)
@@ -110,4 +111,13 @@ test "the rules protect what has arrived" {
   expect rule_broken_by(streams => streams.events.put(("eu", 3), marker("02:00"))) is none
   expect rule_broken_by(streams => streams.events.put(("us", 1), marker("02:00")))
     == "a region writes only its own events"
+}
+
+test "the rules let only an order's dependencies change without a notice" {
+  redirected = needing("us", 1, order("01:10", "a", 500))
+  expect rule_broken_by(streams => streams.events.put(("eu", 4), redirected)) is none
+
+  other = each(marker("01:10"), order("01:11", "a", 500), order("01:10", "a", 501))
+  expect rule_broken_by(streams => streams.events.put(("eu", 4), other))
+    == "a replaced order or refund leaves a notice"
 }
