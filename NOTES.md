@@ -1,9 +1,7 @@
 # Notes
 
 ## Open questions
-- **Should a correction be able to remove an order?** It can replace an unmerged event with any
-  other, and no record of the first is kept. The alternatives are to let it change only
-  `depends_on`, or to leave a notice.
+None.
 
 ## Rules that always hold
 1. A period is final only when every region has vouched for it, with no holes before its marker.
@@ -13,9 +11,12 @@
    counted before the order's period becomes final.
 5. No event counts before the earlier events of its stream and the events that it depends on.
 6. Finance never sees a figure that isn't final.
-7. An event that was acknowledged is never lost. Only its own region can write it, or replace it by
-   a correction before it's merged.
-8. Operations are shown what any open period is waiting for.
+7. An acknowledged event is never removed. Only its own region can write it, or replace it by a
+   correction before it's merged.
+8. An acknowledged order or refund is never lost: it's still in its stream, unchanged but for
+   `depends_on`, or a notice shows it as it was.
+9. A notice changes no total, and only operations see it.
+10. Operations are shown what any open period is waiting for.
 
 ## Other rules
 - A period is an hour of UTC.

@@ -55,20 +55,21 @@ Every event has a `sequence`, a `type` and a time `at`, and may list up to 100 e
 | Route | For | What it does |
 |-|-|-|
 | `POST /regions/:region/events` | that region | Stores up to 1,000 events (2 MB), all or none, and shows the stream. |
-| `PUT /regions/:region/events/:sequence` | that region | Replaces an event that isn't merged yet, as to mend a wrong dependency. The body is the event, without `sequence`. |
+| `PUT /regions/:region/events/:sequence` | that region | Replaces an event that isn't merged yet, as to mend a wrong dependency. The body is the event, without `sequence`. It may leave a notice (see Corrections). |
 | `GET /regions/:region` | that region | Its stream, with the holes to fill. |
 | `GET /totals/final?from=&to=` | finance, operations | Final totals, or 409 `not_final` if any of the range is open. |
 | `GET /finality` | finance, operations | `final_before`, the start of the first open period. |
 | `GET /totals/provisional?from=&to=` | operations | Totals at the consistent point, and the streams that they're `waiting_for`. |
 | `GET /status` | operations | Every stream. Their `merged` numbers are the consistent point. |
-| `GET /notices` | operations | Replays that differed from the first copy, and events moved to a later period, newest first. |
+| `GET /notices` | operations | Replays that differed from the first copy, events moved to a later period, and corrected orders and refunds, newest first. |
 | `GET /held-refunds` | operations | Refunds whose order hasn't been counted. |
 | `GET /healthz` | anyone | A readiness check. |
 
 A region's name is percent-encoded in a path, so `eu/west` is `eu%2Fwest`.
 
 A period is an hour of UTC. `from` and `to` are on the hour, and `to` is excluded. The two lists take
-`limit`, and a reply's `next` as `cursor`. An error is `{"error": code, "message": text}`.
+`limit`, and a reply's `next` as `cursor`. A page of large notices may end before its `limit`. An
+error is `{"error": code, "message": text}`.
 
 A stream's `held_up_by` has one of these types:
 
@@ -79,6 +80,21 @@ A stream's `held_up_by` has one of these types:
 | `circular_dependency` | Regions are waiting for each other, so one has to correct its event. |
 | `marker` | All that arrived is merged, and only a later marker will take it further. If every region has retired, each shows this, and a marker from any one will do. |
 | `backlog` | Nothing. The server is catching up. |
+
+## Corrections
+
+A region may replace an unmerged event with any other. If that replaces an order or a refund, and
+changes anything besides `depends_on`, one notice is saved with it:
+
+    {"id": "A-1", "event": {"region": "eu", "sequence": 1},
+     "problem": {"type": "corrected",
+       "was": {"type": "order", "at": "2026-12-01T09:10:00Z", "depends_on": [],
+               "order_id": "A-1", "amount": 5000, "currency": "EUR"},
+       "now": {"type": "marker", "at": "2026-12-01T09:00:00Z", "depends_on": []}}}
+
+Its `id` is the replaced order's `order_id` or refund's `refund_id`. Times are shown in UTC, and the
+same instant with another offset is no change. The notice shows at once, even if the event still
+can't merge, and is older than any from the merging that follows.
 
 ## What's proved, and what's tested
 
@@ -107,6 +123,8 @@ saves nothing.
   happens in the same change, unless the change has flagged a backlog.
 - No stored event is removed, no merged one changes, and a caller writes only to the stream that
   has its name.
+- A stored order or refund stays as it is, but for `depends_on`, unless the same change saves a
+  notice that shows it as it was. No notice is ever changed or removed.
 
 These start from an empty store. That data from an earlier release meets them, after the upgrade at
 its first start, isn't proved.
@@ -115,7 +133,7 @@ its first start, isn't proved.
 
 - A batch or a correction is refused only on the grounds that this page and NOTES.md give. If it's
   accepted, each of its events is stored as it was read. A batch replaces no event and adds only its
-  own, and a correction changes only the one that it names.
+  own, and a correction changes only the one that it names. Saving its notice changes no total.
 - A report has just the stored totals of its range, and their sums for each currency. Its `is_final`
   is true just when the range is final, and so is each period's.
 - A final report has only final periods, and is refused if any of its range is open. Once a range is
@@ -131,8 +149,9 @@ JSON are only tested.
 ### Checked at run time
 
 Before a change is saved, it's checked again that every region has vouched, that final totals,
-counted rows and merged events are unchanged, that `sales` and `refunded` add up, that a refund has
-its order, and that a region wrote only its own events.
+counted rows, merged events and notices are unchanged, that `sales` and `refunded` add up, that a
+refund has its order, that a replaced order or refund has its notice, and that a region wrote only
+its own events.
 
 ### Only tested
 
@@ -143,9 +162,11 @@ its order, and that a region wrote only its own events.
 - That each region in `REGION_TOKENS` is stored before the first request, and can reach its routes
   whatever its name. In the proofs, "every region" means those that are stored.
 - That the background task does clear a backlog, and that a final range does get its report.
-- Holes, holdups, notices and the count of duplicates. Generated histories are compared with a plain
-  model at every change. They have two currencies, copies that differ, retirements, corrections,
-  repeated posts, a new region, circular dependencies, and arrivals during a backlog.
-- That acknowledged events and final reports outlast crashes, power losses and disk faults, with
-  regions posting at once, and that the built server copes with its largest batches and reports.
+- Holes, holdups, the count of duplicates, and the rest about notices, such as a correction's `id`
+  and `now`, and when it leaves none. Generated histories are compared with a plain model at every
+  change. They have two currencies, copies that differ, retirements, corrections, repeated posts, a
+  new region, circular dependencies, and arrivals during a backlog.
+- That acknowledged events, corrections' notices and final reports outlast crashes, power losses and
+  disk faults, with regions posting at once, and that the built server copes with its largest
+  batches, notices and reports.
 - The upgrade of held refunds that an earlier release saved.

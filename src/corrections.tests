@@ -1,5 +1,6 @@
 // The notices that corrections leave.
-import server/scenarios { Reply, kill, start }
+import tasks
+import server/scenarios { Reply, kill, power_loss, start }
 import ./samples { marker, needing, order, refund }
 import ./scenes { client, correct, final, post, with_server }
 
@@ -68,5 +69,37 @@ test "a correction leaves a notice when it changes an order or a refund, and onl
     start([])
     expect notices().body == shown.body
     expect notice_ids() == ["A-1", "R-1", "A-2"]
+  })
+}
+
+test "a correction's notice is older than those of the merging that follows, and isn't in its reply" {
+  with_server(() => {
+    _ = post("us", 1, [marker("02:00")])
+    _ = post("eu", 1, [marker("02:00"), needing("us", 9, order("01:10", "late", 500))])
+    report = final("01:00", "02:00")
+
+    reply = correct("eu", 2, order("01:10", "late", 700))
+    expect reply.body == client("eu").get("/regions/eu").body
+    expect notices().text_at("notices.0.problem.type") == "moved"
+    expect notices().text_at("notices.1.problem.type") == "corrected"
+    expect final("01:00", "02:00").body == report.body
+  })
+}
+
+test "whatever fails as a correction races with merging, an order is either counted or in a notice" {
+  set_time_limit(5m)
+  with_server(() => {
+    _ = post("eu", 1, [needing("us", 1, order("01:10", "a", 500)), marker("02:00")])
+    replies = simulate(() => tasks.map_index(2, i => {
+      if i == 0 { correct("eu", 1, marker("01:00")) } else { post("us", 1, [marker("02:00")]) }
+    }))
+
+    power_loss()
+    start([])
+    expect post("us", 1, [marker("02:00")]).status() == 200
+    is_counted = final("01:00", "02:00").int_at("totals.size") == 1
+    expect notice_ids() == if is_counted { [] } else { ["a"] }
+    if replies[0].end is :status(200) { expect not is_counted }
+    if replies[0].end is :status(409) { expect is_counted }
   })
 }

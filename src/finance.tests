@@ -1,7 +1,7 @@
 import server/scenarios { anonymous }
 import server/two_worlds
 import ./samples { marker, order, refund }
-import ./scenes { client, post, range, with_server }
+import ./scenes { client, correct, post, range, with_server }
 
 with scenarios
 
@@ -21,7 +21,11 @@ test "finance can't tell what has happened since the last final period" {
     _ = worlds.secretly(
       owner: client("operations"),
       outsiders: [client("finance"), anonymous()],
-      () => post("eu", 3, provisional),
+      () => {
+        _ = post("us", 3, [order("01:40", "corrected", 60)])
+        expect correct("us", 3, marker("02:00")).status() == 200
+        post("eu", 3, provisional)
+      },
     )
 
     hours = ["01:00", "02:00", "03:00"]

@@ -89,11 +89,14 @@ fn correct_event(
   event: Event,
 ) -> Response {
   database.write(request, sender.caller, (state, tx) => {
-    state.streams.correct(tx.user_id, sequence, event, tx.now) catch refusal {
-      fail to_error(refusal)
-    }
+    spec before = state
+    state.correct(tx.user_id, sequence, event, tx.now) catch refusal { fail to_error(refusal) }
 
+    spec corrected = state
+    proof arrivals_keep_it_valid(before, corrected)
     merging.advance(edit state)
+    proof arrivals_make_nothing_late(before, corrected, state)
+
     http.json_of(200, status.of_stream(state.streams, tx.user_id))
   })
 }

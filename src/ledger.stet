@@ -39,6 +39,11 @@ pub data CountedRefund { refund: MergedRefund, currency: Text, period: Moment }
 // ".000Z".
 pub data NotedEvent { at: Timestamp, body: Flat<Body>, depends_on: References }
 
+fn NotedEvent.of(event: Event) -> NotedEvent {
+  Event { at, body, depends_on } = event
+  NotedEvent { at: Timestamp.of(at), body, depends_on }
+}
+
 pub data Conflict { first_copy: Reference }
 pub data Moved { period: Timestamp }
 pub data Corrected { was: NotedEvent, now: NotedEvent }
@@ -216,6 +221,22 @@ fn Ledger.total(self, period: Moment, currency: Str) -> Total {
 }
 
 // ## Notices
+
+// Keeps a record of an order or a refund that was replaced, unless only its dependencies differ.
+pub fn Ledger.note_correction(edit self, event: Reference, was: Event, now: Event) {
+  claim @only_adds_notices_to(old self)
+
+  id = match was.body.value {
+    :order(order) => order.order_id
+    :refund(refund) => refund.refund_id
+    :marker | :retirement => return
+  }
+
+  if now.at != was.at or now.body != was.body {
+    change = Corrected { was: NotedEvent.of(was), now: NotedEvent.of(now) }
+    @note(Notice { id, event, problem: :corrected(change) })
+  }
+}
 
 fn Ledger.remove_duplicate(
   edit self,

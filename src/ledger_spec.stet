@@ -7,6 +7,17 @@ pub spec fn Ledger.follows(self, earlier: Ledger) -> Bool {
     and @only_adds_rows_to(earlier)
     and @keeps_refunds_of(earlier)
     and @keeps_full_totals_of(earlier)
+    and @keeps_notices_of(earlier)
+}
+
+spec fn Ledger.keeps_notices_of(self, earlier: Ledger) -> Bool {
+  every number: Int {
+    earlier.notices.row(number) is none or @notices.row(number) == earlier.notices.row(number)
+  }
+}
+
+pub spec fn Ledger.only_adds_notices_to(self, earlier: Ledger) -> Bool {
+  identical(self, Ledger { ..earlier, notices: @notices }) and @keeps_notices_of(earlier)
 }
 
 pub spec fn Ledger.has_final_totals_of(self, earlier: Ledger) -> Bool {

@@ -4,8 +4,8 @@ part state_spec
 import time { Timestamp }
 import server/saved_state { Tx }
 import server/store
-import ./events { Reference }
-import ./ledger { CountedOrder, Ledger, MergedRefund }
+import ./events { Event, Reference, Sequence }
+import ./ledger { CountedOrder, Ledger, MergedRefund, Notice }
 import ./periods
 import ./streams { Streams }
 
@@ -18,6 +18,24 @@ pub type State {
 pub State is store.Tables
 
 pub const database = saved_state.Database<State>.new()
+
+// Replaces an event that hasn't been merged, and leaves any notice that this calls for.
+pub fn State.correct(edit self, region: Str, sequence: Sequence, event: Event, now: Moment) {
+  claim succeeds == (old @streams).accepts_correction(region, sequence, event, now)
+  claim if succeeds { @streams.events.row((region, sequence)) == event }
+  claim if fails { identical(self, old self) }
+  claim @streams.events.differs_only_at((old @streams).events, (region, sequence))
+  claim @streams.follows(old @streams) and @ledger.only_adds_notices_to(old @ledger)
+  claim if (old @streams).is_valid() { @only_received_since(old self) }
+  claim if succeeds
+      and (old @streams).events.row((region, sequence)) is some(replaced)
+      and is_lost(replaced, event) {
+    shows(@ledger.notices.row((old @ledger).notices.count_in(:all)), (region, sequence), replaced)
+  }
+
+  was = @streams.correct(region, sequence, event, now)
+  @ledger.note_correction(Reference { region, sequence }, was, event)
+}
 
 pub State is saved_state.Stored {
   // Each rule is proved for every change that the program can make, and is also tested before a
@@ -96,16 +114,24 @@ inline fn keeps_history(before: Streams, after: Streams) -> Bool {
 inline fn notes_what_it_replaces(before: State, after: State) -> Bool {
   after.streams.events.all_changes(before.streams.events, (key, old_row, new_row) => {
     was = old_row else return true
-    if was.body.value is :marker | :retirement { return true }
-    if new_row is some(now) and now.at == was.at and now.body == was.body { return true }
-
-    after.ledger.notices.get(before.ledger.notices.size()) is some(notice)
-      and (notice.event.region, Int(notice.event.sequence)) == key
-      and notice.problem is :corrected(shown)
-      and shown.was.at == Timestamp.of(was.at)
-      and shown.was.body == was.body
-      and shown.was.depends_on == was.depends_on
+    not is_lost(was, new_row)
+      or shows(after.ledger.notices.get(before.ledger.notices.size()), key, was)
   })
+}
+
+// Whether the stream has lost an order or a refund, if it has `now` where it had `was`.
+inline fn is_lost(was: Event, now: Event?) -> Bool {
+  is_kept = now is some(event) and event.at == was.at and event.body == was.body
+  was.body.value is :order(_) | :refund(_) and not is_kept
+}
+
+inline fn shows(row: Notice?, key: (Text, Int), was: Event) -> Bool {
+  row is some(notice)
+    and (notice.event.region, Int(notice.event.sequence)) == key
+    and notice.problem is :corrected(shown)
+    and shown.was.at == Timestamp.of(was.at)
+    and shown.was.body == was.body
+    and shown.was.depends_on == was.depends_on
 }
 
 inline fn keeps_notices(before: Ledger, after: Ledger) -> Bool {

@@ -133,7 +133,7 @@ fn Trial.repeat(edit self, region: Str, sequence: Sequence) {
 }
 
 fn Trial.correct(edit self, region: Str, sequence: Sequence, event: Event) {
-  refusal = refusal_of(() => @state.streams.correct(region, sequence, event, at("09:00")))
+  refusal = refusal_of(() => @state.correct(region, sequence, event, at("09:00")))
   expect refusal == @model.correct(region, sequence, event)
   @note(:correction, refusal is none)
   @merge_some()

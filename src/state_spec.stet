@@ -109,10 +109,10 @@ pub spec fn State.flags_its_backlog(self) -> Bool {
     or (not @ledger.is_releasing() and every region: Text { not @streams.can_merge(region) })
 }
 
-// ## Lemmas about events that arrive
+// ## Lemmas about events that arrive or are corrected
 
 spec fn State.only_received_since(self, before: State) -> Bool {
-  identical(@ledger, before.ledger)
+  @ledger.only_adds_notices_to(before.ledger)
     and @streams.is_valid()
     and @streams.follows(before.streams)
     and @streams.has_point_of(before.streams)

@@ -89,27 +89,29 @@ pub fn Streams.receive(
   true
 }
 
-// Replaces an event that hasn't been merged. Without this, one wrong dependency would keep every
-// later period open for good.
-pub fn Streams.correct(edit self, region: Str, sequence: Sequence, event: Event, now: Moment) {
-  claim succeeds == match (old @events).row((region, sequence)) {
-    some(first) => first == event
-      or (sequence > (old self).position(region)
-        and (old self).is_possible(region, sequence, event, now))
-    none => false
-  }
-
+// Replaces an event that hasn't been merged, and returns it as it was. Without this, one wrong
+// dependency would keep every later period open for good.
+pub fn Streams.correct(
+  edit self,
+  region: Str,
+  sequence: Sequence,
+  event: Event,
+  now: Moment,
+) -> Event {
+  claim succeeds == (old self).accepts_correction(region, sequence, event, now)
   claim if succeeds { @events.row((region, sequence)) == event }
+  claim if succeeds { (old @events).row((region, sequence)) == result }
   claim @events.differs_only_at(old @events, (region, sequence))
   claim @follows(old self)
   claim if (old self).is_valid() { @is_valid() and @has_point_of(old self) }
 
   stored = @events.get((region, sequence)) else fail Refusal { sequence, reason: :no_such_event }
-  if stored == event { return }
+  if stored == event { return stored }
 
   if sequence <= @stream(region).merged { fail Refusal { sequence, reason: :already_merged } }
   if @fault_in(region, sequence, event, now) is some(reason) { fail Refusal { sequence, reason } }
   @events.put((region, sequence), event)
+  stored
 }
 
 fn Streams.fault_in(self, region: Str, sequence: Sequence, event: Event, now: Moment) -> Reason? {

@@ -16,6 +16,17 @@ pub spec fn Streams.accepts(self, region: Text, sequence: Int, event: Event, now
   }
 }
 
+pub spec fn Streams.accepts_correction(
+  self,
+  region: Text,
+  sequence: Int,
+  event: Event,
+  now: Moment,
+) -> Bool {
+  first = @events.row((region, sequence)) else return false
+  first == event or (sequence > @position(region) and @is_possible(region, sequence, event, now))
+}
+
 pub spec fn Streams.has_regions(self) -> Bool {
   any region: Text { @regions.row(region) is not none }
 }

@@ -1,5 +1,5 @@
 #!/usr/bin/env python3
-"""Runs the built server on the largest batches and reports, and kills it during a long merge."""
+"""Runs the built server on the largest requests and replies, and kills it during a long merge."""
 import json
 import os
 import subprocess
@@ -14,16 +14,17 @@ CURRENCIES = [letter * 3 for letter in "ABCDEFGHIJ"]
 HOURS = LINES // len(CURRENCIES)
 MAX_AMOUNT = 10**12
 REFUNDS = 5_000  # more than one change releases
+LONGEST_NAME = "x" * 255
 
 
 def token(name):
     return f"{name}-0123456789abcdef"
 
 
-def call(name, path, body=None):
+def call(name, path, body=None, method=None):
     data = body and json.dumps(body, separators=(",", ":")).encode()
     headers = {"authorization": f"Bearer {token(name)}", "content-type": "application/json"}
-    request = urllib.request.Request(os.environ["URL"] + path, data, headers)
+    request = urllib.request.Request(os.environ["URL"] + path, data, headers, method=method)
     try:
         with urllib.request.urlopen(request, timeout=60) as reply:
             return reply.status, json.load(reply)
@@ -86,6 +87,16 @@ def final(hours):
     return call("finance", f"/totals/final?from={hour(0)}&to={hour(hours)}")
 
 
+def all_notices():
+    notices, cursor = [], ""
+    while cursor is not None:
+        status, page = call("operations", f"/notices?limit=1000&cursor={cursor}")
+        assert status == 200, page
+        notices += page["notices"]
+        cursor = page.get("next")
+    return notices
+
+
 server = start()
 try:
     wait_until(is_up)
@@ -123,7 +134,7 @@ try:
     stuck = [f"asia-{number}" for number in range(50)]
     server.terminate()
     assert server.wait() == 0
-    server = start(stuck)
+    server = start([*stuck, LONGEST_NAME])
     wait_until(is_up)
     needs[-1]["sequence"] = 10**9
     for region in stuck:
@@ -131,6 +142,14 @@ try:
     post("us", len(events) + 3, [last_marker] * 3_000)
     post("us", len(events) + 2, [last_marker])
     wait_until(lambda: call("us", "/regions/us")[1]["merged"] == len(events) + 3_002)
+
+    # A page's worth of the largest notices.
+    largest = {"depends_on": [{"region": LONGEST_NAME, "sequence": 2**53 - 1}] * 100}
+    for number in range(1_001):
+        status, reply = call("asia-0", "/regions/asia-0/events/1", refund(number) | largest, "PUT")
+        assert status == 200, reply
+    replaced = [notice["problem"]["was"] for notice in reversed(all_notices())]
+    assert replaced == [refund(number) | largest for number in range(1_000)]
 finally:
     server.kill()
     server.wait()
