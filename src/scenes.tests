@@ -2,7 +2,7 @@
 import codec
 import format { Flat }
 import json { Json }
-import server/scenarios { Reply, TestClient, as_user }
+import server/scenarios { Reply, TestClient, as_user, start, write_file }
 import ./events { Event }
 import ./main
 import ./samples { at }
@@ -13,10 +13,21 @@ pub fn token_list(names: [Str]) -> Text { names.map(name => "{name}:{token(name)
 
 // Runs a server whose regions are "eu" and "us".
 pub fn with_server(scene: fn()) {
+  with_stopped_server([], () => {
+    start([])
+    scene()
+  })
+}
+
+// The same, but the scene starts the server, and its data folder begins with these files.
+pub fn with_stopped_server(data: [(Str, [u8])], scene: fn()) {
   regions = "REGION_TOKENS={token_list(["eu", "us"])}"
   operations = "OPERATIONS_TOKENS={token_list(["operations"])}"
   finance = "FINANCE_TOKENS={token_list(["finance"])}"
-  scenarios.run(main.main, settings: [regions, operations, finance], scene)
+  scenarios.run(main.main, autostart: false, settings: [regions, operations, finance], () => {
+    for (name, contents) in data { write_file("data/{name}", contents) }
+    scene()
+  })
 }
 
 pub fn client(name: Str) -> TestClient {

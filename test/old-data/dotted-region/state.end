@@ -1,0 +1,2 @@
+
+4198702204 6213 12 2 5830
