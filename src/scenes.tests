@@ -2,10 +2,15 @@
 import codec
 import format { Flat }
 import json { Json }
+import server/config
+import server/rules
+import server/saved_state
+import server/saved_state_disk
 import server/scenarios { Reply, TestClient, as_user, start, write_file }
 import ./events { Event }
 import ./main
 import ./samples { at }
+import ./state { database }
 
 fn token(name: Str) -> Text { "{codec.hex(name)}-0123456789abcdef" }
 
@@ -24,10 +29,35 @@ pub fn with_stopped_server(data: [(Str, [u8])], scene: fn()) {
   regions = "REGION_TOKENS={token_list(["eu", "us"])}"
   operations = "OPERATIONS_TOKENS={token_list(["operations"])}"
   finance = "FINANCE_TOKENS={token_list(["finance"])}"
-  scenarios.run(main.main, autostart: false, settings: [regions, operations, finance], () => {
-    for (name, contents) in data { write_file("data/{name}", contents) }
-    scene()
-  })
+  scenarios.run(
+    main.main,
+    autostart: false,
+    settings: [regions, operations, finance],
+    other_programs: store_regions,
+    () => {
+      for (name, contents) in data { write_file("data/{name}", contents) }
+      scene()
+    },
+  )
+}
+
+// A scene's only other program. It stores each name in REGION_TOKENS unchecked, as the first build
+// did.
+fn store_regions(_program: Str) -> u8 {
+  {
+    regions = config.tokens_from_env("REGION_TOKENS").names()
+    with saved_state.Store = saved_state_disk.open(database) {
+      database.change(rules.no_caller(), (state, _) => {
+        for region in regions { state.streams.add_region(region) }
+      })
+
+      saved_state_disk.close_engine()
+    }
+  } catch _ {
+    return 1
+  }
+
+  0
 }
 
 pub fn client(name: Str) -> TestClient {

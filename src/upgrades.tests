@@ -1,7 +1,8 @@
 // Starts the server on data folders that earlier builds wrote, so that no such build is needed.
 // Each was copied after a clean stop, without the files that the store makes again: `state.room`,
 // `store/room` and `state.repeats`. Their times are on 2026-12-01.
-import server/scenarios { run_command, start }
+import shlex
+import server/scenarios { anonymous, run_command, start }
 import ./samples { marker }
 import ./scenes { client, post, token_list, with_stopped_server }
 
@@ -28,5 +29,23 @@ test "on fresh data .eu is refused, and that start stores no region" {
     start(["REGION_TOKENS={token_list(["us"])}"])
     status = client("operations").get("/status")
     expect status.int_at("regions.size") == 1 and status.text_at("regions.0.region") == "us"
+  })
+}
+
+test "whatever its name, a stored region lets the server start, and can post if a path holds it" {
+  set_time_limit(120s)
+  pieces = ["a", ".", "/", ";", "-", "..", "%2E"]
+  names = pieces.flat_map(a => pieces.flat_map(b => ["{a}", "{a}{b}", "{a}{b}a", "a{a}{b}"]))
+  regions = Set.of(names).keys()
+  tokens = token_list(regions)
+  with_stopped_server([], () => {
+    stored = run_command("REGION_TOKENS={shlex.quote(tokens)}", program: "store_regions")
+    expect stored.exit_code == 0
+
+    start(["REGION_TOKENS={tokens}"])
+    for region in regions {
+      has_path = anonymous().get("/regions/{region.percent_encode()}").status() == 401
+      expect post(region, 1, [marker("01:00")]).status() == if has_path { 200 } else { 400 }
+    }
   })
 }
