@@ -44,8 +44,9 @@ None.
 - A marker that's earlier than the last takes nothing back, and nothing takes back a retirement. A
   region that reopens needs a new name.
 - A new region holds up every open period, and reopens none.
-- The server won't start if two of its token lists share a name or a token, or if a region's name has
-  a dot that doesn't follow a letter or a digit.
+- The server won't start if two of its token lists share a name or a token, or if a region that isn't
+  stored yet has a dot in its name that doesn't follow a letter or a digit. A refused start stores
+  no region.
 - `vouched_before` and `final_before` start at the beginning of 1970.
 - An amount that would overflow a period's 64-bit total counts in the next period, with a notice.
 - A report leaves out empty periods. It gets 422 if it would have over 100,000 lines (one for each

@@ -65,7 +65,10 @@ Every event has a `sequence`, a `type` and a time `at`, and may list up to 100 e
 | `GET /held-refunds` | operations | Refunds whose order hasn't been counted. |
 | `GET /healthz` | anyone | A readiness check. |
 
-A region's name is percent-encoded in a path, so `eu/west` is `eu%2Fwest`.
+A region's name is percent-encoded in a path, so `eu/west` is `eu%2Fwest`. In a new region's name,
+each dot has to follow a letter or a digit. A name that an earlier build stored, such as `.eu`, is
+exempt. But a stored name that no path can hold, such as `..`, can't post, vouch or retire. The
+server starts with it, and no later period of that data becomes final.
 
 A period is an hour of UTC. `from` and `to` are on the hour, and `to` is excluded. The two lists take
 `limit`, and a reply's `next` as `cursor`. A page of large notices may end before its `limit`. An
@@ -159,8 +162,9 @@ its own events.
   that the server has is tried with every kind of caller, and finance's replies are compared with
   and without provisional data. The compiler also keeps finance's kind of caller, and the library's
   general ones, out of the other routes.
-- That each region in `REGION_TOKENS` is stored before the first request, and can reach its routes
-  whatever its name. In the proofs, "every region" means those that are stored.
+- That each region in `REGION_TOKENS` is stored before the first request, that a new one can reach
+  its routes whatever its name, and that no stored name stops the start. In the proofs, "every
+  region" means those that are stored.
 - That the background task does clear a backlog, and that a final range does get its report.
 - Holes, holdups, the count of duplicates, and the rest about notices, such as a correction's `id`
   and `now`, and when it leaves none. Generated histories are compared with a plain model at every

@@ -19,12 +19,6 @@ pub fn tokens_from_settings() -> Tokens {
   regions = config.tokens_from_env("REGION_TOKENS")
   operations = config.tokens_from_env("OPERATIONS_TOKENS")
   finance = config.tokens_from_env("FINANCE_TOKENS")
-
-  // A region that no path can name could never vouch or retire, and would hold up every period.
-  if not regions.names().all(name => fits_in_path(name)) {
-    fail settings.invalid("REGION_TOKENS", "has a name with a dot that follows no letter or digit")
-  }
-
   if share_a_caller(operations, regions) {
     fail settings.invalid("OPERATIONS_TOKENS", "shares a name or a token with another list")
   }
@@ -34,6 +28,14 @@ pub fn tokens_from_settings() -> Tokens {
   }
 
   Tokens { regions, operations, finance }
+}
+
+// A region that no path can name could never vouch or retire, and would hold up every period. This
+// also refuses some names that work, such as ".eu", so it's not for a region that's already stored.
+pub fn check_new_region(name: Str) {
+  if not fits_in_path(name) {
+    fail settings.invalid("REGION_TOKENS", "has a name with a dot that follows no letter or digit")
+  }
 }
 
 // The router refuses a path that anything could read as having a `.` or `..` segment, even if it's

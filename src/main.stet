@@ -26,6 +26,17 @@ fn add_routes(edit router: http.Router<Text>) {
   router.health("/healthz", () => true)
 }
 
+// Regions are added before any request, so that one that has never called still holds up every open
+// period. It's one change, so if any name is refused, none is stored.
+fn add_regions(regions: List<Text>) {
+  database.change(rules.no_caller(), (state, _) => {
+    for region in regions {
+      if not state.streams.regions.has(region) { access.check_new_region(region) }
+      state.streams.add_region(region)
+    }
+  })
+}
+
 // Does nothing to data that's up to date, and starts again if it was cut short.
 fn upgrade_held_refunds() {
   var cursor: Text? = ""
@@ -46,14 +57,8 @@ fn main() {
   // Check the settings first, since opening the data may upgrade it, and that can't be undone.
   http_config.validate(host)
   with saved_state.Store = saved_state_disk.open(database) {
+    add_regions(tokens.region_names())  // This may refuse the start, so it's the first change.
     upgrade_held_refunds()
-
-    // Regions are added before any request, so that one that has never called still holds up
-    // every open period.
-    regions = tokens.region_names()
-    database.change(rules.no_caller(), (state, _) => {
-      for region in regions { state.streams.add_region(region) }
-    })
 
     cores.each(config.core_count(port), _ => {
       http.serve(
