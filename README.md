@@ -173,4 +173,5 @@ its own events.
 - That acknowledged events, corrections' notices and final reports outlast crashes, power losses and
   disk faults, with regions posting at once, and that the built server copes with its largest
   batches, notices and reports.
-- The upgrade of held refunds that an earlier release saved.
+- That startup upgrades the refunds that the first build held. The tests start the server on data
+  folders that earlier builds wrote, which are in test/old-data.

@@ -3,10 +3,12 @@
 // `store/room` and `state.repeats`. Their times are on 2026-12-01.
 import shlex
 import server/scenarios { anonymous, run_command, start }
-import ./samples { marker }
-import ./scenes { client, post, token_list, with_stopped_server }
+import ./samples { marker, order }
+import ./scenes { client, final, post, token_list, with_stopped_server }
 
 with scenarios
+
+// ## Regions
 
 // From the first build (1fc4b6b), with the regions ".eu" and "us". ".eu" posted 1, a marker at
 // 01:00.
@@ -47,5 +49,23 @@ test "whatever its name, a stored region lets the server start, and can post if 
       has_path = anonymous().get("/regions/{region.percent_encode()}").status() == 401
       expect post(region, 1, [marker("01:00")]).status() == if has_path { 200 } else { 400 }
     }
+  })
+}
+
+// ## Held refunds
+
+// From the first build, with "eu" and "us". "us" posted 1, refund R-1 of A-1 for 1200 at 09:40, and
+// 2, a marker at 10:00.
+const held_refund = embed "../test/old-data/held-refund/"
+
+test "a refund that the first build held is counted before its order's period is final" {
+  with_stopped_server(held_refund, () => {
+    start([])
+    expect client("operations").get("/status").int_at("held_refunds") == 1
+
+    _ = post("eu", 1, [order("2026-12-01T09:10", "A-1", 5_000), marker("2026-12-01T10:00")])
+    expect final("2026-12-01T09:00", "2026-12-01T10:00").json_at("totals")
+      == `[{"currency":"EUR","orders":1,"sales":5000,"refunds":1,"refunded":1200,"net":3800}]`
+    expect client("operations").get("/held-refunds").json_at("refunds") == "[]"
   })
 }
