@@ -17,6 +17,7 @@ None.
    `depends_on`, or a notice shows it as it was.
 9. A notice changes no total, and only operations see it.
 10. Operations are shown what any open period is waiting for.
+11. Data from every earlier build still opens, with its notices and final reports as they were.
 
 ## Other rules
 - A period is an hour of UTC.

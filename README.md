@@ -99,6 +99,8 @@ Its `id` is the replaced order's `order_id` or refund's `refund_id`. Times are s
 same instant with another offset is no change. The notice shows at once, even if the event still
 can't merge, and is older than any from the merging that follows.
 
+Earlier builds kept no record of corrections, and can't open data that has such a notice.
+
 ## What's proved, and what's tested
 
 The proofs take the store's library on trust, and cover the calls that return. A change that panics
@@ -173,5 +175,6 @@ its own events.
 - That acknowledged events, corrections' notices and final reports outlast crashes, power losses and
   disk faults, with regions posting at once, and that the built server copes with its largest
   batches, notices and reports.
-- That startup upgrades the refunds that the first build held. The tests start the server on data
-  folders that earlier builds wrote, which are in test/old-data.
+- That data in each earlier layout opens with its notices and final reports as they were, and that
+  startup upgrades the refunds that the first build held. The tests start the server on data folders
+  that earlier builds wrote, which are in test/old-data.

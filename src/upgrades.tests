@@ -4,7 +4,7 @@
 import shlex
 import server/scenarios { anonymous, run_command, start }
 import ./samples { marker, order }
-import ./scenes { client, final, post, token_list, with_stopped_server }
+import ./scenes { client, correct, final, post, token_list, with_stopped_server }
 
 with scenarios
 
@@ -67,5 +67,38 @@ test "a refund that the first build held is counted before its order's period is
     expect final("2026-12-01T09:00", "2026-12-01T10:00").json_at("totals")
       == `[{"currency":"EUR","orders":1,"sales":5000,"refunds":1,"refunded":1200,"net":3800}]`
     expect client("operations").get("/held-refunds").json_at("refunds") == "[]"
+  })
+}
+
+// ## Notices and final reports
+
+// One for each earlier layout in saved/, from the builds 1fc4b6b and 81b0977. In both, the hour
+// from 09:00 is final, and "us" has posted three events, including a differing replay and a late
+// order.
+const first_layout = embed "../test/old-data/layout-1/"
+const second_layout = embed "../test/old-data/layout-2/"
+
+test "an earlier build's notices and final report are as it gave them, even after a correction" {
+  with_stopped_server(each(first_layout, second_layout), () => {
+    start([])
+    _ = post("us", 5, [order("2026-12-01T09:30", "A-3", 1)])
+    expect correct("us", 5, marker("2026-12-01T10:00")).status() == 200
+    start([])
+
+    newest = client("operations").get("/notices?limit=1")
+    expect newest.text_at("notices.0.id") == "A-3"
+    expect client("operations").get("/notices?cursor={newest.text_at("next")}").json_at("notices")
+      == `[{"id":"A-2","event":{"region":"us","sequence":3},`
+        + `"problem":{"type":"moved","period":"2026-12-01T10:00:00Z"}},`
+        + `{"id":"A-1","event":{"region":"us","sequence":1},`
+        + `"problem":{"type":"conflict","first_copy":{"region":"eu","sequence":1}}}]`
+
+    totals = `[{"currency":"EUR","orders":1,"sales":5000,"refunds":1,"refunded":1200,"net":3800}]`
+    expect final("2026-12-01T09:00", "2026-12-01T10:00").body
+      == `{"is_final":true,"totals":`
+        + totals
+        + `,"periods":[{"start":"2026-12-01T09:00:00Z","is_final":true,"totals":`
+        + totals
+        + "}]}"
   })
 }

@@ -1,0 +1,2 @@
+
+2906662710 6973 13 2 5829

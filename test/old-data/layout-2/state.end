@@ -1,0 +1,2 @@
+
+290276759 7244 14 2 6082
