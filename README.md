@@ -101,6 +101,23 @@ can't merge, and is older than any from the merging that follows.
 
 Earlier builds kept no record of corrections, and can't open data that has such a notice.
 
+### An order under a number that's far too high
+
+It waits behind a hole, so it's in no total, and its hour can become final without it. A number
+can't be withdrawn. The region should:
+
+1. Post the order again, with the same `order_id`, under the number that it should have had, or its
+   next free one. Do that before sending a marker past the order's time, or it may count in a later
+   period.
+2. Correct the stray event to `{"type": "marker", "at": "1970-01-01T00:00:00Z"}`, which promises
+   nothing. Its notice shows operations what was there. An event that depends on the stray number
+   has to be corrected too.
+3. Go on numbering from the order's new number, and not from the stray one. If the stream ever gets
+   that far, skip it.
+
+Don't fill the hole, even to retire. It stays in the stream's `holes`, `missing` and `held_up_by`,
+but holds up no period that the markers before it vouch for.
+
 ## What's proved, and what's tested
 
 The proofs take the store's library on trust, and cover the calls that return. A change that panics

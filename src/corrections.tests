@@ -1,7 +1,7 @@
 // The notices that corrections leave.
 import tasks
 import server/scenarios { Reply, kill, power_loss, start }
-import ./samples { marker, needing, order, refund }
+import ./samples { marker, needing, order, refund, retirement }
 import ./scenes { client, correct, final, post, with_server }
 
 with scenarios
@@ -101,5 +101,22 @@ test "whatever fails as a correction races with merging, an order is either coun
     expect notice_ids() == if is_counted { [] } else { ["a"] }
     if replies[0].end is :status(200) { expect not is_counted }
     if replies[0].end is :status(409) { expect is_counted }
+  })
+}
+
+test "an order under a number that's far too high counts once, after README.md's steps" {
+  with_server(() => {
+    stray = 1_000_000_000
+    _ = post("us", 1, [marker("03:00")])
+    _ = post("eu", stray, [order("01:10", "a", 500)])
+
+    _ = post("eu", 1, [order("01:10", "a", 500)])
+    expect correct("eu", stray, marker("1970-01-01T00:00")).status() == 200
+    expect post("eu", 2, [marker("02:00")]).text_at("stream.held_up_by.type") == "hole"
+    expect final("01:00", "02:00").int_at("totals.0.sales") == 500
+    expect notice_ids() == ["a"]
+
+    _ = post("eu", 3, [retirement("02:00")])
+    expect final("02:00", "03:00").status() == 200
   })
 }
