@@ -1,7 +1,8 @@
 # Notes
 
 ## Open questions
-None.
+- **Is a start that can't listen a refused one?** It's taken not to be. If the settings are accepted
+  but the port is in use, the regions that they name are stored.
 
 ## Rules that always hold
 1. A period is final only when every region has vouched for it, with no holes before its marker.
@@ -30,7 +31,7 @@ None.
 - A lost region is retired with its own token, and staff have no override. Whoever has the token
   fills its holes, and every number up to the last that another region depends on, and then posts
   its retirement. Fill them with markers dated 1970-01-01T00:00:00Z, since a later date can push the
-  orders behind a hole out of their own periods.
+  orders behind a hole out of their own periods. For a number that's far too high, see README.md.
 - A hole after a marker or a retirement doesn't hold up the periods that it vouched for. So a
   retired region that goes on selling is never waited for, and its late orders move.
 - The last region's retirement doesn't close its own hour, so a successor's orders can still count
