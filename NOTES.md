@@ -1,17 +1,17 @@
 # Notes
 
 ## Open questions
-- **Is a start that can't listen a refused one?** It's taken not to be. If the settings are accepted
-  but the port is in use, the regions that they name are stored.
+None.
 
 ## Rules that always hold
 1. A period is final only when every region has vouched for it, with no holes before its marker.
-2. A final period's totals never change.
+2. A final period's totals, its totals by region and its entries never change.
 3. A merged order or refund counts exactly once, however many regions replay it.
 4. No total includes a refund without its order. It's held until the order is counted, and is then
    counted before the order's period becomes final.
 5. No event counts before the earlier events of its stream and the events that it depends on.
-6. Finance never sees a figure that isn't final.
+6. Finance never sees a figure that isn't final. No reply to it, cursors and refusals included, tells
+   anything of an order or a refund that isn't final.
 7. An acknowledged event is never removed. Only its own region can write it, or replace it by a
    correction before it's merged.
 8. An acknowledged order or refund is never lost: it's still in its stream, unchanged but for
@@ -19,6 +19,9 @@
 9. A notice changes no total, and only operations see it.
 10. Operations are shown what any open period is waiting for.
 11. Data from every earlier build still opens, with its notices and final reports as they were.
+    What it counted gets its entries and totals by region, even if the first start is killed.
+12. For each final period, currency and region, the entries' counts and sums are exactly its totals.
+    The regions' totals add up to the whole, in open periods too.
 
 ## Other rules
 - A period is an hour of UTC.
@@ -49,10 +52,15 @@
 - The server won't start if two of its token lists share a name or a token, or if a region that isn't
   stored yet has a dot in its name that doesn't follow a letter or a digit. A refused start stores
   no region.
+- A start that can't listen isn't a refused one, and stores its regions.
 - `vouched_before` and `final_before` start at the beginning of 1970.
 - An amount that would overflow a period's 64-bit total counts in the next period, with a notice.
 - A report leaves out empty periods. It gets 422 if it would have over 100,000 lines (one for each
-  period and currency), or a sum that overflows.
+  period and currency), or a sum that overflows. With `region`, both go by that region's figures.
+- An order belongs to the region whose copy was counted, and a refund to its order's region.
+- An empty filter isn't one that was left out: `region=` gets 422, and any other gets 400.
+- A cursor of the entries is only a place in their order, so one from another query skips what comes
+  before that place. One that can't be read gets the first page, as in the other lists.
 - Streams whose next events wait for each other show a circular dependency, even if they're also
   waiting for something else. A circle among later events shows once merging reaches it.
 - A stream shows its first 100 holes, and `missing` counts the numbers in all of them.
