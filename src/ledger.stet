@@ -5,6 +5,7 @@ import format { Flat }
 import json { Json }
 import time { Timestamp }
 import server/store
+import ./entries { Entries, Entry }
 import ./events { Amount, Body, Event, Order, Reference, References, Refund }
 import ./periods
 
@@ -71,6 +72,7 @@ pub type Ledger {
   releasing: Text? = none,
   // by period and currency
   pub readonly totals: store.Table<(Moment, Text), Total> = store.Table(),
+  pub readonly entries: Entries = Entries(),
   pub readonly final_before: Moment = Moment.epoch(),  // the start of the first open period
   pub readonly duplicates_removed: Int = 0,
   pub readonly notices: store.Table<Int, Notice, store.OnDisk> = store.Table(),  // oldest first
@@ -104,7 +106,9 @@ pub fn Ledger.add_order(edit self, source: Reference, at: Moment, order: Order) 
   }
 
   period = @book(periods.containing(at), currency, Total { orders: 1, sales: amount })
-  @orders.insert(order_id, CountedOrder { source, at, amount, currency, period })
+  counted = CountedOrder { source, at, amount, currency, period }
+  @entries.add(Entry.of_order(order_id, counted))
+  @orders.insert(order_id, counted)
   @note_if_moved(order_id, source, at, period)
   if @held_refund_of(order_id) is not none { @releasing = order_id }
 }
@@ -189,7 +193,9 @@ fn Ledger.count_refund(edit self, refund_id: Str, refund: MergedRefund) {
   // Regions' clocks differ, so a refund can be dated before its order.
   earliest = max(periods.containing(refund.at), order.period)
   period = @book(earliest, order.currency, Total { refunds: 1, refunded: refund.amount })
-  @refunds.insert(refund_id, CountedRefund { refund, currency: order.currency, period })
+  counted = CountedRefund { refund, currency: order.currency, period }
+  @entries.add(Entry.of_refund(refund_id, counted, order))
+  @refunds.insert(refund_id, counted)
   @note_if_moved(refund_id, refund.source, refund.at, period)
 }
 

@@ -1,6 +1,7 @@
 // A slow, plain version of the service, written from README.md and NOTES.md. It shares the server's
 // records, and none of its code.
 import time { Timestamp }
+import ./entries { Entry, RefundDetails }
 import ./events { Event, Order, Reference, Refund }
 import ./ledger {
   Conflict, Corrected, CountedOrder, CountedRefund, MergedRefund, Moved, NotedEvent, Notice, Total,
@@ -182,6 +183,42 @@ pub fn Model.totals(self) -> Map<(Moment, Text), Total> {
     edit total = totals.get_or_insert((counted.period, counted.currency), Total {})
     total.refunds += 1
     total.refunded += counted.refund.amount
+  }
+
+  totals
+}
+
+// ## Entries
+
+pub fn Model.entries(self) -> List<Entry> {
+  orders = @orders.keys().sorted().map(id => @order_entry(id))
+  refunds = @counted_refunds.keys().sorted().map(id => @refund_entry(id))
+  (orders + refunds).sorted_by(entry => entry.period)
+}
+
+fn Model.order_entry(self, order_id: Str) -> Entry {
+  CountedOrder { source: event, at, amount, currency, period } = @orders[order_id]
+  Entry { refund: none, order_id, amount, currency, at, period, region: event.region, event }
+}
+
+fn Model.refund_entry(self, refund_id: Str) -> Entry {
+  MergedRefund { source: event, at, order_id, amount } = @refunds[refund_id]
+  order = @order_entry(order_id)
+  refund = RefundDetails { refund_id, order_period: order.period }
+  Entry { ..order, refund, amount, at, period: @counted_refunds[refund_id].period, event }
+}
+
+pub fn Model.region_totals(self) -> Map<(Text, Moment, Text), Total> {
+  var totals = Map<(Text, Moment, Text), Total>()
+  for entry in @entries() {
+    edit total = totals.get_or_insert((entry.region, entry.period, entry.currency), Total {})
+    if entry.refund is none {
+      total.orders += 1
+      total.sales += entry.amount
+    } else {
+      total.refunds += 1
+      total.refunded += entry.amount
+    }
   }
 
   totals

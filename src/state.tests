@@ -210,6 +210,8 @@ fn agree(plain: Model, state: State) -> Bool {
     and book.duplicates_removed == plain.duplicates
     and notices.size == plain.notices.size
     and plain.notices.all(notice => notices.has(notice))
+    and book.entries.by_period.all().values() == plain.entries()
+    and book.entries.region_totals.all().to_map() == plain.region_totals()
 }
 
 fn Trial.check_holdup(edit self, region: Str) {

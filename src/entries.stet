@@ -1,0 +1,81 @@
+// An entry for each counted order and refund, and what they add up to in each region.
+import server/store
+import ./events { Amount, Reference }
+import ./ledger { CountedOrder, CountedRefund, Total }
+
+pub data RefundDetails { refund_id: Text, order_period: Moment }
+
+pub data Entry {
+  refund: RefundDetails?,  // none for an order
+  order_id: Text,
+  amount: Amount,
+  currency: Text,
+  at: Moment,
+  period: Moment,
+  region: Text,
+  event: Reference,
+}
+
+pub fn Entry.of_order(order_id: Str, order: CountedOrder) -> Entry {
+  CountedOrder { source, at, amount, currency, period } = order
+  region = source.region
+  Entry { refund: none, order_id, amount, currency, at, period, region, event: source }
+}
+
+// A refund belongs to its order's region, whichever one posted it.
+pub fn Entry.of_refund(refund_id: Str, counted: CountedRefund, order: CountedOrder) -> Entry {
+  CountedRefund { refund, currency, period } = counted
+  Entry {
+    refund: RefundDetails { refund_id, order_period: order.period },
+    order_id: refund.order_id,
+    amount: refund.amount,
+    currency,
+    at: refund.at,
+    period,
+    region: order.source.region,
+    event: refund.source,
+  }
+}
+
+// An entry's period, type and id. They're listed in this order, and "order" sorts before "refund".
+pub type Key = (Moment, Text, Text)
+
+pub fn Entry.key(self) -> Key {
+  match @refund {
+    none => (@period, "order", @order_id)
+    some(refund) => (@period, "refund", refund.refund_id)
+  }
+}
+
+fn Entry.figures(self) -> Total {
+  match @refund {
+    none => Total { orders: 1, sales: @amount }
+    some(_) => Total { refunds: 1, refunded: @amount }
+  }
+}
+
+pub type Entries {
+  pub readonly by_period: store.Table<Key, Entry, store.OnDisk> = store.Table(),
+  // The refunds again, by their order's id and then their key.
+  pub readonly refunds_by_order: store.Table<(Text, Moment, Text, Text), Entry, store.OnDisk> =
+    store.Table(),
+  // by region, period and currency
+  pub readonly region_totals: store.Table<(Text, Moment, Text), Total, store.OnDisk> =
+    store.Table(),
+}
+
+pub Entries is store.Tables
+
+pub fn Entries.new() -> Entries { Entries {} }
+
+pub fn Entries.add(edit self, entry: Entry) {
+  (period, kind, id) = entry.key()
+  @by_period.insert((period, kind, id), entry)
+  if entry.refund is not none {
+    @refunds_by_order.put((entry.order_id, period, kind, id), entry)
+  }
+
+  key = (entry.region, period, entry.currency)
+  sum = entry.figures().plus(@region_totals.get(key) else Total {})
+  @region_totals.put(key, sum else panic("a region's total is no more than the whole, which fits"))
+}
