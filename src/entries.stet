@@ -79,3 +79,7 @@ pub fn Entries.add(edit self, entry: Entry) {
   sum = entry.figures().plus(@region_totals.get(key) else Total {})
   @region_totals.put(key, sum else panic("a region's total is no more than the whole, which fits"))
 }
+
+pub fn Entries.add_if_missing(edit self, entry: Entry) {
+  if not @by_period.has(entry.key()) { @add(entry) }
+}

@@ -199,6 +199,37 @@ fn Ledger.count_refund(edit self, refund_id: Str, refund: MergedRefund) {
   @note_if_moved(refund_id, refund.source, refund.at, period)
 }
 
+// ## Upgrading data that was saved before `entries` existed
+
+pub fn Ledger.lacks_entries(self) -> Bool {
+  @entries.by_period.size() != @orders.size() + @refunds.size()
+}
+
+// Gives the next `limit` orders their entries, and returns the id to go on after, or none at the
+// end.
+pub fn Ledger.enter_old_orders(edit self, after: Str, limit: Int) -> Text? {
+  if not @lacks_entries() { return none }
+
+  rows = @orders.all().after(after).limit(limit).to_list()
+  for (order_id, order) in rows { @entries.add_if_missing(Entry.of_order(order_id, order)) }
+  (last_id, _) = try rows.last()
+  last_id
+}
+
+// The same for the counted refunds.
+pub fn Ledger.enter_old_refunds(edit self, after: Str, limit: Int) -> Text? {
+  if not @lacks_entries() { return none }
+
+  rows = @refunds.all().after(after).limit(limit).to_list()
+  for (refund_id, counted) in rows {
+    order = @orders.get(counted.refund.order_id) else panic("a counted refund has its order")
+    @entries.add_if_missing(Entry.of_refund(refund_id, counted, order))
+  }
+
+  (last_id, _) = try rows.last()
+  last_id
+}
+
 // ## Totals
 
 // Adds `part` to the first period from `earliest` that is open and has room, and returns it.

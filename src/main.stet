@@ -12,6 +12,7 @@ import server/saved_state_disk
 import ./access
 import ./finance
 import ./intake
+import ./ledger { Ledger }
 import ./merging
 import ./reports
 import ./state { database }
@@ -38,12 +39,18 @@ fn add_regions(regions: List<Text>) {
 }
 
 // Does nothing to data that's up to date, and starts again if it was cut short.
-fn upgrade_held_refunds() {
+fn upgrade_data() {
+  limit = 2_000
+  in_batches((book, last_id) => book.list_held_by_order(last_id, limit))
+  in_batches((book, last_id) => book.enter_old_orders(last_id, limit))
+  in_batches((book, last_id) => book.enter_old_refunds(last_id, limit))
+}
+
+// Makes a change for each batch, which returns the id that the next one starts after.
+inline fn in_batches(run_batch: fn(edit Ledger, Str) -> Text?) {
   var cursor: Text? = ""
   while cursor is some(last_id) {
-    cursor = database.change(rules.no_caller(), (state, _) => {
-      state.ledger.list_held_by_order(after: last_id, limit: 2_000)
-    })
+    cursor = database.change(rules.no_caller(), (state, _) => run_batch(edit state.ledger, last_id))
   }
 }
 
@@ -58,7 +65,7 @@ fn main() {
   http_config.validate(host)
   with saved_state.Store = saved_state_disk.open(database) {
     add_regions(tokens.region_names())  // This may refuse the start, so it's the first change.
-    upgrade_held_refunds()
+    upgrade_data()
 
     cores.each(config.core_count(port), _ => {
       http.serve(
