@@ -60,8 +60,7 @@ pub type Entries {
   pub readonly refunds_by_order: store.Table<(Text, Moment, Text, Text), Entry, store.OnDisk> =
     store.Table(),
   // by region, period and currency
-  pub readonly region_totals: store.Table<(Text, Moment, Text), Total, store.OnDisk> =
-    store.Table(),
+  pub readonly region_totals: store.Table<(Text, Moment, Text), Total> = store.Table(),
 }
 
 pub Entries is store.Tables

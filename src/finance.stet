@@ -1,5 +1,5 @@
-// The only routes that a finance token reaches. Each handler just passes the ledger to a function
-// that the proofs below cover, so put any new logic there.
+// The only routes that a finance token reaches. Each handler just passes the ledger and the
+// regions' names to a function that the proofs below cover, so put any new logic there.
 import error
 import json { Json }
 import time { Timestamp }
@@ -7,7 +7,7 @@ import server/http { Request, SignedIn }
 import server/verbs { Verbs }
 import ./access { finance_role, operations_role }
 import ./ledger { Ledger }
-import ./reports { Range, Report }
+import ./reports { Report, Scope }
 import ./state { database }
 
 // Someone who may see final figures: finance, or the operations staff. It's private, so that no
@@ -29,22 +29,26 @@ pub fn add_routes(edit router: http.Router<Text>) {
   router.read("GET /finality", show_finality)
 }
 
-fn show_final(_: FinalReader, request: Request, range: Range) -> Report {
-  database.read(request, state => final_report(state.ledger, range))
+fn show_final(_: FinalReader, request: Request, scope: Scope) -> Report {
+  database.read(request, state => final_report(state.ledger, state.streams.region_names(), scope))
 }
 
-// Refuses a range that's only partly final, since the sum of that part could be taken for the
-// whole.
-fn final_report(book: Ledger, range: Range) -> Report {
-  claim if succeeds { result.is_final and range.to <= book.final_before }
+fn final_report(book: Ledger, regions: [Text], scope: Scope) -> Report {
+  claim if succeeds { result.is_final and scope.to <= book.final_before }
   claim if succeeds { result.periods.all(period => period.is_final) }
-  claim if succeeds { result.has_figures_of(book, range) }
+  claim if succeeds { result.has_figures_of(book, scope) }
 
-  if range.to > book.final_before {
+  check_final(book, regions, scope)
+  reports.report(book, scope)
+}
+
+// Refuses a range that's only partly final, since that part could be taken for the whole.
+fn check_final(book: Ledger, regions: [Text], scope: Scope) {
+  if scope.to > book.final_before {
     fail error.conflict("totals are final only before {book.final_before}", code: "not_final")
   }
 
-  reports.report(book, range)
+  scope.check(regions)
 }
 
 data Finality is Json { final_before: Timestamp }
@@ -59,24 +63,34 @@ fn finality(book: Ledger) -> Finality { Finality { final_before: Timestamp.of(bo
 
 type Outcome = replied(Report) | refused(error.Error)
 
-fn outcome(book: Ledger, range: Range) -> Outcome {
-  :replied(final_report(book, range) catch refusal { return :refused(refusal) })
+fn outcome(book: Ledger, regions: [Text], scope: Scope) -> Outcome {
+  :replied(final_report(book, regions, scope) catch refusal { return :refused(refusal) })
 }
 
 // Once a range is final, it gets the same reply after any change.
-pub proof fn a_final_report_never_changes(earlier: Ledger, later: Ledger, range: Range) {
-  require later.has_final_totals_of(earlier), range.to <= earlier.final_before
-  claim identical(outcome(later, range), outcome(earlier, range))
+pub proof fn a_final_report_never_changes(
+  earlier: Ledger,
+  later: Ledger,
+  regions: [Text],
+  scope: Scope,
+) {
+  require later.has_final_totals_of(earlier), scope.to <= earlier.final_before
+  claim identical(outcome(later, regions, scope), outcome(earlier, regions, scope))
 
-  reports.final_rows_agree(earlier, later, range)
+  reports.final_rows_agree(earlier, later, scope)
 }
 
 // Two ledgers with the same final periods give the same replies and refusals, whatever else is in
 // them.
-pub proof fn no_reply_depends_on_provisional_figures(one: Ledger, other: Ledger, range: Range) {
+pub proof fn no_reply_depends_on_provisional_figures(
+  one: Ledger,
+  other: Ledger,
+  regions: [Text],
+  scope: Scope,
+) {
   require other.has_final_totals_of(one), other.final_before == one.final_before
-  claim identical(outcome(other, range), outcome(one, range))
+  claim identical(outcome(other, regions, scope), outcome(one, regions, scope))
   claim identical(finality(other), finality(one))
 
-  if range.to <= one.final_before { reports.final_rows_agree(one, other, range) }
+  if scope.to <= one.final_before { reports.final_rows_agree(one, other, scope) }
 }

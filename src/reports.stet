@@ -22,8 +22,21 @@ pub fn add_routes(edit router: http.Router<Text>) {
 
 pub type Boundary = Moment where periods.is_boundary(it), "must be on the hour"
 
-// The periods that start at `from` or later, and before `to`.
-pub data Range is http.Query { from: Boundary, to: Boundary }
+// The periods that start at `from` or later, and before `to`, in one region or in all of them.
+pub data Scope { from: Boundary, to: Boundary, region: Text? }
+
+// An empty `region` mustn't get the whole, which could be taken for one region's figures.
+pub Scope is http.Query { null_is_none = false }
+
+pub fn Scope.check(self, regions: [Text]) {
+  if @from > @to {
+    fail error.bad_request("`from` is after `to`", code: "reversed_range")
+  }
+
+  if @region is some(name) and not regions.has(name) {
+    fail error.new(422, "no region has that name", code: "unknown_region")
+  }
+}
 
 // A period and a currency, with their total.
 type Row = ((Moment, Text), Total)
@@ -36,35 +49,40 @@ fn Line.new(currency: Str, total: Total) -> Line {
   Line { currency, total: Flat(total), net: total.sales - total.refunded }
 }
 
-pub fn report(book: Ledger, range: Range) -> Report {
-  claim if succeeds { result.has_figures_of(book, range) }
-  claim if succeeds { result.says_what_is_final(book, range) }
-  claim if succeeds and range.to <= book.final_before {
+pub fn report(book: Ledger, scope: Scope) -> Report {
+  claim if succeeds { result.has_figures_of(book, scope) }
+  claim if succeeds { result.says_what_is_final(book, scope) }
+  claim if succeeds and scope.to <= book.final_before {
     result.periods.all(period => period.is_final)
   }
 
-  if range.from > range.to {
-    fail error.bad_request("`from` is after `to`", code: "reversed_range")
-  }
-
-  rows = rows_in(book, range) else fail range_too_large()
+  rows = rows_in(book, scope) else fail range_too_large()
 
   // A final report mustn't depend on how far finality has gone past its range.
-  final_before = min(book.final_before, range.to)
+  final_before = min(book.final_before, scope.to)
   Report {
-    is_final: range.to <= final_before,
+    is_final: scope.to <= final_before,
     totals: by_currency(rows),
     periods: by_period(rows, final_before),
   }
 }
 
 // Returns none if there are too many.
-fn rows_in(book: Ledger, range: Range) -> List<Row>? {
-  claim (result is none) == (stored_rows(book, range).size > max_lines)
-  claim if result is some(found) { found == stored_rows(book, range) }
+fn rows_in(book: Ledger, scope: Scope) -> List<Row>? {
+  claim (result is none) == (stored_rows(book, scope).size > max_lines)
+  claim if result is some(found) { found == stored_rows(book, scope) }
 
-  rows = book.totals.all().from(range.from).before(range.to).limit(max_lines + 1).to_list()
-  proof compare_with_stored(rows, book, range)
+  Scope { from, to, region } = scope
+  rows: List<Row> = if region is some(name) {
+    own = book.entries.region_totals.all().from((name, from)).before((name, to))
+    own.limit(max_lines + 1)
+      .to_list()
+      .map((((_, period, currency), total)) => ((period, currency), total))
+  } else {
+    book.totals.all().from(from).before(to).limit(max_lines + 1).to_list()
+  }
+
+  proof compare_with_stored(rows, book, scope)
   if rows.size > max_lines { none } else { rows }
 }
 
@@ -117,21 +135,22 @@ fn range_too_large() -> error.Error {
 
 data ProvisionalReport is Json { report: Flat<Report>, waiting_for: List<StreamStatus> }
 
-fn show_provisional(_: Operations, request: Request, range: Range) -> ProvisionalReport {
+fn show_provisional(_: Operations, request: Request, scope: Scope) -> ProvisionalReport {
   database.read(request, state => {
-    figures = report(state.ledger, range)
-    ProvisionalReport { report: Flat(figures), waiting_for: streams_holding_up(state, range) }
+    scope.check(state.streams.region_names())
+    figures = report(state.ledger, scope)
+    ProvisionalReport { report: Flat(figures), waiting_for: streams_holding_up(state, scope) }
   })
 }
 
-fn streams_holding_up(state: State, range: Range) -> List<StreamStatus> {
+fn streams_holding_up(state: State, scope: Scope) -> List<StreamStatus> {
   // An open range is never left unexplained.
   claim if state.is_valid() and state.streams.has_regions() {
-    result.is_empty() == (range.to <= state.ledger.final_before)
+    result.is_empty() == (scope.to <= state.ledger.final_before)
   }
 
   claim every stream in result { stream.held_up_by is not none }
 
-  if range.to <= state.ledger.final_before { return [] }
-  state.streams.regions_behind(range.to).map(region => status.of_stream(state.streams, region))
+  if scope.to <= state.ledger.final_before { return [] }
+  state.streams.regions_behind(scope.to).map(region => status.of_stream(state.streams, region))
 }

@@ -3,59 +3,59 @@ part of reports
 
 // ## The rows of a range
 
-spec fn stored_rows(book: Ledger, range: Range) -> [Row] {
+spec fn stored_rows(book: Ledger, scope: Scope) -> [Row] {
   opaque
 
   claim is_in_order(result)
-  claim has_only_stored(result, book, range)
-  claim has_all_stored(result, book, range)
+  claim has_only_stored(result, book, scope)
+  claim has_all_stored(result, book, scope)
 
-  book.totals.entries().filter(row => range.from <= row.0.0 < range.to)
+  book.totals.entries().filter(row => scope.from <= row.0.0 < scope.to)
 }
 
 spec fn is_in_order(rows: [Row]) -> Bool { rows.strictly_sorted((a, b) => a.0 < b.0) }
 
-spec fn has_only_stored(rows: [Row], book: Ledger, range: Range) -> Bool {
+spec fn has_only_stored(rows: [Row], book: Ledger, scope: Scope) -> Bool {
   every (key, total) in rows {
-    range.from <= key.0 < range.to and book.totals.row(key) == total
+    scope.from <= key.0 < scope.to and book.totals.row(key) == total
   }
 }
 
-spec fn has_all_stored(rows: [Row], book: Ledger, range: Range) -> Bool {
+spec fn has_all_stored(rows: [Row], book: Ledger, scope: Scope) -> Bool {
   every key: (Moment, Text) {
-    if range.from <= key.0 < range.to and book.totals.row(key) is some(total) {
+    if scope.from <= key.0 < scope.to and book.totals.row(key) is some(total) {
       rows.has((key, total))
     }
   }
 }
 
-proof fn compare_with_stored(rows: [Row], book: Ledger, range: Range) {
-  require is_in_order(rows), has_only_stored(rows, book, range)
-  claim rows.size <= stored_rows(book, range).size
-  claim if has_all_stored(rows, book, range) { rows == stored_rows(book, range) }
+proof fn compare_with_stored(rows: [Row], book: Ledger, scope: Scope) {
+  require is_in_order(rows), has_only_stored(rows, book, scope)
+  claim rows.size <= stored_rows(book, scope).size
+  claim if has_all_stored(rows, book, scope) { rows == stored_rows(book, scope) }
 
-  stored = stored_rows(book, range)
+  stored = stored_rows(book, scope)
   pigeonhole(rows, row => row, stored)
-  if has_all_stored(rows, book, range) { same_members_sorted(rows, stored, (a, b) => a.0 < b.0) }
+  if has_all_stored(rows, book, scope) { same_members_sorted(rows, stored, (a, b) => a.0 < b.0) }
 }
 
-pub proof fn final_rows_agree(earlier: Ledger, later: Ledger, range: Range) {
-  require later.has_final_totals_of(earlier), range.to <= earlier.final_before
-  claim stored_rows(later, range) == stored_rows(earlier, range)
+pub proof fn final_rows_agree(earlier: Ledger, later: Ledger, scope: Scope) {
+  require later.has_final_totals_of(earlier), scope.to <= earlier.final_before
+  claim stored_rows(later, scope) == stored_rows(earlier, scope)
 
-  compare_with_stored(stored_rows(later, range), earlier, range)
+  compare_with_stored(stored_rows(later, scope), earlier, scope)
 }
 
 // ## What a report shows
 
-pub spec fn Report.has_figures_of(self, book: Ledger, range: Range) -> Bool {
-  rows = stored_rows(book, range)
+pub spec fn Report.has_figures_of(self, book: Ledger, scope: Scope) -> Bool {
+  rows = stored_rows(book, scope)
   lists_just(@periods, rows) and adds_up(@totals, rows)
 }
 
-spec fn Report.says_what_is_final(self, book: Ledger, range: Range) -> Bool {
-  @is_final == (range.to <= book.final_before) and every period in @periods {
-    any row in stored_rows(book, range) {
+spec fn Report.says_what_is_final(self, book: Ledger, scope: Scope) -> Bool {
+  @is_final == (scope.to <= book.final_before) and every period in @periods {
+    any row in stored_rows(book, scope) {
       period.start == Timestamp.of(row.0.0) and period.is_final == (row.0.0 < book.final_before)
     }
   }

@@ -57,6 +57,8 @@ pub fn Streams.add_region(edit self, region: Str) {
   if not @regions.has(region) { @regions.insert(region, Stream {}) }
 }
 
+pub fn Streams.region_names(self) -> List<Text> { @regions.all().keys() }
+
 pub fn Streams.stream(self, region: Str) -> Stream {
   @regions.get(region) else panic("regions are added at startup, and never removed")
 }
