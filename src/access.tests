@@ -9,6 +9,7 @@ table callers_of(route: Str) -> List<Text> {
   "PUT /regions/:region*/events/:sequence" => ["eu"]
   "GET /regions/:region*"                  => ["eu"]
   "GET /totals/final"                      => ["finance", "operations"]
+  "GET /entries/final"                     => ["finance", "operations"]
   "GET /finality"                          => ["finance", "operations"]
   "GET /totals/provisional"                => ["operations"]
   "GET /status"                            => ["operations"]

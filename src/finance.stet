@@ -6,9 +6,12 @@ import time { Timestamp }
 import server/http { Request, SignedIn }
 import server/verbs { Verbs }
 import ./access { finance_role, operations_role }
+import ./events { Currency }
 import ./ledger { Ledger }
+import ./listing { Page, Search, ShownPage }
 import ./reports { Report, Scope }
 import ./state { database }
+import ./status { Paging }
 
 // Someone who may see final figures: finance, or the operations staff. It's private, so that no
 // other module can give finance a route.
@@ -26,6 +29,7 @@ FinalReader is verbs.Caller<Text> {
 
 pub fn add_routes(edit router: http.Router<Text>) {
   router.read("GET /totals/final", show_final)
+  router.read("GET /entries/final", list_final)
   router.read("GET /finality", show_finality)
 }
 
@@ -49,6 +53,38 @@ fn check_final(book: Ledger, regions: [Text], scope: Scope) {
   }
 
   scope.check(regions)
+}
+
+// A Bool in a query would also take other words, such as "1".
+type TrueOrFalse = Text where it == "true" or it == "false", "must be true or false"
+
+data Filters { currency: Currency?, moved: TrueOrFalse? }
+Filters is http.Query { null_is_none = false }
+
+fn list_final(
+  _: FinalReader,
+  request: Request,
+  scope: Scope,
+  filters: Filters,
+  paging: Paging,
+) -> ShownPage {
+  Filters { currency, moved } = filters
+  search = Search {
+    scope,
+    currency,
+    moved: moved.map(word => word == "true"),
+    start: listing.read_cursor(paging.cursor),
+    limit: paging.limit,
+  }
+
+  database.read(request, state => {
+    final_entries(state.ledger, state.streams.region_names(), search).shown()
+  })
+}
+
+fn final_entries(book: Ledger, regions: [Text], search: Search) -> Page {
+  check_final(book, regions, search.scope)
+  listing.find(book, search)
 }
 
 data Finality is Json { final_before: Timestamp }

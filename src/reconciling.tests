@@ -1,5 +1,7 @@
 // Finance looks into two hours that have a failover, a held refund and a late order.
-import server/scenarios { Reply, start }
+import codec
+import json
+import server/scenarios { Reply, kill, start }
 import ./samples { marker, order, refund, retirement }
 import ./scenes { client, post, range, token_list, with_server, with_stopped_server }
 
@@ -14,6 +16,23 @@ fn hours(from: Int, to: Int) -> Text {
 fn totals(query: Str) -> Reply { client("finance").get("/totals/final?{query}") }
 
 fn provisional(query: Str) -> Reply { client("operations").get("/totals/provisional?{query}") }
+
+fn entries(query: Str) -> Reply { client("finance").get("/entries/final?{query}") }
+
+// Returns the id of each order and refund on a page.
+fn ids(page: Reply) -> List<Text> {
+  List.filled_by(page.int_at("entries.size"), i => {
+    page.text_at("entries.{i}.{page.text_at("entries.{i}.type")}_id")
+  })
+}
+
+fn next_of(page: Reply) -> Text? { json.parse(page.body).at("next").opt_text() }
+
+// Follows `next` to the end, and returns the ids on all of the pages.
+fn ids_from(cursor: Str, query: Str) -> List<Text> {
+  page = entries("{query}&cursor={cursor}")
+  ids(page) + ids_from(next_of(page) else return ids(page), query)
+}
 
 fn refusal(reply: Reply) -> Text { "{reply.status()} {reply.text_at("error")}" }
 
@@ -119,13 +138,148 @@ test "a region may be asked for once it has retired, or has no token" {
 test "any other name gets 422, unless the range is refused" {
   with_both_hours_final(() => {
     for name in ["zz", "", "e", "EU"] {
-      for path in ["/totals/final", "/totals/provisional"] {
+      for path in ["/totals/final", "/totals/provisional", "/entries/final"] {
         staff = client("operations")
         expect refusal(staff.get("{path}?{hours(9, 10)}&region={name}")) == "422 unknown_region"
         expect refusal(staff.get("{path}?{hours(10, 9)}&region={name}")) == "400 reversed_range"
       }
 
       expect refusal(totals("{hours(9, 12)}&region={name}")) == "409 not_final"
+      expect refusal(entries("{hours(9, 12)}&region={name}")) == "409 not_final"
     }
+  })
+}
+
+// ## Entries
+
+test "once an hour is final it has an entry for each order and refund that counts in it" {
+  with_server(() => {
+    post_first_hour()
+    expect refusal(entries(hours(9, 10))) == "409 not_final"
+
+    close_first_hour()
+    page = entries(hours(9, 10))
+    expect ids(page) == ["A-1", "A-10", "A-2", "R-1"] and next_of(page) is none
+    expect page.json_at("entries.0") == first_order and page.json_at("entries.3") == first_refund
+
+    post_second_hour()
+    close_second_hour()
+    expect entries(hours(9, 10)).body == page.body
+  })
+}
+
+const first_order: Text = `{"type":"order","order_id":"A-1","amount":5000,"currency":"EUR",`
+  + `"at":"2026-12-01T09:10:00Z","period":"2026-12-01T09:00:00Z",`
+  + `"region":"eu","event":{"region":"eu","sequence":1}}`
+
+const first_refund: Text = `{"type":"refund","refund_id":"R-1","order_id":"A-1","amount":1200,`
+  + `"currency":"EUR","at":"2026-12-01T09:40:00Z","period":"2026-12-01T09:00:00Z",`
+  + `"order_period":"2026-12-01T09:00:00Z","region":"eu","event":{"region":"us","sequence":3}}`
+
+test "a late order shows its own time, and a refund its order's period" {
+  with_both_hours_final(() => {
+    page = entries(hours(10, 11))
+    expect ids(page) == ["B-1", "R-2", "R-3"]
+    for i in 0..3 {
+      expect page.text_at("entries.{i}.period") == "2026-12-01T10:00:00Z"
+    }
+
+    expect page.text_at("entries.0.at") == "2026-12-01T09:30:00Z"
+    expect page.text_at("entries.0.region") == "us"
+    expect page.text_at("entries.1.order_period") == "2026-12-01T10:00:00Z"
+    expect page.text_at("entries.2.order_period") == "2026-12-01T09:00:00Z"
+
+    earlier = entries(hours(9, 10))
+    expect ids(earlier) == ["A-1", "A-10", "A-2", "R-1"]
+    expect earlier.json_at("entries.0") == first_order
+    expect earlier.json_at("entries.3") == first_refund
+  })
+}
+
+test "filters may be combined" {
+  with_both_hours_final(() => {
+    expect ids(entries("{hours(9, 10)}&region=us")) == ["A-2"]
+    expect ids(entries("{hours(9, 10)}&region=eu&currency=EUR")) == ["A-1", "R-1"]
+    expect ids(entries("{hours(9, 11)}&moved=true")) == ["B-1", "R-2"]
+    expect ids(entries("{hours(9, 11)}&moved=false&region=us")) == ["A-2"]
+    expect entries("{hours(9, 11)}&currency=JPY").body == `{"entries":[]}`
+  })
+}
+
+test "the entries refuse a malformed range, filter or limit, and a region's token" {
+  with_both_hours_final(() => {
+    malformed = [
+      "currency=eur", "currency=", "moved=", "moved=1", "moved=on", "moved=TRUE", "moved",
+    ]
+    for filter in malformed { expect entries("{hours(9, 10)}&{filter}").status() == 400 }
+    for limit in [0, 1_001] {
+      expect entries("{hours(9, 10)}&limit={limit}").status() == 400
+    }
+
+    expect entries(range(on_day("09:30"), on_day("10:00"))).status() == 400
+    expect entries("").status() == 400
+    expect client("eu").get("/entries/final?{hours(9, 10)}").status() == 403
+  })
+}
+
+// ## Pages
+
+test "following `next` gives each entry once, across a restart and new events" {
+  with_both_hours_final(() => {
+    query = "{hours(9, 11)}&limit=2"
+    first = entries(query)
+    kill()
+    start([])
+    _ = post("eu", 7, [order(on_day("09:10"), "A-3", 1), marker(on_day("12:00"))])
+    _ = post("us", 8, [marker(on_day("12:00"))])
+    expect ids(first) == ["A-1", "A-10"]
+    expect ids_from(first.text_at("next"), query) == ["A-2", "R-1", "B-1", "R-2", "R-3"]
+  })
+}
+
+test "no cursor gives an entry outside the range or the filters" {
+  with_both_hours_final(() => {
+    _ = post("eu", 7, [order(on_day("11:10"), "open", 1)])
+    cursors: List<Text> = [
+      entries("{hours(9, 11)}&limit=2").text_at("next"),
+      "nonsense",
+      made_up_cursor("0001-01-01T00:00:00Z", "A-1"),
+      made_up_cursor("2026-12-01T09:30:00Z", "x".repeat(each(200, 10_000))),
+    ]
+    for cursor in cursors {
+      expect ids_from(cursor, hours(10, 11)) == ["B-1", "R-2", "R-3"]
+      expect ids_from(cursor, "{hours(10, 11)}&region=eu") == ["R-3"]
+    }
+
+    for period in ["2026-12-01T11:00:00Z", "9999-12-31T23:00:00Z"] {
+      expect entries("{hours(9, 11)}&cursor={made_up_cursor(period, "open")}").body
+        == `{"entries":[]}`
+    }
+  })
+}
+
+fn made_up_cursor(period: Str, id: Str) -> Text {
+  codec.base64_url(json.object().put("period", period).put("kind", "order").put("id", id).finish())
+}
+
+test "ids go by their bytes, whatever they hold, and a refund may have its order's" {
+  with_server(() => {
+    sorted: List<Text> = [
+      "\0",
+      " ",
+      "\"",
+      "B",
+      "a",
+      "a\0",
+      "a\0b",
+      "a\u{1}",
+      "a+&",
+      "é".repeat(100),
+      "\u{ffff}",
+      "😀",
+    ]
+    _ = post("eu", 1, sorted.reversed().map(id => order("01:10", id, 1)) + [marker("02:00")])
+    _ = post("us", 1, sorted.reversed().map(id => refund("01:05", id, id, 1)) + [marker("02:00")])
+    expect ids_from("", "{range("01:00", "02:00")}&limit=1") == sorted + sorted
   })
 }

@@ -80,8 +80,8 @@ fn show_own_stream(sender: OwnRegion, request: Request) -> StreamStatus {
 
 // ## Lists
 
-type PageSize = Int where 1 <= it <= 1_000
-data Paging is http.Query { cursor: Text = "", limit: PageSize = 100 }
+pub type PageSize = Int where 1 <= it <= 1_000
+pub data Paging is http.Query { cursor: Text = "", limit: PageSize = 100 }
 
 data Notices is Json { notices: List<Notice>, next: Text? }
 

@@ -1,0 +1,123 @@
+// Finds the entries that a search asks for, a page at a time.
+import codec
+import json { Json }
+import time { Timestamp }
+import server/store
+import ./entries { Entry, Key }
+import ./events { Id, Reference }
+import ./ledger { Ledger }
+import ./periods
+import ./reports { Scope }
+import ./status { PageSize }
+
+// A page ends after reading this many entries, so that it's quick however few the filters keep.
+const max_read_per_page = 10_000
+
+pub data Search {
+  scope: Scope,
+  currency: Text? = none,
+  moved: Bool? = none,
+  start: Key? = none,  // The entries before this one were on earlier pages.
+  limit: PageSize,
+}
+
+fn Search.keeps(self, entry: Entry) -> Bool {
+  is_moved = entry.period != periods.containing(entry.at)
+  (@scope.region is none or @scope.region == entry.region)
+    and (@currency is none or @currency == entry.currency)
+    and (@moved is none or @moved == is_moved)
+}
+
+// The client chooses `start`, so it can only narrow the range.
+fn Search.first_key(self) -> Key {
+  earliest: Key = (@scope.from, "", "")
+  if @start is some(key) and key > earliest { key } else { earliest }
+}
+
+// `next` is where the following page starts.
+pub data Page { entries: List<Entry> = [], next: Key? = none }
+
+pub fn find(book: Ledger, search: Search, max_read: Int = max_read_per_page) -> Page {
+  var page = Page {}
+  rows = book.entries.by_period.all().from(search.first_key()).before(search.scope.to)
+  page.fill(rows, search, max_read)
+  page
+}
+
+fn Page.fill(
+  edit self,
+  take rows: store.Iter<Key, Entry, store.OnDisk>,
+  search: Search,
+  max_read: Int,
+) {
+  var count = 0
+  for row in take rows {
+    entry = row.value()
+    is_kept = search.keeps(entry)
+    if count == max_read or (is_kept and @entries.size == search.limit) {
+      @next = entry.key()
+      return
+    }
+
+    if is_kept { @entries.push(entry) }
+    count += 1
+  }
+}
+
+// ## Cursors
+
+// Its texts are bounded so that a made-up one is never too long for a key of the store.
+data Cursor is Json { period: Moment, kind: Id, id: Id }
+
+fn write_cursor(key: Key) -> Text {
+  (period, kind, id) = key
+  codec.base64_url(json.encode(Cursor { period, kind, id }))
+}
+
+pub fn read_cursor(cursor: Str) -> Key? {
+  decoded = try codec.from_base64(cursor)
+  Cursor { period, kind, id } = try json.try_decode<Cursor>(try decoded.utf8())
+  (period, kind, id)
+}
+
+// ## The reply
+
+data ShownEntry {
+  kind: Text,
+  refund_id: Text?,
+  order_id: Text,
+  amount: Int,
+  currency: Text,
+  at: Timestamp,
+  period: Timestamp,
+  order_period: Timestamp?,
+  region: Text,
+  event: Reference,
+}
+
+ShownEntry is Json { kind as "type" }
+
+fn ShownEntry.new(entry: Entry) -> ShownEntry {
+  Entry { refund, order_id, amount, currency, at, period, region, event } = entry
+  ShownEntry {
+    kind: entry.key().1,
+    refund_id: refund?.refund_id,
+    order_id,
+    amount,
+    currency,
+    at: Timestamp.of(at),
+    period: Timestamp.of(period),
+    order_period: refund.map(details => Timestamp.of(details.order_period)),
+    region,
+    event,
+  }
+}
+
+pub data ShownPage is Json { entries: List<ShownEntry>, next: Text? }
+
+pub fn Page.shown(self) -> ShownPage {
+  ShownPage {
+    entries: @entries.map(entry => ShownEntry(entry)),
+    next: @next.map(key => write_cursor(key)),
+  }
+}
