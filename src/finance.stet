@@ -6,12 +6,13 @@ import time { Timestamp }
 import server/http { Request, SignedIn }
 import server/verbs { Verbs }
 import ./access { finance_role, operations_role }
-import ./events { Currency }
+import ./entries { Key }
+import ./events { Currency, Id }
 import ./ledger { Ledger }
 import ./listing { Page, Search, ShownPage }
-import ./reports { Report, Scope }
+import ./reports { Boundary, Report, Scope }
 import ./state { database }
-import ./status { Paging }
+import ./status { PageSize, Paging }
 
 // Someone who may see final figures: finance, or the operations staff. It's private, so that no
 // other module can give finance a route.
@@ -58,26 +59,32 @@ fn check_final(book: Ledger, regions: [Text], scope: Scope) {
 // A Bool in a query would also take other words, such as "1".
 type TrueOrFalse = Text where it == "true" or it == "false", "must be true or false"
 
-data Filters { currency: Currency?, moved: TrueOrFalse? }
-Filters is http.Query { null_is_none = false }
+data EntryQuery {
+  from: Boundary?,
+  to: Boundary?,
+  region: Text?,
+  currency: Currency?,
+  moved: TrueOrFalse?,
+  order_id: Id?,
+}
 
-fn list_final(
-  _: FinalReader,
-  request: Request,
-  scope: Scope,
-  filters: Filters,
-  paging: Paging,
-) -> ShownPage {
-  Filters { currency, moved } = filters
-  search = Search {
-    scope,
-    currency,
-    moved: moved.map(word => word == "true"),
-    start: listing.read_cursor(paging.cursor),
-    limit: paging.limit,
+EntryQuery is http.Query { null_is_none = false }
+
+fn EntryQuery.search(self, start: Key?, limit: PageSize, final_before: Moment) -> Search {
+  scope = match (@from, @to, @order_id) {
+    (some(from), some(to), _) => Scope { from, to, region: @region }
+    (none, none, some(_)) => Scope { from: Moment.epoch(), to: final_before, region: @region }
+    else => fail error.bad_request("give both `from` and `to`, or an `order_id` and neither")
   }
 
+  moved = @moved.map(word => word == "true")
+  Search { scope, currency: @currency, moved, order_id: @order_id, start, limit }
+}
+
+fn list_final(_: FinalReader, request: Request, query: EntryQuery, paging: Paging) -> ShownPage {
+  start = listing.read_cursor(paging.cursor)
   database.read(request, state => {
+    search = query.search(start, paging.limit, state.ledger.final_before)
     final_entries(state.ledger, state.streams.region_names(), search).shown()
   })
 }

@@ -36,6 +36,10 @@ test "finance can't tell what has happened since the last final period" {
       worlds.also_get(ranges.map(query => "/entries/final?{query}&{filter}"))
     }
 
+    for id in ["a", "open", "late", "unknown", "corrected"] {
+      worlds.also_get([1, 2, 3].map(limit => "/entries/final?order_id={id}&limit={limit}"))
+    }
+
     worlds.also_get(["/totals/provisional?{range("01:00", "03:00")}"])
   })
 }

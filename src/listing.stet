@@ -17,6 +17,7 @@ pub data Search {
   scope: Scope,
   currency: Text? = none,
   moved: Bool? = none,
+  order_id: Text? = none,
   start: Key? = none,  // The entries before this one were on earlier pages.
   limit: PageSize,
 }
@@ -38,23 +39,42 @@ fn Search.first_key(self) -> Key {
 pub data Page { entries: List<Entry> = [], next: Key? = none }
 
 pub fn find(book: Ledger, search: Search, max_read: Int = max_read_per_page) -> Page {
+  if search.order_id is some(order_id) { return look_up(book, order_id, search) }
+
   var page = Page {}
   rows = book.entries.by_period.all().from(search.first_key()).before(search.scope.to)
   page.fill(rows, search, max_read)
   page
 }
 
-fn Page.fill(
+// Reads as many of the order's refunds as it takes, so that entries that fit a page are on one.
+fn look_up(book: Ledger, order_id: Str, search: Search) -> Page {
+  var page = Page {}
+  first = search.first_key()
+  if book.orders.get(order_id) is some(order) {
+    entry = Entry.of_order(order_id, order)
+    is_in_range = first <= entry.key() and entry.period < search.scope.to
+    if is_in_range and search.keeps(entry) { page.entries.push(entry) }
+  }
+
+  refunds = book.entries.refunds_by_order.all()
+    .from((order_id, first.0, first.1, first.2))
+    .before((order_id, search.scope.to))
+  page.fill(refunds, search, max_read: none)
+  page
+}
+
+fn Page.fill<K: store.SavedKey>(
   edit self,
-  take rows: store.Iter<Key, Entry, store.OnDisk>,
+  take rows: store.Iter<K, Entry, store.OnDisk>,
   search: Search,
-  max_read: Int,
+  max_read: Int?,
 ) {
   var count = 0
   for row in take rows {
     entry = row.value()
     is_kept = search.keeps(entry)
-    if count == max_read or (is_kept and @entries.size == search.limit) {
+    if max_read == count or (is_kept and @entries.size == search.limit) {
       @next = entry.key()
       return
     }

@@ -222,6 +222,50 @@ test "the entries refuse a malformed range, filter or limit, and a region's toke
   })
 }
 
+// ## Look-ups
+
+test "a look-up has only what's final, and an open order looks like one that was never sent" {
+  with_second_hour_open(() => {
+    page = entries("order_id=A-1&limit=2")
+    expect ids(page) == ["A-1", "R-1"] and next_of(page) is none
+    for id in ["B-1", "never"] {
+      reply = entries("order_id={id}")
+      expect reply.status() == 200 and reply.body == `{"entries":[]}`
+    }
+
+    expect refusal(entries("order_id=A-1&{hours(9, 11)}")) == "409 not_final"
+  })
+}
+
+test "a look-up finds nothing before any period is final" {
+  with_server(() => {
+    post_first_hour()
+    expect entries("order_id=A-1").body == `{"entries":[]}`
+  })
+}
+
+test "a look-up may have a range, filters and pages" {
+  with_both_hours_final(() => {
+    expect ids(entries("order_id=A-1")) == ["A-1", "R-1", "R-3"]
+    expect ids(entries("order_id=A-1&{hours(10, 11)}")) == ["R-3"]
+    expect ids(entries("order_id=B-1&moved=true&region=us&currency=EUR")) == ["B-1", "R-2"]
+    expect entries("order_id=A-1&region=us").body == `{"entries":[]}`
+    expect ids_from("", "order_id=A-1&limit=1") == ["A-1", "R-1", "R-3"]
+  })
+}
+
+test "a look-up is refused for half a range, a malformed id or an unknown region" {
+  with_both_hours_final(() => {
+    for bound in ["from", "to"] {
+      expect entries("order_id=A-1&{bound}=2026-12-01T10:00:00Z").status() == 400
+    }
+
+    expect entries("order_id=").status() == 400
+    expect entries("order_id={"x".repeat(201)}").status() == 400
+    expect refusal(entries("order_id=A-1&region=zz")) == "422 unknown_region"
+  })
+}
+
 // ## Pages
 
 test "following `next` gives each entry once, across a restart and new events" {
@@ -281,5 +325,8 @@ test "ids go by their bytes, whatever they hold, and a refund may have its order
     _ = post("eu", 1, sorted.reversed().map(id => order("01:10", id, 1)) + [marker("02:00")])
     _ = post("us", 1, sorted.reversed().map(id => refund("01:05", id, id, 1)) + [marker("02:00")])
     expect ids_from("", "{range("01:00", "02:00")}&limit=1") == sorted + sorted
+    for id in sorted {
+      expect ids_from("", "order_id={id.percent_encode()}&limit=1") == [id, id]
+    }
   })
 }
