@@ -1,7 +1,7 @@
 // Finance looks into two hours that have a failover, a held refund and a late order.
 import codec
 import json
-import server/scenarios { Reply, kill, start }
+import server/scenarios { Reply, becomes_true, kill, start }
 import ./samples { marker, order, refund, retirement }
 import ./scenes { client, post, range, token_list, with_server, with_stopped_server }
 
@@ -219,6 +219,20 @@ test "the entries refuse a malformed range, filter or limit, and a region's toke
     expect entries(range(on_day("09:30"), on_day("10:00"))).status() == 400
     expect entries("").status() == 400
     expect client("eu").get("/entries/final?{hours(9, 10)}").status() == 403
+  })
+}
+
+test "whatever fails in the first start on older data, it ends up with each entry once" {
+  set_time_limit(5m)
+  with_stopped_server(third_layout, () => {
+    simulate(() => start([]))
+
+    // A simulation may hold the server's task back, so that `start` returns before it has run.
+    expect becomes_true(1m, () => client("finance").get("/finality").end is :status(200))
+    expect ids(entries(hours(9, 11))) == ["A-1", "A-10", "A-2", "R-1", "B-1", "R-2", "R-3"]
+    expect ids(entries("order_id=A-1")) == ["A-1", "R-1", "R-3"]
+    expect totals("{hours(9, 11)}&region=eu").json_at("totals.0")
+      == `{"currency":"EUR","orders":1,"sales":5000,"refunds":2,"refunded":1700,"net":3300}`
   })
 }
 

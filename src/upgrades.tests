@@ -4,7 +4,7 @@
 import shlex
 import server/scenarios { anonymous, run_command, start }
 import ./samples { marker, order }
-import ./scenes { client, correct, final, post, token_list, with_stopped_server }
+import ./scenes { client, correct, final, post, range, token_list, with_stopped_server }
 
 with scenarios
 
@@ -100,5 +100,18 @@ test "an earlier build's notices and final report are as it gave them, even afte
         + `,"periods":[{"start":"2026-12-01T09:00:00Z","is_final":true,"totals":`
         + totals
         + "}]}"
+  })
+}
+
+test "what an earlier build counted has its entries and its region" {
+  with_stopped_server(each(first_layout, second_layout), () => {
+    start([])
+    query = "{range("2026-12-01T09:00", "2026-12-01T10:00")}&region=eu"
+    expect client("finance").get("/totals/final?{query}").int_at("totals.0.net") == 3_800
+
+    page = client("finance").get("/entries/final?{query}")
+    expect page.int_at("entries.size") == 2
+    expect page.int_at("entries.0.amount") == 5_000 and page.int_at("entries.1.amount") == 1_200
+    expect client("finance").get("/entries/final?order_id=A-1").body == page.body
   })
 }

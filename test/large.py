@@ -1,13 +1,9 @@
 #!/usr/bin/env python3
 """Runs the built server on the largest requests and replies, and kills it during a long merge."""
-import json
-import os
-import subprocess
-import time
-import urllib.error
-import urllib.request
 from concurrent.futures import ThreadPoolExecutor
 from datetime import datetime, timedelta
+
+from serving import call, is_up, post, start, wait_until
 
 LINES = 100_000  # the most that a report has
 CURRENCIES = [letter * 3 for letter in "ABCDEFGHIJ"]
@@ -15,44 +11,6 @@ HOURS = LINES // len(CURRENCIES)
 MAX_AMOUNT = 10**12
 REFUNDS = 5_000  # more than one change releases
 LONGEST_NAME = "x" * 255
-
-
-def token(name):
-    return f"{name}-0123456789abcdef"
-
-
-def call(name, path, body=None, method=None):
-    data = body and json.dumps(body, separators=(",", ":")).encode()
-    headers = {"authorization": f"Bearer {token(name)}", "content-type": "application/json"}
-    request = urllib.request.Request(os.environ["URL"] + path, data, headers, method=method)
-    try:
-        with urllib.request.urlopen(request, timeout=60) as reply:
-            return reply.status, json.load(reply)
-    except urllib.error.HTTPError as reply:
-        return reply.code, json.load(reply)
-
-
-def wait_until(condition):
-    deadline = time.monotonic() + 120
-    while not condition():
-        assert time.monotonic() < deadline, "timed out"
-        time.sleep(0.1)
-
-
-def is_up():
-    try:
-        return call("finance", "/finality")[0] == 200
-    except OSError:
-        return False
-
-
-def start(more_regions=()):
-    tokens = {
-        "REGION_TOKENS": ",".join(f"{name}:{token(name)}" for name in ["eu", "us", *more_regions]),
-        "OPERATIONS_TOKENS": f"operations:{token('operations')}",
-        "FINANCE_TOKENS": f"finance:{token('finance')}",
-    }
-    return subprocess.Popen([os.environ["PROGRAM"]], env=os.environ | tokens)
 
 
 def hour(number):
@@ -74,17 +32,8 @@ def refund(number):
             "order_id": long_id(0), "amount": 1}
 
 
-def post(region, first, events):
-    numbered = [event | {"sequence": first + i} for i, event in enumerate(events)]
-    for at in range(0, len(numbered), 1_000):
-        batch = {"events": numbered[at:at + 1_000]}
-        status, reply = call(region, f"/regions/{region}/events", batch)
-        assert status == 200, reply
-    return reply
-
-
-def final(hours):
-    return call("finance", f"/totals/final?from={hour(0)}&to={hour(hours)}")
+def final(hours, filters=""):
+    return call("finance", f"/totals/final?from={hour(0)}&to={hour(hours)}{filters}")
 
 
 def all_notices():
@@ -121,6 +70,13 @@ try:
     assert [line["sales"] for line in report["totals"]] == [HOURS * MAX_AMOUNT] * len(CURRENCIES)
     assert report["totals"][0]["refunded"] == REFUNDS
     assert final(HOURS + 1)[1]["error"] == "range_too_large"
+
+    # Every order belongs to "eu", whose hole was filled first. No range is too large for entries.
+    assert final(HOURS, "&region=eu") == (200, report)
+    assert final(HOURS + 1, "&region=eu")[1]["error"] == "range_too_large"
+    assert final(HOURS + 1, "&region=us")[1]["totals"] == []
+    status, page = call("finance", f"/entries/final?from={hour(0)}&to={hour(HOURS + 1)}&limit=1000")
+    assert status == 200 and len(page["entries"]) == 1_000, status
 
     # This body is just under 2 MB.
     needs = [{"region": "us", "sequence": number} for number in range(1, 101)]
