@@ -37,13 +37,14 @@ pub fn Entry.of_refund(refund_id: Str, counted: CountedRefund, order: CountedOrd
   }
 }
 
-// An entry's period, type and id. They're listed in this order, and "order" sorts before "refund".
-pub type Key = (Moment, Text, Text)
+// Entries are listed in the order of their keys, and "order" sorts before "refund". The type and
+// the id share a text because a proof can only follow a range of keys that are pairs.
+pub type Key = (Moment, Text)
 
 pub fn Entry.key(self) -> Key {
   match @refund {
-    none => (@period, "order", @order_id)
-    some(refund) => (@period, "refund", refund.refund_id)
+    none => (@period, "order " + @order_id)
+    some(refund) => (@period, "refund " + refund.refund_id)
   }
 }
 
@@ -57,10 +58,10 @@ fn Entry.figures(self) -> Total {
 pub type Entries {
   pub readonly by_period: store.Table<Key, Entry, store.OnDisk> = store.Table(),
   // The refunds again, by their order's id and then their key.
-  pub readonly refunds_by_order: store.Table<(Text, Moment, Text, Text), Entry, store.OnDisk> =
+  pub readonly refunds_by_order: store.Table<(Text, Moment, Text), Entry, store.OnDisk> =
     store.Table(),
-  // by region, period and currency
-  pub readonly region_totals: store.Table<(Text, Moment, Text), Total> = store.Table(),
+  // by period and currency, and then by region
+  pub readonly region_totals: store.Table<(Moment, Text), Map<Text, Total>> = store.Table(),
 }
 
 pub Entries is store.Tables
@@ -68,15 +69,14 @@ pub Entries is store.Tables
 pub fn Entries.new() -> Entries { Entries {} }
 
 pub fn Entries.add(edit self, entry: Entry) {
-  (period, kind, id) = entry.key()
-  @by_period.insert((period, kind, id), entry)
-  if entry.refund is not none {
-    @refunds_by_order.put((entry.order_id, period, kind, id), entry)
-  }
+  (period, name) = entry.key()
+  @by_period.insert((period, name), entry)
+  if entry.refund is not none { @refunds_by_order.put((entry.order_id, period, name), entry) }
 
-  key = (entry.region, period, entry.currency)
-  sum = entry.figures().plus(@region_totals.get(key) else Total {})
-  @region_totals.put(key, sum else panic("a region's total is no more than the whole, which fits"))
+  var shares = @region_totals.get((period, entry.currency)) else Map()
+  sum = entry.figures().plus(shares.get(entry.region) else Total {})
+  shares[entry.region] = sum else panic("a region's total is no more than the whole, which fits")
+  @region_totals.put((period, entry.currency), shares)
 }
 
 pub fn Entries.add_if_missing(edit self, entry: Entry) {

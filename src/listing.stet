@@ -4,7 +4,7 @@ import json { Json }
 import time { Timestamp }
 import server/store
 import ./entries { Entry, Key }
-import ./events { Id, Reference }
+import ./events { Reference }
 import ./ledger { Ledger }
 import ./periods
 import ./reports { Scope }
@@ -27,11 +27,13 @@ fn Search.keeps(self, entry: Entry) -> Bool {
   (@scope.region is none or @scope.region == entry.region)
     and (@currency is none or @currency == entry.currency)
     and (@moved is none or @moved == is_moved)
+    and entry.period < @scope.to
+    and entry.key() >= @first_key()
 }
 
 // The client chooses `start`, so it can only narrow the range.
 fn Search.first_key(self) -> Key {
-  earliest: Key = (@scope.from, "", "")
+  earliest: Key = (@scope.from, "")
   if @start is some(key) and key > earliest { key } else { earliest }
 }
 
@@ -50,15 +52,15 @@ pub fn find(book: Ledger, search: Search, max_read: Int = max_read_per_page) -> 
 // Reads as many of the order's refunds as it takes, so that entries that fit a page are on one.
 fn look_up(book: Ledger, order_id: Str, search: Search) -> Page {
   var page = Page {}
-  first = search.first_key()
   if book.orders.get(order_id) is some(order) {
     entry = Entry.of_order(order_id, order)
-    is_in_range = first <= entry.key() and entry.period < search.scope.to
-    if is_in_range and search.keeps(entry) { page.entries.push(entry) }
+    if search.keeps(entry) { page.entries.push(entry) }
   }
 
+  (period, name) = search.first_key()
   refunds = book.entries.refunds_by_order.all()
-    .from((order_id, first.0, first.1, first.2))
+    .under(order_id)
+    .from((order_id, period, name))
     .before((order_id, search.scope.to))
   page.fill(refunds, search, max_read: none)
   page
@@ -86,18 +88,12 @@ fn Page.fill<K: store.SavedKey>(
 
 // ## Cursors
 
-// Its texts are bounded so that a made-up one is never too long for a key of the store.
-data Cursor is Json { period: Moment, kind: Id, id: Id }
-
-fn write_cursor(key: Key) -> Text {
-  (period, kind, id) = key
-  codec.base64_url(json.encode(Cursor { period, kind, id }))
-}
+fn write_cursor(key: Key) -> Text { codec.base64_url("{key.0.seconds()} {key.1}") }
 
 pub fn read_cursor(cursor: Str) -> Key? {
-  decoded = try codec.from_base64(cursor)
-  Cursor { period, kind, id } = try json.try_decode<Cursor>(try decoded.utf8())
-  (period, kind, id)
+  text = try codec.from_base64(cursor)?.into_text()
+  (seconds, name) = text.cut(' ')
+  (try Moment.checked_from_seconds(try seconds.to_int()), try name)
 }
 
 // ## The reply
@@ -120,7 +116,7 @@ ShownEntry is Json { kind as "type" }
 fn ShownEntry.new(entry: Entry) -> ShownEntry {
   Entry { refund, order_id, amount, currency, at, period, region, event } = entry
   ShownEntry {
-    kind: entry.key().1,
+    kind: if refund is none { "order" } else { "refund" },
     refund_id: refund?.refund_id,
     order_id,
     amount,

@@ -2,7 +2,7 @@
 import codec
 import json
 import server/scenarios { Reply, becomes_true, kill, start }
-import ./samples { marker, order, refund, retirement }
+import ./samples { at, marker, order, refund, retirement }
 import ./scenes { client, post, range, token_list, with_server, with_stopped_server }
 
 with scenarios
@@ -301,15 +301,16 @@ test "no cursor gives an entry outside the range or the filters" {
     cursors: List<Text> = [
       entries("{hours(9, 11)}&limit=2").text_at("next"),
       "nonsense",
-      made_up_cursor("0001-01-01T00:00:00Z", "A-1"),
-      made_up_cursor("2026-12-01T09:30:00Z", "x".repeat(each(200, 10_000))),
+      made_up_cursor("0001-01-01T00:00", "A-1"),
+      made_up_cursor(on_day("10:00"), "A".repeat(each(1, 10_000))),
     ]
     for cursor in cursors {
       expect ids_from(cursor, hours(10, 11)) == ["B-1", "R-2", "R-3"]
       expect ids_from(cursor, "{hours(10, 11)}&region=eu") == ["R-3"]
+      expect ids_from(cursor, "order_id=B-1") == ["B-1", "R-2"]
     }
 
-    for period in ["2026-12-01T11:00:00Z", "9999-12-31T23:00:00Z"] {
+    for period in ["2026-12-01T11:00", "9999-12-31T23:00"] {
       expect entries("{hours(9, 11)}&cursor={made_up_cursor(period, "open")}").body
         == `{"entries":[]}`
     }
@@ -317,7 +318,7 @@ test "no cursor gives an entry outside the range or the filters" {
 }
 
 fn made_up_cursor(period: Str, id: Str) -> Text {
-  codec.base64_url(json.object().put("period", period).put("kind", "order").put("id", id).finish())
+  codec.base64_url("{at(period).seconds()} order {id}")
 }
 
 test "ids go by their bytes, whatever they hold, and a refund may have its order's" {

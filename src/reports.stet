@@ -72,18 +72,24 @@ fn rows_in(book: Ledger, scope: Scope) -> List<Row>? {
   claim (result is none) == (stored_rows(book, scope).size > max_lines)
   claim if result is some(found) { found == stored_rows(book, scope) }
 
-  Scope { from, to, region } = scope
-  rows: List<Row> = if region is some(name) {
-    own = book.entries.region_totals.all().from((name, from)).before((name, to))
-    own.limit(max_lines + 1)
-      .to_list()
-      .map((((_, period, currency), total)) => ((period, currency), total))
-  } else {
-    book.totals.all().from(from).before(to).limit(max_lines + 1).to_list()
+  rows = match scope.region {
+    none => book.totals.all().from(scope.from).before(scope.to).limit(max_lines + 1).to_list()
+    some(region) => rows_of_region(book, scope, region)
   }
 
   proof compare_with_stored(rows, book, scope)
   if rows.size > max_lines { none } else { rows }
+}
+
+// Stops at the first row that's one too many.
+fn rows_of_region(book: Ledger, scope: Scope, region: Str) -> List<Row> {
+  var rows = List<Row>()
+  for row in book.entries.region_totals.all().from(scope.from).before(scope.to) {
+    if row.read(shares => copy shares.get(region)) is some(total) { rows.push((row.key(), total)) }
+    if rows.size > max_lines { break }
+  }
+
+  rows
 }
 
 fn by_period(rows: [Row], final_before: Moment) -> List<PeriodReport> {
