@@ -1,4 +1,6 @@
 // An entry for each counted order and refund, and what they add up to in each region.
+part entries_spec
+
 import server/store
 import ./events { Amount, Reference }
 import ./ledger { CountedOrder, CountedRefund, Total }
@@ -42,6 +44,8 @@ pub fn Entry.of_refund(refund_id: Str, counted: CountedRefund, order: CountedOrd
 pub type Key = (Moment, Text)
 
 pub fn Entry.key(self) -> Key {
+  claim result == @place()
+
   match @refund {
     none => (@period, "order " + @order_id)
     some(refund) => (@period, "refund " + refund.refund_id)
@@ -69,6 +73,15 @@ pub Entries is store.Tables
 pub fn Entries.new() -> Entries { Entries {} }
 
 pub fn Entries.add(edit self, entry: Entry) {
+  claim @has(entry)
+  claim @add_up_since(old self)
+  claim if (old self).is_valid() { @is_valid() }
+  claim every key: (Moment, Text) {
+    was = (old self).sum_of_shares(key)
+    @sum_of_shares(key)
+      == if key == (entry.period, entry.currency) { was.plus(entry.figures()) } else { was }
+  }
+
   (period, name) = entry.key()
   @by_period.insert((period, name), entry)
   if entry.refund is not none { @refunds_by_order.put((entry.order_id, period, name), entry) }
@@ -80,5 +93,7 @@ pub fn Entries.add(edit self, entry: Entry) {
 }
 
 pub fn Entries.add_if_missing(edit self, entry: Entry) {
+  claim @add_up_since(old self)
+
   if not @by_period.has(entry.key()) { @add(entry) }
 }

@@ -118,6 +118,7 @@ pub proof fn a_final_report_never_changes(
   scope: Scope,
 ) {
   require later.has_final_totals_of(earlier), scope.to <= earlier.final_before
+  require scope.region is none or later.has_final_entries_of(earlier)
   claim identical(outcome(later, regions, scope), outcome(earlier, regions, scope))
 
   reports.final_rows_agree(earlier, later, scope)
@@ -132,6 +133,7 @@ pub proof fn no_reply_depends_on_provisional_figures(
   scope: Scope,
 ) {
   require other.has_final_totals_of(one), other.final_before == one.final_before
+  require scope.region is none or other.has_final_entries_of(one)
   claim identical(outcome(other, regions, scope), outcome(one, regions, scope))
   claim identical(finality(other), finality(one))
 

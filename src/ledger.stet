@@ -95,7 +95,18 @@ pub fn Ledger.finalize(edit self, time: Moment) {
 
 pub fn Ledger.add_order(edit self, source: Reference, at: Moment, order: Order) {
   claim @orders.row(order.order_id) is not none
+  claim every id: Text {
+    if id == order.order_id and (old @orders).row(id) is none {
+      @orders.row(id) is some(new)
+        and new
+          == CountedOrder { ..new, source, at, amount: order.amount, currency: order.currency }
+    } else {
+      @orders.row(id) == (old @orders).row(id)
+    }
+  }
+
   claim @follows(old self)
+  claim @keeps_entries_since(old self)
   claim @books_promptly_since(old self)
   claim if (old self).is_valid() and not (old self).is_releasing() { @is_valid() }
 
@@ -123,6 +134,7 @@ pub fn Ledger.add_refund(edit self, source: Reference, at: Moment, refund: Refun
   }
 
   claim @follows(old self)
+  claim @keeps_entries_since(old self)
   claim @books_promptly_since(old self)
   claim if (old self).is_valid() { @is_valid() }
 
@@ -145,6 +157,7 @@ pub fn Ledger.add_refund(edit self, source: Reference, at: Moment, refund: Refun
 // until then before adding anything else.
 pub fn Ledger.release_refund(edit self) -> Bool {
   claim @follows(old self)
+  claim @keeps_entries_since(old self)
   claim @books_promptly_since(old self)
   claim if (old self).is_valid() { @is_valid() }
   claim result == @is_releasing()
@@ -188,6 +201,8 @@ pub fn Ledger.list_held_by_order(edit self, after: Str, limit: Int) -> Text? {
 }
 
 fn Ledger.count_refund(edit self, refund_id: Str, refund: MergedRefund) {
+  claim @keeps_entries_since(old self)
+
   order = @orders.get(refund.order_id) else panic("a refund is held until its order is counted")
 
   // Regions' clocks differ, so a refund can be dated before its order.
@@ -196,6 +211,16 @@ fn Ledger.count_refund(edit self, refund_id: Str, refund: MergedRefund) {
   counted = CountedRefund { refund, currency: order.currency, period }
   @entries.add(Entry.of_refund(refund_id, counted, order))
   @refunds.insert(refund_id, counted)
+  prove @has_final_entries_of(old self)
+  prove @entries_missing() == (old self).entries_missing()
+  prove if (old self).regions_add_up() { @regions_add_up() }
+  prove every id: Text { @order_entry(id) == (old self).order_entry(id) }
+  prove every id: Text {
+    id == refund_id or @refund_entry(id) == (old self).refund_entry(id)
+  }
+
+  prove @refund_entry(refund_id) is some(entry) and @entries.has(entry)
+  prove if (old self).has_right_entries() { @has_right_entries() }
   @note_if_moved(refund_id, refund.source, refund.at, period)
 }
 
@@ -208,20 +233,31 @@ pub fn Ledger.lacks_entries(self) -> Bool {
 // Gives the next `limit` orders their entries, and returns the id to go on after, or none at the
 // end.
 pub fn Ledger.enter_old_orders(edit self, after: Str, limit: Int) -> Text? {
+  claim @only_adds_entries_to(old self)
+
   if not @lacks_entries() { return none }
 
   rows = @orders.all().after(after).limit(limit).to_list()
-  for (order_id, order) in rows { @entries.add_if_missing(Entry.of_order(order_id, order)) }
+  for (order_id, order) in rows {
+    invariant @only_adds_entries_to(old self)
+
+    @entries.add_if_missing(Entry.of_order(order_id, order))
+  }
+
   (last_id, _) = try rows.last()
   last_id
 }
 
 // The same for the counted refunds.
 pub fn Ledger.enter_old_refunds(edit self, after: Str, limit: Int) -> Text? {
+  claim @only_adds_entries_to(old self)
+
   if not @lacks_entries() { return none }
 
   rows = @refunds.all().after(after).limit(limit).to_list()
   for (refund_id, counted) in rows {
+    invariant @only_adds_entries_to(old self)
+
     order = @orders.get(counted.refund.order_id) else panic("a counted refund has its order")
     @entries.add_if_missing(Entry.of_refund(refund_id, counted, order))
   }
@@ -294,4 +330,8 @@ fn Ledger.note_if_moved(edit self, id: Str, event: Reference, at: Moment, period
   }
 }
 
-fn Ledger.note(edit self, take notice: Notice) { @notices.insert(@notices.size(), notice) }
+fn Ledger.note(edit self, take notice: Notice) {
+  claim @only_adds_notices_to(old self)
+
+  @notices.insert(@notices.size(), notice)
+}

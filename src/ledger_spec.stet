@@ -99,6 +99,76 @@ pub spec fn Ledger.has_id_of(self, event: Event) -> Bool {
   }
 }
 
+// ## Entries
+
+pub spec fn Ledger.keeps_entries_since(self, earlier: Ledger) -> Bool {
+  @has_final_entries_of(earlier)
+    and @entries.add_up_since(earlier.entries)
+    and (@has_right_entries() or not earlier.has_right_entries())
+    and (@regions_add_up() or not earlier.regions_add_up())
+    and @entries_missing() == earlier.entries_missing()
+}
+
+// It's 0 but in an earlier build's data, until the upgrade has ended.
+pub spec fn Ledger.entries_missing(self) -> Int {
+  @orders.count_in(:all) + @refunds.count_in(:all) - @entries.by_period.count_in(:all)
+}
+
+pub spec fn Ledger.regions_add_up(self) -> Bool {
+  every key: (Moment, Text) {
+    @entries.sum_of_shares(key) == entries.Sums {}.plus(@total_at(key))
+  }
+}
+
+// What an upgrade does. If no entry is missing, that's nothing.
+spec fn Ledger.only_adds_entries_to(self, earlier: Ledger) -> Bool {
+  identical(self, Ledger { ..earlier, entries: @entries })
+    and @entries.add_up_since(earlier.entries)
+    and (identical(self, earlier) or earlier.entries_missing() != 0)
+}
+
+pub spec fn Ledger.has_final_entries_of(self, earlier: Ledger) -> Bool {
+  @entries.agree_before(earlier.entries, earlier.final_before)
+}
+
+// Each counted order and refund has one entry, and there are no others.
+pub spec fn Ledger.has_right_entries(self) -> Bool {
+  misses_none = every id: Text {
+    @has_entry(@order_entry(id))
+      and @has_entry(@refund_entry(id))
+      and (@refunds.row(id) is none) == (@refund_entry(id) is none)
+  }
+
+  @entries.is_valid() and misses_none and every key: entries.Key {
+    if @entries.by_period.row(key) is some(entry) {
+      if entry.refund is some(refund) {
+        @refund_entry(refund.refund_id) == entry
+      } else {
+        @order_entry(entry.order_id) == entry
+      }
+    }
+  }
+}
+
+spec fn Ledger.has_entry(self, expected: Entry?) -> Bool {
+  entry = expected else return true
+  @entries.has(entry)
+}
+
+spec fn Ledger.order_entry(self, order_id: Text) -> Entry? {
+  CountedOrder { source: event, at, amount, currency, period } = try @orders.row(order_id)
+  Entry { refund: none, order_id, amount, currency, at, period, region: event.region, event }
+}
+
+// A refund has its order's currency and region.
+spec fn Ledger.refund_entry(self, refund_id: Text) -> Entry? {
+  counted = try @refunds.row(refund_id)
+  MergedRefund { source: event, at, order_id, amount } = counted.refund
+  order = try @order_entry(order_id)
+  refund = entries.RefundDetails { refund_id, order_period: order.period }
+  Entry { ..order, refund, amount, at, period: counted.period, event }
+}
+
 // ## Which period it counts in
 
 const max_amount = 1_000_000_000_000

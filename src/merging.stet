@@ -10,6 +10,7 @@ const steps_per_change = 2_000
 // Takes the regions in turn, each as far as it can go, until all are stuck or the steps run out.
 pub fn advance(edit state: State, max_steps: Int = steps_per_change) {
   claim follows(state, old state)
+  claim state.ledger.keeps_entries_since((old state).ledger)
   claim if (old state).is_valid() { state.flags_its_backlog() }
 
   regions = state.streams.regions.all().keys()
@@ -18,6 +19,7 @@ pub fn advance(edit state: State, max_steps: Int = steps_per_change) {
   // The extra steps let a change reach every region, however many there are.
   for _ in 0..max_steps + regions.size {
     invariant follows(state, old state)
+    invariant state.ledger.keeps_entries_since((old state).ledger)
     invariant 0 <= stuck_in_a_row <= regions.size
       and (0 <= turn < regions.size or regions.is_empty())
     invariant stuck_in_a_row == 0 or not state.ledger.is_releasing()
@@ -58,6 +60,7 @@ fn step(edit state: State, region: Str) -> Bool {
   claim if (old state).is_valid() { state.is_valid() }
   claim if (old state).is_valid() { state.has_right_periods_since(old state) }
   claim follows(state, old state)
+  claim state.ledger.keeps_entries_since((old state).ledger)
   claim if not result {
     identical(state.streams, (old state).streams)
       and not state.streams.can_merge(region)
@@ -72,11 +75,16 @@ fn merge_next(edit state: State, region: Str) -> Bool {
   claim if (old state).is_valid() { state.is_valid() }
   claim if (old state).is_valid() { state.has_right_periods_since(old state) }
   claim follows(state, old state)
+  claim state.ledger.keeps_entries_since((old state).ledger)
   claim if not result {
     identical(state, old state) and not state.streams.can_merge(region)
   }
 
   (source, event) = state.streams.merge_next(region) else return false
+  prove event.body.value is :marker | :retirement or every time: Moment {
+    if state.streams.have_reached(time) { (old state).streams.have_reached(time) }
+  }
+
   match event.body.value {
     :order(order) => state.ledger.add_order(source, event.at, order)
     :refund(refund) => state.ledger.add_refund(source, event.at, refund)

@@ -10,20 +10,30 @@ spec fn stored_rows(book: Ledger, scope: Scope) -> [Row] {
   claim has_only_stored(result, book, scope)
   claim has_all_stored(result, book, scope)
 
-  book.totals.entries().filter(row => scope.from <= row.0.0 < scope.to)
+  region =
+    scope.region else return book.totals.entries().filter(row => scope.from <= row.0.0 < scope.to)
+
+  book.entries.region_totals.entries()
+    .filter(row => scope.from <= row.0.0 < scope.to and row.1.has(region))
+    .map(row => (row.0, row.1.get(region) else Total {}))
+}
+
+spec fn stored_total(book: Ledger, scope: Scope, key: (Moment, Text)) -> Total? {
+  region = scope.region else return book.totals.row(key)
+  book.entries.share(key, region)
 }
 
 spec fn is_in_order(rows: [Row]) -> Bool { rows.strictly_sorted((a, b) => a.0 < b.0) }
 
 spec fn has_only_stored(rows: [Row], book: Ledger, scope: Scope) -> Bool {
   every (key, total) in rows {
-    scope.from <= key.0 < scope.to and book.totals.row(key) == total
+    scope.from <= key.0 < scope.to and stored_total(book, scope, key) == total
   }
 }
 
 spec fn has_all_stored(rows: [Row], book: Ledger, scope: Scope) -> Bool {
   every key: (Moment, Text) {
-    if scope.from <= key.0 < scope.to and book.totals.row(key) is some(total) {
+    if scope.from <= key.0 < scope.to and stored_total(book, scope, key) is some(total) {
       rows.has((key, total))
     }
   }
@@ -41,6 +51,7 @@ proof fn compare_with_stored(rows: [Row], book: Ledger, scope: Scope) {
 
 pub proof fn final_rows_agree(earlier: Ledger, later: Ledger, scope: Scope) {
   require later.has_final_totals_of(earlier), scope.to <= earlier.final_before
+  require scope.region is none or later.has_final_entries_of(earlier)
   claim stored_rows(later, scope) == stored_rows(earlier, scope)
 
   compare_with_stored(stored_rows(later, scope), earlier, scope)

@@ -86,6 +86,11 @@ pub State is saved_state.Stored {
     if not tx.skips_proof {
       proved require ledger.has_final_totals_of(before.ledger)
       proved require ledger.keeps_refunds_of(before.ledger)
+      proved require ledger.entries.add_up_since(before.ledger.entries)
+      proved require if before.is_reconciled() {
+        after.is_reconciled() and ledger.has_final_entries_of(before.ledger)
+      }
+
       proved require if before.streams.is_valid() { streams.is_valid() }
       proved require if before.is_valid() { after.is_valid() }
       proved require if before.is_valid() { after.has_right_periods_since(before) }

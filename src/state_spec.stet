@@ -10,7 +10,15 @@ pub spec fn State.is_valid(self) -> Bool {
     and @finalizes_promptly()
 }
 
-pub proof fn new_state_is_valid() { claim State {}.is_valid() and State {}.flags_its_backlog() }
+// So is this.
+spec fn State.is_reconciled(self) -> Bool {
+  @ledger.entries_missing() == 0 and @ledger.has_right_entries() and @ledger.regions_add_up()
+}
+
+pub proof fn new_state_is_valid() {
+  claim State {}.is_valid() and State {}.flags_its_backlog()
+  claim State {}.is_reconciled()
+}
 
 // ## What is counted
 

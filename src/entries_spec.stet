@@ -1,0 +1,121 @@
+// What the proofs say of the entries.
+part of entries
+
+pub spec fn Entry.place(self) -> Key {
+  refund = @refund else return (@period, "order " + @order_id)
+  (@period, "refund " + refund.refund_id)
+}
+
+pub spec fn Entries.has(self, entry: Entry) -> Bool {
+  entry.place().1.size <= Size.max_items() and @by_period.row(entry.place()) == entry
+}
+
+// Each entry is under its own key, and the second table has just the refunds of the first.
+pub spec fn Entries.is_valid(self) -> Bool {
+  has_own_keys = every key: Key {
+    if @by_period.row(key) is some(entry) {
+      entry.place() == key
+        and (entry.refund is none or @refunds_by_order.row((entry.order_id, key.0, key.1)) == entry)
+    }
+  }
+
+  has_own_keys and every key: (Text, Moment, Text) {
+    if @refunds_by_order.row(key) is some(entry) {
+      entry.refund is not none
+        and entry.order_id == key.0
+        and @by_period.row((key.1, key.2)) == entry
+    }
+  }
+}
+
+// The two have the same entries and totals in every period before `end`.
+pub spec fn Entries.agree_before(self, other: Entries, end: Moment) -> Bool {
+  every key: (Moment, Text) {
+    if key.0 < end {
+      @by_period.row(key) == other.by_period.row(key)
+        and identical(@region_totals.row(key), other.region_totals.row(key))
+    }
+  }
+}
+
+// ## Totals
+
+// The region's part of the total of a period and a currency.
+pub spec fn Entries.share(self, key: (Moment, Text), region: Text) -> Total? {
+  shares = try @region_totals.row(key)
+  shares.get(region)
+}
+
+pub spec data Sums { orders: Int = 0, sales: Int = 0, refunds: Int = 0, refunded: Int = 0 }
+
+pub spec fn Sums.plus(self, total: Total) -> Sums {
+  Sums {
+    orders: @orders + total.orders,
+    sales: @sales + total.sales,
+    refunds: @refunds + total.refunds,
+    refunded: @refunded + total.refunded,
+  }
+}
+
+pub spec fn Entries.sum_of_shares(self, key: (Moment, Text)) -> Sums {
+  opaque
+
+  shares = @region_totals.row(key) else return Sums {}
+  Sums {
+    orders: shares.values().sum(share => share.orders),
+    sales: shares.values().sum(share => share.sales),
+    refunds: shares.values().sum(share => share.refunds),
+    refunded: shares.values().sum(share => share.refunded),
+  }
+}
+
+// Each share has moved by as much as the entries of its period, currency and region.
+pub spec fn Entries.add_up_since(self, earlier: Entries) -> Bool {
+  every key: (Moment, Text) {
+    every region: Text {
+      @orders_add_up_since(earlier, key, region) and @refunds_add_up_since(earlier, key, region)
+    }
+  }
+}
+
+spec fn Entry.counts_in(self, key: (Moment, Text), region: Text) -> Bool {
+  (@period, @currency) == key and @region == region
+}
+
+spec fn Entries.orders_add_up_since(
+  self,
+  earlier: Entries,
+  key: (Moment, Text),
+  region: Text,
+) -> Bool {
+  count = @by_period.sum_change(earlier.by_period, entry => {
+    if entry.refund is none and entry.counts_in(key, region) { 1 } else { 0 }
+  })
+
+  sold = @by_period.sum_change(earlier.by_period, entry => {
+    if entry.refund is none and entry.counts_in(key, region) { entry.amount } else { 0 }
+  })
+
+  now = @share(key, region) else Total {}
+  was = earlier.share(key, region) else Total {}
+  count == now.orders - was.orders and sold == now.sales - was.sales
+}
+
+spec fn Entries.refunds_add_up_since(
+  self,
+  earlier: Entries,
+  key: (Moment, Text),
+  region: Text,
+) -> Bool {
+  count = @by_period.sum_change(earlier.by_period, entry => {
+    if entry.refund is not none and entry.counts_in(key, region) { 1 } else { 0 }
+  })
+
+  refunded = @by_period.sum_change(earlier.by_period, entry => {
+    if entry.refund is not none and entry.counts_in(key, region) { entry.amount } else { 0 }
+  })
+
+  now = @share(key, region) else Total {}
+  was = earlier.share(key, region) else Total {}
+  count == now.refunds - was.refunds and refunded == now.refunded - was.refunded
+}
