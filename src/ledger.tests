@@ -133,6 +133,19 @@ test "the rules keep an order from counting twice" {
     == "totals are the sums of what's counted"
 }
 
+test "the rules keep a final period's entries, and give one to all that's counted" {
+  order = CountedOrder { source, at: at("01:10"), amount: 0, currency: "EUR", period: at("01:00") }
+  expect rule_broken_by(ledger => ledger.orders.insert("c", order))
+    == "all that's counted has an entry"
+
+  broken = rule_broken_by(ledger => {
+    ledger.orders.insert("c", order)
+    ledger.entries.add(Entry.of_order("c", order))
+  })
+
+  expect broken == "final entries never change"
+}
+
 test "the rules keep every notice as it is" {
   other = Notice { id: "z", event: source, problem: :conflict(Conflict { first_copy: source }) }
   expect rule_broken_by(ledger => ledger.note(other)) is none

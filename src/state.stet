@@ -82,6 +82,12 @@ pub State is saved_state.Stored {
       tx.keeps_rule("every region has to vouch", finalizes_only_vouched(before, after))
     proved require kept_vouching
 
+    // The upgrade of an earlier build's data adds entries to final periods.
+    if not before.ledger.lacks_entries() {
+      tx.guard_rule("all that's counted has an entry", not ledger.lacks_entries())
+      tx.guard_rule("final entries never change", keeps_final_entries(before.ledger, ledger))
+    }
+
     // These would take too long to test, since they're about every row.
     if not tx.skips_proof {
       proved require ledger.has_final_totals_of(before.ledger)
@@ -187,6 +193,18 @@ inline fn keeps_final_totals(before: Ledger, after: Ledger) -> Bool {
       before.totals,
       ((period, _), _, _) => period >= before.final_before,
     )
+}
+
+inline fn keeps_final_entries(before: Ledger, after: Ledger) -> Bool {
+  was = before.entries
+  now = after.entries
+  end = before.final_before
+  now.by_period.all_changes(was.by_period, ((period, _), _, _) => period >= end)
+    and now.refunds_by_order.all_changes(
+      was.refunds_by_order,
+      ((_, period, _), _, _) => period >= end,
+    )
+    and now.region_totals.all_changes(was.region_totals, ((period, _), _, _) => period >= end)
 }
 
 inline fn finalizes_only_vouched(before: State, after: State) -> Bool {
