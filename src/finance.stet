@@ -1,5 +1,5 @@
 // The only routes that a finance token reaches. Each handler just passes the ledger and the
-// regions' names to a function that the proofs below cover, so put any new logic there.
+// regions' names to a function that the proofs cover, so put any new logic there.
 import error
 import json { Json }
 import time { Timestamp }
@@ -89,7 +89,11 @@ fn list_final(_: FinalReader, request: Request, query: EntryQuery, paging: Pagin
   })
 }
 
+// This reads the disk, so no proof can compare two calls of it, as those below do.
 fn final_entries(book: Ledger, regions: [Text], search: Search) -> Page {
+  claim if succeeds { search.scope.to <= book.final_before }
+  claim if succeeds and book.has_right_entries() { result.stays_within(book, search) }
+
   check_final(book, regions, search.scope)
   listing.find(book, search)
 }

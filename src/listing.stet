@@ -1,4 +1,6 @@
 // Finds the entries that a search asks for, a page at a time.
+part listing_spec
+
 import codec
 import json { Json }
 import time { Timestamp }
@@ -23,6 +25,8 @@ pub data Search {
 }
 
 fn Search.keeps(self, entry: Entry) -> Bool {
+  claim result == @asks_for(entry)
+
   is_moved = entry.period != periods.containing(entry.at)
   (@scope.region is none or @scope.region == entry.region)
     and (@currency is none or @currency == entry.currency)
@@ -41,6 +45,11 @@ fn Search.first_key(self) -> Key {
 pub data Page { entries: List<Entry> = [], next: Key? = none }
 
 pub fn find(book: Ledger, search: Search, max_read: Int = max_read_per_page) -> Page {
+  claim if book.has_right_entries() { result.stays_within(book, search) }
+  claim if book.has_right_entries() and search.order_id is none {
+    result.skips_nothing(book, search)
+  }
+
   if search.order_id is some(order_id) { return look_up(book, order_id, search) }
 
   var page = Page {}
@@ -51,6 +60,9 @@ pub fn find(book: Ledger, search: Search, max_read: Int = max_read_per_page) -> 
 
 // Reads as many of the order's refunds as it takes, so that entries that fit a page are on one.
 fn look_up(book: Ledger, order_id: Str, search: Search) -> Page {
+  proved require search.order_id == order_id
+  claim if book.has_right_entries() { result.stays_within(book, search) }
+
   var page = Page {}
   if book.orders.get(order_id) is some(order) {
     entry = Entry.of_order(order_id, order)
@@ -66,14 +78,26 @@ fn look_up(book: Ledger, order_id: Str, search: Search) -> Page {
   page
 }
 
+// Adds the rows that the search keeps, until one doesn't fit or `max_read` have been read.
 fn Page.fill<K: store.SavedKey>(
   edit self,
   take rows: store.Iter<K, Entry, store.OnDisk>,
   search: Search,
   max_read: Int?,
 ) {
+  proved require identical(rows.rows_left(), rows.plan.rows)
+  proved require rows.plan.is_exact and not rows.plan.is_limited
+  claim @only_takes_from((old rows).plan, old self, search, max_read)
+  claim @passes_over_none((old rows).plan, search)
+
   var count = 0
   for row in take rows {
+    invariant every key: K {
+      if (old rows).plan.rows.get(key) is some(entry) and search.asks_for(entry) {
+        @entries.has(entry) or _rest.rows_left().get(key) == entry
+      }
+    }
+
     entry = row.value()
     is_kept = search.keeps(entry)
     if max_read == count or (is_kept and @entries.size == search.limit) {
