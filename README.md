@@ -57,9 +57,10 @@ Every event has a `sequence`, a `type` and a time `at`, and may list up to 100 e
 | `POST /regions/:region/events` | that region | Stores up to 1,000 events (2 MB), all or none, and shows the stream. |
 | `PUT /regions/:region/events/:sequence` | that region | Replaces an event that isn't merged yet, as to mend a wrong dependency. The body is the event, without `sequence`. It may leave a notice (see Corrections). |
 | `GET /regions/:region` | that region | Its stream, with the holes to fill. |
-| `GET /totals/final?from=&to=` | finance, operations | Final totals, or 409 `not_final` if any of the range is open. |
+| `GET /totals/final?from=&to=` | finance, operations | Final totals, or 409 `not_final` if any of the range is open. It may take a `region`. |
+| `GET /entries/final?from=&to=` | finance, operations | The orders and refunds that those totals hold (see Reconciling a figure). |
 | `GET /finality` | finance, operations | `final_before`, the start of the first open period. |
-| `GET /totals/provisional?from=&to=` | operations | Totals at the consistent point, and the streams that they're `waiting_for`. |
+| `GET /totals/provisional?from=&to=` | operations | Totals at the consistent point, and the streams that they're `waiting_for`. It may take a `region`. |
 | `GET /status` | operations | Every stream. Their `merged` numbers are the consistent point. |
 | `GET /notices` | operations | Replays that differed from the first copy, events moved to a later period, and corrected orders and refunds, newest first. |
 | `GET /held-refunds` | operations | Refunds whose order hasn't been counted. |
@@ -70,9 +71,10 @@ each dot has to follow a letter or a digit. A name that an earlier build stored,
 exempt. But a stored name that no path can hold, such as `..`, can't post, vouch or retire. The
 server starts with it, and no later period of that data becomes final.
 
-A period is an hour of UTC. `from` and `to` are on the hour, and `to` is excluded. The two lists take
-`limit`, and a reply's `next` as `cursor`. A page of large notices may end before its `limit`. An
-error is `{"error": code, "message": text}`.
+A period is an hour of UTC. `from` and `to` are on the hour, and `to` is excluded. The three lists
+take `limit` (1 to 1,000, and 100 if it's left out), and a reply's `next` as `cursor`. A page may end
+before its `limit`, or be empty, so go on until there's no `next`. An error is
+`{"error": code, "message": text}`.
 
 A stream's `held_up_by` has one of these types:
 
@@ -83,6 +85,52 @@ A stream's `held_up_by` has one of these types:
 | `circular_dependency` | Regions are waiting for each other, so one has to correct its event. |
 | `marker` | All that arrived is merged, and only a later marker will take it further. If every region has retired, each shows this, and a marker from any one will do. |
 | `backlog` | Nothing. The server is catching up. |
+
+## Reconciling a figure
+
+`GET /entries/final` replies `{"entries": [...], "next": ...}`, with an entry for each order and
+refund that counts in the range. Duplicates, held refunds and unmerged events have none. The range
+is refused as for final totals, but is never too large. The example above has these:
+
+    {"type": "order", "order_id": "A-1", "amount": 5000, "currency": "EUR",
+     "at": "2026-12-01T09:10:00Z", "period": "2026-12-01T09:00:00Z",
+     "region": "eu", "event": {"region": "eu", "sequence": 1}}
+
+    {"type": "refund", "refund_id": "R-1", "order_id": "A-1", "amount": 1200, "currency": "EUR",
+     "at": "2026-12-01T09:40:00Z", "period": "2026-12-01T09:00:00Z",
+     "order_period": "2026-12-01T09:00:00Z",
+     "region": "eu", "event": {"region": "us", "sequence": 2}}
+
+`event` is the copy that was counted, `at` is its time, and `period` is the hour that it counts in.
+Entries go by period, with orders first, by `order_id`, and then refunds, by `refund_id`. Ids compare
+by their bytes. These filters may be combined:
+
+| Filter | What it keeps |
+|-|-|
+| `region` | That region's entries. |
+| `currency` | Those in that currency. |
+| `moved` | With `true`, those whose `period` isn't the hour of their `at`. With `false`, the rest. |
+| `order_id` | That order and its refunds. `from` and `to` may then both be left out, for every final period. An order that isn't final looks like one that was never sent. |
+
+A page ends early once it has read 10,000 entries, unless it has an `order_id`. A look-up reads as
+many of that order's refunds as it takes to fill its page.
+
+### Regions
+
+With `region`, final and provisional totals have only that region's figures. Finality still needs
+every region. Any stored region may be asked for, even one that has retired or has no token. Any
+other name gets 422 `unknown_region`, unless the range gets a 400 or a 409.
+
+An order belongs to the region whose copy was counted, and a refund to its order's region, whichever
+posted it. **After a failover, an order may belong to the region that replayed it,** since events
+don't say which copy is the original.
+
+### Data from an earlier build
+
+The first start on it makes the entries and regions' totals of all that was counted, before it
+listens. That takes about a second for each 100,000 orders and refunds, and needs room on the disk.
+If it's killed, the next start finishes the job. Earlier builds can't open data that has an entry,
+so going back needs a backup.
 
 ## Corrections
 
@@ -130,12 +178,15 @@ saves nothing.
 - A period becomes final when, and only when, every region has retired or sent a marker for the
   period's end or later, within the consistent point. If all have retired, it may stay open unless
   one of those markers or retirements is dated that late.
-- A final period stays final, and its stored totals never change.
+- A final period stays final, and its stored totals, totals by region and entries never change.
 - Every merged order is counted exactly once, and every merged refund is counted once or held.
   Nothing else is counted. Each has the amount and time of a merged copy, and an order has its
   currency, and a later copy never replaces it.
 - A period's `orders`, `sales`, `refunds` and `refunded` are the counts and sums of what's counted
   in it.
+- Each counted order and refund has one stored entry, with its figures and its order's region, and
+  there are no others. A region's totals are the counts and sums of its entries, and the regions'
+  totals add up to the whole, in open periods too.
 - An order counts in its own period, and a refund in the later of its own and its order's. There
   are two exceptions. One that breaks its region's promise, or comes from a new region that has yet
   to vouch for the final periods, may move as far as the first open period. And one may move past a
@@ -156,24 +207,30 @@ its first start, isn't proved.
 - A batch or a correction is refused only on the grounds that this page and NOTES.md give. If it's
   accepted, each of its events is stored as it was read. A batch replaces no event and adds only its
   own, and a correction changes only the one that it names. Saving its notice changes no total.
-- A report has just the stored totals of its range, and their sums for each currency. Its `is_final`
-  is true just when the range is final, and so is each period's.
+- A report has just the stored totals of its range and any region, and their sums for each currency.
+  Its `is_final` is true just when the range is final, and so is each period's.
 - A final report has only final periods, and is refused if any of its range is open. Once a range is
-  final, its report or refusal is the same after every later change.
+  final, its report or refusal is the same after every later change that doesn't add the `region`
+  that it asks for.
 - If the server has a region, `waiting_for` is empty just when the whole range is final. Each stream
   in it has a `held_up_by`. That those are the right streams and reasons is only tested.
-- Neither of finance's two replies, refusals included, depends on anything stored but the final
-  totals and `final_before`. This says nothing of how long a reply takes.
+- Neither final totals nor `/finality`, refusals included, depends on anything stored but the final
+  periods' figures, `final_before` and the regions' names. This says nothing of how long a reply
+  takes.
+- Entries are refused if any of their range is open. Whatever its cursor, a page has only stored
+  entries that are in its range and pass its filters, and its `next` names an entry of that range.
+  Without `order_id`, it leaves out none of them between its cursor and its `next`.
 
 These stop at the handlers, which call those functions. Reading a request and writing its reply's
-JSON are only tested.
+JSON, cursors included, are only tested.
 
 ### Checked at run time
 
 Before a change is saved, it's checked again that every region has vouched, that final totals,
 counted rows, merged events and notices are unchanged, that `sales` and `refunded` add up, that a
 refund has its order, that a replaced order or refund has its notice, and that a region wrote only
-its own events.
+its own events. Once any upgrade has ended, it's also checked that there are as many entries as
+counted rows, and that final periods' entries and totals by region are unchanged.
 
 ### Only tested
 
@@ -184,6 +241,10 @@ its own events.
 - That each region in `REGION_TOKENS` is stored before the first request, that a new one can reach
   its routes whatever its name, and that no stored name stops the start. In the proofs, "every
   region" means those that are stored.
+- That pages of entries are in order, repeat none and come to an end, that a look-up misses none and
+  takes as few pages as it can, and that where a page ends tells nothing of what isn't final.
+  Generated ledgers are paged through, and compared with a filtered list.
+- That each page, look-up and region's report takes under a second, with 300,000 orders in one hour.
 - That the background task does clear a backlog, and that a final range does get its report.
 - Holes, holdups, the count of duplicates, and the rest about notices, such as a correction's `id`
   and `now`, and when it leaves none. Generated histories are compared with a plain model at every
@@ -193,5 +254,6 @@ its own events.
   disk faults, with regions posting at once, and that the built server copes with its largest
   batches, notices and reports.
 - That data in each earlier layout opens with its notices and final reports as they were, and that
-  startup upgrades the refunds that the first build held. The tests start the server on data folders
-  that earlier builds wrote, which are in test/old-data.
+  startup upgrades the refunds that the first build held, and makes the missing entries even if it
+  fails partway. The tests start the server on data folders that earlier builds wrote, which are in
+  test/old-data.
