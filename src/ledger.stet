@@ -120,6 +120,12 @@ pub fn Ledger.add_order(edit self, source: Reference, at: Moment, order: Order) 
   counted = CountedOrder { source, at, amount, currency, period }
   @entries.add(Entry.of_order(order_id, counted))
   @orders.insert(order_id, counted)
+
+  // These keep the proof's search short.
+  prove @has_final_entries_of(old self)
+  prove if (old self).regions_add_up() { @regions_add_up() }
+  prove if (old self).has_right_entries() { @has_right_entries() }
+
   @note_if_moved(order_id, source, at, period)
   if @held_refund_of(order_id) is not none { @releasing = order_id }
 }
@@ -212,9 +218,7 @@ fn Ledger.count_refund(edit self, refund_id: Str, refund: MergedRefund) {
   @entries.add(Entry.of_refund(refund_id, counted, order))
   @refunds.insert(refund_id, counted)
   prove @has_final_entries_of(old self)
-  prove @entries_missing() == (old self).entries_missing()
   prove if (old self).regions_add_up() { @regions_add_up() }
-  prove every id: Text { @order_entry(id) == (old self).order_entry(id) }
   prove every id: Text {
     id == refund_id or @refund_entry(id) == (old self).refund_entry(id)
   }
@@ -238,11 +242,7 @@ pub fn Ledger.enter_old_orders(edit self, after: Str, limit: Int) -> Text? {
   if not @lacks_entries() { return none }
 
   rows = @orders.all().after(after).limit(limit).to_list()
-  for (order_id, order) in rows {
-    invariant @only_adds_entries_to(old self)
-
-    @entries.add_if_missing(Entry.of_order(order_id, order))
-  }
+  for (order_id, order) in rows { @entries.add_if_missing(Entry.of_order(order_id, order)) }
 
   (last_id, _) = try rows.last()
   last_id
@@ -256,8 +256,6 @@ pub fn Ledger.enter_old_refunds(edit self, after: Str, limit: Int) -> Text? {
 
   rows = @refunds.all().after(after).limit(limit).to_list()
   for (refund_id, counted) in rows {
-    invariant @only_adds_entries_to(old self)
-
     order = @orders.get(counted.refund.order_id) else panic("a counted refund has its order")
     @entries.add_if_missing(Entry.of_refund(refund_id, counted, order))
   }

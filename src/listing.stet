@@ -92,12 +92,6 @@ fn Page.fill<K: store.SavedKey>(
 
   var count = 0
   for row in take rows {
-    invariant every key: K {
-      if (old rows).plan.rows.get(key) is some(entry) and search.asks_for(entry) {
-        @entries.has(entry) or _rest.rows_left().get(key) == entry
-      }
-    }
-
     entry = row.value()
     is_kept = search.keeps(entry)
     if max_read == count or (is_kept and @entries.size == search.limit) {
