@@ -10,8 +10,8 @@ None.
 4. No total includes a refund without its order. It's held until the order is counted, and is then
    counted before the order's period becomes final.
 5. No event counts before the earlier events of its stream and the events that it depends on.
-6. Finance never sees a figure that isn't final. No reply to it, cursors and refusals included, tells
-   anything of an order or a refund that isn't final.
+6. Finance never sees a figure that isn't final. No reply to it, cursors and refusals included,
+   tells anything of an order or a refund that isn't final.
 7. An acknowledged event is never removed. Only its own region can write it, or replace it by a
    correction before it's merged.
 8. An acknowledged order or refund is never lost: it's still in its stream, unchanged but for
@@ -56,7 +56,8 @@ None.
 - `vouched_before` and `final_before` start at the beginning of 1970.
 - An amount that would overflow a period's 64-bit total counts in the next period, with a notice.
 - A report leaves out empty periods. It gets 422 if it would have over 100,000 lines (one for each
-  period and currency), or a sum that overflows. With `region`, both go by that region's figures.
+  period and currency), or a sum that overflows. With `region`, both go by that region's
+  figures.
 - An order belongs to the region whose copy was counted, and a refund to its order's region.
 - An empty filter isn't one that was left out: `region=` gets 422, and any other gets 400.
 - A cursor of the entries is only a place in their order, so one from another query skips what comes

@@ -72,8 +72,8 @@ exempt. But a stored name that no path can hold, such as `..`, can't post, vouch
 server starts with it, and no later period of that data becomes final.
 
 A period is an hour of UTC. `from` and `to` are on the hour, and `to` is excluded. The three lists
-take `limit` (1 to 1,000, and 100 if it's left out), and a reply's `next` as `cursor`. A page may end
-before its `limit`, or be empty, so go on until there's no `next`. An error is
+take `limit` (1 to 1,000, and 100 if it's left out), and a reply's `next` as `cursor`. A page may
+end before its `limit`, or be empty, so go on until there's no `next`. An error is
 `{"error": code, "message": text}`.
 
 A stream's `held_up_by` has one of these types:
@@ -102,8 +102,8 @@ is refused as for final totals, but is never too large. The example above has th
      "region": "eu", "event": {"region": "us", "sequence": 2}}
 
 `event` is the copy that was counted, `at` is its time, and `period` is the hour that it counts in.
-Entries go by period, with orders first, by `order_id`, and then refunds, by `refund_id`. Ids compare
-by their bytes. These filters may be combined:
+Entries go by period, with orders first, by `order_id`, and then refunds, by `refund_id`. Ids
+compare by their bytes. These filters may be combined:
 
 | Filter | What it keeps |
 |-|-|

@@ -24,6 +24,7 @@ pub data Search {
   limit: PageSize,
 }
 
+// The walks keep to the range too, but a look-up gets its order by id.
 fn Search.keeps(self, entry: Entry) -> Bool {
   claim result == @asks_for(entry)
 
