@@ -1,7 +1,11 @@
 # Notes
 
 ## Open questions
-None.
+- Should `expected` add a waiting replay? Its ticket adds every order that "has arrived and isn't
+  merged yet", and doesn't mention replays. SPEC.md and rule 3 say that a replayed order counts
+  once, so it does here too: see rule 14.
+- Whose is an order that waits in two streams? That isn't known until a copy is merged. For now it's
+  in the `expected` of each region, so theirs can add up to more than the whole's.
 
 ## Rules that always hold
 1. A period is final only when every region has vouched for it, with no holes before its marker.
@@ -22,6 +26,10 @@ None.
     What it counted gets its entries and totals by region, even if the first start is killed.
 12. For each final period, currency and region, the entries' counts and sums are exactly its totals.
     The regions' totals add up to the whole, in open periods too.
+13. Asking for `expected` changes nothing that's stored, and nothing else in the reply. When no
+    order is waiting, it has just the orders and sales of `totals`.
+14. No order is in `expected` twice. A waiting copy of a counted order adds nothing, in any range or
+    region, and several waiting copies are one order.
 
 ## Other rules
 - A period is an hour of UTC.
@@ -59,6 +67,10 @@ None.
   period and currency), or a sum that overflows. With `region`, both go by that region's
   figures.
 - An order belongs to the region whose copy was counted, and a refund to its order's region.
+- A waiting order is expected in its own period, or in the first open one if that's final. If its
+  waiting copies differ, it goes by the lowest-numbered one in the first region by name, even if
+  that's outside the range. With `region`, only that stream's copies are looked at.
+- A currency that has only refunds in the range has a line in `totals`, and none in `expected`.
 - An empty filter isn't one that was left out: `region=` gets 422, and any other gets 400.
 - A cursor of the entries is only a place in their order, so one from another query skips what comes
   before that place. One that can't be read gets the first page, as in the other lists.
