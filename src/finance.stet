@@ -10,7 +10,7 @@ import ./entries { Key }
 import ./events { Currency, Id }
 import ./ledger { Ledger }
 import ./listing { Page, Search, ShownPage }
-import ./reports { Boundary, Report, Scope }
+import ./reports { Boundary, Report, Scope, TrueOrFalse }
 import ./state { database }
 import ./status { PageSize, Paging }
 
@@ -55,9 +55,6 @@ fn check_final(book: Ledger, regions: [Text], scope: Scope) {
 
   scope.check(regions)
 }
-
-// A Bool in a query would also take other words, such as "1".
-type TrueOrFalse = Text where it == "true" or it == "false", "must be true or false"
 
 data EntryQuery {
   from: Boundary?,

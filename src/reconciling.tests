@@ -3,15 +3,9 @@ import codec
 import json
 import server/scenarios { Reply, becomes_true, kill, start }
 import ./samples { at, marker, order, refund, retirement }
-import ./scenes { client, post, range, token_list, with_server, with_stopped_server }
+import ./scenes { client, hours, on_day, post, range, token_list, with_server, with_stopped_server }
 
 with scenarios
-
-fn on_day(clock: Str) -> Text { "2026-12-01T{clock}" }
-
-fn hours(from: Int, to: Int) -> Text {
-  range(on_day("{from.zero_pad(2)}:00"), on_day("{to.zero_pad(2)}:00"))
-}
 
 fn totals(query: Str) -> Reply { client("finance").get("/totals/final?{query}") }
 

@@ -8,6 +8,7 @@ import time { Timestamp }
 import server/http { Request }
 import server/verbs { Verbs }
 import ./access { Operations }
+import ./forecast { ExpectedLine }
 import ./ledger { Ledger, Total }
 import ./periods
 import ./state { State, database }
@@ -21,6 +22,9 @@ pub fn add_routes(edit router: http.Router<Text>) {
 }
 
 pub type Boundary = Moment where periods.is_boundary(it), "must be on the hour"
+
+// A Bool in a query would also take other words, such as "1".
+pub type TrueOrFalse = Text where it == "true" or it == "false", "must be true or false"
 
 // The periods that start at `from` or later, and before `to`, in one region or in all of them.
 pub data Scope { from: Boundary, to: Boundary, region: Text? }
@@ -39,7 +43,7 @@ pub fn Scope.check(self, regions: [Text]) {
 }
 
 // A period and a currency, with their total.
-type Row = ((Moment, Text), Total)
+pub type Row = ((Moment, Text), Total)
 
 pub data Line { currency: Text, total: Flat<Total>, net: Int }
 pub data PeriodReport { start: Timestamp, is_final: Bool, totals: List<Line> = [] }
@@ -124,7 +128,7 @@ fn by_period(rows: [Row], final_before: Moment) -> List<PeriodReport> {
   listed
 }
 
-fn by_currency(rows: [Row]) -> List<Line> {
+pub fn by_currency(rows: [Row]) -> List<Line> {
   claim if succeeds { adds_up(result, rows) }
 
   var sums = Map<Text, Total>()
@@ -152,13 +156,33 @@ fn range_too_large() -> error.Error {
 
 // ## For operations
 
-data ProvisionalReport is Json { report: Flat<Report>, waiting_for: List<StreamStatus> }
+// This isn't part of Scope, since final totals ignore it.
+data Extras { expected: TrueOrFalse = "false" }
+Extras is http.Query { null_is_none = false }
 
-fn show_provisional(_: Operations, request: Request, scope: Scope) -> ProvisionalReport {
+data ProvisionalReport is Json {
+  report: Flat<Report>,
+  waiting_for: List<StreamStatus>,
+  expected: List<ExpectedLine>?,
+}
+
+fn show_provisional(
+  _: Operations,
+  request: Request,
+  scope: Scope,
+  extras: Extras,
+) -> ProvisionalReport {
   database.read(request, state => {
     scope.check(state.streams.region_names())
     figures = report(state.ledger, scope)
-    ProvisionalReport { report: Flat(figures), waiting_for: streams_holding_up(state, scope) }
+    waiting_for = streams_holding_up(state, scope)
+    expected = if extras.expected == "true" {
+      some(forecast.expected(state, scope, figures.totals))
+    } else {
+      none
+    }
+
+    ProvisionalReport { report: Flat(figures), waiting_for, expected }
   })
 }
 
