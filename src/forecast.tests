@@ -1,5 +1,6 @@
 import error
 import format { Flat }
+import tasks
 import server/scenarios { Reply, kill, start }
 import ./events { Event }
 import ./samples { at, marker, needing, order, refund }
@@ -180,4 +181,25 @@ test "a waiting order that makes a sum overflow is refused" {
   } else {
     expect expected(state, scope, counted) fails error.Error { status: 422, .. }
   }
+}
+
+test "an order is expected once, whether it's asked for before, while or after it's merged" {
+  set_time_limit(120s)
+  with_server(() => {
+    regions = ["eu", "us"]
+    for region in regions {
+      _ = post(region, 2, [order(on_day("09:10"), "A-1", 500), order(on_day("09:20"), region, 1)])
+    }
+
+    replies = simulate(() => tasks.map_index(3, i => {
+      if i < regions.size { _ = post(regions[i], 1, [marker(on_day("09:00"))]) }
+      ask(hours(9, 10))
+    }))
+
+    for reply in replies {
+      if reply.end is :status(200) { expect reply.json_at("expected") == euros(3, 502) }
+    }
+
+    expect expected_in(hours(9, 10)) == euros(3, 502)
+  })
 }

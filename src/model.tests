@@ -3,9 +3,11 @@
 import time { Timestamp }
 import ./entries { Entry, RefundDetails }
 import ./events { Event, Order, Reference, Refund }
+import ./forecast { ExpectedLine }
 import ./ledger {
   Conflict, Corrected, CountedOrder, CountedRefund, MergedRefund, Moved, NotedEvent, Notice, Total,
 }
+import ./reports { Scope }
 import ./streams { Reason }
 
 pub data Model {
@@ -223,4 +225,28 @@ pub fn Model.region_totals(self) -> Map<(Moment, Text), Map<Text, Total>> {
   }
 
   totals
+}
+
+// ## The sales to expect
+
+// Counts the waiting orders as if nothing held them up, and adds up the orders in the scope.
+pub fn Model.expected(self, scope: Scope) -> List<ExpectedLine> {
+  var later = copy self
+  for (region, sequence) in @events.keys().sorted() {
+    event = @events[(region, sequence)]
+    is_waiting = sequence > @merged[region] and region == (scope.region else region)
+    if is_waiting and event.body.value is :order(order) {
+      later.add_order(Reference { region, sequence }, event.at, order)
+    }
+  }
+
+  orders = later.orders.values().filter(order => {
+    scope.from <= order.period < scope.to
+      and order.source.region == (scope.region else order.source.region)
+  })
+
+  Set.of(orders.map(order => order.currency)).keys().sorted().map(currency => {
+    own = orders.filter(order => order.currency == currency)
+    ExpectedLine { currency, orders: own.size, sales: own.sum(order => Int(order.amount)) }
+  })
 }

@@ -1,8 +1,10 @@
 // Takes the state and the model through long, untidy histories, and compares them at every change.
 import random { Rng }
 import ./events { Event, Sequence }
+import ./forecast
 import ./merging
 import ./model { Model }
+import ./reports { Scope }
 import ./samples { at, marker, needing, order, refund, retirement }
 import ./streams { Reason }
 
@@ -25,6 +27,7 @@ type Situation =
   | moved_event
   | arrival_during_backlog
   | unfinished_release
+  | expected_order
 
 type Trial {
   rng: Rng,
@@ -170,6 +173,7 @@ fn Trial.merge_some(edit self) {
   @model = explained else return
 
   for region in @model.merged.keys() { @check_holdup(region) }
+  @check_expected()
   @note(:conflicting_copy, @model.notices.any(notice => notice.problem is :conflict(_)))
   @note(:moved_event, @model.notices.any(notice => notice.problem is :moved(_)))
   @note(:noted_correction, @model.notices.any(notice => notice.problem is :corrected(_)))
@@ -233,4 +237,22 @@ fn Trial.check_holdup(edit self, region: Str) {
 
   @note(:circular_dependency, is_circular)
   @note(:retired_region, @model.is_retired(region))
+}
+
+// Tries each hour and the whole day, in every region and in all of them.
+fn Trial.check_expected(edit self) {
+  starts = List.filled_by(hours + 2, hour => at("0{hour}:00"))
+  ranges = starts.map(from => (from, from + 1h)) + [(at("00:00"), at("23:00"))]
+  for region in @model.merged.keys().map(name => some(name)) + [none] {
+    for (from, to) in ranges {
+      scope = Scope { from, to, region }
+      counted = reports.report(@state.ledger, scope).totals
+      lines = forecast.expected(@state, scope, counted)
+      expect lines == @model.expected(scope)
+      @note(
+        :expected_order,
+        lines.sum(line => line.orders) > counted.sum(line => line.total.value.orders),
+      )
+    }
+  }
 }
