@@ -18,8 +18,11 @@ pub fn expected(state: State, scope: Scope, counted: [Line]) -> List<ExpectedLin
     }
   })
 
-  for _, row in waiting_orders(state, scope.region) {
-    if scope.from <= row.0.0 < scope.to { rows.push(row) }
+  // A final range can't gain an order, so it needn't wait for the streams to be read.
+  if scope.to > state.ledger.final_before {
+    for _, row in waiting_orders(state, scope.region) {
+      if scope.from <= row.0.0 < scope.to { rows.push(row) }
+    }
   }
 
   reports.by_currency(rows).map(line => {
