@@ -1,5 +1,6 @@
 #!/usr/bin/env python3
 """Asks the built server what to expect of 300,000 waiting orders, with each reply under 5 s."""
+import sys
 import time
 from concurrent.futures import ThreadPoolExecutor
 
@@ -20,12 +21,7 @@ def ask(filters=""):
     return sum(line["orders"] for line in reply["totals"])
 
 
-server = start()
-try:
-    wait_until(is_up)
-    post("eu", 2, ORDERS)
-    assert ask() == ask("&region=eu") == 0
-
+def ask_while_busy():
     # Operations go on asking while the hole is filled and the backlog is merged,
     post("eu", 1, [{"type": "marker", "at": "2026-12-01T09:00:00Z"}])
     wait_until(lambda: ask() == len(ORDERS))
@@ -36,6 +32,15 @@ try:
         wait_until(lambda: ask() == len(ORDERS) and replay.done())
         assert replay.result()["stream"]["waiting"] == len(ORDERS)
     assert ask() == len(ORDERS)
+
+
+server = start()
+try:
+    wait_until(is_up)
+    post("eu", 2, ORDERS)
+    assert ask() == ask("&region=eu") == 0
+    if "--busy" in sys.argv:  # slow/busy_streams.sh says why the gate leaves this out.
+        ask_while_busy()
 finally:
     server.kill()
     server.wait()
