@@ -60,7 +60,7 @@ Every event has a `sequence`, a `type` and a time `at`, and may list up to 100 e
 | `GET /totals/final?from=&to=` | finance, operations | Final totals, or 409 `not_final` if any of the range is open. It may take a `region`. |
 | `GET /entries/final?from=&to=` | finance, operations | The orders and refunds that those totals hold (see Reconciling a figure). |
 | `GET /finality` | finance, operations | `final_before`, the start of the first open period. |
-| `GET /totals/provisional?from=&to=` | operations | Totals at the consistent point, and the streams that they're `waiting_for`. It may take a `region`. |
+| `GET /totals/provisional?from=&to=` | operations | Totals at the consistent point, and the streams that they're `waiting_for`. It may take a `region`, and `expected` (see Sales to expect). |
 | `GET /status` | operations | Every stream. Their `merged` numbers are the consistent point. |
 | `GET /notices` | operations | Replays that differed from the first copy, events moved to a later period, and corrected orders and refunds, newest first. |
 | `GET /held-refunds` | operations | Refunds whose order hasn't been counted. |
@@ -85,6 +85,29 @@ A stream's `held_up_by` has one of these types:
 | `circular_dependency` | Regions are waiting for each other, so one has to correct its event. |
 | `marker` | All that arrived is merged, and only a later marker will take it further. If every region has retired, each shows this, and a marker from any one will do. |
 | `backlog` | Nothing. The server is catching up. |
+
+## Sales to expect
+
+Provisional totals dip while a stream is stuck. With `expected=true`, their reply has one more
+field, which is the range's `orders` and `sales` with the waiting orders added:
+
+    "expected": [{"currency": "EUR", "orders": 2, "sales": 5700}]
+
+- An order is waiting if it has arrived and isn't merged, for whatever reason. It goes in the hour
+  of its `at`, or in the first open period if that hour is final. A corrected one goes by what it is
+  now.
+- **A replay counts once here too.** A waiting copy of a counted order adds nothing, and several
+  waiting copies are one order.
+- Each currency that has an order has a line, in the order of their names. Refunds have no part.
+- With `region`, it's that region's figures and the orders that wait in its stream. An order that
+  waits in two streams shows in both regions, until a copy is merged.
+- A sum that overflows gets 422. `expected=false` is the same as leaving it out, and any other value
+  gets 400. Final totals ignore it.
+
+Unless the range is final, each such reply reads all of the waiting events. 300,000 orders take
+about a second, and up to four while the server is merging a backlog or if each has 100
+dependencies. Beyond about a million, the reply may run out of its 256 MiB and get 507. Totals
+without `expected` still work then.
 
 ## Reconciling a figure
 
@@ -214,6 +237,11 @@ its first start, isn't proved.
   that it asks for.
 - If the server has a region, `waiting_for` is empty just when the whole range is final. Each stream
   in it has a `held_up_by`. That those are the right streams and reasons is only tested.
+- If `expected` is given, it has one line for each currency that has an order, with the orders and
+  sales of the totals plus those of the range's waiting orders. Each waiting order that isn't
+  counted yet is taken once, as one of its unmerged copies has it, in that copy's period or else the
+  first open one. None that's counted is added again. If no order is waiting, or the range is final,
+  nothing is added.
 - Neither final totals nor `/finality`, refusals included, depends on anything stored but the final
   periods' figures, `final_before` and the regions' names. This says nothing of how long a reply
   takes.
@@ -245,6 +273,11 @@ counted rows, and that final periods' entries and totals by region are unchanged
   takes as few pages as it can, and that where a page ends tells nothing of what isn't final.
   Generated ledgers are paged through, and compared with a filtered list.
 - That each page, look-up and region's report takes under a second, with 300,000 orders in one hour.
+- That `expected` is in order, which of several differing copies it goes by, that an overflow is
+  refused and an ordinary range isn't, and that asking changes nothing else in the reply. It's
+  compared with the model below at every change. The compiler checks that its route saves nothing.
+- That `expected` takes under five seconds with 300,000 orders waiting. slow/busy_streams.sh, which
+  is run by hand, also asks while they're merged and replayed.
 - That the background task does clear a backlog, and that a final range does get its report.
 - Holes, holdups, the count of duplicates, and the rest about notices, such as a correction's `id`
   and `now`, and when it leaves none. Generated histories are compared with a plain model at every
