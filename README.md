@@ -106,8 +106,8 @@ field, which is the range's `orders` and `sales` with the waiting orders added:
 
 Unless the range is final, each such reply reads all of the waiting events. 300,000 orders take
 about a second, and up to four while the server is merging a backlog or if each has 100
-dependencies. Beyond about a million, the reply may run out of its 256 MiB and get 507. Totals
-without `expected` still work then.
+dependencies. Beyond about a million, or half that with the longest ids, the reply may run out of
+its 256 MiB and get 507. Totals without `expected` still work then.
 
 ## Reconciling a figure
 
