@@ -194,6 +194,9 @@ but holds up no period that the markers before it vouch for.
 The proofs take the store's library on trust, and cover the calls that return. A change that panics
 saves nothing.
 
+Both lists of what's proved are about data that this build has kept from an empty store. That they
+all hold for an earlier build's data, after the upgrade at its first start, isn't proved.
+
 ### Proved for every change that the server can make
 
 - The consistent point has no holes, and includes everything that its events depend on. It's the
@@ -203,17 +206,17 @@ saves nothing.
   one of those markers or retirements is dated that late.
 - A final period stays final, and its stored totals, totals by region and entries never change.
 - Every merged order is counted exactly once, and every merged refund is counted once or held.
-  Nothing else is counted. Each has the amount and time of a merged copy, and an order has its
-  currency, and a later copy never replaces it.
+  Nothing else is counted. Its amount and time, and an order's currency, are those of one merged
+  copy, which a later copy never replaces.
 - A period's `orders`, `sales`, `refunds` and `refunded` are the counts and sums of what's counted
   in it.
 - Each counted order and refund has one stored entry, with its figures and its order's region, and
   there are no others. A region's totals are the counts and sums of its entries, and the regions'
   totals add up to the whole, in open periods too.
 - An order counts in its own period, and a refund in the later of its own and its order's. There
-  are two exceptions. One that breaks its region's promise, or comes from a new region that has yet
-  to vouch for the final periods, may move as far as the first open period. And one may move past a
-  total that's within 10^12 of overflowing.
+  are two exceptions. A late one may move as far as the first open period. It's late if it follows
+  its region's retirement or a marker with a later time, or if its region is new and has yet to
+  vouch for the final periods. And any may move past a total that's within 10^12 of overflowing.
 - A refund is counted only if its order is, in the same currency, in that period or an earlier one.
 - Once an order is counted, its period stays open until all of its held refunds are counted. That
   happens in the same change, unless the change has flagged a backlog.
@@ -222,26 +225,26 @@ saves nothing.
 - A stored order or refund stays as it is, but for `depends_on`, unless the same change saves a
   notice that shows it as it was. No notice is ever changed or removed.
 
-These start from an empty store. That data from an earlier release meets them, after the upgrade at
-its first start, isn't proved.
-
 ### Proved of single functions
 
 - A batch or a correction is refused only on the grounds that this page and NOTES.md give. If it's
   accepted, each of its events is stored as it was read. A batch replaces no event and adds only its
   own, and a correction changes only the one that it names. Saving its notice changes no total.
-- A report has just the stored totals of its range and any region, and their sums for each currency.
-  Its `is_final` is true just when the range is final, and so is each period's.
+- A report has just the stored totals of the range and region that were asked for, and their sums
+  for each currency. Its `is_final` is true just when the whole range is final, and a period's just
+  when that period is.
 - A final report has only final periods, and is refused if any of its range is open. Once a range is
-  final, its report or refusal is the same after every later change that doesn't add the `region`
-  that it asks for.
+  final, its report always has the same figures. Whether it's given or refused stays the same too,
+  as long as no region is added. That a new region leaves it readable is only tested.
 - If the server has a region, `waiting_for` is empty just when the whole range is final. Each stream
   in it has a `held_up_by`. That those are the right streams and reasons is only tested.
-- If `expected` is given, it has one line for each currency that has an order, with the orders and
-  sales of the totals plus those of the range's waiting orders. Each waiting order that isn't
-  counted yet is taken once, as one of its unmerged copies has it, in that copy's period or else the
-  first open one. None that's counted is added again. If no order is waiting, or the range is final,
-  nothing is added.
+- `expected` has one line for each currency that has an order, with the orders and sales of the
+  totals plus those of the range's waiting orders. With `region`, those are the ones in its stream.
+  If no order is waiting, or the range is final, nothing is added.
+- `expected` never adds a counted order again. Each other waiting order goes by one of its unmerged
+  copies, and is added once if that copy falls in the range. A copy falls in its own period, or in
+  the first open one if that's final. This is proved of each reply alone. That two ranges go by the
+  same copy, so that the order isn't in both, is only tested.
 - Neither final totals nor `/finality`, refusals included, depends on anything stored but the final
   periods' figures, `final_before` and the regions' names. This says nothing of how long a reply
   takes.
@@ -249,8 +252,10 @@ its first start, isn't proved.
   entries that are in its range and pass its filters, and its `next` names an entry of that range.
   Without `order_id`, it leaves out none of them between its cursor and its `next`.
 
-These stop at the handlers, which call those functions. Reading a request and writing its reply's
-JSON, cursors included, are only tested.
+What's around those functions is only tested: reading a request's range, filters and cursor, passing
+on each function's answer whole, and writing the reply's JSON. The proofs also say only what a
+report, `expected` or a page holds if it's given. That an ordinary request for one isn't refused is
+only tested.
 
 ### Checked at run time
 
