@@ -1,11 +1,7 @@
 # Notes
 
 ## Open questions
-- Should `expected` add a waiting replay? Its ticket adds every order that "has arrived and isn't
-  merged yet", and doesn't mention replays. SPEC.md and rule 3 say that a replayed order counts
-  once, so it does here too: see rule 14.
-- Whose is an order that waits in two streams? That isn't known until a copy is merged. For now it's
-  in the `expected` of each region, so theirs can add up to more than the whole's.
+None.
 
 ## Rules that always hold
 1. A period is final only when every region has vouched for it, with no holes before its marker.
@@ -28,8 +24,8 @@
     The regions' totals add up to the whole, in open periods too.
 13. Asking for `expected` changes nothing that's stored, and nothing else in the reply. When no
     order is waiting, it has just the orders and sales of `totals`.
-14. No order is in `expected` twice. A waiting copy of a counted order adds nothing, in any range or
-    region, and several waiting copies are one order.
+14. A waiting replay counts once in `expected`. A waiting copy of a counted order adds nothing, in
+    any range or region, and several waiting copies are one order.
 
 ## Other rules
 - A period is an hour of UTC.
@@ -45,8 +41,8 @@
   orders behind a hole out of their own periods. For a number that's far too high, see README.md.
 - A hole after a marker or a retirement doesn't hold up the periods that it vouched for. So a
   retired region that goes on selling is never waited for, and its late orders move.
-- The last region's retirement doesn't close its own hour, so a successor's orders can still count
-  in it. Operations see that a marker is needed.
+- Once all regions have retired, the hour of the latest-dated retirement stays open until a marker
+  closes it, so a successor's orders can still count in it. Operations see that a marker is needed.
 - If copies of an order or a refund differ, the first to be merged counts.
 - Refunds aren't limited to their order's amount, and currencies are never converted.
 - A sequence number that's posted again with other contents gets 409.
@@ -70,6 +66,7 @@
 - A waiting order is expected in its own period, or in the first open one if that's final. If its
   waiting copies differ, it goes by the lowest-numbered one in the first region by name, even if
   that's outside the range. With `region`, only that stream's copies are looked at.
+- An order that waits in two streams is in both regions' `expected`, and once in the whole.
 - A currency that has only refunds in the range has a line in `totals`, and none in `expected`.
 - An empty filter isn't one that was left out: `region=` gets 422, and any other gets 400.
 - A cursor of the entries is only a place in their order, so one from another query skips what comes
