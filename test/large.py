@@ -90,7 +90,7 @@ try:
     stuck = [f"asia-{number}" for number in range(50)]
     server.terminate()
     assert server.wait() == 0
-    server = start([*stuck, LONGEST_NAME])
+    server = start(["eu", "us", *stuck, LONGEST_NAME])
     wait_until(is_up)
     needs[-1]["sequence"] = 10**9
     for region in stuck:

@@ -22,8 +22,8 @@ def call(name, path, body=None, method=None):
         return reply.code, json.load(reply)
 
 
-def wait_until(condition):
-    deadline = time.monotonic() + 120
+def wait_until(condition, seconds=120):
+    deadline = time.monotonic() + seconds
     while not condition():
         assert time.monotonic() < deadline, "timed out"
         time.sleep(0.1)
@@ -36,13 +36,13 @@ def is_up():
         return False
 
 
-def start(more_regions=()):
+def start(regions=("eu", "us"), program=None):
     tokens = {
-        "REGION_TOKENS": ",".join(f"{name}:{token(name)}" for name in ["eu", "us", *more_regions]),
+        "REGION_TOKENS": ",".join(f"{name}:{token(name)}" for name in regions),
         "OPERATIONS_TOKENS": f"operations:{token('operations')}",
         "FINANCE_TOKENS": f"finance:{token('finance')}",
     }
-    return subprocess.Popen([os.environ["PROGRAM"]], env=os.environ | tokens)
+    return subprocess.Popen([program or os.environ["PROGRAM"]], env=os.environ | tokens)
 
 
 def post(region, first, events):
