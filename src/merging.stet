@@ -7,6 +7,9 @@ import ./state { State, database }
 // change does this much, which is more than a batch adds, and leaves the rest to `clear_backlog`.
 const steps_per_change = 2_000
 
+// A marker's step reads every region, so with thousands of regions a change takes fewer steps.
+const region_reads_per_change = 2_000_000
+
 // Takes the regions in turn, each as far as it can go, until all are stuck or the steps run out.
 pub fn advance(edit state: State, max_steps: Int = steps_per_change) {
   claim follows(state, old state)
@@ -14,9 +17,10 @@ pub fn advance(edit state: State, max_steps: Int = steps_per_change) {
   claim if (old state).is_valid() { state.flags_its_backlog() }
 
   regions = state.streams.regions.all().keys()
+  var steps_left = min(max_steps, 1 + region_reads_per_change / max(regions.size, 1))
   var turn = 0, stuck_in_a_row = 0
 
-  // The extra steps let a change reach every region, however many there are.
+  // The extra turns let a change reach every region, however many there are.
   for _ in 0..max_steps + regions.size {
     invariant follows(state, old state)
     invariant state.ledger.keeps_entries_since((old state).ledger)
@@ -30,9 +34,10 @@ pub fn advance(edit state: State, max_steps: Int = steps_per_change) {
       turns_ago > stuck_in_a_row or not state.streams.can_merge(region)
     }
 
-    if stuck_in_a_row == regions.size { break }
+    if stuck_in_a_row == regions.size or steps_left == 0 { break }
 
     if step(edit state, regions[turn]) {
+      steps_left -= 1
       stuck_in_a_row = 0
     } else {
       stuck_in_a_row += 1
