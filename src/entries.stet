@@ -64,11 +64,14 @@ pub type Entries {
   // The refunds again, by their order's id and then their key.
   pub readonly refunds_by_order: store.Table<(Text, Moment, Text), Entry, store.OnDisk> =
     store.Table(),
-  // by period and currency, and then by region
-  pub readonly region_totals: store.Table<(Moment, Text), Map<Text, Total>> = store.Table(),
+  // Each region's part of a total, by period, currency and region. A change writes the whole of
+  // each row that it touches, so a row mustn't grow with the number of regions.
+  pub readonly shares: store.Table<(Moment, Text, Text), Total> = store.Table(),
+  // An earlier build kept a total's shares in one row. This is empty once the upgrade has ended.
+  joined_shares: store.Table<(Moment, Text), Map<Text, Total>> = store.Table(),
 }
 
-pub Entries is store.Tables
+pub Entries is store.Tables { joined_shares as "region_totals" }
 
 pub fn Entries.new() -> Entries { Entries {} }
 
@@ -86,14 +89,34 @@ pub fn Entries.add(edit self, entry: Entry) {
   @by_period.insert((period, name), entry)
   if entry.refund is not none { @refunds_by_order.put((entry.order_id, period, name), entry) }
 
-  var shares = @region_totals.get((period, entry.currency)) else Map()
-  sum = entry.figures().plus(shares.get(entry.region) else Total {})
-  shares[entry.region] = sum else panic("a region's total is no more than the whole, which fits")
-  @region_totals.put((period, entry.currency), shares)
+  place = (period, entry.currency, entry.region)
+  sum = entry.figures().plus(@shares.get(place) else Total {})
+  @shares.put(place, sum else panic("a region's total is no more than the whole, which fits"))
 }
 
 pub fn Entries.add_if_missing(edit self, entry: Entry) {
   claim @add_up_since(old self)
 
   if not @by_period.has(entry.key()) { @add(entry) }
+}
+
+// ## Upgrading data that was saved before `shares` existed
+
+pub fn Entries.has_joined_shares(self) -> Bool { @joined_shares.size() > 0 }
+
+// Gives about `limit` shares rows of their own, and returns false if none was left.
+pub fn Entries.split_joined_shares(edit self, limit: Int) -> Bool {
+  claim if not (old self).has_joined_shares() { identical(self, old self) }
+
+  if not @has_joined_shares() { return false }
+
+  var count = 0
+  while count < limit {
+    ((period, currency), by_region) = @joined_shares.all().limit(1).to_list().first() else break
+    for region, share in by_region { @shares.insert((period, currency, region), share) }
+    @joined_shares.remove((period, currency))
+    count += by_region.size
+  }
+
+  true
 }

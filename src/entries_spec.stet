@@ -33,7 +33,7 @@ pub spec fn Entries.agree_before(self, other: Entries, end: Moment) -> Bool {
   every key: (Moment, Text) {
     if key.0 < end {
       @by_period.row(key) == other.by_period.row(key)
-        and identical(@region_totals.row(key), other.region_totals.row(key))
+        and every region: Text { @share(key, region) == other.share(key, region) }
     }
   }
 }
@@ -42,8 +42,7 @@ pub spec fn Entries.agree_before(self, other: Entries, end: Moment) -> Bool {
 
 // The region's part of the total of a period and a currency.
 pub spec fn Entries.share(self, key: (Moment, Text), region: Text) -> Total? {
-  shares = try @region_totals.row(key)
-  shares.get(region)
+  @shares.row((key.0, key.1, region))
 }
 
 pub spec data Sums { orders: Int = 0, sales: Int = 0, refunds: Int = 0, refunded: Int = 0 }
@@ -60,12 +59,12 @@ pub spec fn Sums.plus(self, total: Total) -> Sums {
 pub spec fn Entries.sum_of_shares(self, key: (Moment, Text)) -> Sums {
   opaque
 
-  shares = @region_totals.row(key) else return Sums {}
+  rows = @shares.entries()
   Sums {
-    orders: shares.values().sum(share => share.orders),
-    sales: shares.values().sum(share => share.sales),
-    refunds: shares.values().sum(share => share.refunds),
-    refunded: shares.values().sum(share => share.refunded),
+    orders: rows.sum(row => if (row.0.0, row.0.1) == key { row.1.orders } else { 0 }),
+    sales: rows.sum(row => if (row.0.0, row.0.1) == key { row.1.sales } else { 0 }),
+    refunds: rows.sum(row => if (row.0.0, row.0.1) == key { row.1.refunds } else { 0 }),
+    refunded: rows.sum(row => if (row.0.0, row.0.1) == key { row.1.refunded } else { 0 }),
   }
 }
 

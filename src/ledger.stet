@@ -228,7 +228,11 @@ fn Ledger.count_refund(edit self, refund_id: Str, refund: MergedRefund) {
   @note_if_moved(refund_id, refund.source, refund.at, period)
 }
 
-// ## Upgrading data that was saved before `entries` existed
+// ## Upgrading an earlier build's entries
+
+pub fn Ledger.split_joined_shares(edit self, limit: Int) -> Bool {
+  @entries.split_joined_shares(limit)
+}
 
 pub fn Ledger.lacks_entries(self) -> Bool {
   @entries.by_period.size() != @orders.size() + @refunds.size()

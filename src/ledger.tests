@@ -89,7 +89,7 @@ test "what an older release counted gets each entry once, even if the upgrade wa
   upgraded = ledger.entries
   expect upgraded.by_period.all().to_list() == expected.by_period.all().to_list()
   expect upgraded.refunds_by_order.all().to_list() == expected.refunds_by_order.all().to_list()
-  expect upgraded.region_totals.all().to_list() == expected.region_totals.all().to_list()
+  expect upgraded.shares.all().to_list() == expected.shares.all().to_list()
 }
 
 test "a refund counts in its own period, but never before its order's" {

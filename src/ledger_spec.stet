@@ -116,7 +116,9 @@ pub spec fn Ledger.entries_missing(self) -> Int {
 
 pub spec fn Ledger.regions_add_up(self) -> Bool {
   every key: (Moment, Text) {
-    @entries.sum_of_shares(key) == entries.Sums {}.plus(@total_at(key))
+    @entries.sum_of_shares(key) == entries.Sums {}.plus(@total_at(key)) and every region: Text {
+      @entries.share(key, region) is none or @totals.row(key) is not none
+    }
   }
 }
 

@@ -41,6 +41,7 @@ fn add_regions(regions: List<Text>) {
 // Does nothing to data that's up to date, and starts again if it was cut short.
 fn upgrade_data() {
   limit = 2_000
+  while database.change(rules.no_caller(), (state, _) => state.ledger.split_joined_shares(limit)) {}
   in_batches((book, last_id) => book.list_held_by_order(last_id, limit))
   in_batches((book, last_id) => book.enter_old_orders(last_id, limit))
   in_batches((book, last_id) => book.enter_old_refunds(last_id, limit))

@@ -210,11 +210,10 @@ fn Model.refund_entry(self, refund_id: Str) -> Entry {
   Entry { ..order, refund, amount, at, period: @counted_refunds[refund_id].period, event }
 }
 
-pub fn Model.region_totals(self) -> Map<(Moment, Text), Map<Text, Total>> {
-  var totals = Map<(Moment, Text), Map<Text, Total>>()
+pub fn Model.shares(self) -> Map<(Moment, Text, Text), Total> {
+  var totals = Map<(Moment, Text, Text), Total>()
   for entry in @entries() {
-    edit shares = totals.get_or_insert((entry.period, entry.currency), Map())
-    edit total = shares.get_or_insert(entry.region, Total {})
+    edit total = totals.get_or_insert((entry.period, entry.currency, entry.region), Total {})
     if entry.refund is none {
       total.orders += 1
       total.sales += entry.amount

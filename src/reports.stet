@@ -92,17 +92,21 @@ fn rows_of_region(book: Ledger, scope: Scope, region: Str) -> List<Row> {
   claim result.size > max_lines or has_all_stored(result, book, scope)
 
   var rows = List<Row>()
-  for row in book.entries.region_totals.all().from(scope.from).before(scope.to) {
+  for row in book.totals.all().from(scope.from).before(scope.to) {
     invariant is_in_order(rows) and has_only_stored(rows, book, scope)
     invariant every key: (Moment, Text) {
       if _rest.rows_left().has(key) {
         every done in rows { done.0 < key }
-      } else if scope.from <= key.0 < scope.to and book.entries.share(key, region) is some(total) {
+      } else if scope.from <= key.0 < scope.to and stored_total(book, scope, key) is some(total) {
         rows.has((key, total))
       }
     }
 
-    if row.read(shares => copy shares.get(region)) is some(total) { rows.push((row.key(), total)) }
+    (period, currency) = row.key()
+    if book.entries.shares.get((period, currency, region)) is some(total) {
+      rows.push(((period, currency), total))
+    }
+
     if rows.size > max_lines { break }
   }
 

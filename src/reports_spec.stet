@@ -13,13 +13,17 @@ spec fn stored_rows(book: Ledger, scope: Scope) -> [Row] {
   region =
     scope.region else return book.totals.entries().filter(row => scope.from <= row.0.0 < scope.to)
 
-  book.entries.region_totals.entries()
-    .filter(row => scope.from <= row.0.0 < scope.to and row.1.has(region))
-    .map(row => (row.0, row.1.get(region) else Total {}))
+  book.totals.entries()
+    .filter(
+      row => scope.from <= row.0.0 < scope.to and book.entries.share(row.0, region) is not none
+    )
+    .map(row => (row.0, book.entries.share(row.0, region) else Total {}))
 }
 
+// `Ledger.regions_add_up` says that there's no share without its whole.
 spec fn stored_total(book: Ledger, scope: Scope, key: (Moment, Text)) -> Total? {
-  region = scope.region else return book.totals.row(key)
+  whole = try book.totals.row(key)
+  region = scope.region else return whole
   book.entries.share(key, region)
 }
 

@@ -82,8 +82,8 @@ pub State is saved_state.Stored {
       tx.keeps_rule("every region has to vouch", finalizes_only_vouched(before, after))
     proved require kept_vouching
 
-    // The upgrade of an earlier build's data adds entries to final periods.
-    if not before.ledger.lacks_entries() {
+    // The upgrade of an earlier build's data adds entries and shares to final periods.
+    if not before.ledger.lacks_entries() and not before.ledger.entries.has_joined_shares() {
       tx.guard_rule("all that's counted has an entry", not ledger.lacks_entries())
       tx.guard_rule("final entries never change", keeps_final_entries(before.ledger, ledger))
     }
@@ -92,7 +92,8 @@ pub State is saved_state.Stored {
     if not tx.skips_proof {
       proved require ledger.has_final_totals_of(before.ledger)
       proved require ledger.keeps_refunds_of(before.ledger)
-      proved require ledger.entries.add_up_since(before.ledger.entries)
+      proved require before.ledger.entries.has_joined_shares()
+        or ledger.entries.add_up_since(before.ledger.entries)
       proved require if before.is_reconciled() {
         after.is_reconciled() and ledger.has_final_entries_of(before.ledger)
       }
@@ -204,7 +205,7 @@ inline fn keeps_final_entries(before: Ledger, after: Ledger) -> Bool {
       was.refunds_by_order,
       ((_, period, _), _, _) => period >= end,
     )
-    and now.region_totals.all_changes(was.region_totals, ((period, _), _, _) => period >= end)
+    and now.shares.all_changes(was.shares, ((period, _, _), _, _) => period >= end)
 }
 
 inline fn finalizes_only_vouched(before: State, after: State) -> Bool {

@@ -215,7 +215,7 @@ fn agree(plain: Model, state: State) -> Bool {
     and notices.size == plain.notices.size
     and plain.notices.all(notice => notices.has(notice))
     and book.entries.by_period.all().values() == plain.entries()
-    and book.entries.region_totals.all().to_map() == plain.region_totals()
+    and book.entries.shares.all().to_map() == plain.shares()
 }
 
 fn Trial.check_holdup(edit self, region: Str) {

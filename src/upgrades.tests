@@ -2,9 +2,9 @@
 // Each was copied after a clean stop, without the files that the store makes again: `state.room`,
 // `store/room` and `state.repeats`. Their times are on 2026-12-01.
 import shlex
-import server/scenarios { anonymous, run_command, start }
+import server/scenarios { anonymous, becomes_true, run_command, start }
 import ./samples { marker, order }
-import ./scenes { client, correct, final, post, range, token_list, with_stopped_server }
+import ./scenes { client, correct, final, hours, post, range, token_list, with_stopped_server }
 
 with scenarios
 
@@ -113,5 +113,47 @@ test "what an earlier build counted has its entries and its region" {
     expect page.int_at("entries.size") == 2
     expect page.int_at("entries.0.amount") == 5_000 and page.int_at("entries.1.amount") == 1_200
     expect client("finance").get("/entries/final?order_id=A-1").body == page.body
+  })
+}
+
+// ## Totals by region, and a backlog
+
+// From 7c17ce6, which kept a total's shares in one row. The hour from 09:00 is final. From 10:00,
+// "eu" has A-2 for 40 counted, its 5 is R-2 of "a-2" for 9, which is held, and A-3 for 2 is in a
+// backlog. "us" has a hole at 4, and its 5 is B-3 at 10:20, corrected from 5 to 6 and then to 7.
+const fourth_layout = embed "../test/old-data/layout-4/"
+
+fn region_totals(kind: Str, from: Int, region: Str) -> Text {
+  client("operations")
+    .get("/totals/{kind}?{hours(from, from + 1)}&region={region}")
+    .json_at("totals")
+}
+
+test "an earlier build's totals by region are kept, and its backlog is added to them" {
+  with_stopped_server(fourth_layout, () => {
+    for _ in 0..2 {
+      start([])
+      expect region_totals("final", 9, "eu")
+        == `[{"currency":"EUR","orders":1,"sales":5000,"refunds":1,"refunded":1200,"net":3800}]`
+      expect region_totals("final", 9, "us")
+        == `[{"currency":"EUR","orders":1,"sales":700,"refunds":0,"refunded":0,"net":700},`
+          + `{"currency":"USD","orders":1,"sales":300,"refunds":0,"refunded":0,"net":300}]`
+
+      expect becomes_true(5s, () => client("eu").get("/regions/eu").int_at("waiting") == 0)
+      expect region_totals("provisional", 10, "eu")
+        == `[{"currency":"EUR","orders":2,"sales":42,"refunds":0,"refunded":0,"net":42}]`
+    }
+  })
+}
+
+test "whatever fails in the first start, each region keeps its totals" {
+  set_time_limit(5m)
+  with_stopped_server(fourth_layout, () => {
+    simulate(() => start([]))
+
+    // A simulation may hold the server's task back, so that `start` returns before it has run.
+    expect becomes_true(1m, () => client("finance").get("/finality").end is :status(200))
+    expect region_totals("final", 9, "eu")
+      == `[{"currency":"EUR","orders":1,"sales":5000,"refunds":1,"refunded":1200,"net":3800}]`
   })
 }
