@@ -26,6 +26,7 @@ None.
     order is waiting, it has just the orders and sales of `totals`.
 14. A waiting replay counts once in `expected`. A waiting copy of a counted order adds nothing, in
     any range or region, and several waiting copies are one order.
+15. No retry of a post, or of a correction that changed an event, undoes a later correction.
 
 ## Other rules
 - A period is an hour of UTC.
@@ -45,7 +46,7 @@ None.
   closes it, so a successor's orders can still count in it. Operations see that a marker is needed.
 - If copies of an order or a refund differ, the first to be merged counts.
 - Refunds aren't limited to their order's amount, and currencies are never converted.
-- A sequence number that's posted again with other contents gets 409.
+- A sequence number that's posted again gets 409, unless it's with a version that the event has had.
 - An event gets 422 if it's dated before 1970 or over five minutes ahead of the server's clock, or
   depends on an unknown region, on itself or on a later event of its own stream.
 - An id has 1 to 200 bytes and is compared exactly, an amount is 0 to 10^12, a currency is any three

@@ -170,7 +170,24 @@ Its `id` is the replaced order's `order_id` or refund's `refund_id`. Times are s
 same instant with another offset is no change. The notice shows at once, even if the event still
 can't merge, and is older than any from the merging that follows.
 
-Earlier builds kept no record of corrections, and can't open data that has such a notice.
+The first builds left no such notices.
+
+### Retries
+
+A delayed retry never undoes a later correction:
+
+- A correction that repeats an earlier one, which changed that event and has since been replaced,
+  gets 409 `superseded`, and changes nothing. Any other refusal, such as `already_merged`, comes
+  first. One that matches the event as it is now gets 200.
+- In a batch, any version that a correction replaced counts as `repeated`, and changes nothing, even
+  after merging.
+
+**A retry can't be told from a change of mind.** After corrections from 5 to 6 and then to 7, the
+event can be corrected back to 5, as it was posted, but not to 6. To get 6, make the event differ in
+some other way, as by adding an event that's already merged to its `depends_on`.
+
+**Earlier builds' corrections aren't remembered.** A retry of one is taken for a new correction, and
+a batch with a version that one of them replaced gets 409.
 
 ### An order under a number that's far too high
 

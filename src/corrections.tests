@@ -164,6 +164,20 @@ test "a delayed retry of a correction or of a post undoes no later correction" {
   })
 }
 
+test "a retry is known by what it says, and not by how it's written" {
+  with_server(() => {
+    _ = post("eu", 2, [a1(5)])
+    for amount in [6, 7] { _ = correct("eu", 2, a1(amount)) }
+    rewritten = `{"amount":6,"currency":"EUR","order_id":"A\u002d1","depends_on":[],`
+      + `"at":"2026-12-01T10:10:00.000+01:00","type":"order"}`
+    expect refusal(client("eu").put("/regions/eu/events/2", rewritten)) == "409 superseded"
+
+    // README.md gives this way to go back to it.
+    _ = post("us", 1, [marker(on_day("09:00"))])
+    expect correct("eu", 2, needing("us", 1, a1(6))).status() == 200
+  })
+}
+
 test "whatever fails as retries race with a new correction, the new one stands" {
   set_time_limit(5m)
   with_server(() => {

@@ -1,6 +1,7 @@
 // The events that regions post.
 import format { Flat }
 import json { Json }
+import sha256
 
 // The largest whole number that every JSON reader keeps exact.
 const max_sequence = (1 << 53) - 1
@@ -34,3 +35,12 @@ pub data Reference is Json { region: Text, sequence: Sequence }
 pub type References = List<Reference> where it.size <= 100
 
 pub data Event is Json { at: Moment, body: Flat<Body>, depends_on: References = [] }
+
+pub type Fingerprint = [u8; 32]
+
+// Tells one version of an event from another, in few enough bytes for a key. These are saved, so an
+// event's fingerprint has to stay the same in later builds.
+pub fn Event.fingerprint(self) -> Fingerprint {
+  Event { at, body, depends_on } = self
+  sha256.sha256("{at.micros()} {json.encode(body.value)} {json.encode(depends_on)}")
+}

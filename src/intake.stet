@@ -47,9 +47,11 @@ fn receive_all(edit streams: Streams, region: Str, batch: Batch, now: Moment) ->
   claim if batch.is_acceptable(old streams, region, now) { succeeds }
   claim if succeeds {
     every item in batch.events {
-      streams.events.row((region, item.sequence)) == item.event.value
+      streams.has_received(region, item.sequence, item.event.value)
     }
   }
+
+  claim identical(streams.versions, (old streams).versions)
 
   // It replaces no event, and adds only its own.
   claim every key: (Text, Int) {
@@ -107,6 +109,8 @@ fn to_error(refusal: Refusal) -> error.Error {
     :sequence_reused => error.conflict("another event has the number {sequence}", code: "{reason}")
     :no_such_event => error.new(404, "event {sequence} hasn't arrived", code: "{reason}")
     :already_merged => error.conflict("event {sequence} is already merged", code: "{reason}")
+    :superseded =>
+      error.conflict("a later correction of event {sequence} replaced this one", code: "{reason}")
     :time_before_1970 => error.new(422, "event {sequence} is dated before 1970", code: "{reason}")
     :time_in_future => error.new(422, "event {sequence} is dated in the future", code: "{reason}")
     :depends_on_unknown_region =>

@@ -13,6 +13,8 @@ import ./streams { Reason }
 pub data Model {
   merged: Map<Text, Int> = Map(),  // by region
   events: Map<(Text, Int), Event> = Map(),
+  corrections: List<((Text, Int), Event)> = [],  // those that changed their event
+  replaced: List<((Text, Int), Event)> = [],
   orders: Map<Text, CountedOrder> = Map(),
   refunds: Map<Text, MergedRefund> = Map(),  // whether counted or held
   counted_refunds: Map<Text, CountedRefund> = Map(),
@@ -26,13 +28,19 @@ pub data Model {
 // Returns why the event is refused, if it is.
 pub fn Model.post(edit self, region: Str, sequence: Int, event: Event) -> Reason? {
   stored = @events.get((region, sequence)) else return @store(region, sequence, event)
-  if stored == event { none } else { :sequence_reused }
+  is_repeat = stored == event or @replaced.has(((region, sequence), event))
+  if is_repeat { none } else { :sequence_reused }
 }
 
 pub fn Model.correct(edit self, region: Str, sequence: Int, event: Event) -> Reason? {
-  stored = @events.get((region, sequence)) else return :no_such_event
-  if stored != event and sequence <= @merged[region] { return :already_merged }
+  key: (Text, Int) = (region, sequence)
+  stored = @events.get(key) else return :no_such_event
+  if stored == event { return none }
+  if sequence <= @merged[region] { return :already_merged }
+  if @corrections.has((key, event)) { return :superseded }
   if @store(region, sequence, event) is some(reason) { return reason }
+  @corrections.push((key, event))
+  @replaced.push((key, stored))
 
   id = match stored.body.value {
     :order(order) => order.order_id

@@ -53,6 +53,10 @@ pub State is saved_state.Stored {
     )
     proved require kept_record
 
+    kept_corrections =
+      tx.keeps_rule("no retry undoes a correction", keeps_corrections(before.streams, streams))
+    proved require kept_corrections
+
     kept_notices = tx.keeps_rule("notices never change", keeps_notices(before.ledger, ledger))
     proved require kept_notices
 
@@ -119,6 +123,24 @@ inline fn keeps_history(before: Streams, after: Streams) -> Bool {
   })
 
   regions_stay and events_stay
+}
+
+// An event never becomes what an earlier correction made it, and none of its versions is forgotten.
+inline fn keeps_corrections(before: Streams, after: Streams) -> Bool {
+  repeats_none = after.events.all_changes(before.events, ((region, sequence), old_row, new_row) => {
+    was = old_row else return true
+    event = new_row else return true
+    version = (region, sequence, event.fingerprint())
+    before.versions.get(version) != :correction
+      and after.versions.get(version) == :correction
+      and after.versions.has((region, sequence, was.fingerprint()))
+  })
+
+  repeats_none
+    and after.versions.all_changes(
+      before.versions,
+      (_, was, now) => was is none or now == :correction,
+    )
 }
 
 // An order or a refund stays as it is, but for its dependencies, or else the change's first notice

@@ -17,6 +17,8 @@ const actions_per_hour = 12
 type Situation =
   | repeated_post
   | correction
+  | superseded_correction
+  | replaced_post
   | noted_correction
   | corrected_dependencies
   | refusal
@@ -65,7 +67,7 @@ fn Trial.act(edit self) {
   region = known[@rng.below(known.size)]
   next = @model.merged[region] + 1
   unused = @first_unused(region)
-  match @rng.below(22) {
+  match @rng.below(24) {
     0 => @add_region("asia")
     1 => while @state.has_backlog { @merge_some() }
     2 => @repeat(region, 1 + @rng.below(unused))
@@ -74,6 +76,8 @@ fn Trial.act(edit self) {
     5..=6 => @correct(region, next, @independent_event())
     7..=10 => @post(region, unused + 1 + @rng.below(3), @any_event())
     11..=12 => @correct_one_part(region, next + @rng.below(3))
+    13 => @send_replaced()
+    14 => @correct_twice_and_retry(region, unused + 1)
     else => @post(region, unused, @any_event())
   }
 }
@@ -135,10 +139,25 @@ fn Trial.repeat(edit self, region: Str, sequence: Sequence) {
   @note(:repeated_post, true)
 }
 
+fn Trial.correct_twice_and_retry(edit self, region: Str, sequence: Sequence) {
+  @post(region, sequence, @independent_event())
+  for _ in 0..2 { @correct_one_part(region, sequence) }
+  @send_replaced()
+}
+
+// Sends one of the latest versions that a correction replaced.
+fn Trial.send_replaced(edit self) {
+  ((region, sequence), event) = @model.replaced.reversed().get(@rng.below(2)) else return
+  if @rng.below(2) == 0 { return @correct(region, sequence, event) }
+  @post(region, sequence, event)
+  @note(:replaced_post, true)
+}
+
 fn Trial.correct(edit self, region: Str, sequence: Sequence, event: Event) {
   refusal = refusal_of(() => @state.correct(region, sequence, event, at("09:00")))
   expect refusal == @model.correct(region, sequence, event)
   @note(:correction, refusal is none)
+  @note(:superseded_correction, refusal == :superseded)
   @merge_some()
 }
 

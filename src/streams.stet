@@ -6,7 +6,7 @@ part streams_spec
 
 import json { Json }
 import server/store
-import ./events { Event, Position, Reference, Sequence }
+import ./events { Event, Fingerprint, Position, Reference, Sequence }
 
 // How far a region's clock may be ahead of this server's.
 const max_clock_skew = 5m
@@ -28,11 +28,17 @@ fn Stream.merge(edit self, event: Event) {
 // A run of numbers that haven't arrived, though a later one has.
 pub data Hole { first: Sequence, last: Sequence }
 
+// What stored a version of an event. If a correction went back to what was posted, it's that.
+pub type Origin = post | correction
+
 pub type Streams {
   pub readonly regions: store.Table<Text, Stream> = store.Table(),
   pub readonly events: store.Table<(Text, Int), Event, store.OnDisk> = store.Table(),
   // Each hole's first number, by its region and its last.
   holes: store.Table<(Text, Int), Sequence, store.OnDisk> = store.Table(),
+  // Every version that a corrected event has had, so that a retry is known for one.
+  pub readonly versions: store.Table<(Text, Int, Fingerprint), Origin, store.OnDisk> =
+    store.Table(),
 }
 
 pub Streams is store.Tables
@@ -45,6 +51,7 @@ pub type Reason =
   | time_in_future
   | depends_on_unknown_region
   | depends_on_later_event
+  | superseded
 
 pub data Refusal { sequence: Sequence, reason: Reason }
 
@@ -65,7 +72,7 @@ pub fn Streams.stream(self, region: Str) -> Stream {
 
 // ## Receiving
 
-// Stores an event, or returns false if it has arrived before.
+// Stores an event, or returns false if it has arrived before, even if it was corrected since.
 pub fn Streams.receive(
   edit self,
   region: Str,
@@ -74,15 +81,17 @@ pub fn Streams.receive(
   now: Moment,
 ) -> Bool {
   claim succeeds == (old self).accepts(region, sequence, event, now)
-  claim if succeeds { @events.row((region, sequence)) == event }
+  claim if succeeds { @has_received(region, sequence, event) }
+  claim if (old @events).row((region, sequence)) is not none { identical(self, old self) }
+  claim identical(@versions, old @versions)
   claim if fails { identical(self, old self) }
   claim @events.differs_only_at(old @events, (region, sequence))
   claim @follows(old self)
   claim if (old self).is_valid() { @is_valid() and @has_point_of(old self) }
 
   if @events.get((region, sequence)) is some(stored) {
-    if stored != event { fail Refusal { sequence, reason: :sequence_reused } }
-    return false
+    if stored == event or @versions.has((region, sequence, event.fingerprint())) { return false }
+    fail Refusal { sequence, reason: :sequence_reused }
   }
 
   if @fault_in(region, sequence, event, now) is some(reason) { fail Refusal { sequence, reason } }
@@ -112,6 +121,13 @@ pub fn Streams.correct(
 
   if sequence <= @stream(region).merged { fail Refusal { sequence, reason: :already_merged } }
   if @fault_in(region, sequence, event, now) is some(reason) { fail Refusal { sequence, reason } }
+
+  version = (region, sequence, event.fingerprint())
+  if @versions.get(version) == :correction { fail Refusal { sequence, reason: :superseded } }
+
+  replaced = (region, sequence, stored.fingerprint())
+  if not @versions.has(replaced) { @versions.insert(replaced, :post) }
+  @versions.put(version, :correction)
   @events.put((region, sequence), event)
   stored
 }

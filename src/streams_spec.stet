@@ -10,10 +10,18 @@ spec fn Streams.is_possible(self, region: Text, sequence: Int, event: Event, now
 }
 
 pub spec fn Streams.accepts(self, region: Text, sequence: Int, event: Event, now: Moment) -> Bool {
-  match @events.row((region, sequence)) {
-    some(first) => first == event
-    none => @is_possible(region, sequence, event, now)
-  }
+  if @events.row((region, sequence)) is none { return @is_possible(region, sequence, event, now) }
+  @has_received(region, sequence, event)
+}
+
+// The stream has this event, or had it before a correction.
+pub spec fn Streams.has_received(self, region: Text, sequence: Int, event: Event) -> Bool {
+  stored = @events.row((region, sequence)) else return false
+  stored == event or @origin(region, sequence, event) is not none
+}
+
+spec fn Streams.origin(self, region: Text, sequence: Int, event: Event) -> Origin? {
+  @versions.row((region, sequence, event.fingerprint()))
 }
 
 pub spec fn Streams.accepts_correction(
@@ -24,7 +32,10 @@ pub spec fn Streams.accepts_correction(
   now: Moment,
 ) -> Bool {
   first = @events.row((region, sequence)) else return false
-  first == event or (sequence > @position(region) and @is_possible(region, sequence, event, now))
+  if first == event { return true }
+  sequence > @position(region)
+    and @is_possible(region, sequence, event, now)
+    and @origin(region, sequence, event) != :correction
 }
 
 pub spec fn Streams.has_regions(self) -> Bool {

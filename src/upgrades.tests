@@ -4,7 +4,9 @@
 import shlex
 import server/scenarios { anonymous, becomes_true, run_command, start }
 import ./samples { marker, order }
-import ./scenes { client, correct, final, hours, post, range, token_list, with_stopped_server }
+import ./scenes {
+  client, correct, final, hours, on_day, post, range, token_list, with_stopped_server,
+}
 
 with scenarios
 
@@ -155,5 +157,14 @@ test "whatever fails in the first start, each region keeps its totals" {
     expect becomes_true(1m, () => client("finance").get("/finality").end is :status(200))
     expect region_totals("final", 9, "eu")
       == `[{"currency":"EUR","orders":1,"sales":5000,"refunds":1,"refunded":1200,"net":3800}]`
+  })
+}
+
+test "an earlier build's corrections aren't remembered, but the version that it left is" {
+  with_stopped_server(fourth_layout, () => {
+    start([])
+    expect post("us", 5, [order(on_day("10:20"), "B-3", 5)]).status() == 409
+    expect correct("us", 5, order(on_day("10:20"), "B-3", 6)).status() == 200
+    expect post("us", 5, [order(on_day("10:20"), "B-3", 7)]).int_at("repeated") == 1
   })
 }
