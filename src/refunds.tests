@@ -1,0 +1,61 @@
+// A refund that's posted for the wrong order, and then again for the right one.
+import server/scenarios { Reply }
+import ./events { Event }
+import ./samples { marker, order, refund }
+import ./scenes { client, final, hours, on_day, post, provisional, with_server }
+
+with scenarios
+
+fn ask(path: Str) -> Reply { client("operations").get(path) }
+
+fn refund_of(order_id: Str) -> Event { refund(on_day("09:20"), "R", order_id, 1_200) }
+
+fn first_hour() -> Reply { final(on_day("09:00"), on_day("10:00")) }
+
+test "a copy that names a counted order replaces the held one, and is never replaced itself" {
+  with_server(() => {
+    sale = order(on_day("09:10"), "A", 5_000)
+    _ = post("eu", 1, [sale, refund_of("a"), refund_of("A"), marker(on_day("10:00"))])
+    expect ask("/held-refunds").json_at("refunds") == "[]"
+    expect ask("/notices").json_at("notices")
+      == `[{"id":"R","event":{"region":"eu","sequence":3},`
+        + `"problem":{"type":"replaced","held_copy":{"region":"eu","sequence":2}}}]`
+
+    _ = post("us", 1, [refund_of("a"), order(on_day("09:30"), "a", 300), marker(on_day("10:00"))])
+    expect first_hour().json_at("totals")
+      == `[{"currency":"EUR","orders":2,"sales":5300,"refunds":1,"refunded":1200,"net":4100}]`
+
+    entries = ask("/entries/final?{hours(9, 10)}")
+    expect entries.text_at("entries.2.refund_id") == "R"
+      and entries.text_at("entries.2.order_id") == "A"
+    expect entries.json_at("entries.2.event") == `{"region":"eu","sequence":3}`
+    expect ask("/status").int_at("duplicates_removed") == 2
+      and ask("/status").int_at("notices") == 2
+    expect ask("/notices").json_at("notices.0")
+      == `{"id":"R","event":{"region":"us","sequence":1},`
+        + `"problem":{"type":"conflict","first_copy":{"region":"eu","sequence":3}}}`
+  })
+}
+
+test "a copy that comes before its order is dropped, and a late one counts in the first open hour" {
+  with_server(() => {
+    sale = order(on_day("09:10"), "A", 5_000)
+    _ = post("eu", 1, [refund_of("a"), refund_of("A"), sale, marker(on_day("10:00"))])
+    _ = post("us", 1, [marker(on_day("10:00"))])
+    expect ask("/held-refunds").text_at("refunds.0.order_id") == "a"
+    expect first_hour().int_at("totals.0.net") == 5_000
+
+    _ = post("us", 2, [refund_of("A")])
+    expect first_hour().int_at("totals.0.net") == 5_000
+    expect ask("/held-refunds").json_at("refunds") == "[]"
+    expect provisional(on_day("10:00"), on_day("11:00")).json_at("totals")
+      == `[{"currency":"EUR","orders":0,"sales":0,"refunds":1,"refunded":1200,"net":-1200}]`
+    expect ask("/notices").json_at("notices")
+      == `[{"id":"R","event":{"region":"us","sequence":2},`
+        + `"problem":{"type":"moved","period":"2026-12-01T10:00:00Z"}},`
+        + `{"id":"R","event":{"region":"us","sequence":2},`
+        + `"problem":{"type":"replaced","held_copy":{"region":"eu","sequence":1}}},`
+        + `{"id":"R","event":{"region":"eu","sequence":2},`
+        + `"problem":{"type":"conflict","first_copy":{"region":"eu","sequence":1}}}]`
+  })
+}
