@@ -131,6 +131,11 @@ pub fn Ledger.add_order(edit self, source: Reference, at: Moment, order: Order) 
 }
 
 pub fn Ledger.add_refund(edit self, source: Reference, at: Moment, refund: Refund) {
+  // The harm to rule out: a counted order's refund is merged, and is in no total.
+  claim if (old @orders).row(refund.order_id) is not none {
+    @refunds.row(refund.refund_id) is not none
+  }
+
   claim every id: Text {
     if id == refund.refund_id and (old self).refund(id) is none {
       @refund(id) == MergedRefund { source, at, order_id: refund.order_id, amount: refund.amount }
