@@ -8,7 +8,8 @@ None.
 2. A final period's totals, its totals by region and its entries never change.
 3. A merged order or refund counts exactly once, however many regions replay it.
 4. No total includes a refund without its order. It's held until the order is counted, and is then
-   counted before the order's period becomes final.
+   counted before the order's period becomes final, unless another copy has replaced it. A counted
+   refund is never replaced.
 5. No event counts before the earlier events of its stream and the events that it depends on.
 6. Finance never sees a figure that isn't final. No reply to it, cursors and refusals included,
    tells anything of an order or a refund that isn't final.
@@ -44,7 +45,8 @@ None.
   retired region that goes on selling is never waited for, and its late orders move.
 - Once all regions have retired, the hour of the latest-dated retirement stays open until a marker
   closes it, so a successor's orders can still count in it. Operations see that a marker is needed.
-- If copies of an order or a refund differ, the first to be merged counts.
+- If copies of an order or a refund differ, the first to be merged counts. The one exception is a
+  held refund, which gives way to a copy whose order is counted by the time that copy is merged.
 - Refunds aren't limited to their order's amount, and currencies are never converted.
 - A sequence number that's posted again gets 409, unless it's with a version that the event has had.
 - An event gets 422 if it's dated before 1970 or over five minutes ahead of the server's clock, or

@@ -62,7 +62,7 @@ Every event has a `sequence`, a `type` and a time `at`, and may list up to 100 e
 | `GET /finality` | finance, operations | `final_before`, the start of the first open period. |
 | `GET /totals/provisional?from=&to=` | operations | Totals at the consistent point, and the streams that they're `waiting_for`. It may take a `region`, and `expected` (see Sales to expect). |
 | `GET /status` | operations | Every stream. Their `merged` numbers are the consistent point. |
-| `GET /notices` | operations | Replays that differed from the first copy, events moved to a later period, and corrected orders and refunds, newest first. |
+| `GET /notices` | operations | Replays that differed from the first copy, events moved to a later period, corrected orders and refunds, and replaced refunds, newest first. |
 | `GET /held-refunds` | operations | Refunds whose order hasn't been counted. |
 | `GET /healthz` | anyone | A readiness check. |
 
@@ -188,6 +188,19 @@ some other way, as by adding an event that's already merged to its `depends_on`.
 
 **Earlier builds' corrections aren't remembered.** A retry of one is taken for a new correction, and
 a batch with a version that one of them replaced gets 409.
+
+### A refund that names the wrong order
+
+It's held, and can't be corrected once it's merged. Post it again under a new number, with the same
+`refund_id` and the right `order_id`. If that order is counted by the time this copy is merged, the
+copy counts by the usual rules, and the held one is removed as the duplicate. In place of
+`conflict`, and before any `moved`, there's one notice:
+
+    {"id": "R", "event": {"region": "eu", "sequence": 3},
+     "problem": {"type": "replaced", "held_copy": {"region": "eu", "sequence": 2}}}
+
+A copy that's merged before its order is dropped, so name the order's event in `depends_on`. A
+counted refund is never replaced, even if it named the wrong order.
 
 ### An order under a number that's far too high
 

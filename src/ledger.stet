@@ -31,7 +31,7 @@ pub data CountedOrder {
   period: Moment,
 }
 
-// The first copy of a refund.
+// The copy of a refund that's counted or held.
 pub data MergedRefund { source: Reference, at: Moment, order_id: Text, amount: Amount }
 
 pub data CountedRefund { refund: MergedRefund, currency: Text, period: Moment }
@@ -47,12 +47,14 @@ fn NotedEvent.of(event: Event) -> NotedEvent {
 
 pub data Conflict { first_copy: Reference }
 pub data Moved { period: Timestamp }
+pub data Replaced { held_copy: Reference }
 pub data Corrected { was: NotedEvent, now: NotedEvent }
 
 pub type Problem =
   | conflict(Conflict)    // It was removed as a duplicate, but differs from the first copy.
   | moved(Moved)          // It counts in a later period than its time is in.
   | corrected(Corrected)  // Its region replaced it before it was merged.
+  | replaced(Replaced)    // It counts in place of a copy that was held for another order.
 
 pub Problem is Json { tag = :member("type") }
 
@@ -137,7 +139,7 @@ pub fn Ledger.add_refund(edit self, source: Reference, at: Moment, refund: Refun
   }
 
   claim every id: Text {
-    if id == refund.refund_id and (old self).refund(id) is none {
+    if id == refund.refund_id and (old self).takes(refund) {
       @refund(id) == MergedRefund { source, at, order_id: refund.order_id, amount: refund.amount }
     } else {
       @refund(id) == (old self).refund(id) and @refunds.row(id) == (old @refunds).row(id)
@@ -150,18 +152,38 @@ pub fn Ledger.add_refund(edit self, source: Reference, at: Moment, refund: Refun
   claim if (old self).is_valid() { @is_valid() }
 
   Refund { refund_id, order_id, amount } = refund
-  if (@refunds.get(refund_id)?.refund else @held_refunds.get(refund_id)) is some(first) {
-    is_same = first.at == at and first.amount == amount and first.order_id == order_id
-    return @remove_duplicate(refund_id, source, first.source, is_same)
+  merged = MergedRefund { source, at, order_id, amount }
+  if @refunds.get(refund_id) is some(counted) {
+    return @remove_duplicate_refund(refund_id, merged, counted.refund)
   }
 
-  merged = MergedRefund { source, at, order_id, amount }
+  held = @held_refunds.get(refund_id)
   if @orders.has(order_id) {
+    if held is some(mistaken) { @remove_held_copy(refund_id, mistaken, source) }
     @count_refund(refund_id, merged)
+  } else if held is some(first) {
+    @remove_duplicate_refund(refund_id, merged, first)
   } else {
     @held_refunds.insert(refund_id, merged)
     @held_by_order.put((order_id, refund_id), ())
   }
+}
+
+fn Ledger.remove_duplicate_refund(edit self, id: Str, later: MergedRefund, first: MergedRefund) {
+  is_same = first == MergedRefund { ..later, source: first.source }
+  @remove_duplicate(id, later.source, first.source, is_same)
+}
+
+// The held copy is the duplicate, since the one in `event` names an order that's counted.
+fn Ledger.remove_held_copy(edit self, id: Str, held: MergedRefund, event: Reference) {
+  @stop_holding(id, held.order_id)
+  @duplicates_removed += 1
+  @note(Notice { id, event, problem: :replaced(Replaced { held_copy: held.source }) })
+}
+
+fn Ledger.stop_holding(edit self, refund_id: Str, order_id: Str) {
+  @held_refunds.remove(refund_id)
+  @held_by_order.remove((order_id, refund_id))
 }
 
 // Counts one refund that was held for the latest order, or returns false if none is left. Call it
@@ -181,8 +203,7 @@ pub fn Ledger.release_refund(edit self) -> Bool {
   }
 
   refund = @held_refunds.get(refund_id) else panic("only a held refund is listed under its order")
-  @held_refunds.remove(refund_id)
-  @held_by_order.remove((order_id, refund_id))
+  @stop_holding(refund_id, order_id)
   @count_refund(refund_id, refund)
   true
 }

@@ -84,10 +84,30 @@ pub spec fn Ledger.refund(self, id: Text) -> MergedRefund? {
   if @refunds.row(id) is some(counted) { counted.refund } else { @held_refunds.row(id) }
 }
 
-// A later copy doesn't replace a refund, even while it's held.
+// A copy stands if it's the first, or if the first is held and this one's order is counted.
+spec fn Ledger.takes(self, sent: Refund) -> Bool {
+  @refunds.row(sent.refund_id) is none
+    and (@held_refunds.row(sent.refund_id) is none or @orders.row(sent.order_id) is not none)
+}
+
+// A later copy never replaces a counted refund. It replaces a held one only by being counted, with
+// a notice that names them both.
 pub spec fn Ledger.keeps_refunds_of(self, earlier: Ledger) -> Bool {
   every id: Text {
-    earlier.refund(id) is none or @refund(id) == earlier.refund(id)
+    if earlier.refund(id) is some(was) {
+      @refund(id) == was or (earlier.refunds.row(id) is none and @counts_in_place_of(id, was))
+    }
+  }
+}
+
+spec fn Ledger.counts_in_place_of(self, id: Text, held: MergedRefund) -> Bool {
+  counted = @refunds.row(id) else return false
+  any number: Int {
+    @notices.row(number) is some(notice)
+      and notice.id == id
+      and notice.event == counted.refund.source
+      and notice.problem is :replaced(shown)
+      and shown.held_copy == held.source
   }
 }
 

@@ -5,7 +5,8 @@ import ./entries { Entry, RefundDetails }
 import ./events { Event, Order, Reference, Refund }
 import ./forecast { ExpectedLine }
 import ./ledger {
-  Conflict, Corrected, CountedOrder, CountedRefund, MergedRefund, Moved, NotedEvent, Notice, Total,
+  Conflict, Corrected, CountedOrder, CountedRefund, MergedRefund, Moved, NotedEvent, Notice,
+  Replaced, Total,
 }
 import ./reports { Scope }
 import ./streams { Reason }
@@ -147,8 +148,14 @@ fn Model.add_order(edit self, source: Reference, at: Moment, order: Order) {
 fn Model.add_refund(edit self, source: Reference, at: Moment, refund: Refund) {
   Refund { refund_id, order_id, amount } = refund
   if @refunds.get(refund_id) is some(first) {
-    differs = first.at != at or first.amount != amount or first.order_id != order_id
-    return @drop_copy(refund_id, source, first.source, differs)
+    if @counted_refunds.has(refund_id) or not @orders.has(order_id) {
+      differs = first.at != at or first.amount != amount or first.order_id != order_id
+      return @drop_copy(refund_id, source, first.source, differs)
+    }
+
+    @duplicates += 1
+    replaced = Replaced { held_copy: first.source }
+    @notices.push(Notice { id: refund_id, event: source, problem: :replaced(replaced) })
   }
 
   @refunds[refund_id] = MergedRefund { source, at, order_id, amount }

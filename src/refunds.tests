@@ -1,4 +1,5 @@
 // A refund that's posted for the wrong order, and then again for the right one.
+import tasks
 import server/scenarios { Reply }
 import ./events { Event }
 import ./samples { marker, order, refund }
@@ -57,5 +58,23 @@ test "a copy that comes before its order is dropped, and a late one counts in th
         + `"problem":{"type":"replaced","held_copy":{"region":"eu","sequence":1}}},`
         + `{"id":"R","event":{"region":"eu","sequence":2},`
         + `"problem":{"type":"conflict","first_copy":{"region":"eu","sequence":1}}}]`
+  })
+}
+
+test "whatever fails as the right copy races with the mistyped order, the refund counts once" {
+  set_time_limit(5m)
+  with_server(() => {
+    _ = post("eu", 1, [order(on_day("09:10"), "A", 5_000), refund_of("a")])
+    batches = [
+      ("eu", 3, [refund_of("A"), marker(on_day("10:00"))]),
+      ("us", 1, [order(on_day("09:30"), "a", 300), marker(on_day("10:00"))]),
+    ]
+    _ = simulate(() => tasks.map_index(2, i => post(batches[i].0, batches[i].1, batches[i].2)))
+
+    for (region, first, events) in batches { expect post(region, first, events).status() == 200 }
+    expect first_hour().json_at("totals")
+      == `[{"currency":"EUR","orders":2,"sales":5300,"refunds":1,"refunded":1200,"net":4100}]`
+    expect ask("/status").int_at("duplicates_removed") == 1
+      and ask("/status").int_at("notices") == 1
   })
 }

@@ -26,6 +26,7 @@ type Situation =
   | retired_region
   | circular_dependency
   | conflicting_copy
+  | replaced_refund
   | moved_event
   | arrival_during_backlog
   | unfinished_release
@@ -194,6 +195,7 @@ fn Trial.merge_some(edit self) {
   for region in @model.merged.keys() { @check_holdup(region) }
   @check_expected()
   @note(:conflicting_copy, @model.notices.any(notice => notice.problem is :conflict(_)))
+  @note(:replaced_refund, @model.notices.any(notice => notice.problem is :replaced(_)))
   @note(:moved_event, @model.notices.any(notice => notice.problem is :moved(_)))
   @note(:noted_correction, @model.notices.any(notice => notice.problem is :corrected(_)))
 }

@@ -3,7 +3,7 @@
 // `store/room` and `state.repeats`. Their times are on 2026-12-01.
 import shlex
 import server/scenarios { anonymous, becomes_true, run_command, start }
-import ./samples { marker, order }
+import ./samples { marker, order, refund }
 import ./scenes {
   client, correct, final, hours, on_day, post, range, token_list, with_stopped_server,
 }
@@ -69,6 +69,20 @@ test "a refund that the first build held is counted before its order's period is
     expect final("2026-12-01T09:00", "2026-12-01T10:00").json_at("totals")
       == `[{"currency":"EUR","orders":1,"sales":5000,"refunds":1,"refunded":1200,"net":3800}]`
     expect client("operations").get("/held-refunds").json_at("refunds") == "[]"
+  })
+}
+
+test "a refund that the first build held can be replaced, and its first order then has none" {
+  with_stopped_server(held_refund, () => {
+    start([])
+    _ = post("eu", 1, [
+      order(on_day("09:10"), "B-1", 5_000),
+      refund(on_day("09:40"), "R-1", "B-1", 700),
+      order(on_day("09:10"), "A-1", 300),
+      marker(on_day("10:00")),
+    ])
+    expect final(on_day("09:00"), on_day("10:00")).json_at("totals")
+      == `[{"currency":"EUR","orders":2,"sales":5300,"refunds":1,"refunded":700,"net":4600}]`
   })
 }
 
