@@ -76,6 +76,9 @@ take `limit` (1 to 1,000, and 100 if it's left out), and a reply's `next` as `cu
 end before its `limit`, or be empty, so go on until there's no `next`. An error is
 `{"error": code, "message": text}`.
 
+On every GET route but `/healthz`, a query name that the route doesn't take gets 400 `unknown_name`,
+with a message that names it. Only 401 and 403 come first. Final totals ignore `expected`.
+
 A stream's `held_up_by` has one of these types:
 
 | Type | What it needs |

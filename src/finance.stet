@@ -3,13 +3,14 @@
 import error
 import json { Json }
 import time { Timestamp }
-import server/http { Request, SignedIn }
+import server/http { Later, Request, SignedIn }
 import server/verbs { Verbs }
 import ./access { finance_role, operations_role }
 import ./entries { Key }
 import ./events { Currency, Id }
 import ./ledger { Ledger }
 import ./listing { Page, Search, ShownPage }
+import ./queries { names_in }
 import ./reports { Boundary, Report, Scope, TrueOrFalse }
 import ./state { database }
 import ./status { PageSize, Paging }
@@ -34,7 +35,10 @@ pub fn add_routes(edit router: http.Router<Text>) {
   router.read("GET /finality", show_finality)
 }
 
-fn show_final(_: FinalReader, request: Request, scope: Scope) -> Report {
+fn show_final(_: FinalReader, request: Request, query: Later<Scope>) -> Report {
+  // `expected` is ignored, so that a dashboard can send one query to both kinds of totals.
+  queries.check_names(request, names_in<Scope> + ["expected"])
+  scope = query.read()
   database.read(request, state => final_report(state.ledger, state.streams.region_names(), scope))
 }
 
@@ -78,10 +82,18 @@ fn EntryQuery.search(self, start: Key?, limit: PageSize, final_before: Moment) -
   Search { scope, currency: @currency, moved, order_id: @order_id, start, limit }
 }
 
-fn list_final(_: FinalReader, request: Request, query: EntryQuery, paging: Paging) -> ShownPage {
-  start = listing.read_cursor(paging.cursor)
+fn list_final(
+  _: FinalReader,
+  request: Request,
+  filters: Later<EntryQuery>,
+  paging: Later<Paging>,
+) -> ShownPage {
+  queries.check_names(request, names_in<EntryQuery> + names_in<Paging>)
+  query = filters.read()
+  Paging { cursor, limit } = paging.read()
+  start = listing.read_cursor(cursor)
   database.read(request, state => {
-    search = query.search(start, paging.limit, state.ledger.final_before)
+    search = query.search(start, limit, state.ledger.final_before)
     final_entries(state.ledger, state.streams.region_names(), search).shown()
   })
 }
@@ -98,6 +110,7 @@ fn final_entries(book: Ledger, regions: [Text], search: Search) -> Page {
 data Finality is Json { final_before: Timestamp }
 
 fn show_finality(_: FinalReader, request: Request) -> Finality {
+  queries.check_names(request, [])
   database.read(request, state => finality(state.ledger))
 }
 

@@ -5,12 +5,13 @@ import error
 import format { Flat }
 import json { Json }
 import time { Timestamp }
-import server/http { Request }
+import server/http { Later, Request }
 import server/verbs { Verbs }
 import ./access { Operations }
 import ./forecast { ExpectedLine }
 import ./ledger { Ledger, Total }
 import ./periods
+import ./queries { names_in }
 import ./state { State, database }
 import ./status { StreamStatus }
 
@@ -173,14 +174,17 @@ data ProvisionalReport is Json {
 fn show_provisional(
   _: Operations,
   request: Request,
-  scope: Scope,
-  extras: Extras,
+  query: Later<Scope>,
+  extras: Later<Extras>,
 ) -> ProvisionalReport {
+  queries.check_names(request, names_in<Scope> + names_in<Extras>)
+  scope = query.read()
+  wants_expected = extras.read().expected == "true"
   database.read(request, state => {
     scope.check(state.streams.region_names())
     figures = report(state.ledger, scope)
     waiting_for = streams_holding_up(state, scope)
-    expected = if extras.expected == "true" {
+    expected = if wants_expected {
       some(forecast.expected(state, scope, figures.totals))
     } else {
       none

@@ -1,11 +1,12 @@
 // The routes that show how far each stream has got, what is holding it up, and what looks wrong.
 import json { Json }
 import time { Timestamp }
-import server/http { Request }
+import server/http { Later, Request }
 import server/verbs { Verbs }
 import ./access { Operations, OwnRegion }
 import ./events { Reference }
 import ./ledger { Notice }
+import ./queries { names_in }
 import ./state { database }
 import ./streams { Holdup, Hole, Streams }
 
@@ -61,6 +62,7 @@ data Status is Json {
 }
 
 fn show_status(_: Operations, request: Request) -> Status {
+  queries.check_names(request, [])
   database.read(request, state => {
     book = state.ledger
     Status {
@@ -75,6 +77,7 @@ fn show_status(_: Operations, request: Request) -> Status {
 
 // A region that restarts asks this to learn what it has to send again.
 fn show_own_stream(sender: OwnRegion, request: Request) -> StreamStatus {
+  queries.check_names(request, [])
   database.read(request, state => of_stream(state.streams, sender.caller.id))
 }
 
@@ -85,7 +88,9 @@ pub data Paging is http.Query { cursor: Text = "", limit: PageSize = 100 }
 
 data Notices is Json { notices: List<Notice>, next: Text? }
 
-fn list_notices(_: Operations, request: Request, paging: Paging) -> Notices {
+fn list_notices(_: Operations, request: Request, query: Later<Paging>) -> Notices {
+  queries.check_names(request, names_in<Paging>)
+  paging = query.read()
   database.read(request, state => {
     newest_first = state.ledger.notices.all().reversed()
     page = newest_first.page(paging.cursor, paging.limit, (_, notice) => some(copy notice))
@@ -96,7 +101,9 @@ fn list_notices(_: Operations, request: Request, paging: Paging) -> Notices {
 data HeldRefund { refund_id: Text, order_id: Text, amount: Int, at: Timestamp, event: Reference }
 data HeldRefunds is Json { refunds: List<HeldRefund>, next: Text? }
 
-fn list_held_refunds(_: Operations, request: Request, paging: Paging) -> HeldRefunds {
+fn list_held_refunds(_: Operations, request: Request, query: Later<Paging>) -> HeldRefunds {
+  queries.check_names(request, names_in<Paging>)
+  paging = query.read()
   database.read(request, state => {
     page = state.ledger.held_refunds.all().page(paging.cursor, paging.limit, (refund_id, held) => {
       HeldRefund {
