@@ -27,7 +27,11 @@ None.
     order is waiting, it has just the orders and sales of `totals`.
 14. A waiting replay counts once in `expected`. A waiting copy of a counted order adds nothing, in
     any range or region, and several waiting copies are one order.
-15. No retry of a post, or of a correction that changed an event, undoes a later correction.
+15. Under the default memory settings, no amount of waiting events costs a caller the reply.
+    `expected` is whole, or else `expected_unavailable` is in its place.
+16. No retry of a post, or of a correction that changed an event, undoes a later correction.
+17. Every backlog clears by itself, including one that an earlier build left. No post or correction
+    is refused because of merging that waits.
 
 ## Other rules
 - A period is an hour of UTC.

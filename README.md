@@ -109,8 +109,17 @@ field, which is the range's `orders` and `sales` with the waiting orders added:
 
 Unless the range is final, each such reply reads all of the waiting events. 300,000 orders take
 about a second, and up to four while the server is merging a backlog or if each has 100
-dependencies. Beyond about a million, or half that with the longest ids, the reply may run out of
-its 256 MiB and get 507. Totals without `expected` still work then.
+dependencies.
+
+**The limit is 256 MiB and 20 seconds for each reply.** That's about a million waiting orders with
+short ids, or half a million with the longest. Other waiting events only take time. Beyond it, the
+reply still gets 200, with `"expected_unavailable": true` in place of `expected`, and the rest as
+usual. That field is otherwise absent, and a figure is never partial. With `region`, only that
+stream is read, so the others can still get their figures.
+
+Replies that are worked out at once share the cores, so a dozen may run out of time with fewer
+orders, and beyond about 30, some get 429 or 504. Under a `STET_MEMORY` that's too low for them all,
+some get 500 or 503.
 
 ## Reconciling a figure
 

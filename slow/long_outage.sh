@@ -1,6 +1,6 @@
 #!/bin/sh
 # Piles up each kind of waiting event until `expected` is too much to work out, and checks every
-# reply on the way. It takes about ten minutes. Run it from the project's top.
+# reply on the way. It takes about 15 minutes. Run it from the project's top.
 set -e
 stet build
 project=$PWD

@@ -4,6 +4,7 @@ part reports_spec
 import error
 import format { Flat }
 import json { Json }
+import tasks
 import time { Timestamp }
 import server/http { Later, Request }
 import server/verbs { Verbs }
@@ -18,8 +19,15 @@ import ./status { StreamStatus }
 // A line is one currency in one period, so this is a year of eleven currencies.
 const max_lines = 100_000
 
+// What working out the sales to expect may take. A request has 30 s, so there's time to do without.
+const memory_for_expected = 256 << 20
+const time_for_expected = 20s
+
 pub fn add_routes(edit router: http.Router<Text>) {
-  router.read("GET /totals/provisional", show_provisional)
+  // The request's own limit on memory mustn't be reached before that of the sales to expect.
+  router.with(http.Options { memory: 4 * memory_for_expected }, group => {
+    group.read("GET /totals/provisional", show_provisional)
+  })
 }
 
 pub type Boundary = Moment where periods.is_boundary(it), "must be on the hour"
@@ -168,7 +176,8 @@ Extras is http.Query { null_is_none = false }
 data ProvisionalReport is Json {
   report: Flat<Report>,
   waiting_for: List<StreamStatus>,
-  expected: List<ExpectedLine>?,
+  expected: List<ExpectedLine>? = none,
+  expected_unavailable: Bool? = none,
 }
 
 fn show_provisional(
@@ -179,19 +188,48 @@ fn show_provisional(
 ) -> ProvisionalReport {
   queries.check_names(request, names_in<Scope> + names_in<Extras>)
   scope = query.read()
-  wants_expected = extras.read().expected == "true"
-  database.read(request, state => {
-    scope.check(state.streams.region_names())
-    figures = report(state.ledger, scope)
-    waiting_for = streams_holding_up(state, scope)
-    expected = if wants_expected {
-      some(forecast.expected(state, scope, figures.totals))
-    } else {
-      none
+  if extras.read().expected == "false" {
+    return database.read(request, state => provisional_report(state, scope))
+  }
+
+  // Each reply comes from one read, so that its figures are of the same moment.
+  whole = within_limits(memory_for_expected, time_for_expected, () => {
+    database.read(request, state => {
+      var reply = provisional_report(state, scope)
+      reply.expected = forecast.expected(state, scope, reply.report.value.totals)
+      reply
+    })
+  })
+
+  whole else database.read(request, state => {
+    ProvisionalReport { ..provisional_report(state, scope), expected_unavailable: true }
+  })
+}
+
+fn provisional_report(state: State, scope: Scope) -> ProvisionalReport {
+  scope.check(state.streams.region_names())
+  figures = report(state.ledger, scope)
+  ProvisionalReport { report: Flat(figures), waiting_for: streams_holding_up(state, scope) }
+}
+
+// Returns none if the work would take more memory or time, or the server is too busy for it.
+fn within_limits<R: Copy + Owned>(
+  memory: Int,
+  time: Duration,
+  work: concurrent fn() -> R fails error.Error,
+) -> R? {
+  tasks.limit_waits(time, () => {
+    // The rows that it reads are the store's, and don't count, just as in a request.
+    tasks.isolated(tasks.Limits { memory }, count_frozen: false, f: work)
+  }) catch failure {
+    match failure {
+      tasks.StopReport(stop) => if stop.reason == :panic { panic("the work panicked") }
+      // A read that's past its deadline fails with 503.
+      error.Error(refusal) => if refusal.status != 503 { fail refusal }
     }
 
-    ProvisionalReport { report: Flat(figures), waiting_for, expected }
-  })
+    return none
+  }
 }
 
 fn streams_holding_up(state: State, scope: Scope) -> List<StreamStatus> {
