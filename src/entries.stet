@@ -89,9 +89,18 @@ pub fn Entries.add(edit self, entry: Entry) {
   @by_period.insert((period, name), entry)
   if entry.refund is not none { @refunds_by_order.put((entry.order_id, period, name), entry) }
 
-  place = (period, entry.currency, entry.region)
-  sum = entry.figures().plus(@shares.get(place) else Total {})
-  @shares.put(place, sum else panic("a region's total is no more than the whole, which fits"))
+  @add_to_share((period, entry.currency), entry.region, entry.figures())
+}
+
+fn Entries.add_to_share(edit self, place: (Moment, Text), region: Str, part: Total) {
+  claim every key: (Moment, Text) {
+    was = (old self).sum_of_shares(key)
+    @sum_of_shares(key) == if key == place { was.plus(part) } else { was }
+  }
+
+  row = (place.0, place.1, region)
+  sum = part.plus(@shares.get(row) else Total {})
+  @shares.put(row, sum else panic("a region's total is no more than the whole, which fits"))
 }
 
 pub fn Entries.add_if_missing(edit self, entry: Entry) {

@@ -161,6 +161,7 @@ pub fn Ledger.add_refund(edit self, source: Reference, at: Moment, refund: Refun
   if @orders.has(order_id) {
     if held is some(mistaken) { @remove_held_copy(refund_id, mistaken, source) }
     @count_refund(refund_id, merged)
+    prove if held is some(mistaken) { @notes_replacement(refund_id, source, mistaken.source) }
   } else if held is some(first) {
     @remove_duplicate_refund(refund_id, merged, first)
   } else {
@@ -176,6 +177,8 @@ fn Ledger.remove_duplicate_refund(edit self, id: Str, later: MergedRefund, first
 
 // The held copy is the duplicate, since the one in `event` names an order that's counted.
 fn Ledger.remove_held_copy(edit self, id: Str, held: MergedRefund, event: Reference) {
+  claim @notes_replacement(id, event, held.source)
+
   @stop_holding(id, held.order_id)
   @duplicates_removed += 1
   @note(Notice { id, event, problem: :replaced(Replaced { held_copy: held.source }) })
@@ -234,6 +237,7 @@ pub fn Ledger.list_held_by_order(edit self, after: Str, limit: Int) -> Text? {
 
 fn Ledger.count_refund(edit self, refund_id: Str, refund: MergedRefund) {
   claim @keeps_entries_since(old self)
+  claim @keeps_notices_of(old self)
 
   order = @orders.get(refund.order_id) else panic("a refund is held until its order is counted")
 

@@ -101,13 +101,16 @@ pub spec fn Ledger.keeps_refunds_of(self, earlier: Ledger) -> Bool {
 }
 
 spec fn Ledger.counts_in_place_of(self, id: Text, held: MergedRefund) -> Bool {
-  counted = @refunds.row(id) else return false
+  @refunds.row(id) is some(counted) and @notes_replacement(id, counted.refund.source, held.source)
+}
+
+spec fn Ledger.notes_replacement(self, id: Text, event: Reference, held_copy: Reference) -> Bool {
   any number: Int {
     @notices.row(number) is some(notice)
       and notice.id == id
-      and notice.event == counted.refund.source
+      and notice.event == event
       and notice.problem is :replaced(shown)
-      and shown.held_copy == held.source
+      and shown.held_copy == held_copy
   }
 }
 

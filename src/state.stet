@@ -25,6 +25,7 @@ pub fn State.correct(edit self, region: Str, sequence: Sequence, event: Event, n
   claim if succeeds { @streams.events.row((region, sequence)) == event }
   claim if fails { identical(self, old self) }
   claim @streams.events.differs_only_at((old @streams).events, (region, sequence))
+  claim @streams.keeps_corrections_of(old @streams)
   claim @streams.follows(old @streams) and @ledger.only_adds_notices_to(old @ledger)
   claim if (old @streams).is_valid() { @only_received_since(old self) }
   claim if succeeds

@@ -38,6 +38,24 @@ pub spec fn Streams.accepts_correction(
     and @origin(region, sequence, event) != :correction
 }
 
+// No event has gone back to an earlier correction. Each that has changed has both of its versions
+// remembered, and none is forgotten.
+pub spec fn Streams.keeps_corrections_of(self, earlier: Streams) -> Bool {
+  repeats_none = every key: (Text, Int) {
+    if earlier.events.row(key) is some(was) and @events.row(key) is some(event) and event != was {
+      earlier.origin(key.0, key.1, event) != :correction
+        and @origin(key.0, key.1, event) == :correction
+        and @origin(key.0, key.1, was) is not none
+    }
+  }
+
+  repeats_none and every key: (Text, Int, Fingerprint) {
+    if earlier.versions.row(key) is some(was) {
+      @versions.row(key) == was or @versions.row(key) == :correction
+    }
+  }
+}
+
 pub spec fn Streams.has_regions(self) -> Bool {
   any region: Text { @regions.row(region) is not none }
 }
