@@ -164,8 +164,10 @@ don't say which copy is the original.
 
 The first start on it makes the entries and regions' totals of all that was counted, before it
 listens. That takes about a second for each 100,000 orders and refunds, and needs room on the disk.
-If it's killed, the next start finishes the job. Earlier builds can't open data that has an entry,
-so going back needs a backup.
+If the data has its entries already, that start only rewrites the regions' totals, at about three
+seconds a million. If it's killed, the next start finishes the job. A backlog that an earlier build
+was stuck on then clears by itself. Earlier builds can't open data in which this one has counted an
+order or saved a correction, or that it has upgraded, so going back needs a backup.
 
 ## Corrections
 
@@ -182,7 +184,7 @@ Its `id` is the replaced order's `order_id` or refund's `refund_id`. Times are s
 same instant with another offset is no change. The notice shows at once, even if the event still
 can't merge, and is older than any from the merging that follows.
 
-The first builds left no such notices.
+The earliest builds left no such notices.
 
 ### Retries
 
@@ -249,7 +251,8 @@ all hold for an earlier build's data, after the upgrade at its first start, isn'
 - A final period stays final, and its stored totals, totals by region and entries never change.
 - Every merged order is counted exactly once, and every merged refund is counted once or held.
   Nothing else is counted. Its amount and time, and an order's currency, are those of one merged
-  copy, which a later copy never replaces.
+  copy. A later copy never replaces a counted one. It replaces a held refund only by being counted,
+  with a notice that names both.
 - A period's `orders`, `sales`, `refunds` and `refunded` are the counts and sums of what's counted
   in it.
 - Each counted order and refund has one stored entry, with its figures and its order's region, and
@@ -266,12 +269,18 @@ all hold for an earlier build's data, after the upgrade at its first start, isn'
   has its name.
 - A stored order or refund stays as it is, but for `depends_on`, unless the same change saves a
   notice that shows it as it was. No notice is ever changed or removed.
+- An event never goes back to what an earlier correction made it. Each change to one remembers both
+  of its versions, and none is forgotten.
 
 ### Proved of single functions
 
 - A batch or a correction is refused only on the grounds that this page and NOTES.md give. If it's
-  accepted, each of its events is stored as it was read. A batch replaces no event and adds only its
-  own, and a correction changes only the one that it names. Saving its notice changes no total.
+  accepted, each of its events is stored as it was read, unless it's in a batch and is a remembered
+  version. A batch replaces no event and adds only its own, and a correction changes only the one
+  that it names. Saving its notice changes no total. Versions are remembered by their SHA-256
+  fingerprints. That those differ, and that only real versions are remembered, is only tested.
+- When a refund of a counted order is merged, a refund with its id is counted from then on. It's
+  this copy, unless one was counted already. Any other copy of a held refund leaves that as it is.
 - A report has just the stored totals of the range and region that were asked for, and their sums
   for each currency. Its `is_final` is true just when the whole range is final, and a period's just
   when that period is.
@@ -303,9 +312,10 @@ only tested.
 
 Before a change is saved, it's checked again that every region has vouched, that final totals,
 counted rows, merged events and notices are unchanged, that `sales` and `refunded` add up, that a
-refund has its order, that a replaced order or refund has its notice, and that a region wrote only
-its own events. Once any upgrade has ended, it's also checked that there are as many entries as
-counted rows, and that final periods' entries and totals by region are unchanged.
+refund has its order, that a replaced order or refund has its notice, that no retry undid a
+correction, and that a region wrote only its own events. Once any upgrade has ended, it's also
+checked that there are as many entries as counted rows, and that final periods' entries and totals
+by region are unchanged.
 
 ### Only tested
 
@@ -325,15 +335,22 @@ counted rows, and that final periods' entries and totals by region are unchanged
   compared with the model below at every change. The compiler checks that its route saves nothing.
 - That `expected` takes under five seconds with 300,000 orders waiting. slow/busy_streams.sh, which
   is run by hand, also asks while they're merged and replayed.
+- That too much work gets `expected_unavailable` and the rest of the reply, and that 900,000 orders
+  don't. slow/long_outage.sh, which is run by hand, also reaches the limit on time.
+- That every GET route refuses the query names that it doesn't take.
 - That the background task does clear a backlog, and that a final range does get its report.
+- That merging gets no change refused. Generated backlogs are merged in changes of a limited size,
+  and the built server clears them with 122 long names and with 12,000 regions. Each change still
+  looks at every region, which takes about a twentieth of its CPU time if 2,000 are waiting with 100
+  dependencies each. slow/stuck_backlog.sh, which is run by hand, starts from a stuck earlier build.
 - Holes, holdups, the count of duplicates, and the rest about notices, such as a correction's `id`
   and `now`, and when it leaves none. Generated histories are compared with a plain model at every
-  change. They have two currencies, copies that differ, retirements, corrections, repeated posts, a
-  new region, circular dependencies, and arrivals during a backlog.
+  change. They have two currencies, copies that differ, replaced refunds, retirements, corrections,
+  retries, a new region, circular dependencies, and arrivals during a backlog.
 - That acknowledged events, corrections' notices and final reports outlast crashes, power losses and
   disk faults, with regions posting at once, and that the built server copes with its largest
   batches, notices and reports.
 - That data in each earlier layout opens with its notices and final reports as they were, and that
-  startup upgrades the refunds that the first build held, and makes the missing entries even if it
-  fails partway. The tests start the server on data folders that earlier builds wrote, which are in
-  test/old-data.
+  startup upgrades the refunds that the first build held, and makes the missing entries and regions'
+  totals even if it fails partway. The tests start the server on data folders that earlier builds
+  wrote, which are in test/old-data.
