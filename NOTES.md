@@ -52,7 +52,7 @@ None.
 - If copies of an order or a refund differ, the first to be merged counts. The one exception is a
   held refund, which gives way to a copy whose order is counted by the time that copy is merged.
 - Refunds aren't limited to their order's amount, and currencies are never converted.
-- A sequence number that's posted again gets 409, unless it's with a version that the event has had.
+- A sequence number that's posted again gets 409, unless the event has had those contents.
 - An event gets 422 if it's dated before 1970 or over five minutes ahead of the server's clock, or
   depends on an unknown region, on itself or on a later event of its own stream.
 - An id has 1 to 200 bytes and is compared exactly, an amount is 0 to 10^12, a currency is any three

@@ -161,7 +161,6 @@ pub fn Ledger.add_refund(edit self, source: Reference, at: Moment, refund: Refun
   if @orders.has(order_id) {
     if held is some(mistaken) { @remove_held_copy(refund_id, mistaken, source) }
     @count_refund(refund_id, merged)
-    prove if held is some(mistaken) { @notes_replacement(refund_id, source, mistaken.source) }
   } else if held is some(first) {
     @remove_duplicate_refund(refund_id, merged, first)
   } else {

@@ -112,6 +112,7 @@ pub fn Streams.correct(
   claim succeeds == (old self).accepts_correction(region, sequence, event, now)
   claim if succeeds { @events.row((region, sequence)) == event }
   claim if succeeds { (old @events).row((region, sequence)) == result }
+  claim if fails { identical(self, old self) }
   claim @keeps_corrections_of(old self)
   claim @events.differs_only_at(old @events, (region, sequence))
   claim @follows(old self)

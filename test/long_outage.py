@@ -21,7 +21,7 @@ def post_orders(first, last, id_size):
 
 
 def added_by_asking(query):
-    """Checks that the rest of the reply is as usual, and returns the fields that `expected` adds."""
+    """Checks that the rest of the reply is as usual, and returns the fields that were added."""
     _, plain = call("operations", f"/totals/provisional?{query}")
     status, reply = call("operations", f"/totals/provisional?{query}&expected=true")
     assert status == 200 and reply.items() >= plain.items(), (status, reply)

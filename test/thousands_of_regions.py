@@ -1,5 +1,5 @@
 #!/usr/bin/env python3
-"""Has the built server clear a backlog of markers, each of which it compares with 12,000 regions."""
+"""Has the built server clear a backlog of markers, each of which reads all of 12,000 regions."""
 from serving import call, is_up, post, start, wait_until
 
 REGIONS = [f"r{number}" for number in range(12_000)]
