@@ -30,6 +30,7 @@ None.
 15. Under the default memory settings, no amount of waiting events costs a caller the reply.
     `expected` is whole, or else `expected_unavailable` is in its place.
 16. No retry of a post, or of a correction that changed an event, undoes a later correction.
+    Corrections that an earlier build took aren't remembered.
 17. Every backlog clears by itself, including one that an earlier build left. No post or correction
     is refused because of merging that waits.
 
@@ -80,4 +81,5 @@ None.
   before that place. One that can't be read gets the first page, as in the other lists.
 - Streams whose next events wait for each other show a circular dependency, even if they're also
   waiting for something else. A circle among later events shows once merging reaches it.
+- With over 2,000 regions, a post may reply with `backlog` before all of its own batch is merged.
 - A stream shows its first 100 holes, and `missing` counts the numbers in all of them.

@@ -28,7 +28,7 @@ fn Stream.merge(edit self, event: Event) {
 // A run of numbers that haven't arrived, though a later one has.
 pub data Hole { first: Sequence, last: Sequence }
 
-// What stored a version of an event. If a correction went back to what was posted, it's that.
+// What last stored a version of an event.
 pub type Origin = post | correction
 
 pub type Streams {
