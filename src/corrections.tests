@@ -2,8 +2,8 @@
 import tasks
 import server/scenarios { Reply, kill, power_loss, start }
 import ./events { Event }
-import ./samples { marker, needing, order, refund, retirement }
-import ./scenes { client, correct, final, on_day, post, provisional, with_server }
+import ./samples { dated, empty_marker, marker, needing, order, refund, retirement }
+import ./scenes { client, correct, final, post, provisional, with_server }
 
 with scenarios
 
@@ -16,13 +16,13 @@ fn notice_ids() -> List<Text> {
 
 test "a correction leaves a notice when it changes an order or a refund, and only then" {
   with_server(() => {
-    first_order = order("2026-12-01T09:10", "A-1", 5_000)
-    _ = post("us", 1, [marker("2026-12-01T10:00")])
+    first_order = order("09:10", "A-1", 5_000)
+    _ = post("us", 1, [marker("10:00")])
     _ = post("eu", 1, [
       needing("us", 9, first_order),
-      order("2026-12-01T09:20", "A-2", 700),
-      refund("2026-12-01T09:30", "R-1", "A-2", 200),
-      marker("2026-12-01T09:45"),
+      order("09:20", "A-2", 700),
+      refund("09:30", "R-1", "A-2", 200),
+      marker("09:45"),
     ])
 
     // A new dependency, another offset and a replaced marker leave none.
@@ -30,12 +30,12 @@ test "a correction leaves a notice when it changes an order or a refund, and onl
       + `"amount":700,"currency":"EUR"}`
     expect correct("eu", 1, needing("us", 8, first_order)).int_at("merged") == 0
     expect client("eu").put("/regions/eu/events/2", with_offset).int_at("merged") == 0
-    expect correct("eu", 4, marker("2026-12-01T10:00")).int_at("merged") == 0
+    expect correct("eu", 4, marker("10:00")).int_at("merged") == 0
     expect notice_ids().is_empty()
 
     // A new amount leaves one at once, however often it's sent.
     for _ in 0..2 {
-      expect correct("eu", 2, order("2026-12-01T09:20", "A-2", 900)).int_at("merged") == 0
+      expect correct("eu", 2, order("09:20", "A-2", 900)).int_at("merged") == 0
     }
 
     expect notices().json_at("notices")
@@ -46,15 +46,16 @@ test "a correction leaves a notice when it changes an order or a refund, and onl
         + `"order_id":"A-2","amount":900,"currency":"EUR"}}}]`
 
     // A notice has the id that was replaced. A refusal leaves none.
-    expect correct("eu", 3, refund("2026-12-01T09:30", "R-2", "A-2", 200)).status() == 200
-    expect correct("eu", 3, refund("1969-12-01T09:30", "R-3", "A-2", 200)).status() == 422
+    expect correct("eu", 3, refund("09:30", "R-2", "A-2", 200)).status() == 200
+    before_1970 = dated(Moment.epoch() - 1h, refund("09:30", "R-3", "A-2", 200))
+    expect correct("eu", 3, before_1970).status() == 422
     expect notice_ids() == ["R-1", "A-2"]
     expect notices().text_at("notices.0.problem.was.refund_id") == "R-1"
     expect notices().text_at("notices.0.problem.now.refund_id") == "R-2"
 
     // An order that becomes a marker is in no total, but its notice shows it.
-    expect correct("eu", 1, marker("2026-12-01T09:00")).int_at("merged") == 4
-    expect final("2026-12-01T09:00", "2026-12-01T10:00").json_at("totals")
+    expect correct("eu", 1, marker("09:00")).int_at("merged") == 4
+    expect final("09:00", "10:00").json_at("totals")
       == `[{"currency":"EUR","orders":1,"sales":900,"refunds":1,"refunded":200,"net":700}]`
     expect client("operations").get("/status").int_at("notices") == 3
     expect notices().json_at("notices.0.problem")
@@ -64,7 +65,7 @@ test "a correction leaves a notice when it changes an order or a refund, and onl
         + `"now":{"type":"marker","at":"2026-12-01T09:00:00Z","depends_on":[]}}`
 
     shown = notices()
-    too_late = correct("eu", 2, order("2026-12-01T09:20", "A-2", 1))
+    too_late = correct("eu", 2, order("09:20", "A-2", 1))
     expect too_late.status() == 409 and too_late.text_at("error") == "already_merged"
     kill()
     start([])
@@ -112,7 +113,7 @@ test "an order under a number that's far too high counts once, after README.md's
     _ = post("eu", stray, [order("01:10", "a", 500)])
 
     _ = post("eu", 1, [order("01:10", "a", 500)])
-    expect correct("eu", stray, marker("1970-01-01T00:00")).status() == 200
+    expect correct("eu", stray, empty_marker()).status() == 200
     expect post("eu", 2, [marker("02:00")]).text_at("stream.held_up_by.type") == "hole"
     expect final("01:00", "02:00").int_at("totals.0.sales") == 500
     expect notice_ids() == ["a"]
@@ -124,9 +125,9 @@ test "an order under a number that's far too high counts once, after README.md's
 
 // ## Retries
 
-fn a1(amount: Int) -> Event { order(on_day("09:10"), "A-1", amount) }
+fn a1(amount: Int) -> Event { order("09:10", "A-1", amount) }
 
-fn a2(amount: Int) -> Event { order(on_day("10:10"), "A-2", amount) }
+fn a2(amount: Int) -> Event { order("10:10", "A-2", amount) }
 
 fn refusal(reply: Reply) -> Text { "{reply.status()} {reply.text_at("error")}" }
 
@@ -150,13 +151,13 @@ test "a delayed retry of a correction or of a post undoes no later correction" {
     expect notice_ids().size == 4
     expect refusal(correct("eu", 4, a2(20))) == "409 superseded"
 
-    expect stored_and_repeated(post("eu", 2, [a1(5), marker(on_day("10:00"))])) == (1, 1)
+    expect stored_and_repeated(post("eu", 2, [a1(5), marker("10:00")])) == (1, 1)
     expect stored_and_repeated(post("eu", 2, [a1(6)])) == (0, 1)
     expect refusal(post("eu", 2, [a1(8)])) == "409 sequence_reused"
 
-    _ = post("eu", 1, [marker(on_day("09:00"))])
-    _ = post("us", 1, [marker(on_day("10:00"))])
-    report = final(on_day("09:00"), on_day("10:00"))
+    _ = post("eu", 1, [marker("09:00")])
+    _ = post("us", 1, [marker("10:00")])
+    report = final("09:00", "10:00")
     expect report.int_at("totals.0.orders") == 1 and report.int_at("totals.0.sales") == 7
     expect stored_and_repeated(post("eu", 2, [a1(5)])) == (0, 1)
     expect refusal(correct("eu", 2, a1(6))) == "409 already_merged"
@@ -173,7 +174,7 @@ test "a retry is known by what it says, and not by how it's written" {
     expect refusal(client("eu").put("/regions/eu/events/2", rewritten)) == "409 superseded"
 
     // README.md gives this way to go back to it.
-    _ = post("us", 1, [marker(on_day("09:00"))])
+    _ = post("us", 1, [marker("09:00")])
     expect correct("eu", 2, needing("us", 1, a1(6))).status() == 200
   })
 }
@@ -192,8 +193,8 @@ test "whatever fails as retries race with a new correction, the new one stands" 
     if replies[0].end is not :status(200) { expect correct("eu", 2, a1(7)).status() == 200 }
     expect replies[2].end is not :status(409)
     expect refusal(correct("eu", 2, a1(6))) == "409 superseded"
-    for region in ["eu", "us"] { _ = post(region, 1, [marker(on_day("09:00"))]) }
-    expect provisional(on_day("09:00"), on_day("10:00")).int_at("totals.0.sales") == 7
+    for region in ["eu", "us"] { _ = post(region, 1, [marker("09:00")]) }
+    expect provisional("09:00", "10:00").int_at("totals.0.sales") == 7
     expect notice_ids().size == 2
   })
 }

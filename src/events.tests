@@ -12,7 +12,7 @@ test "an event's fingerprint is the one that earlier builds saved" {
     (retirement("01:10"), `{"type":"retirement"} []`),
   ]
   for (event, text) in cases {
-    expect event.fingerprint() == sha256.sha256("1803863400000000 {text}")
+    expect event.fingerprint() == sha256.sha256("1796087400000000 {text}")
   }
 }
 

@@ -2,9 +2,8 @@ import error
 import format { Flat }
 import tasks
 import server/scenarios { Reply, kill, start }
-import ./events { Event }
-import ./samples { at, marker, needing, order, refund }
-import ./scenes { client, correct, hours, on_day, post, with_server }
+import ./samples { at, dated, empty_marker, marker, needing, order, refund }
+import ./scenes { client, correct, post, range, with_server }
 
 with scenarios
 
@@ -27,26 +26,25 @@ fn euros_and_b3(orders: Int, sales: Int) -> Text {
 // ## One stuck stream, step by step
 
 fn post_behind_a_hole() {
-  _ = post("eu", 1, [order(on_day("09:10"), "A-1", 5_000)])
-  last_second = order(on_day("09:59"), "B-3", 300, "USD")
-  _ = post("us", 2, [order(on_day("09:20"), "B-2", 700)])
-  _ = post("us", 3, [Event { ..last_second, at: last_second.at + 59s }])
-  _ = post("us", 4, [order(on_day("10:00"), "B-4", 900)])
+  _ = post("eu", 1, [order("09:10", "A-1", 5_000)])
+  _ = post("us", 2, [order("09:20", "B-2", 700)])
+  _ = post("us", 3, [dated(at("09:59") + 59s, order("09:59", "B-3", 300, "USD"))])
+  _ = post("us", 4, [order("10:00", "B-4", 900)])
 }
 
 fn post_behind_a_dependency_and_correct() {
-  _ = post("eu", 2, [needing("us", 1, order(on_day("09:30"), "A-2", 40))])
-  _ = post("eu", 3, [refund(on_day("09:40"), "R-1", "A-1", 1_200)])
-  expect correct("us", 2, order(on_day("09:20"), "B-2", 800)).status() == 200
+  _ = post("eu", 2, [needing("us", 1, order("09:30", "A-2", 40))])
+  _ = post("eu", 3, [refund("09:40", "R-1", "A-1", 1_200)])
+  expect correct("us", 2, order("09:20", "B-2", 800)).status() == 200
 }
 
 fn with_first_hour_final(scene: fn()) {
   with_server(() => {
     post_behind_a_hole()
     post_behind_a_dependency_and_correct()
-    _ = post("us", 1, [order(on_day("09:05"), "B-1", 60)])
-    _ = post("us", 5, [marker(on_day("10:00"))])
-    _ = post("eu", 4, [marker(on_day("10:00"))])
+    _ = post("us", 1, [order("09:05", "B-1", 60)])
+    _ = post("us", 5, [marker("10:00")])
+    _ = post("eu", 4, [marker("10:00")])
     scene()
   })
 }
@@ -54,29 +52,29 @@ fn with_first_hour_final(scene: fn()) {
 test "orders behind a hole are expected in their own hours" {
   with_server(() => {
     post_behind_a_hole()
-    expect ask(hours(9, 10)).json_at("totals")
+    expect ask(range("09:00", "10:00")).json_at("totals")
       == `[{"currency":"EUR","orders":1,"sales":5000,"refunds":0,"refunded":0,"net":5000}]`
-    expect expected_in(hours(9, 10))
+    expect expected_in(range("09:00", "10:00"))
       == `[{"currency":"EUR","orders":2,"sales":5700},{"currency":"USD","orders":1,"sales":300}]`
-    expect ask(hours(10, 11)).json_at("totals") == "[]"
-    expect expected_in(hours(10, 11)) == euros(1, 900)
-    expect expected_in(hours(11, 12)) == "[]"
+    expect ask(range("10:00", "11:00")).json_at("totals") == "[]"
+    expect expected_in(range("10:00", "11:00")) == euros(1, 900)
+    expect expected_in(range("11:00", "12:00")) == "[]"
   })
 }
 
 test "a region expects its own figures, and the orders that wait in its stream" {
   with_server(() => {
     post_behind_a_hole()
-    expect expected_in("{hours(9, 10)}&region=eu") == euros(1, 5_000)
-    expect expected_in("{hours(9, 10)}&region=us") == euros_and_b3(1, 700)
-    expect ask("{hours(9, 10)}&region=asia").status() == 422
+    expect expected_in("{range("09:00", "10:00")}&region=eu") == euros(1, 5_000)
+    expect expected_in("{range("09:00", "10:00")}&region=us") == euros_and_b3(1, 700)
+    expect ask("{range("09:00", "10:00")}&region=asia").status() == 422
   })
 }
 
 test "asking adds one field to the reply, and changes nothing else" {
   with_server(() => {
     post_behind_a_hole()
-    query = hours(9, 10) + each("", "&region=us")
+    query = range("09:00", "10:00") + each("", "&region=us")
     plain = provisional(query).body
     expect not plain.contains("expected") and provisional("{query}&expected=false").body == plain
     expect ask(query).body == plain.trim_suffix("}") + `,"expected":` + expected_in(query) + "}"
@@ -87,10 +85,13 @@ test "asking adds one field to the reply, and changes nothing else" {
 test "only operations may ask, and only with true or false" {
   with_server(() => {
     for word in ["yes", "", "1", "TRUE"] {
-      expect provisional("{hours(9, 10)}&expected={word}").status() == 400
+      expect provisional("{range("09:00", "10:00")}&expected={word}").status() == 400
     }
 
-    expect client("finance").get("/totals/provisional?{hours(9, 10)}&expected=true").status() == 403
+    expect client("finance")
+        .get("/totals/provisional?{range("09:00", "10:00")}&expected=true")
+        .status()
+      == 403
   })
 }
 
@@ -98,22 +99,22 @@ test "an order that waits for a dependency is expected, and a corrected one as i
   with_server(() => {
     post_behind_a_hole()
     post_behind_a_dependency_and_correct()
-    expect expected_in(hours(9, 10)) == euros_and_b3(3, 5_840)
+    expect expected_in(range("09:00", "10:00")) == euros_and_b3(3, 5_840)
     kill()
     start([])
-    expect expected_in(hours(9, 10)) == euros_and_b3(3, 5_840)
+    expect expected_in(range("09:00", "10:00")) == euros_and_b3(3, 5_840)
   })
 }
 
 test "a final hour expects what it has, and final totals ignore the question" {
   with_first_hour_final(() => {
-    reply = ask(hours(9, 10))
+    reply = ask(range("09:00", "10:00"))
     expect reply.json_at("is_final") == "true"
     expect reply.json_at("totals.0")
       == `{"currency":"EUR","orders":4,"sales":5900,"refunds":1,"refunded":1200,"net":4700}`
     expect reply.json_at("expected") == euros_and_b3(4, 5_900)
 
-    path = "/totals/final?{hours(9, 10)}"
+    path = "/totals/final?{range("09:00", "10:00")}"
     final = client("finance").get("{path}&expected={each("true", "yes")}")
     expect final.status() == 200 and not final.contains("expected")
     expect final.body == client("finance").get(path).body
@@ -123,14 +124,14 @@ test "a final hour expects what it has, and final totals ignore the question" {
 test "a waiting order whose hour is final is expected in the first open one, until it's withdrawn" {
   with_first_hour_final(() => {
     stray = 9_007_199_254_740_991
-    _ = post("eu", stray, [order(on_day("09:50"), "A-9", 25)])
-    expect expected_in(hours(9, 10)) == euros_and_b3(4, 5_900)
-    expect ask(hours(10, 11)).json_at("totals")
+    _ = post("eu", stray, [order("09:50", "A-9", 25)])
+    expect expected_in(range("09:00", "10:00")) == euros_and_b3(4, 5_900)
+    expect ask(range("10:00", "11:00")).json_at("totals")
       == `[{"currency":"EUR","orders":1,"sales":900,"refunds":0,"refunded":0,"net":900}]`
-    expect expected_in(hours(10, 11)) == euros(2, 925)
+    expect expected_in(range("10:00", "11:00")) == euros(2, 925)
 
-    _ = correct("eu", stray, marker("1970-01-01T00:00"))
-    expect expected_in(hours(10, 11)) == euros(1, 900)
+    _ = correct("eu", stray, empty_marker())
+    expect expected_in(range("10:00", "11:00")) == euros(1, 900)
   })
 }
 
@@ -138,33 +139,33 @@ test "a waiting order whose hour is final is expected in the first open one, unt
 
 test "a waiting replay of a counted order adds nothing, in any hour or region" {
   with_server(() => {
-    _ = post("eu", 1, [order(on_day("09:10"), "A-1", 5_000)])
-    _ = post("us", 2, [order(on_day("09:10"), "A-1", 5_000), order(on_day("10:10"), "A-1", 7)])
-    expect expected_in(hours(9, 10)) == euros(1, 5_000)
-    expect expected_in(hours(10, 11)) == "[]"
-    expect expected_in("{hours(9, 11)}&region=us") == "[]"
+    _ = post("eu", 1, [order("09:10", "A-1", 5_000)])
+    _ = post("us", 2, [order("09:10", "A-1", 5_000), order("10:10", "A-1", 7)])
+    expect expected_in(range("09:00", "10:00")) == euros(1, 5_000)
+    expect expected_in(range("10:00", "11:00")) == "[]"
+    expect expected_in("{range("09:00", "11:00")}&region=us") == "[]"
   })
 }
 
 test "waiting copies are one order, which goes by the first of them" {
   with_server(() => {
-    _ = post("us", 2, [order(on_day("11:10"), "A-1", 300)])
-    _ = post("eu", 3, [order(on_day("10:10"), "A-1", 20)])
-    _ = post("eu", 2, [order(on_day("09:10"), "A-1", 1)])
-    expect expected_in(hours(9, 12)) == euros(1, 1)
-    expect expected_in(hours(10, 12)) == "[]"
-    expect expected_in("{hours(9, 12)}&region=eu") == euros(1, 1)
-    expect expected_in("{hours(9, 12)}&region=us") == euros(1, 300)
+    _ = post("us", 2, [order("11:10", "A-1", 300)])
+    _ = post("eu", 3, [order("10:10", "A-1", 20)])
+    _ = post("eu", 2, [order("09:10", "A-1", 1)])
+    expect expected_in(range("09:00", "12:00")) == euros(1, 1)
+    expect expected_in(range("10:00", "12:00")) == "[]"
+    expect expected_in("{range("09:00", "12:00")}&region=eu") == euros(1, 1)
+    expect expected_in("{range("09:00", "12:00")}&region=us") == euros(1, 300)
   })
 }
 
 test "a currency has a line for an order of nothing, and none for a refund" {
   with_server(() => {
-    _ = post("eu", 1, [order(on_day("08:10"), "A-1", 500), order(on_day("09:10"), "A-2", 0, "USD")])
-    _ = post("eu", 3, [refund(on_day("09:20"), "R-1", "A-1", 100)])
-    _ = post("us", 2, [order(on_day("09:30"), "B-1", 0, "CHF")])
-    expect ask(hours(9, 10)).text_at("totals.0.currency") == "EUR"
-    expect expected_in(hours(9, 10)) == "[{line("CHF", 1, 0)},{line("USD", 1, 0)}]"
+    _ = post("eu", 1, [order("08:10", "A-1", 500), order("09:10", "A-2", 0, "USD")])
+    _ = post("eu", 3, [refund("09:20", "R-1", "A-1", 100)])
+    _ = post("us", 2, [order("09:30", "B-1", 0, "CHF")])
+    expect ask(range("09:00", "10:00")).text_at("totals.0.currency") == "EUR"
+    expect expected_in(range("09:00", "10:00")) == "[{line("CHF", 1, 0)},{line("USD", 1, 0)}]"
   })
 }
 
@@ -188,18 +189,18 @@ test "an order is expected once, whether it's asked for before, while or after i
   with_server(() => {
     regions = ["eu", "us"]
     for region in regions {
-      _ = post(region, 2, [order(on_day("09:10"), "A-1", 500), order(on_day("09:20"), region, 1)])
+      _ = post(region, 2, [order("09:10", "A-1", 500), order("09:20", region, 1)])
     }
 
     replies = simulate(() => tasks.map_index(3, i => {
-      if i < regions.size { _ = post(regions[i], 1, [marker(on_day("09:00"))]) }
-      ask(hours(9, 10))
+      if i < regions.size { _ = post(regions[i], 1, [marker("09:00")]) }
+      ask(range("09:00", "10:00"))
     }))
 
     for reply in replies {
       if reply.end is :status(200) { expect reply.json_at("expected") == euros(3, 502) }
     }
 
-    expect expected_in(hours(9, 10)) == euros(3, 502)
+    expect expected_in(range("09:00", "10:00")) == euros(3, 502)
   })
 }

@@ -1,11 +1,12 @@
 import json
 import server/scenarios { Reply, power_loss, start }
-import ./samples { marker, needing, order }
-import ./scenes { client, post, with_server }
+import ./events { Event }
+import ./samples { dated, marker, needing, order }
+import ./scenes { client, correct, post, with_server }
 
 with scenarios
 
-const an_order = `{"sequence":1,"type":"order","at":"2027-03-01T02:10:00+01:00","order_id":"a",`
+const an_order = `{"sequence":1,"type":"order","at":"2026-12-01T02:10:00+01:00","order_id":"a",`
   + `"amount":500,"currency":"EUR","depends_on":[{"region":"us","sequence":7}]}`
 
 fn post_json(sender: Str, event: Str) -> Reply {
@@ -61,14 +62,17 @@ test "a malformed event is refused" {
       expect post_json("eu", an_order.replace(right, wrong)).status() == 400
     }
 
-    expect post_json("eu", an_order.replace("2027", "0001")).text_at("error") == "time_before_1970"
+    expect post_json("eu", an_order.replace("2026", "0001")).text_at("error") == "time_before_1970"
   })
 }
+
+// It's dated this far ahead of the server's clock.
+fn marker_in(lead: Duration) -> Event { dated(Clock.now().round_down(1m) + lead, marker("00:00")) }
 
 test "one impossible event refuses its whole batch" {
   with_server(() => {
     cases = [
-      (marker("09:06"), "time_in_future"),
+      (marker_in(6m), "time_in_future"),
       (needing("mars", 1, marker("01:00")), "depends_on_unknown_region"),
       (needing("eu", 2, marker("01:00")), "depends_on_later_event"),
     ]
@@ -77,12 +81,8 @@ test "one impossible event refuses its whole batch" {
       expect refused.status() == 422 and refused.text_at("error") == code
     }
 
-    expect post("eu", 1, [marker("09:05"), needing("eu", 1, marker("09:05"))]).int_at("stored") == 2
+    expect post("eu", 1, [marker_in(5m), needing("eu", 1, marker_in(5m))]).int_at("stored") == 2
   })
-}
-
-fn correct(sender: Str, sequence: Int, clock: Str) -> Reply {
-  client(sender).put("/regions/eu/events/{sequence}", json.encode(marker(clock)))
 }
 
 test "a region can correct an event until it's merged" {
@@ -91,13 +91,16 @@ test "a region can correct an event until it's merged" {
     stuck = post("us", 1, [needing("eu", 1, marker("01:00"))])
     expect stuck.text_at("stream.held_up_by.type") == "circular_dependency"
 
-    expect correct("us", 1, "01:00").status() == 403
-    expect correct("eu", 2, "01:00").status() == 404
-    expect correct("eu", 1, "23:00").status() == 422
+    expect client("us").put("/regions/eu/events/1", json.encode(marker("01:00"))).status() == 403
+    expect correct("eu", 2, marker("01:00")).status() == 404
+    expect correct("eu", 1, marker_in(14h)).status() == 422
 
     // The second time is a retry, which comes after the event was merged.
-    for _ in 0..2 { expect correct("eu", 1, "01:00").int_at("merged") == 1 }
+    for _ in 0..2 {
+      expect correct("eu", 1, marker("01:00")).int_at("merged") == 1
+    }
+
     expect client("us").get("/regions/us").int_at("merged") == 1
-    expect correct("eu", 1, "02:00").text_at("error") == "already_merged"
+    expect correct("eu", 1, marker("02:00")).text_at("error") == "already_merged"
   })
 }

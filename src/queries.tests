@@ -1,14 +1,14 @@
 import server/scenarios { anonymous, served_routes }
 import ./samples { marker }
-import ./scenes { client, hours, on_day, post, with_server }
+import ./scenes { client, post, range, with_server }
 
 with scenarios
 
 test "a misspelled filter is refused, before anything but 401 and 403" {
   with_server(() => {
-    for region in ["eu", "us"] { _ = post(region, 1, [marker(on_day("10:00"))]) }
-    totals = "/totals/final?{hours(9, 10)}"
-    entries = "/entries/final?{hours(9, 10)}"
+    for region in ["eu", "us"] { _ = post(region, 1, [marker("10:00")]) }
+    totals = "/totals/final?{range("09:00", "10:00")}"
+    entries = "/entries/final?{range("09:00", "10:00")}"
     cases: List<(Text, Text, Int)> = [
       ("finance", "{totals}&regoin=eu", 400),
       ("finance", "{totals}&Region=eu", 400),
@@ -17,7 +17,7 @@ test "a misspelled filter is refused, before anything but 401 and 403" {
       ("finance", "{totals}&region=eu", 200),
       ("finance", "{totals}&expected=true", 200),
       ("finance", "{entries}&currency=USD&limit=5", 200),
-      ("finance", "/totals/final?{hours(10, 11)}&regoin=eu", 400),
+      ("finance", "/totals/final?{range("10:00", "11:00")}&regoin=eu", 400),
       ("operations", "/status?region=eu", 400),
       ("operations", "/notices?type=moved", 400),
       ("operations", "/finality?region=eu", 400),
@@ -78,8 +78,8 @@ test "no other name gets past a GET route" (name: Text) {
 
 test "a name that's taken is also read, however it's encoded" {
   with_server(() => {
-    for region in ["eu", "us"] { _ = post(region, 1, [marker(on_day("10:00"))]) }
-    reply = client("finance").get("/totals/final?&{hours(9, 10)}&&%72egion=asia&")
+    for region in ["eu", "us"] { _ = post(region, 1, [marker("10:00")]) }
+    reply = client("finance").get("/totals/final?&{range("09:00", "10:00")}&&%72egion=asia&")
     expect reply.text_at("error") == "unknown_region"
   })
 }

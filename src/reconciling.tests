@@ -3,7 +3,7 @@ import codec
 import json
 import server/scenarios { Reply, becomes_true, kill, start }
 import ./samples { at, marker, order, refund, retirement }
-import ./scenes { client, hours, on_day, post, range, token_list, with_server, with_stopped_server }
+import ./scenes { client, post, range, token_list, with_server, with_stopped_server }
 
 with scenarios
 
@@ -33,24 +33,24 @@ fn refusal(reply: Reply) -> Text { "{reply.status()} {reply.text_at("error")}" }
 // ## The events
 
 fn post_first_hour() {
-  replayed = order(on_day("09:10"), "A-1", 5_000)
-  _ = post("eu", 1, [replayed, order(on_day("09:05"), "A-10", 300, "USD"), marker(on_day("10:00"))])
-  _ = post("us", 1, [replayed, order(on_day("09:00"), "A-2", 700)])
-  _ = post("us", 3, [refund(on_day("09:40"), "R-1", "A-1", 1_200)])
-  _ = post("us", 4, [refund(on_day("09:50"), "R-2", "B-1", 100)])
+  replayed = order("09:10", "A-1", 5_000)
+  _ = post("eu", 1, [replayed, order("09:05", "A-10", 300, "USD"), marker("10:00")])
+  _ = post("us", 1, [replayed, order("09:00", "A-2", 700)])
+  _ = post("us", 3, [refund("09:40", "R-1", "A-1", 1_200)])
+  _ = post("us", 4, [refund("09:50", "R-2", "B-1", 100)])
 }
 
-fn close_first_hour() { _ = post("us", 5, [marker(on_day("10:00"))]) }
+fn close_first_hour() { _ = post("us", 5, [marker("10:00")]) }
 
 fn post_second_hour() {
-  late = order(on_day("09:30"), "B-1", 900)
+  late = order("09:30", "B-1", 900)
   _ = post("us", 6, [late])
-  _ = post("eu", 4, [late, refund(on_day("10:15"), "R-3", "A-1", 500)])
+  _ = post("eu", 4, [late, refund("10:15", "R-3", "A-1", 500)])
 }
 
 fn close_second_hour() {
-  _ = post("eu", 6, [marker(on_day("11:00"))])
-  _ = post("us", 7, [marker(on_day("11:00"))])
+  _ = post("eu", 6, [marker("11:00")])
+  _ = post("us", 7, [marker("11:00")])
 }
 
 fn with_second_hour_open(scene: fn()) {
@@ -84,26 +84,27 @@ fn with_both_hours_final(scene: fn()) {
 
 test "an order is in the region whose copy was counted, and a refund in its order's" {
   with_both_hours_final(() => {
-    expect totals("{hours(9, 10)}&region=eu").json_at("totals")
+    expect totals("{range("09:00", "10:00")}&region=eu").json_at("totals")
       == `[{"currency":"EUR","orders":1,"sales":5000,"refunds":1,"refunded":1200,"net":3800},`
         + `{"currency":"USD","orders":1,"sales":300,"refunds":0,"refunded":0,"net":300}]`
-    expect totals("{hours(9, 10)}&region=us").json_at("totals")
+    expect totals("{range("09:00", "10:00")}&region=us").json_at("totals")
       == `[{"currency":"EUR","orders":1,"sales":700,"refunds":0,"refunded":0,"net":700}]`
 
     late = `[{"currency":"EUR","orders":1,"sales":900,"refunds":1,"refunded":100,"net":800}]`
-    expect totals("{hours(10, 11)}&region=us").json_at("totals") == late
-    expect totals("{hours(9, 11)}&region=us").json_at("periods.1.totals") == late
+    expect totals("{range("10:00", "11:00")}&region=us").json_at("totals") == late
+    expect totals("{range("09:00", "11:00")}&region=us").json_at("periods.1.totals") == late
   })
 }
 
 test "a region's totals aren't final until every region has vouched" {
   with_server(() => {
     post_first_hour()
-    query = "{hours(9, 10)}&region=eu"
+    query = "{range("09:00", "10:00")}&region=eu"
     expect refusal(totals(query)) == "409 not_final"
     open = provisional(query)
     expect open.json_at("is_final") == "false" and open.json_at("periods.0.is_final") == "false"
-    expect open.json_at("waiting_for") == provisional(hours(9, 10)).json_at("waiting_for")
+    expect open.json_at("waiting_for")
+      == provisional(range("09:00", "10:00")).json_at("waiting_for")
 
     close_first_hour()
     expect totals(query).status() == 200
@@ -112,7 +113,7 @@ test "a region's totals aren't final until every region has vouched" {
 
 test "operations see a region's provisional totals" {
   with_second_hour_open(() => {
-    reply = provisional("{hours(10, 11)}&region=eu")
+    reply = provisional("{range("10:00", "11:00")}&region=eu")
     expect reply.json_at("totals")
       == `[{"currency":"EUR","orders":0,"sales":0,"refunds":1,"refunded":500,"net":-500}]`
     expect reply.int_at("waiting_for.size") == 2
@@ -121,11 +122,12 @@ test "operations see a region's provisional totals" {
 
 test "a region may be asked for once it has retired, or has no token" {
   with_second_hour_open(() => {
-    if each(false, true) { _ = post("us", 7, [retirement(on_day("10:30"))]) }
+    if each(false, true) { _ = post("us", 7, [retirement("10:30")]) }
     start(["REGION_TOKENS={token_list(["asia", "eu"])}"])
-    expect totals("{hours(9, 10)}&region=us").int_at("totals.0.sales") == 700
-    expect provisional("{hours(10, 11)}&region=us").int_at("totals.0.sales") == 900
-    expect totals("{hours(9, 10)}&region=asia").body == `{"is_final":true,"totals":[],"periods":[]}`
+    expect totals("{range("09:00", "10:00")}&region=us").int_at("totals.0.sales") == 700
+    expect provisional("{range("10:00", "11:00")}&region=us").int_at("totals.0.sales") == 900
+    expect totals("{range("09:00", "10:00")}&region=asia").body
+      == `{"is_final":true,"totals":[],"periods":[]}`
   })
 }
 
@@ -134,12 +136,14 @@ test "any other name gets 422, unless the range is refused" {
     for name in ["zz", "", "e", "EU"] {
       for path in ["/totals/final", "/totals/provisional", "/entries/final"] {
         staff = client("operations")
-        expect refusal(staff.get("{path}?{hours(9, 10)}&region={name}")) == "422 unknown_region"
-        expect refusal(staff.get("{path}?{hours(10, 9)}&region={name}")) == "400 reversed_range"
+        expect refusal(staff.get("{path}?{range("09:00", "10:00")}&region={name}"))
+          == "422 unknown_region"
+        expect refusal(staff.get("{path}?{range("10:00", "09:00")}&region={name}"))
+          == "400 reversed_range"
       }
 
-      expect refusal(totals("{hours(9, 12)}&region={name}")) == "409 not_final"
-      expect refusal(entries("{hours(9, 12)}&region={name}")) == "409 not_final"
+      expect refusal(totals("{range("09:00", "12:00")}&region={name}")) == "409 not_final"
+      expect refusal(entries("{range("09:00", "12:00")}&region={name}")) == "409 not_final"
     }
   })
 }
@@ -149,16 +153,16 @@ test "any other name gets 422, unless the range is refused" {
 test "once an hour is final it has an entry for each order and refund that counts in it" {
   with_server(() => {
     post_first_hour()
-    expect refusal(entries(hours(9, 10))) == "409 not_final"
+    expect refusal(entries(range("09:00", "10:00"))) == "409 not_final"
 
     close_first_hour()
-    page = entries(hours(9, 10))
+    page = entries(range("09:00", "10:00"))
     expect ids(page) == ["A-1", "A-10", "A-2", "R-1"] and next_of(page) is none
     expect page.json_at("entries.0") == first_order and page.json_at("entries.3") == first_refund
 
     post_second_hour()
     close_second_hour()
-    expect entries(hours(9, 10)).body == page.body
+    expect entries(range("09:00", "10:00")).body == page.body
   })
 }
 
@@ -172,7 +176,7 @@ const first_refund: Text = `{"type":"refund","refund_id":"R-1","order_id":"A-1",
 
 test "a late order shows its own time, and a refund its order's period" {
   with_both_hours_final(() => {
-    page = entries(hours(10, 11))
+    page = entries(range("10:00", "11:00"))
     expect ids(page) == ["B-1", "R-2", "R-3"]
     for i in 0..3 {
       expect page.text_at("entries.{i}.period") == "2026-12-01T10:00:00Z"
@@ -183,7 +187,7 @@ test "a late order shows its own time, and a refund its order's period" {
     expect page.text_at("entries.1.order_period") == "2026-12-01T10:00:00Z"
     expect page.text_at("entries.2.order_period") == "2026-12-01T09:00:00Z"
 
-    earlier = entries(hours(9, 10))
+    earlier = entries(range("09:00", "10:00"))
     expect ids(earlier) == ["A-1", "A-10", "A-2", "R-1"]
     expect earlier.json_at("entries.0") == first_order
     expect earlier.json_at("entries.3") == first_refund
@@ -192,11 +196,11 @@ test "a late order shows its own time, and a refund its order's period" {
 
 test "filters may be combined" {
   with_both_hours_final(() => {
-    expect ids(entries("{hours(9, 10)}&region=us")) == ["A-2"]
-    expect ids(entries("{hours(9, 10)}&region=eu&currency=EUR")) == ["A-1", "R-1"]
-    expect ids(entries("{hours(9, 11)}&moved=true")) == ["B-1", "R-2"]
-    expect ids(entries("{hours(9, 11)}&moved=false&region=us")) == ["A-2"]
-    expect entries("{hours(9, 11)}&currency=JPY").body == `{"entries":[]}`
+    expect ids(entries("{range("09:00", "10:00")}&region=us")) == ["A-2"]
+    expect ids(entries("{range("09:00", "10:00")}&region=eu&currency=EUR")) == ["A-1", "R-1"]
+    expect ids(entries("{range("09:00", "11:00")}&moved=true")) == ["B-1", "R-2"]
+    expect ids(entries("{range("09:00", "11:00")}&moved=false&region=us")) == ["A-2"]
+    expect entries("{range("09:00", "11:00")}&currency=JPY").body == `{"entries":[]}`
   })
 }
 
@@ -205,14 +209,17 @@ test "the entries refuse a malformed range, filter or limit, and a region's toke
     malformed = [
       "currency=eur", "currency=", "moved=", "moved=1", "moved=on", "moved=TRUE", "moved",
     ]
-    for filter in malformed { expect entries("{hours(9, 10)}&{filter}").status() == 400 }
-    for limit in [0, 1_001] {
-      expect entries("{hours(9, 10)}&limit={limit}").status() == 400
+    for filter in malformed {
+      expect entries("{range("09:00", "10:00")}&{filter}").status() == 400
     }
 
-    expect entries(range(on_day("09:30"), on_day("10:00"))).status() == 400
+    for limit in [0, 1_001] {
+      expect entries("{range("09:00", "10:00")}&limit={limit}").status() == 400
+    }
+
+    expect entries(range("09:30", "10:00")).status() == 400
     expect entries("").status() == 400
-    expect client("eu").get("/entries/final?{hours(9, 10)}").status() == 403
+    expect client("eu").get("/entries/final?{range("09:00", "10:00")}").status() == 403
   })
 }
 
@@ -223,9 +230,10 @@ test "whatever fails in the first start on older data, it ends up with each entr
 
     // A simulation may hold the server's task back, so that `start` returns before it has run.
     expect becomes_true(1m, () => client("finance").get("/finality").end is :status(200))
-    expect ids(entries(hours(9, 11))) == ["A-1", "A-10", "A-2", "R-1", "B-1", "R-2", "R-3"]
+    expect ids(entries(range("09:00", "11:00")))
+      == ["A-1", "A-10", "A-2", "R-1", "B-1", "R-2", "R-3"]
     expect ids(entries("order_id=A-1")) == ["A-1", "R-1", "R-3"]
-    expect totals("{hours(9, 11)}&region=eu").json_at("totals.0")
+    expect totals("{range("09:00", "11:00")}&region=eu").json_at("totals.0")
       == `{"currency":"EUR","orders":1,"sales":5000,"refunds":2,"refunded":1700,"net":3300}`
   })
 }
@@ -241,7 +249,7 @@ test "a look-up has only what's final, and an open order looks like one that was
       expect reply.status() == 200 and reply.body == `{"entries":[]}`
     }
 
-    expect refusal(entries("order_id=A-1&{hours(9, 11)}")) == "409 not_final"
+    expect refusal(entries("order_id=A-1&{range("09:00", "11:00")}")) == "409 not_final"
   })
 }
 
@@ -255,7 +263,7 @@ test "a look-up finds nothing before any period is final" {
 test "a look-up may have a range, filters and pages" {
   with_both_hours_final(() => {
     expect ids(entries("order_id=A-1")) == ["A-1", "R-1", "R-3"]
-    expect ids(entries("order_id=A-1&{hours(10, 11)}")) == ["R-3"]
+    expect ids(entries("order_id=A-1&{range("10:00", "11:00")}")) == ["R-3"]
     expect ids(entries("order_id=B-1&moved=true&region=us&currency=EUR")) == ["B-1", "R-2"]
     expect entries("order_id=A-1&region=us").body == `{"entries":[]}`
     expect ids_from("", "order_id=A-1&limit=1") == ["A-1", "R-1", "R-3"]
@@ -278,12 +286,12 @@ test "a look-up is refused for half a range, a malformed id or an unknown region
 
 test "following `next` gives each entry once, across a restart and new events" {
   with_both_hours_final(() => {
-    query = "{hours(9, 11)}&limit=2"
+    query = "{range("09:00", "11:00")}&limit=2"
     first = entries(query)
     kill()
     start([])
-    _ = post("eu", 7, [order(on_day("09:10"), "A-3", 1), marker(on_day("12:00"))])
-    _ = post("us", 8, [marker(on_day("12:00"))])
+    _ = post("eu", 7, [order("09:10", "A-3", 1), marker("12:00")])
+    _ = post("us", 8, [marker("12:00")])
     expect ids(first) == ["A-1", "A-10"]
     expect ids_from(first.text_at("next"), query) == ["A-2", "R-1", "B-1", "R-2", "R-3"]
   })
@@ -291,28 +299,31 @@ test "following `next` gives each entry once, across a restart and new events" {
 
 test "no cursor gives an entry outside the range or the filters" {
   with_both_hours_final(() => {
-    _ = post("eu", 7, [order(on_day("11:10"), "open", 1)])
+    _ = post("eu", 7, [order("11:10", "open", 1)])
     cursors: List<Text> = [
-      entries("{hours(9, 11)}&limit=2").text_at("next"),
+      entries("{range("09:00", "11:00")}&limit=2").text_at("next"),
       "nonsense",
-      made_up_cursor("0001-01-01T00:00", "A-1"),
-      made_up_cursor(on_day("10:00"), "A".repeat(each(1, 10_000))),
+      made_up_cursor(year_1, "A-1"),
+      made_up_cursor(at("10:00"), "A".repeat(each(1, 10_000))),
     ]
     for cursor in cursors {
-      expect ids_from(cursor, hours(10, 11)) == ["B-1", "R-2", "R-3"]
-      expect ids_from(cursor, "{hours(10, 11)}&region=eu") == ["R-3"]
+      expect ids_from(cursor, range("10:00", "11:00")) == ["B-1", "R-2", "R-3"]
+      expect ids_from(cursor, "{range("10:00", "11:00")}&region=eu") == ["R-3"]
       expect ids_from(cursor, "order_id=B-1") == ["B-1", "R-2"]
     }
 
-    for period in ["2026-12-01T11:00", "9999-12-31T23:00"] {
-      expect entries("{hours(9, 11)}&cursor={made_up_cursor(period, "open")}").body
+    for period in [at("11:00"), end_of_9999] {
+      expect entries("{range("09:00", "11:00")}&cursor={made_up_cursor(period, "open")}").body
         == `{"entries":[]}`
     }
   })
 }
 
-fn made_up_cursor(period: Str, id: Str) -> Text {
-  codec.base64_url("{at(period).seconds()} order {id}")
+const year_1 = Moment.from_seconds(-62_135_596_800)
+const end_of_9999 = Moment.from_seconds(253_402_297_200)
+
+fn made_up_cursor(period: Moment, id: Str) -> Text {
+  codec.base64_url("{period.seconds()} order {id}")
 }
 
 test "ids go by their bytes, whatever they hold, and a refund may have its order's" {

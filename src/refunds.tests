@@ -3,30 +3,30 @@ import tasks
 import server/scenarios { Reply }
 import ./events { Event }
 import ./samples { marker, order, refund }
-import ./scenes { client, final, hours, on_day, post, provisional, with_server }
+import ./scenes { client, final, post, provisional, range, with_server }
 
 with scenarios
 
 fn ask(path: Str) -> Reply { client("operations").get(path) }
 
-fn refund_of(order_id: Str) -> Event { refund(on_day("09:20"), "R", order_id, 1_200) }
+fn refund_of(order_id: Str) -> Event { refund("09:20", "R", order_id, 1_200) }
 
-fn first_hour() -> Reply { final(on_day("09:00"), on_day("10:00")) }
+fn first_hour() -> Reply { final("09:00", "10:00") }
 
 test "a copy that names a counted order replaces the held one, and is never replaced itself" {
   with_server(() => {
-    sale = order(on_day("09:10"), "A", 5_000)
-    _ = post("eu", 1, [sale, refund_of("a"), refund_of("A"), marker(on_day("10:00"))])
+    sale = order("09:10", "A", 5_000)
+    _ = post("eu", 1, [sale, refund_of("a"), refund_of("A"), marker("10:00")])
     expect ask("/held-refunds").json_at("refunds") == "[]"
     expect ask("/notices").json_at("notices")
       == `[{"id":"R","event":{"region":"eu","sequence":3},`
         + `"problem":{"type":"replaced","held_copy":{"region":"eu","sequence":2}}}]`
 
-    _ = post("us", 1, [refund_of("a"), order(on_day("09:30"), "a", 300), marker(on_day("10:00"))])
+    _ = post("us", 1, [refund_of("a"), order("09:30", "a", 300), marker("10:00")])
     expect first_hour().json_at("totals")
       == `[{"currency":"EUR","orders":2,"sales":5300,"refunds":1,"refunded":1200,"net":4100}]`
 
-    entries = ask("/entries/final?{hours(9, 10)}")
+    entries = ask("/entries/final?{range("09:00", "10:00")}")
     expect entries.text_at("entries.2.refund_id") == "R"
       and entries.text_at("entries.2.order_id") == "A"
     expect entries.json_at("entries.2.event") == `{"region":"eu","sequence":3}`
@@ -40,16 +40,16 @@ test "a copy that names a counted order replaces the held one, and is never repl
 
 test "a copy that comes before its order is dropped, and a late one counts in the first open hour" {
   with_server(() => {
-    sale = order(on_day("09:10"), "A", 5_000)
-    _ = post("eu", 1, [refund_of("a"), refund_of("A"), sale, marker(on_day("10:00"))])
-    _ = post("us", 1, [marker(on_day("10:00"))])
+    sale = order("09:10", "A", 5_000)
+    _ = post("eu", 1, [refund_of("a"), refund_of("A"), sale, marker("10:00")])
+    _ = post("us", 1, [marker("10:00")])
     expect ask("/held-refunds").text_at("refunds.0.order_id") == "a"
     expect first_hour().int_at("totals.0.net") == 5_000
 
     _ = post("us", 2, [refund_of("A")])
     expect first_hour().int_at("totals.0.net") == 5_000
     expect ask("/held-refunds").json_at("refunds") == "[]"
-    expect provisional(on_day("10:00"), on_day("11:00")).json_at("totals")
+    expect provisional("10:00", "11:00").json_at("totals")
       == `[{"currency":"EUR","orders":0,"sales":0,"refunds":1,"refunded":1200,"net":-1200}]`
     expect ask("/notices").json_at("notices")
       == `[{"id":"R","event":{"region":"us","sequence":2},`
@@ -64,10 +64,10 @@ test "a copy that comes before its order is dropped, and a late one counts in th
 test "whatever fails as the right copy races with the mistyped order, the refund counts once" {
   set_time_limit(5m)
   with_server(() => {
-    _ = post("eu", 1, [order(on_day("09:10"), "A", 5_000), refund_of("a")])
+    _ = post("eu", 1, [order("09:10", "A", 5_000), refund_of("a")])
     batches = [
-      ("eu", 3, [refund_of("A"), marker(on_day("10:00"))]),
-      ("us", 1, [order(on_day("09:30"), "a", 300), marker(on_day("10:00"))]),
+      ("eu", 3, [refund_of("A"), marker("10:00")]),
+      ("us", 1, [order("09:30", "a", 300), marker("10:00")]),
     ]
     _ = simulate(() => tasks.map_index(2, i => post(batches[i].0, batches[i].1, batches[i].2)))
 

@@ -22,7 +22,7 @@ test "a report has just its range, and keeps currencies apart" {
     expect reply.text_at("totals.0.currency") == "EUR" and reply.int_at("totals.0.sales") == 20
     expect reply.int_at("totals.1.orders") == 2 and reply.int_at("totals.1.sales") == 54_000
     expect reply.int_at("periods.size") == 2
-    expect reply.text_at("periods.1.start") == "2027-03-01T02:00:00Z"
+    expect reply.text_at("periods.1.start") == "2026-12-01T02:00:00Z"
     expect reply.int_at("periods.1.totals.1.sales") == 50_000
   })
 }
@@ -61,7 +61,7 @@ test "a period is final once every region has vouched for all of it, with no hol
     _ = post("us", 2, [order("01:59", "b", 30)])
     expect final("01:00", "02:00").int_at("totals.0.sales") == 530
     expect provisional("01:00", "02:00").json_at("waiting_for") == "[]"
-    expect client("finance").get("/finality").text_at("final_before") == "2027-03-01T02:00:00Z"
+    expect client("finance").get("/finality").text_at("final_before") == "2026-12-01T02:00:00Z"
   })
 }
 
@@ -155,7 +155,7 @@ test "the future stays open when every region has retired" {
   with_server(() => {
     _ = post("eu", 1, [retirement("03:00")])
     _ = post("us", 1, [retirement("01:30")])
-    expect client("finance").get("/finality").text_at("final_before") == "2027-03-01T03:00:00Z"
+    expect client("finance").get("/finality").text_at("final_before") == "2026-12-01T03:00:00Z"
   })
 }
 

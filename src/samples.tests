@@ -3,12 +3,10 @@ import format { Flat }
 import time
 import ./events { Amount, Body, Event, Order, Reference, Refund, Sequence }
 
-// Reads a time such as "08:30" on the day that scenes begin, which they do at 09:00, or one on
-// another day, such as "2026-12-01T08:30".
+// Reads a time such as "08:30" on 2026-12-01, which is the day of README.md's examples and of the
+// data in test/old-data. A scene's clock is months later, so the whole day is in its past.
 pub fn at(clock: Str) -> Moment {
-  time.parse("2027-03-01T{clock}:00Z")
-    else time.parse("{clock}:00Z")
-    else panic("a test's time ends with HH:MM")
+  time.parse("2026-12-01T{clock}:00Z") else panic("a test's time is HH:MM")
 }
 
 fn event(clock: Str, take body: Body) -> Event { Event { at: at(clock), body: Flat(body) } }
@@ -29,3 +27,9 @@ pub fn needing(region: Str, sequence: Sequence, take dependent: Event) -> Event 
   dependent.depends_on.push(Reference { region, sequence })
   dependent
 }
+
+// For a time that isn't a minute of the tests' day.
+pub fn dated(time: Moment, original: Event) -> Event { Event { ..original, at: time } }
+
+// It promises nothing, so README.md gives it as the way to take back an event.
+pub fn empty_marker() -> Event { dated(Moment.epoch(), marker("00:00")) }

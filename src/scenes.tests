@@ -79,13 +79,6 @@ pub fn correct(region: Str, sequence: Int, event: Event) -> Reply {
 
 pub fn range(from: Str, to: Str) -> Text { "from={at(from)}&to={at(to)}" }
 
-// A time on the day of the tickets' cases.
-pub fn on_day(clock: Str) -> Text { "2026-12-01T{clock}" }
-
-pub fn hours(from: Int, to: Int) -> Text {
-  range(on_day("{from.zero_pad(2)}:00"), on_day("{to.zero_pad(2)}:00"))
-}
-
 pub fn provisional(from: Str, to: Str) -> Reply {
   client("operations").get("/totals/provisional?{range(from, to)}")
 }

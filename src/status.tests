@@ -13,7 +13,7 @@ test "the status shows the consistent point, and what holds up each region" {
     reply = client("operations").get("/status")
     expect reply.json_at("regions.0")
       == `{"region":"eu","highest":4,"merged":1,"waiting":1,"missing":2,`
-        + `"holes":[{"first":2,"last":3}],"vouched_before":"2027-03-01T01:00:00Z",`
+        + `"holes":[{"first":2,"last":3}],"vouched_before":"2026-12-01T01:00:00Z",`
         + `"is_retired":false,"held_up_by":{"type":"hole","first":2,"last":3}}`
     expect reply.json_at("regions.1.held_up_by")
       == `{"type":"dependency","sequence":1,"depends_on":{"region":"eu","sequence":3}}`
@@ -28,7 +28,7 @@ test "operations are told of a late order and of a replay that differs, newest f
 
     newest = client("operations").get("/notices?limit=1")
     expect newest.text_at("notices.0.id") == "late"
-    expect newest.json_at("notices.0.problem") == `{"type":"moved","period":"2027-03-01T02:00:00Z"}`
+    expect newest.json_at("notices.0.problem") == `{"type":"moved","period":"2026-12-01T02:00:00Z"}`
     expect client("operations").get("/notices?cursor={newest.text_at("next")}").json_at("notices")
       == `[{"id":"a","event":{"region":"us","sequence":2},`
         + `"problem":{"type":"conflict","first_copy":{"region":"eu","sequence":1}}}]`

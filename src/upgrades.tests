@@ -1,12 +1,10 @@
 // Starts the server on data folders that earlier builds wrote, so that no such build is needed.
 // Each was copied after a clean stop, without the files that the store makes again: `state.room`,
-// `store/room` and `state.repeats`. Their times are on 2026-12-01.
+// `store/room` and `state.repeats`.
 import shlex
 import server/scenarios { anonymous, becomes_true, run_command, start }
 import ./samples { marker, order, refund }
-import ./scenes {
-  client, correct, final, hours, on_day, post, range, token_list, with_stopped_server,
-}
+import ./scenes { client, correct, final, post, range, token_list, with_stopped_server }
 
 with scenarios
 
@@ -19,8 +17,8 @@ const dotted_region = embed "../test/old-data/dotted-region/"
 test "a region that the first build stored as .eu goes on vouching" {
   with_stopped_server(dotted_region, () => {
     start(["REGION_TOKENS={token_list([".eu", "us"])}"])
-    expect post(".eu", 2, [marker("2026-12-01T02:00")]).status() == 200
-    expect post("us", 1, [marker("2026-12-01T02:00")]).status() == 200
+    expect post(".eu", 2, [marker("02:00")]).status() == 200
+    expect post("us", 1, [marker("02:00")]).status() == 200
     expect client("finance").get("/finality").text_at("final_before") == "2026-12-01T02:00:00Z"
   })
 }
@@ -65,8 +63,8 @@ test "a refund that the first build held is counted before its order's period is
     start([])
     expect client("operations").get("/status").int_at("held_refunds") == 1
 
-    _ = post("eu", 1, [order("2026-12-01T09:10", "A-1", 5_000), marker("2026-12-01T10:00")])
-    expect final("2026-12-01T09:00", "2026-12-01T10:00").json_at("totals")
+    _ = post("eu", 1, [order("09:10", "A-1", 5_000), marker("10:00")])
+    expect final("09:00", "10:00").json_at("totals")
       == `[{"currency":"EUR","orders":1,"sales":5000,"refunds":1,"refunded":1200,"net":3800}]`
     expect client("operations").get("/held-refunds").json_at("refunds") == "[]"
   })
@@ -76,12 +74,12 @@ test "a refund that the first build held can be replaced, and its first order th
   with_stopped_server(held_refund, () => {
     start([])
     _ = post("eu", 1, [
-      order(on_day("09:10"), "B-1", 5_000),
-      refund(on_day("09:40"), "R-1", "B-1", 700),
-      order(on_day("09:10"), "A-1", 300),
-      marker(on_day("10:00")),
+      order("09:10", "B-1", 5_000),
+      refund("09:40", "R-1", "B-1", 700),
+      order("09:10", "A-1", 300),
+      marker("10:00"),
     ])
-    expect final(on_day("09:00"), on_day("10:00")).json_at("totals")
+    expect final("09:00", "10:00").json_at("totals")
       == `[{"currency":"EUR","orders":2,"sales":5300,"refunds":1,"refunded":700,"net":4600}]`
   })
 }
@@ -97,8 +95,8 @@ const second_layout = embed "../test/old-data/layout-2/"
 test "an earlier build's notices and final report are as it gave them, even after a correction" {
   with_stopped_server(each(first_layout, second_layout), () => {
     start([])
-    _ = post("us", 5, [order("2026-12-01T09:30", "A-3", 1)])
-    expect correct("us", 5, marker("2026-12-01T10:00")).status() == 200
+    _ = post("us", 5, [order("09:30", "A-3", 1)])
+    expect correct("us", 5, marker("10:00")).status() == 200
     start([])
 
     newest = client("operations").get("/notices?limit=1")
@@ -110,7 +108,7 @@ test "an earlier build's notices and final report are as it gave them, even afte
         + `"problem":{"type":"conflict","first_copy":{"region":"eu","sequence":1}}}]`
 
     totals = `[{"currency":"EUR","orders":1,"sales":5000,"refunds":1,"refunded":1200,"net":3800}]`
-    expect final("2026-12-01T09:00", "2026-12-01T10:00").body
+    expect final("09:00", "10:00").body
       == `{"is_final":true,"totals":`
         + totals
         + `,"periods":[{"start":"2026-12-01T09:00:00Z","is_final":true,"totals":`
@@ -122,7 +120,7 @@ test "an earlier build's notices and final report are as it gave them, even afte
 test "what an earlier build counted has its entries and its region" {
   with_stopped_server(each(first_layout, second_layout), () => {
     start([])
-    query = "{range("2026-12-01T09:00", "2026-12-01T10:00")}&region=eu"
+    query = "{range("09:00", "10:00")}&region=eu"
     expect client("finance").get("/totals/final?{query}").int_at("totals.0.net") == 3_800
 
     page = client("finance").get("/entries/final?{query}")
@@ -139,24 +137,22 @@ test "what an earlier build counted has its entries and its region" {
 // backlog. "us" has a hole at 4, and its 5 is B-3 at 10:20, corrected from 5 to 6 and then to 7.
 const fourth_layout = embed "../test/old-data/layout-4/"
 
-fn region_totals(kind: Str, from: Int, region: Str) -> Text {
-  client("operations")
-    .get("/totals/{kind}?{hours(from, from + 1)}&region={region}")
-    .json_at("totals")
+fn region_totals(kind: Str, from: Str, to: Str, region: Str) -> Text {
+  client("operations").get("/totals/{kind}?{range(from, to)}&region={region}").json_at("totals")
 }
 
 test "an earlier build's totals by region are kept, and its backlog is added to them" {
   with_stopped_server(fourth_layout, () => {
     for _ in 0..2 {
       start([])
-      expect region_totals("final", 9, "eu")
+      expect region_totals("final", "09:00", "10:00", "eu")
         == `[{"currency":"EUR","orders":1,"sales":5000,"refunds":1,"refunded":1200,"net":3800}]`
-      expect region_totals("final", 9, "us")
+      expect region_totals("final", "09:00", "10:00", "us")
         == `[{"currency":"EUR","orders":1,"sales":700,"refunds":0,"refunded":0,"net":700},`
           + `{"currency":"USD","orders":1,"sales":300,"refunds":0,"refunded":0,"net":300}]`
 
       expect becomes_true(5s, () => client("eu").get("/regions/eu").int_at("waiting") == 0)
-      expect region_totals("provisional", 10, "eu")
+      expect region_totals("provisional", "10:00", "11:00", "eu")
         == `[{"currency":"EUR","orders":2,"sales":42,"refunds":0,"refunded":0,"net":42}]`
     }
   })
@@ -169,7 +165,7 @@ test "whatever fails in the first start, each region keeps its totals" {
 
     // A simulation may hold the server's task back, so that `start` returns before it has run.
     expect becomes_true(1m, () => client("finance").get("/finality").end is :status(200))
-    expect region_totals("final", 9, "eu")
+    expect region_totals("final", "09:00", "10:00", "eu")
       == `[{"currency":"EUR","orders":1,"sales":5000,"refunds":1,"refunded":1200,"net":3800}]`
   })
 }
@@ -177,8 +173,8 @@ test "whatever fails in the first start, each region keeps its totals" {
 test "an earlier build's corrections aren't remembered, but the version that it left is" {
   with_stopped_server(fourth_layout, () => {
     start([])
-    expect post("us", 5, [order(on_day("10:20"), "B-3", 5)]).status() == 409
-    expect correct("us", 5, order(on_day("10:20"), "B-3", 6)).status() == 200
-    expect post("us", 5, [order(on_day("10:20"), "B-3", 7)]).int_at("repeated") == 1
+    expect post("us", 5, [order("10:20", "B-3", 5)]).status() == 409
+    expect correct("us", 5, order("10:20", "B-3", 6)).status() == 200
+    expect post("us", 5, [order("10:20", "B-3", 7)]).int_at("repeated") == 1
   })
 }
