@@ -3,16 +3,12 @@ import tasks
 import server/scenarios { Reply, kill, power_loss, start }
 import ./events { Event }
 import ./samples { dated, empty_marker, marker, needing, order, refund, retirement }
-import ./scenes { client, correct, final, post, provisional, with_server }
+import ./scenes {
+  client, correct, final, get_notices, get_status, get_stream, line, lines_of, notice_ids, post,
+  provisional, refusal, stored_and_repeated, with_server,
+}
 
 with scenarios
-
-fn notices() -> Reply { client("operations").get("/notices") }
-
-fn notice_ids() -> List<Text> {
-  reply = notices()
-  List.filled_by(reply.int_at("notices.size"), i => reply.text_at("notices.{i}.id"))
-}
 
 test "a correction leaves a notice when it changes an order or a refund, and only then" {
   with_server(() => {
@@ -38,7 +34,7 @@ test "a correction leaves a notice when it changes an order or a refund, and onl
       expect correct("eu", 2, order("09:20", "A-2", 900)).int_at("merged") == 0
     }
 
-    expect notices().json_at("notices")
+    expect get_notices().json_at("notices")
       == `[{"id":"A-2","event":{"region":"eu","sequence":2},"problem":{"type":"corrected",`
         + `"was":{"type":"order","at":"2026-12-01T09:20:00Z","depends_on":[],`
         + `"order_id":"A-2","amount":700,"currency":"EUR"},`
@@ -50,26 +46,26 @@ test "a correction leaves a notice when it changes an order or a refund, and onl
     before_1970 = dated(Moment.epoch() - 1h, refund("09:30", "R-3", "A-2", 200))
     expect correct("eu", 3, before_1970).status() == 422
     expect notice_ids() == ["R-1", "A-2"]
-    expect notices().text_at("notices.0.problem.was.refund_id") == "R-1"
-    expect notices().text_at("notices.0.problem.now.refund_id") == "R-2"
+    expect get_notices().text_at("notices.0.problem.was.refund_id") == "R-1"
+    expect get_notices().text_at("notices.0.problem.now.refund_id") == "R-2"
 
     // An order that becomes a marker is in no total, but its notice shows it.
     expect correct("eu", 1, marker("09:00")).int_at("merged") == 4
-    expect final("09:00", "10:00").json_at("totals")
-      == `[{"currency":"EUR","orders":1,"sales":900,"refunds":1,"refunded":200,"net":700}]`
-    expect client("operations").get("/status").int_at("notices") == 3
-    expect notices().json_at("notices.0.problem")
+    expect lines_of(final("09:00", "10:00"))
+      == [line("EUR", orders: 1, sales: 900, refunds: 1, refunded: 200)]
+    expect get_status().int_at("notices") == 3
+    expect get_notices().json_at("notices.0.problem")
       == `{"type":"corrected","was":{"type":"order","at":"2026-12-01T09:10:00Z",`
         + `"depends_on":[{"region":"us","sequence":8}],`
         + `"order_id":"A-1","amount":5000,"currency":"EUR"},`
         + `"now":{"type":"marker","at":"2026-12-01T09:00:00Z","depends_on":[]}}`
 
-    shown = notices()
+    shown = get_notices()
     too_late = correct("eu", 2, order("09:20", "A-2", 1))
-    expect too_late.status() == 409 and too_late.text_at("error") == "already_merged"
+    expect refusal(too_late) == "409 already_merged"
     kill()
     start([])
-    expect notices().body == shown.body
+    expect get_notices().body == shown.body
     expect notice_ids() == ["A-1", "R-1", "A-2"]
   })
 }
@@ -81,9 +77,9 @@ test "a correction's notice is older than those of the merging that follows, and
     report = final("01:00", "02:00")
 
     reply = correct("eu", 2, order("01:10", "late", 700))
-    expect reply.body == client("eu").get("/regions/eu").body
-    expect notices().text_at("notices.0.problem.type") == "moved"
-    expect notices().text_at("notices.1.problem.type") == "corrected"
+    expect reply.body == get_stream("eu").body
+    expect get_notices().text_at("notices.0.problem.type") == "moved"
+    expect get_notices().text_at("notices.1.problem.type") == "corrected"
     expect final("01:00", "02:00").body == report.body
   })
 }
@@ -128,12 +124,6 @@ test "an order under a number that's far too high counts once, after README.md's
 fn a1(amount: Int) -> Event { order("09:10", "A-1", amount) }
 
 fn a2(amount: Int) -> Event { order("10:10", "A-2", amount) }
-
-fn refusal(reply: Reply) -> Text { "{reply.status()} {reply.text_at("error")}" }
-
-fn stored_and_repeated(reply: Reply) -> (Int, Int) {
-  (reply.int_at("stored"), reply.int_at("repeated"))
-}
 
 test "a delayed retry of a correction or of a post undoes no later correction" {
   with_server(() => {

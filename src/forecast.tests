@@ -1,26 +1,29 @@
 import error
 import format { Flat }
+import json
 import tasks
 import server/scenarios { Reply, kill, start }
 import ./samples { at, dated, empty_marker, marker, needing, order, refund }
-import ./scenes { client, correct, post, range, with_server }
+import ./scenes { client, correct, final, line, lines_of, post, provisional, range, with_server }
 
 with scenarios
 
-fn provisional(query: Str) -> Reply { client("operations").get("/totals/provisional?{query}") }
-
-fn ask(query: Str) -> Reply { provisional("{query}&expected=true") }
-
-fn expected_in(query: Str) -> Text { ask(query).json_at("expected") }
-
-fn line(currency: Str, orders: Int, sales: Int) -> Text {
-  `{"currency":"` + currency + `","orders":` + "{orders}" + `,"sales":` + "{sales}" + `}`
+fn with_expected(from: Str, to: Str, filters: Str = "") -> Reply {
+  provisional(from, to, "{filters}&expected=true")
 }
 
-fn euros(orders: Int, sales: Int) -> Text { "[{line("EUR", orders, sales)}]" }
+fn expected_in(from: Str, to: Str, filters: Str = "") -> List<Text> {
+  lines_of(with_expected(from, to, filters), "expected")
+}
 
-fn euros_and_b3(orders: Int, sales: Int) -> Text {
-  "[{line("EUR", orders, sales)},{line("USD", 1, 300)}]"
+fn expected_line(currency: Str, orders: Int, sales: Int) -> Text {
+  json.object().put("currency", currency).put("orders", orders).put("sales", sales).finish()
+}
+
+fn euros(orders: Int, sales: Int) -> List<Text> { [expected_line("EUR", orders, sales)] }
+
+fn euros_and_b3(orders: Int, sales: Int) -> List<Text> {
+  euros(orders, sales) + [expected_line("USD", 1, 300)]
 }
 
 // ## One stuck stream, step by step
@@ -52,40 +55,41 @@ fn with_first_hour_final(scene: fn()) {
 test "orders behind a hole are expected in their own hours" {
   with_server(() => {
     post_behind_a_hole()
-    expect ask(range("09:00", "10:00")).json_at("totals")
-      == `[{"currency":"EUR","orders":1,"sales":5000,"refunds":0,"refunded":0,"net":5000}]`
-    expect expected_in(range("09:00", "10:00"))
-      == `[{"currency":"EUR","orders":2,"sales":5700},{"currency":"USD","orders":1,"sales":300}]`
-    expect ask(range("10:00", "11:00")).json_at("totals") == "[]"
-    expect expected_in(range("10:00", "11:00")) == euros(1, 900)
-    expect expected_in(range("11:00", "12:00")) == "[]"
+    expect lines_of(with_expected("09:00", "10:00")) == [line("EUR", orders: 1, sales: 5_000)]
+    expect expected_in("09:00", "10:00") == euros_and_b3(2, 5_700)
+    expect with_expected("10:00", "11:00").json_at("totals") == "[]"
+    expect expected_in("10:00", "11:00") == euros(1, 900)
+    expect expected_in("11:00", "12:00").is_empty()
   })
 }
 
 test "a region expects its own figures, and the orders that wait in its stream" {
   with_server(() => {
     post_behind_a_hole()
-    expect expected_in("{range("09:00", "10:00")}&region=eu") == euros(1, 5_000)
-    expect expected_in("{range("09:00", "10:00")}&region=us") == euros_and_b3(1, 700)
-    expect ask("{range("09:00", "10:00")}&region=asia").status() == 422
+    expect expected_in("09:00", "10:00", "&region=eu") == euros(1, 5_000)
+    expect expected_in("09:00", "10:00", "&region=us") == euros_and_b3(1, 700)
+    expect with_expected("09:00", "10:00", "&region=asia").status() == 422
   })
 }
 
 test "asking adds one field to the reply, and changes nothing else" {
   with_server(() => {
     post_behind_a_hole()
-    query = range("09:00", "10:00") + each("", "&region=us")
-    plain = provisional(query).body
-    expect not plain.contains("expected") and provisional("{query}&expected=false").body == plain
-    expect ask(query).body == plain.trim_suffix("}") + `,"expected":` + expected_in(query) + "}"
-    expect provisional(query).body == plain
+    filters = each("", "&region=us")
+    plain = provisional("09:00", "10:00", filters).body
+    expect not plain.contains("expected")
+    expect provisional("09:00", "10:00", "{filters}&expected=false").body == plain
+
+    asked = with_expected("09:00", "10:00", filters)
+    expect asked.body == plain.trim_suffix("}") + `,"expected":` + asked.json_at("expected") + "}"
+    expect provisional("09:00", "10:00", filters).body == plain
   })
 }
 
 test "only operations may ask, and only with true or false" {
   with_server(() => {
     for word in ["yes", "", "1", "TRUE"] {
-      expect provisional("{range("09:00", "10:00")}&expected={word}").status() == 400
+      expect provisional("09:00", "10:00", "&expected={word}").status() == 400
     }
 
     expect client("finance")
@@ -99,25 +103,24 @@ test "an order that waits for a dependency is expected, and a corrected one as i
   with_server(() => {
     post_behind_a_hole()
     post_behind_a_dependency_and_correct()
-    expect expected_in(range("09:00", "10:00")) == euros_and_b3(3, 5_840)
+    expect expected_in("09:00", "10:00") == euros_and_b3(3, 5_840)
     kill()
     start([])
-    expect expected_in(range("09:00", "10:00")) == euros_and_b3(3, 5_840)
+    expect expected_in("09:00", "10:00") == euros_and_b3(3, 5_840)
   })
 }
 
 test "a final hour expects what it has, and final totals ignore the question" {
   with_first_hour_final(() => {
-    reply = ask(range("09:00", "10:00"))
+    reply = with_expected("09:00", "10:00")
     expect reply.json_at("is_final") == "true"
     expect reply.json_at("totals.0")
-      == `{"currency":"EUR","orders":4,"sales":5900,"refunds":1,"refunded":1200,"net":4700}`
-    expect reply.json_at("expected") == euros_and_b3(4, 5_900)
+      == line("EUR", orders: 4, sales: 5_900, refunds: 1, refunded: 1_200)
+    expect lines_of(reply, "expected") == euros_and_b3(4, 5_900)
 
-    path = "/totals/final?{range("09:00", "10:00")}"
-    final = client("finance").get("{path}&expected={each("true", "yes")}")
-    expect final.status() == 200 and not final.contains("expected")
-    expect final.body == client("finance").get(path).body
+    asked = final("09:00", "10:00", "&expected={each("true", "yes")}")
+    expect asked.status() == 200 and not asked.contains("expected")
+    expect asked.body == final("09:00", "10:00").body
   })
 }
 
@@ -125,13 +128,12 @@ test "a waiting order whose hour is final is expected in the first open one, unt
   with_first_hour_final(() => {
     stray = 9_007_199_254_740_991
     _ = post("eu", stray, [order("09:50", "A-9", 25)])
-    expect expected_in(range("09:00", "10:00")) == euros_and_b3(4, 5_900)
-    expect ask(range("10:00", "11:00")).json_at("totals")
-      == `[{"currency":"EUR","orders":1,"sales":900,"refunds":0,"refunded":0,"net":900}]`
-    expect expected_in(range("10:00", "11:00")) == euros(2, 925)
+    expect expected_in("09:00", "10:00") == euros_and_b3(4, 5_900)
+    expect lines_of(with_expected("10:00", "11:00")) == [line("EUR", orders: 1, sales: 900)]
+    expect expected_in("10:00", "11:00") == euros(2, 925)
 
     _ = correct("eu", stray, empty_marker())
-    expect expected_in(range("10:00", "11:00")) == euros(1, 900)
+    expect expected_in("10:00", "11:00") == euros(1, 900)
   })
 }
 
@@ -141,9 +143,9 @@ test "a waiting replay of a counted order adds nothing, in any hour or region" {
   with_server(() => {
     _ = post("eu", 1, [order("09:10", "A-1", 5_000)])
     _ = post("us", 2, [order("09:10", "A-1", 5_000), order("10:10", "A-1", 7)])
-    expect expected_in(range("09:00", "10:00")) == euros(1, 5_000)
-    expect expected_in(range("10:00", "11:00")) == "[]"
-    expect expected_in("{range("09:00", "11:00")}&region=us") == "[]"
+    expect expected_in("09:00", "10:00") == euros(1, 5_000)
+    expect expected_in("10:00", "11:00").is_empty()
+    expect expected_in("09:00", "11:00", "&region=us").is_empty()
   })
 }
 
@@ -152,10 +154,10 @@ test "waiting copies are one order, which goes by the first of them" {
     _ = post("us", 2, [order("11:10", "A-1", 300)])
     _ = post("eu", 3, [order("10:10", "A-1", 20)])
     _ = post("eu", 2, [order("09:10", "A-1", 1)])
-    expect expected_in(range("09:00", "12:00")) == euros(1, 1)
-    expect expected_in(range("10:00", "12:00")) == "[]"
-    expect expected_in("{range("09:00", "12:00")}&region=eu") == euros(1, 1)
-    expect expected_in("{range("09:00", "12:00")}&region=us") == euros(1, 300)
+    expect expected_in("09:00", "12:00") == euros(1, 1)
+    expect expected_in("10:00", "12:00").is_empty()
+    expect expected_in("09:00", "12:00", "&region=eu") == euros(1, 1)
+    expect expected_in("09:00", "12:00", "&region=us") == euros(1, 300)
   })
 }
 
@@ -164,8 +166,8 @@ test "a currency has a line for an order of nothing, and none for a refund" {
     _ = post("eu", 1, [order("08:10", "A-1", 500), order("09:10", "A-2", 0, "USD")])
     _ = post("eu", 3, [refund("09:20", "R-1", "A-1", 100)])
     _ = post("us", 2, [order("09:30", "B-1", 0, "CHF")])
-    expect ask(range("09:00", "10:00")).text_at("totals.0.currency") == "EUR"
-    expect expected_in(range("09:00", "10:00")) == "[{line("CHF", 1, 0)},{line("USD", 1, 0)}]"
+    expect with_expected("09:00", "10:00").text_at("totals.0.currency") == "EUR"
+    expect expected_in("09:00", "10:00") == [expected_line("CHF", 1, 0), expected_line("USD", 1, 0)]
   })
 }
 
@@ -194,13 +196,13 @@ test "an order is expected once, whether it's asked for before, while or after i
 
     replies = simulate(() => tasks.map_index(3, i => {
       if i < regions.size { _ = post(regions[i], 1, [marker("09:00")]) }
-      ask(range("09:00", "10:00"))
+      with_expected("09:00", "10:00")
     }))
 
     for reply in replies {
-      if reply.end is :status(200) { expect reply.json_at("expected") == euros(3, 502) }
+      if reply.end is :status(200) { expect lines_of(reply, "expected") == euros(3, 502) }
     }
 
-    expect expected_in(range("09:00", "10:00")) == euros(3, 502)
+    expect expected_in("09:00", "10:00") == euros(3, 502)
   })
 }

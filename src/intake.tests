@@ -2,7 +2,7 @@ import json
 import server/scenarios { Reply, power_loss, start }
 import ./events { Event }
 import ./samples { dated, marker, needing, order }
-import ./scenes { client, correct, post, with_server }
+import ./scenes { client, correct, get_stream, post, refusal, with_server }
 
 with scenarios
 
@@ -21,7 +21,7 @@ test "an event outlasts a power loss, and its number can't be given to another" 
     expect post("eu", 1, [needing("us", 7, order("01:10", "a", 500))]).int_at("repeated") == 1
 
     refused = post_json("eu", an_order.replace("500", "501"))
-    expect refused.status() == 409 and refused.text_at("error") == "sequence_reused"
+    expect refusal(refused) == "409 sequence_reused"
   })
 }
 
@@ -29,10 +29,10 @@ test "a region is told which numbers are missing" {
   with_server(() => {
     expect post("eu", 6, [marker("01:00")]).json_at("stream.holes") == `[{"first":1,"last":5}]`
     _ = post("eu", 2, [marker("01:00"), marker("01:00")])
-    stream = client("eu").get("/regions/eu")
+    stream = get_stream("eu")
     expect stream.json_at("holes") == `[{"first":1,"last":1},{"first":4,"last":5}]`
     expect stream.int_at("missing") == 3
-    expect client("us").get("/regions/us").json_at("holes") == "[]"
+    expect get_stream("us").json_at("holes") == "[]"
   })
 }
 
@@ -100,7 +100,7 @@ test "a region can correct an event until it's merged" {
       expect correct("eu", 1, marker("01:00")).int_at("merged") == 1
     }
 
-    expect client("us").get("/regions/us").int_at("merged") == 1
+    expect get_stream("us").int_at("merged") == 1
     expect correct("eu", 1, marker("02:00")).text_at("error") == "already_merged"
   })
 }

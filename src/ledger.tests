@@ -1,4 +1,4 @@
-import server/saved_state
+import ./rule_checks { rule_broken_by }
 import ./samples { at }
 import ./state { State }
 
@@ -102,59 +102,64 @@ test "a refund counts in its own period, but never before its order's" {
 }
 
 // ## The store's rules
-// The routes never break these, so nothing else would notice if one were weakened.
 
-// Returns the rule that the edit breaks, in a ledger with one notice, whose period at 01:00 is
-// final.
-fn rule_broken_by(make_edit: fn(edit Ledger)) -> Text? {
-  var before = State {}
-  before.streams.add_region("eu")
-  before.ledger.sell("01:10", "a", 500)
-  before.ledger.sell("03:10", "b", 500)
-  before.ledger.sell("03:10", "b", 700)
-  before.ledger.finalize(at("02:00"))
-  var after = copy before, tx = saved_state.fake_tx("eu", at("09:00"))
-  make_edit(edit after.ledger)
-  saved_state.run_rules(before, after, edit tx)
-  tx.broken_rule.map(rule => "{rule.text()}")
+// It has one notice, and its period at 01:00 is final.
+fn one_hour_final() -> State {
+  var state = State {}
+  state.streams.add_region("eu")
+  state.ledger.sell("01:10", "a", 500)
+  state.ledger.sell("03:10", "b", 500)
+  state.ledger.sell("03:10", "b", 700)
+  state.ledger.finalize(at("02:00"))
+  state
 }
 
 test "the rules protect final periods" {
-  expect rule_broken_by(ledger => ledger.sell("01:20", "late", 1)) is none
-  expect rule_broken_by(ledger => ledger.finalize(at("03:00"))) == "every region has to vouch"
-  expect rule_broken_by(ledger => ledger.final_before = at("01:00")) == "final totals never change"
-  expect rule_broken_by(ledger => ledger.totals.put((at("01:00"), "USD"), Total {}))
+  before = one_hour_final()
+  expect rule_broken_by(before, state => state.ledger.sell("01:20", "late", 1)) is none
+  expect rule_broken_by(before, state => state.ledger.finalize(at("03:00")))
+    == "every region has to vouch"
+  expect rule_broken_by(before, state => state.ledger.final_before = at("01:00"))
+    == "final totals never change"
+  expect rule_broken_by(before, state => state.ledger.totals.put((at("01:00"), "USD"), Total {}))
     == "final totals never change"
 }
 
 test "the rules keep an order from counting twice" {
-  expect rule_broken_by(ledger => ledger.orders.remove("a")) == "nothing counts twice"
-  expect rule_broken_by(ledger => { _ = ledger.book(at("03:00"), "EUR", Total { sales: 500 }) })
-    == "totals are the sums of what's counted"
+  before = one_hour_final()
+  expect rule_broken_by(before, state => state.ledger.orders.remove("a")) == "nothing counts twice"
+  expect rule_broken_by(before, state => {
+    _ = state.ledger.book(at("03:00"), "EUR", Total { sales: 500 })
+  }) == "totals are the sums of what's counted"
 }
 
 test "the rules keep a final period's entries, and give one to all that's counted" {
+  before = one_hour_final()
   order = CountedOrder { source, at: at("01:10"), amount: 0, currency: "EUR", period: at("01:00") }
-  expect rule_broken_by(ledger => ledger.orders.insert("c", order))
+  expect rule_broken_by(before, state => state.ledger.orders.insert("c", order))
     == "all that's counted has an entry"
 
-  broken = rule_broken_by(ledger => {
-    ledger.orders.insert("c", order)
-    ledger.entries.add(Entry.of_order("c", order))
+  broken = rule_broken_by(before, state => {
+    state.ledger.orders.insert("c", order)
+    state.ledger.entries.add(Entry.of_order("c", order))
   })
 
   expect broken == "final entries never change"
 }
 
 test "the rules keep every notice as it is" {
+  before = one_hour_final()
   other = Notice { id: "z", event: source, problem: :conflict(Conflict { first_copy: source }) }
-  expect rule_broken_by(ledger => ledger.note(other)) is none
-  expect rule_broken_by(ledger => ledger.notices.put(0, other)) == "notices never change"
-  expect rule_broken_by(ledger => ledger.notices.remove(0)) == "notices never change"
+  expect rule_broken_by(before, state => state.ledger.note(other)) is none
+  expect rule_broken_by(before, state => state.ledger.notices.put(0, other))
+    == "notices never change"
+  expect rule_broken_by(before, state => state.ledger.notices.remove(0)) == "notices never change"
 }
 
 test "the rules refuse a refund whose order is unknown, or in a later period" {
+  before = one_hour_final()
   refund = MergedRefund { source, at: at("02:10"), order_id: each("unknown", "b"), amount: 0 }
   counted = CountedRefund { refund, currency: "EUR", period: at("02:00") }
-  expect rule_broken_by(ledger => ledger.refunds.insert("r", counted)) == "a refund needs its order"
+  expect rule_broken_by(before, state => state.ledger.refunds.insert("r", counted))
+    == "a refund needs its order"
 }

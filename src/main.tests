@@ -7,13 +7,13 @@ import server/scenarios {
 }
 import ./events { Event }
 import ./samples { marker, order, refund, retirement }
-import ./scenes { client, final, post, token_list, with_server }
+import ./scenes { client, final, get_status, line, lines_of, post, token_list, with_server }
 
 with scenarios
 
 test "only operations staff see the status" {
   with_server(() => {
-    expect client("operations").get("/status").text_at("regions.1.region") == "us"
+    expect get_status().text_at("regions.1.region") == "us"
     expect client("finance").get("/status").status() == 403
     expect client("eu").get("/status").status() == 403
     expect client("stranger").get("/status").status() == 401
@@ -24,7 +24,7 @@ test "only operations staff see the status" {
 test "a region stays when its token is taken away" {
   with_server(() => {
     start(["REGION_TOKENS={token_list(["asia", "eu"])}"])
-    expect client("operations").get("/status").int_at("regions.size") == 3
+    expect get_status().int_at("regions.size") == 3
   })
 }
 
@@ -121,8 +121,8 @@ test "a period stays open through a long release, which outlasts a full disk and
     }
 
     expect becomes_true(2m, () => final("01:00", "02:00").status() == 200)
-    expect final("01:00", "02:00").json_at("totals")
-      == `[{"currency":"EUR","orders":1,"sales":5000,"refunds":3000,"refunded":3000,"net":2000}]`
+    expect lines_of(final("01:00", "02:00"))
+      == [line("EUR", orders: 1, sales: 5_000, refunds: 3_000, refunded: 3_000)]
   })
 }
 
@@ -150,8 +150,8 @@ test "whatever fails while two regions post, nothing acknowledged is lost or cou
       if replies[i].end is :status(200) { expect retry.int_at("stored") == 0 }
     }
 
-    expect final("01:00", "02:00").json_at("totals")
-      == `[{"currency":"EUR","orders":3,"sales":502,"refunds":1,"refunded":200,"net":302}]`
+    expect lines_of(final("01:00", "02:00"))
+      == [line("EUR", orders: 3, sales: 502, refunds: 1, refunded: 200)]
   })
 }
 

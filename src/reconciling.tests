@@ -3,15 +3,16 @@ import codec
 import json
 import server/scenarios { Reply, becomes_true, kill, start }
 import ./samples { at, marker, order, refund, retirement }
-import ./scenes { client, post, range, token_list, with_server, with_stopped_server }
+import ./scenes {
+  client, entries, final, get_finality, line, lines_of, post, provisional, range, refusal,
+  token_list, with_server, with_stopped_server,
+}
 
 with scenarios
 
-fn totals(query: Str) -> Reply { client("finance").get("/totals/final?{query}") }
-
-fn provisional(query: Str) -> Reply { client("operations").get("/totals/provisional?{query}") }
-
-fn entries(query: Str) -> Reply { client("finance").get("/entries/final?{query}") }
+const first_hour = range("09:00", "10:00")
+const second_hour = range("10:00", "11:00")
+const both_hours = range("09:00", "11:00")
 
 // Returns the id of each order and refund on a page.
 fn ids(page: Reply) -> List<Text> {
@@ -27,8 +28,6 @@ fn ids_from(cursor: Str, query: Str) -> List<Text> {
   page = entries("{query}&cursor={cursor}")
   ids(page) + ids_from(next_of(page) else return ids(page), query)
 }
-
-fn refusal(reply: Reply) -> Text { "{reply.status()} {reply.text_at("error")}" }
 
 // ## The events
 
@@ -84,38 +83,35 @@ fn with_both_hours_final(scene: fn()) {
 
 test "an order is in the region whose copy was counted, and a refund in its order's" {
   with_both_hours_final(() => {
-    expect totals("{range("09:00", "10:00")}&region=eu").json_at("totals")
-      == `[{"currency":"EUR","orders":1,"sales":5000,"refunds":1,"refunded":1200,"net":3800},`
-        + `{"currency":"USD","orders":1,"sales":300,"refunds":0,"refunded":0,"net":300}]`
-    expect totals("{range("09:00", "10:00")}&region=us").json_at("totals")
-      == `[{"currency":"EUR","orders":1,"sales":700,"refunds":0,"refunded":0,"net":700}]`
+    expect lines_of(final("09:00", "10:00", "&region=eu")) == [
+      line("EUR", orders: 1, sales: 5_000, refunds: 1, refunded: 1_200),
+      line("USD", orders: 1, sales: 300),
+    ]
+    expect lines_of(final("09:00", "10:00", "&region=us")) == [line("EUR", orders: 1, sales: 700)]
 
-    late = `[{"currency":"EUR","orders":1,"sales":900,"refunds":1,"refunded":100,"net":800}]`
-    expect totals("{range("10:00", "11:00")}&region=us").json_at("totals") == late
-    expect totals("{range("09:00", "11:00")}&region=us").json_at("periods.1.totals") == late
+    late = [line("EUR", orders: 1, sales: 900, refunds: 1, refunded: 100)]
+    expect lines_of(final("10:00", "11:00", "&region=us")) == late
+    expect lines_of(final("09:00", "11:00", "&region=us"), "periods.1.totals") == late
   })
 }
 
 test "a region's totals aren't final until every region has vouched" {
   with_server(() => {
     post_first_hour()
-    query = "{range("09:00", "10:00")}&region=eu"
-    expect refusal(totals(query)) == "409 not_final"
-    open = provisional(query)
+    expect refusal(final("09:00", "10:00", "&region=eu")) == "409 not_final"
+    open = provisional("09:00", "10:00", "&region=eu")
     expect open.json_at("is_final") == "false" and open.json_at("periods.0.is_final") == "false"
-    expect open.json_at("waiting_for")
-      == provisional(range("09:00", "10:00")).json_at("waiting_for")
+    expect open.json_at("waiting_for") == provisional("09:00", "10:00").json_at("waiting_for")
 
     close_first_hour()
-    expect totals(query).status() == 200
+    expect final("09:00", "10:00", "&region=eu").status() == 200
   })
 }
 
 test "operations see a region's provisional totals" {
   with_second_hour_open(() => {
-    reply = provisional("{range("10:00", "11:00")}&region=eu")
-    expect reply.json_at("totals")
-      == `[{"currency":"EUR","orders":0,"sales":0,"refunds":1,"refunded":500,"net":-500}]`
+    reply = provisional("10:00", "11:00", "&region=eu")
+    expect lines_of(reply) == [line("EUR", orders: 0, sales: 0, refunds: 1, refunded: 500)]
     expect reply.int_at("waiting_for.size") == 2
   })
 }
@@ -124,9 +120,9 @@ test "a region may be asked for once it has retired, or has no token" {
   with_second_hour_open(() => {
     if each(false, true) { _ = post("us", 7, [retirement("10:30")]) }
     start(["REGION_TOKENS={token_list(["asia", "eu"])}"])
-    expect totals("{range("09:00", "10:00")}&region=us").int_at("totals.0.sales") == 700
-    expect provisional("{range("10:00", "11:00")}&region=us").int_at("totals.0.sales") == 900
-    expect totals("{range("09:00", "10:00")}&region=asia").body
+    expect final("09:00", "10:00", "&region=us").int_at("totals.0.sales") == 700
+    expect provisional("10:00", "11:00", "&region=us").int_at("totals.0.sales") == 900
+    expect final("09:00", "10:00", "&region=asia").body
       == `{"is_final":true,"totals":[],"periods":[]}`
   })
 }
@@ -136,13 +132,12 @@ test "any other name gets 422, unless the range is refused" {
     for name in ["zz", "", "e", "EU"] {
       for path in ["/totals/final", "/totals/provisional", "/entries/final"] {
         staff = client("operations")
-        expect refusal(staff.get("{path}?{range("09:00", "10:00")}&region={name}"))
-          == "422 unknown_region"
+        expect refusal(staff.get("{path}?{first_hour}&region={name}")) == "422 unknown_region"
         expect refusal(staff.get("{path}?{range("10:00", "09:00")}&region={name}"))
           == "400 reversed_range"
       }
 
-      expect refusal(totals("{range("09:00", "12:00")}&region={name}")) == "409 not_final"
+      expect refusal(final("09:00", "12:00", "&region={name}")) == "409 not_final"
       expect refusal(entries("{range("09:00", "12:00")}&region={name}")) == "409 not_final"
     }
   })
@@ -153,16 +148,16 @@ test "any other name gets 422, unless the range is refused" {
 test "once an hour is final it has an entry for each order and refund that counts in it" {
   with_server(() => {
     post_first_hour()
-    expect refusal(entries(range("09:00", "10:00"))) == "409 not_final"
+    expect refusal(entries(first_hour)) == "409 not_final"
 
     close_first_hour()
-    page = entries(range("09:00", "10:00"))
+    page = entries(first_hour)
     expect ids(page) == ["A-1", "A-10", "A-2", "R-1"] and next_of(page) is none
     expect page.json_at("entries.0") == first_order and page.json_at("entries.3") == first_refund
 
     post_second_hour()
     close_second_hour()
-    expect entries(range("09:00", "10:00")).body == page.body
+    expect entries(first_hour).body == page.body
   })
 }
 
@@ -176,7 +171,7 @@ const first_refund: Text = `{"type":"refund","refund_id":"R-1","order_id":"A-1",
 
 test "a late order shows its own time, and a refund its order's period" {
   with_both_hours_final(() => {
-    page = entries(range("10:00", "11:00"))
+    page = entries(second_hour)
     expect ids(page) == ["B-1", "R-2", "R-3"]
     for i in 0..3 {
       expect page.text_at("entries.{i}.period") == "2026-12-01T10:00:00Z"
@@ -187,7 +182,7 @@ test "a late order shows its own time, and a refund its order's period" {
     expect page.text_at("entries.1.order_period") == "2026-12-01T10:00:00Z"
     expect page.text_at("entries.2.order_period") == "2026-12-01T09:00:00Z"
 
-    earlier = entries(range("09:00", "10:00"))
+    earlier = entries(first_hour)
     expect ids(earlier) == ["A-1", "A-10", "A-2", "R-1"]
     expect earlier.json_at("entries.0") == first_order
     expect earlier.json_at("entries.3") == first_refund
@@ -196,11 +191,11 @@ test "a late order shows its own time, and a refund its order's period" {
 
 test "filters may be combined" {
   with_both_hours_final(() => {
-    expect ids(entries("{range("09:00", "10:00")}&region=us")) == ["A-2"]
-    expect ids(entries("{range("09:00", "10:00")}&region=eu&currency=EUR")) == ["A-1", "R-1"]
-    expect ids(entries("{range("09:00", "11:00")}&moved=true")) == ["B-1", "R-2"]
-    expect ids(entries("{range("09:00", "11:00")}&moved=false&region=us")) == ["A-2"]
-    expect entries("{range("09:00", "11:00")}&currency=JPY").body == `{"entries":[]}`
+    expect ids(entries("{first_hour}&region=us")) == ["A-2"]
+    expect ids(entries("{first_hour}&region=eu&currency=EUR")) == ["A-1", "R-1"]
+    expect ids(entries("{both_hours}&moved=true")) == ["B-1", "R-2"]
+    expect ids(entries("{both_hours}&moved=false&region=us")) == ["A-2"]
+    expect entries("{both_hours}&currency=JPY").body == `{"entries":[]}`
   })
 }
 
@@ -209,17 +204,13 @@ test "the entries refuse a malformed range, filter or limit, and a region's toke
     malformed = [
       "currency=eur", "currency=", "moved=", "moved=1", "moved=on", "moved=TRUE", "moved",
     ]
-    for filter in malformed {
-      expect entries("{range("09:00", "10:00")}&{filter}").status() == 400
-    }
+    for filter in malformed { expect entries("{first_hour}&{filter}").status() == 400 }
 
-    for limit in [0, 1_001] {
-      expect entries("{range("09:00", "10:00")}&limit={limit}").status() == 400
-    }
+    for limit in [0, 1_001] { expect entries("{first_hour}&limit={limit}").status() == 400 }
 
     expect entries(range("09:30", "10:00")).status() == 400
     expect entries("").status() == 400
-    expect client("eu").get("/entries/final?{range("09:00", "10:00")}").status() == 403
+    expect client("eu").get("/entries/final?{first_hour}").status() == 403
   })
 }
 
@@ -229,12 +220,11 @@ test "whatever fails in the first start on older data, it ends up with each entr
     simulate(() => start([]))
 
     // A simulation may hold the server's task back, so that `start` returns before it has run.
-    expect becomes_true(1m, () => client("finance").get("/finality").end is :status(200))
-    expect ids(entries(range("09:00", "11:00")))
-      == ["A-1", "A-10", "A-2", "R-1", "B-1", "R-2", "R-3"]
+    expect becomes_true(1m, () => get_finality().end is :status(200))
+    expect ids(entries(both_hours)) == ["A-1", "A-10", "A-2", "R-1", "B-1", "R-2", "R-3"]
     expect ids(entries("order_id=A-1")) == ["A-1", "R-1", "R-3"]
-    expect totals("{range("09:00", "11:00")}&region=eu").json_at("totals.0")
-      == `{"currency":"EUR","orders":1,"sales":5000,"refunds":2,"refunded":1700,"net":3300}`
+    expect final("09:00", "11:00", "&region=eu").json_at("totals.0")
+      == line("EUR", orders: 1, sales: 5_000, refunds: 2, refunded: 1_700)
   })
 }
 
@@ -249,7 +239,7 @@ test "a look-up has only what's final, and an open order looks like one that was
       expect reply.status() == 200 and reply.body == `{"entries":[]}`
     }
 
-    expect refusal(entries("order_id=A-1&{range("09:00", "11:00")}")) == "409 not_final"
+    expect refusal(entries("order_id=A-1&{both_hours}")) == "409 not_final"
   })
 }
 
@@ -263,7 +253,7 @@ test "a look-up finds nothing before any period is final" {
 test "a look-up may have a range, filters and pages" {
   with_both_hours_final(() => {
     expect ids(entries("order_id=A-1")) == ["A-1", "R-1", "R-3"]
-    expect ids(entries("order_id=A-1&{range("10:00", "11:00")}")) == ["R-3"]
+    expect ids(entries("order_id=A-1&{second_hour}")) == ["R-3"]
     expect ids(entries("order_id=B-1&moved=true&region=us&currency=EUR")) == ["B-1", "R-2"]
     expect entries("order_id=A-1&region=us").body == `{"entries":[]}`
     expect ids_from("", "order_id=A-1&limit=1") == ["A-1", "R-1", "R-3"]
@@ -286,7 +276,7 @@ test "a look-up is refused for half a range, a malformed id or an unknown region
 
 test "following `next` gives each entry once, across a restart and new events" {
   with_both_hours_final(() => {
-    query = "{range("09:00", "11:00")}&limit=2"
+    query = "{both_hours}&limit=2"
     first = entries(query)
     kill()
     start([])
@@ -301,19 +291,19 @@ test "no cursor gives an entry outside the range or the filters" {
   with_both_hours_final(() => {
     _ = post("eu", 7, [order("11:10", "open", 1)])
     cursors: List<Text> = [
-      entries("{range("09:00", "11:00")}&limit=2").text_at("next"),
+      entries("{both_hours}&limit=2").text_at("next"),
       "nonsense",
       made_up_cursor(year_1, "A-1"),
       made_up_cursor(at("10:00"), "A".repeat(each(1, 10_000))),
     ]
     for cursor in cursors {
-      expect ids_from(cursor, range("10:00", "11:00")) == ["B-1", "R-2", "R-3"]
-      expect ids_from(cursor, "{range("10:00", "11:00")}&region=eu") == ["R-3"]
+      expect ids_from(cursor, second_hour) == ["B-1", "R-2", "R-3"]
+      expect ids_from(cursor, "{second_hour}&region=eu") == ["R-3"]
       expect ids_from(cursor, "order_id=B-1") == ["B-1", "R-2"]
     }
 
     for period in [at("11:00"), end_of_9999] {
-      expect entries("{range("09:00", "11:00")}&cursor={made_up_cursor(period, "open")}").body
+      expect entries("{both_hours}&cursor={made_up_cursor(period, "open")}").body
         == `{"entries":[]}`
     }
   })

@@ -1,7 +1,10 @@
 import sim
 import server/scenarios { power_loss, start }
 import ./samples { at, marker, needing, order, refund, retirement }
-import ./scenes { client, final, post, provisional, range, token_list, with_server }
+import ./scenes {
+  client, final, get_finality, get_status, line, lines_of, post, provisional, range, refusal,
+  token_list, with_server,
+}
 
 with scenarios
 
@@ -10,7 +13,7 @@ test "an order that another region replays counts once" {
     _ = post("eu", 1, [order("01:10", "a", 500)])
     _ = post("us", 1, [order("01:10", "a", 500), order("01:20", "b", 30)])
     expect provisional("01:00", "02:00").int_at("totals.0.sales") == 530
-    expect client("operations").get("/status").int_at("duplicates_removed") == 1
+    expect get_status().int_at("duplicates_removed") == 1
   })
 }
 
@@ -49,7 +52,7 @@ test "a period is final once every region has vouched for all of it, with no hol
   with_server(() => {
     _ = post("eu", 1, [order("01:10", "a", 500), marker("05:00")])
     refused = final("01:00", "02:00")
-    expect refused.status() == 409 and refused.text_at("error") == "not_final"
+    expect refusal(refused) == "409 not_final"
 
     _ = post("us", 1, [marker("01:59")])
     _ = post("us", 3, [marker("02:30")])
@@ -61,7 +64,7 @@ test "a period is final once every region has vouched for all of it, with no hol
     _ = post("us", 2, [order("01:59", "b", 30)])
     expect final("01:00", "02:00").int_at("totals.0.sales") == 530
     expect provisional("01:00", "02:00").json_at("waiting_for") == "[]"
-    expect client("finance").get("/finality").text_at("final_before") == "2026-12-01T02:00:00Z"
+    expect get_finality().text_at("final_before") == "2026-12-01T02:00:00Z"
   })
 }
 
@@ -134,8 +137,8 @@ test "a refund with no order is in no total, and doesn't keep its period open" {
 
     _ = post("us", 2, [order("01:10", "a", 500, "USD")])
     expect final("01:00", "02:00").json_at("totals") == "[]"
-    expect provisional("02:00", "03:00").json_at("totals")
-      == `[{"currency":"USD","orders":1,"sales":500,"refunds":1,"refunded":200,"net":300}]`
+    expect lines_of(provisional("02:00", "03:00"))
+      == [line("USD", orders: 1, sales: 500, refunds: 1, refunded: 200)]
   })
 }
 
@@ -155,7 +158,7 @@ test "the future stays open when every region has retired" {
   with_server(() => {
     _ = post("eu", 1, [retirement("03:00")])
     _ = post("us", 1, [retirement("01:30")])
-    expect client("finance").get("/finality").text_at("final_before") == "2026-12-01T03:00:00Z"
+    expect get_finality().text_at("final_before") == "2026-12-01T03:00:00Z"
   })
 }
 

@@ -60,6 +60,8 @@ fn store_regions(_program: Str) -> u8 {
   0
 }
 
+// ## Requests
+
 pub fn client(name: Str) -> TestClient {
   as_user(name).with_header("authorization", "Bearer {token(name)}")
 }
@@ -79,10 +81,57 @@ pub fn correct(region: Str, sequence: Int, event: Event) -> Reply {
 
 pub fn range(from: Str, to: Str) -> Text { "from={at(from)}&to={at(to)}" }
 
-pub fn provisional(from: Str, to: Str) -> Reply {
-  client("operations").get("/totals/provisional?{range(from, to)}")
+// `filters` is the rest of the query, such as "&region=eu".
+pub fn provisional(from: Str, to: Str, filters: Str = "") -> Reply {
+  client("operations").get("/totals/provisional?{range(from, to)}{filters}")
 }
 
-pub fn final(from: Str, to: Str) -> Reply {
-  client("finance").get("/totals/final?{range(from, to)}")
+pub fn final(from: Str, to: Str, filters: Str = "") -> Reply {
+  client("finance").get("/totals/final?{range(from, to)}{filters}")
+}
+
+pub fn entries(query: Str) -> Reply { client("finance").get("/entries/final?{query}") }
+
+pub fn get_finality() -> Reply { client("finance").get("/finality") }
+
+pub fn get_status() -> Reply { client("operations").get("/status") }
+
+pub fn get_stream(region: Str) -> Reply { client(region).get("/regions/{region.percent_encode()}") }
+
+pub fn get_notices(query: Str = "") -> Reply { client("operations").get("/notices?{query}") }
+
+pub fn get_held_refunds(query: Str = "") -> Reply {
+  client("operations").get("/held-refunds?{query}")
+}
+
+// ## Replies
+
+// Returns the status and the error's code, as in "409 not_final".
+pub fn refusal(reply: Reply) -> Text { "{reply.status()} {reply.text_at("error")}" }
+
+pub fn stored_and_repeated(reply: Reply) -> (Int, Int) {
+  (reply.int_at("stored"), reply.int_at("repeated"))
+}
+
+// Returns the ids on the first page of notices, newest first.
+pub fn notice_ids() -> List<Text> {
+  reply = get_notices()
+  List.filled_by(reply.int_at("notices.size"), i => reply.text_at("notices.{i}.id"))
+}
+
+// Returns the JSON of each line in a list of totals.
+pub fn lines_of(report: Reply, path: Str = "totals") -> List<Text> {
+  List.filled_by(report.int_at("{path}.size"), i => report.json_at("{path}.{i}"))
+}
+
+// The JSON that such a line should have.
+pub fn line(currency: Str, orders: Int, sales: Int, refunds: Int = 0, refunded: Int = 0) -> Text {
+  json.object()
+    .put("currency", currency)
+    .put("orders", orders)
+    .put("sales", sales)
+    .put("refunds", refunds)
+    .put("refunded", refunded)
+    .put("net", sales - refunded)
+    .finish()
 }

@@ -1,5 +1,5 @@
-import server/saved_state
 import ./merging
+import ./rule_checks { rule_broken_by }
 import ./samples { at, marker, needing, order }
 import ./state { State }
 
@@ -91,17 +91,16 @@ test "regions wait for each other even if one is also waiting for a third" {
   expect streams.holdup("us") is :circular_dependency(_)
 }
 
-// Returns the store's rule that "eu" breaks by the edit, once its event 1 is merged, and a marker
-// at 3 and an order at 4 are waiting. The marker was corrected to 00:30, and back to 01:00.
-fn rule_broken_by(make_edit: fn(edit Streams)) -> Text? {
-  var before = State { streams: three_regions() }
-  for sequence in [1, 3] { before.streams.deliver("eu", sequence, marker("01:00")) }
-  before.streams.deliver("eu", 4, order("01:10", "a", 500))
-  for clock in ["00:30", "01:00"] { before.streams.replace(3, marker(clock)) }
-  var after = copy before, tx = saved_state.fake_tx("eu", at("09:00"))
-  make_edit(edit after.streams)
-  saved_state.run_rules(before, after, edit tx)
-  tx.broken_rule.map(rule => "{rule.text()}")
+// ## The store's rules
+
+// Event 1 of "eu" is merged, and a marker at 3 and an order at 4 are waiting. The marker was
+// corrected to 00:30, and back to 01:00.
+fn two_events_waiting() -> State {
+  var streams = three_regions()
+  for sequence in [1, 3] { streams.deliver("eu", sequence, marker("01:00")) }
+  streams.deliver("eu", 4, order("01:10", "a", 500))
+  for clock in ["00:30", "01:00"] { streams.replace(3, marker(clock)) }
+  State { streams }
 }
 
 fn Streams.replace(edit self, sequence: Sequence, event: Event) {
@@ -109,30 +108,35 @@ fn Streams.replace(edit self, sequence: Sequence, event: Event) {
 }
 
 test "the rules protect what has arrived" {
+  before = two_events_waiting()
   lost = "no region or event is lost"
-  expect rule_broken_by(streams => streams.regions.remove("us")) == lost
-  expect rule_broken_by(streams => streams.events.remove(("eu", 3))) == lost
-  expect rule_broken_by(streams => streams.events.put(("eu", 1), marker("02:00"))) == lost
-  expect rule_broken_by(streams => streams.replace(3, marker("02:00"))) is none
-  expect rule_broken_by(streams => streams.events.put(("us", 1), marker("02:00")))
+  expect rule_broken_by(before, state => state.streams.regions.remove("us")) == lost
+  expect rule_broken_by(before, state => state.streams.events.remove(("eu", 3))) == lost
+  expect rule_broken_by(before, state => state.streams.events.put(("eu", 1), marker("02:00")))
+    == lost
+  expect rule_broken_by(before, state => state.streams.replace(3, marker("02:00"))) is none
+  expect rule_broken_by(before, state => state.streams.events.put(("us", 1), marker("02:00")))
     == "a region writes only its own events"
 }
 
 test "the rules let only an order's dependencies change without a notice" {
+  before = two_events_waiting()
   redirected = needing("us", 1, order("01:10", "a", 500))
-  expect rule_broken_by(streams => streams.replace(4, redirected)) is none
+  expect rule_broken_by(before, state => state.streams.replace(4, redirected)) is none
 
   other = each(marker("01:10"), order("01:11", "a", 500), order("01:10", "a", 501))
-  expect rule_broken_by(streams => streams.events.put(("eu", 4), other))
+  expect rule_broken_by(before, state => state.streams.events.put(("eu", 4), other))
     == "a replaced order or refund leaves a notice"
 }
 
 test "the rules remember every correction, and refuse an earlier one" {
+  before = two_events_waiting()
   undone = "no retry undoes a correction"
   unrecorded_or_earlier = marker(each("02:00", "00:30"))
-  expect rule_broken_by(streams => streams.events.put(("eu", 3), unrecorded_or_earlier)) == undone
+  expect rule_broken_by(before, state => state.streams.events.put(("eu", 3), unrecorded_or_earlier))
+    == undone
 
   version = ("eu", 3, marker("00:30").fingerprint())
-  expect rule_broken_by(streams => streams.versions.remove(version)) == undone
-  expect rule_broken_by(streams => streams.versions.put(version, :post)) == undone
+  expect rule_broken_by(before, state => state.streams.versions.remove(version)) == undone
+  expect rule_broken_by(before, state => state.streams.versions.put(version, :post)) == undone
 }

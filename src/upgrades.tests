@@ -4,7 +4,10 @@
 import shlex
 import server/scenarios { anonymous, becomes_true, run_command, start }
 import ./samples { marker, order, refund }
-import ./scenes { client, correct, final, post, range, token_list, with_stopped_server }
+import ./scenes {
+  correct, entries, final, get_finality, get_held_refunds, get_notices, get_status, get_stream,
+  line, lines_of, post, provisional, range, token_list, with_stopped_server,
+}
 
 with scenarios
 
@@ -19,7 +22,7 @@ test "a region that the first build stored as .eu goes on vouching" {
     start(["REGION_TOKENS={token_list([".eu", "us"])}"])
     expect post(".eu", 2, [marker("02:00")]).status() == 200
     expect post("us", 1, [marker("02:00")]).status() == 200
-    expect client("finance").get("/finality").text_at("final_before") == "2026-12-01T02:00:00Z"
+    expect get_finality().text_at("final_before") == "2026-12-01T02:00:00Z"
   })
 }
 
@@ -29,7 +32,7 @@ test "on fresh data .eu is refused, and that start stores no region" {
     expect run_command("REGION_TOKENS={token_list(names)}").exit_code == 2
 
     start(["REGION_TOKENS={token_list(["us"])}"])
-    status = client("operations").get("/status")
+    status = get_status()
     expect status.int_at("regions.size") == 1 and status.text_at("regions.0.region") == "us"
   })
 }
@@ -61,12 +64,12 @@ const held_refund = embed "../test/old-data/held-refund/"
 test "a refund that the first build held is counted before its order's period is final" {
   with_stopped_server(held_refund, () => {
     start([])
-    expect client("operations").get("/status").int_at("held_refunds") == 1
+    expect get_status().int_at("held_refunds") == 1
 
     _ = post("eu", 1, [order("09:10", "A-1", 5_000), marker("10:00")])
-    expect final("09:00", "10:00").json_at("totals")
-      == `[{"currency":"EUR","orders":1,"sales":5000,"refunds":1,"refunded":1200,"net":3800}]`
-    expect client("operations").get("/held-refunds").json_at("refunds") == "[]"
+    expect lines_of(final("09:00", "10:00"))
+      == [line("EUR", orders: 1, sales: 5_000, refunds: 1, refunded: 1_200)]
+    expect get_held_refunds().json_at("refunds") == "[]"
   })
 }
 
@@ -79,8 +82,8 @@ test "a refund that the first build held can be replaced, and its first order th
       order("09:10", "A-1", 300),
       marker("10:00"),
     ])
-    expect final("09:00", "10:00").json_at("totals")
-      == `[{"currency":"EUR","orders":2,"sales":5300,"refunds":1,"refunded":700,"net":4600}]`
+    expect lines_of(final("09:00", "10:00"))
+      == [line("EUR", orders: 2, sales: 5_300, refunds: 1, refunded: 700)]
   })
 }
 
@@ -99,9 +102,9 @@ test "an earlier build's notices and final report are as it gave them, even afte
     expect correct("us", 5, marker("10:00")).status() == 200
     start([])
 
-    newest = client("operations").get("/notices?limit=1")
+    newest = get_notices("limit=1")
     expect newest.text_at("notices.0.id") == "A-3"
-    expect client("operations").get("/notices?cursor={newest.text_at("next")}").json_at("notices")
+    expect get_notices("cursor={newest.text_at("next")}").json_at("notices")
       == `[{"id":"A-2","event":{"region":"us","sequence":3},`
         + `"problem":{"type":"moved","period":"2026-12-01T10:00:00Z"}},`
         + `{"id":"A-1","event":{"region":"us","sequence":1},`
@@ -120,13 +123,12 @@ test "an earlier build's notices and final report are as it gave them, even afte
 test "what an earlier build counted has its entries and its region" {
   with_stopped_server(each(first_layout, second_layout), () => {
     start([])
-    query = "{range("09:00", "10:00")}&region=eu"
-    expect client("finance").get("/totals/final?{query}").int_at("totals.0.net") == 3_800
+    expect final("09:00", "10:00", "&region=eu").int_at("totals.0.net") == 3_800
 
-    page = client("finance").get("/entries/final?{query}")
+    page = entries("{range("09:00", "10:00")}&region=eu")
     expect page.int_at("entries.size") == 2
     expect page.int_at("entries.0.amount") == 5_000 and page.int_at("entries.1.amount") == 1_200
-    expect client("finance").get("/entries/final?order_id=A-1").body == page.body
+    expect entries("order_id=A-1").body == page.body
   })
 }
 
@@ -137,23 +139,18 @@ test "what an earlier build counted has its entries and its region" {
 // backlog. "us" has a hole at 4, and its 5 is B-3 at 10:20, corrected from 5 to 6 and then to 7.
 const fourth_layout = embed "../test/old-data/layout-4/"
 
-fn region_totals(kind: Str, from: Str, to: Str, region: Str) -> Text {
-  client("operations").get("/totals/{kind}?{range(from, to)}&region={region}").json_at("totals")
-}
-
 test "an earlier build's totals by region are kept, and its backlog is added to them" {
   with_stopped_server(fourth_layout, () => {
     for _ in 0..2 {
       start([])
-      expect region_totals("final", "09:00", "10:00", "eu")
-        == `[{"currency":"EUR","orders":1,"sales":5000,"refunds":1,"refunded":1200,"net":3800}]`
-      expect region_totals("final", "09:00", "10:00", "us")
-        == `[{"currency":"EUR","orders":1,"sales":700,"refunds":0,"refunded":0,"net":700},`
-          + `{"currency":"USD","orders":1,"sales":300,"refunds":0,"refunded":0,"net":300}]`
+      expect lines_of(final("09:00", "10:00", "&region=eu"))
+        == [line("EUR", orders: 1, sales: 5_000, refunds: 1, refunded: 1_200)]
+      expect lines_of(final("09:00", "10:00", "&region=us"))
+        == [line("EUR", orders: 1, sales: 700), line("USD", orders: 1, sales: 300)]
 
-      expect becomes_true(5s, () => client("eu").get("/regions/eu").int_at("waiting") == 0)
-      expect region_totals("provisional", "10:00", "11:00", "eu")
-        == `[{"currency":"EUR","orders":2,"sales":42,"refunds":0,"refunded":0,"net":42}]`
+      expect becomes_true(5s, () => get_stream("eu").int_at("waiting") == 0)
+      expect lines_of(provisional("10:00", "11:00", "&region=eu"))
+        == [line("EUR", orders: 2, sales: 42)]
     }
   })
 }
@@ -164,9 +161,9 @@ test "whatever fails in the first start, each region keeps its totals" {
     simulate(() => start([]))
 
     // A simulation may hold the server's task back, so that `start` returns before it has run.
-    expect becomes_true(1m, () => client("finance").get("/finality").end is :status(200))
-    expect region_totals("final", "09:00", "10:00", "eu")
-      == `[{"currency":"EUR","orders":1,"sales":5000,"refunds":1,"refunded":1200,"net":3800}]`
+    expect becomes_true(1m, () => get_finality().end is :status(200))
+    expect lines_of(final("09:00", "10:00", "&region=eu"))
+      == [line("EUR", orders: 1, sales: 5_000, refunds: 1, refunded: 1_200)]
   })
 }
 
