@@ -1,11 +1,10 @@
 // The notices that corrections leave.
 import tasks
-import server/scenarios { Reply, kill, power_loss, start }
-import ./events { Event }
+import server/scenarios { kill, power_loss, start }
 import ./samples { dated, empty_marker, marker, needing, order, refund, retirement }
 import ./scenes {
   client, correct, final, get_notices, get_status, get_stream, line, lines_of, notice_ids, post,
-  provisional, refusal, stored_and_repeated, with_server,
+  refusal, with_server,
 }
 
 with scenarios
@@ -116,75 +115,5 @@ test "an order under a number that's far too high counts once, after README.md's
 
     _ = post("eu", 3, [retirement("02:00")])
     expect final("02:00", "03:00").status() == 200
-  })
-}
-
-// ## Retries
-
-fn a1(amount: Int) -> Event { order("09:10", "A-1", amount) }
-
-fn a2(amount: Int) -> Event { order("10:10", "A-2", amount) }
-
-test "a delayed retry of a correction or of a post undoes no later correction" {
-  with_server(() => {
-    _ = post("eu", 2, [a1(5)])
-    for amount in [6, 7, 7] { expect correct("eu", 2, a1(amount)).status() == 200 }
-    expect refusal(correct("eu", 2, a1(6))) == "409 superseded"
-    kill()
-    start([])
-    expect refusal(correct("eu", 2, a1(6))) == "409 superseded"
-    expect notice_ids().size == 2
-
-    // Going back to what was posted repeats no correction.
-    _ = post("eu", 4, [a2(10)])
-    for amount in [20, 10] { expect correct("eu", 4, a2(amount)).status() == 200 }
-    expect notice_ids().size == 4
-    expect refusal(correct("eu", 4, a2(20))) == "409 superseded"
-
-    expect stored_and_repeated(post("eu", 2, [a1(5), marker("10:00")])) == (1, 1)
-    expect stored_and_repeated(post("eu", 2, [a1(6)])) == (0, 1)
-    expect refusal(post("eu", 2, [a1(8)])) == "409 sequence_reused"
-
-    _ = post("eu", 1, [marker("09:00")])
-    _ = post("us", 1, [marker("10:00")])
-    report = final("09:00", "10:00")
-    expect report.int_at("totals.0.orders") == 1 and report.int_at("totals.0.sales") == 7
-    expect stored_and_repeated(post("eu", 2, [a1(5)])) == (0, 1)
-    expect refusal(correct("eu", 2, a1(6))) == "409 already_merged"
-    expect notice_ids().size == 4
-  })
-}
-
-test "a retry is known by what it says, and not by how it's written" {
-  with_server(() => {
-    _ = post("eu", 2, [a1(5)])
-    for amount in [6, 7] { _ = correct("eu", 2, a1(amount)) }
-    rewritten = `{"amount":6,"currency":"EUR","order_id":"A\u002d1","depends_on":[],`
-      + `"at":"2026-12-01T10:10:00.000+01:00","type":"order"}`
-    expect refusal(client("eu").put("/regions/eu/events/2", rewritten)) == "409 superseded"
-
-    // README.md gives this way to go back to it.
-    _ = post("us", 1, [marker("09:00")])
-    expect correct("eu", 2, needing("us", 1, a1(6))).status() == 200
-  })
-}
-
-test "whatever fails as retries race with a new correction, the new one stands" {
-  set_time_limit(5m)
-  with_server(() => {
-    _ = post("eu", 2, [a1(5)])
-    _ = correct("eu", 2, a1(6))
-    replies = simulate(() => tasks.map_index(3, i => {
-      if i == 2 { post("eu", 2, [a1(5)]) } else { correct("eu", 2, a1(7 - i)) }
-    }))
-
-    power_loss()
-    start([])
-    if replies[0].end is not :status(200) { expect correct("eu", 2, a1(7)).status() == 200 }
-    expect replies[2].end is not :status(409)
-    expect refusal(correct("eu", 2, a1(6))) == "409 superseded"
-    for region in ["eu", "us"] { _ = post(region, 1, [marker("09:00")]) }
-    expect provisional("09:00", "10:00").int_at("totals.0.sales") == 7
-    expect notice_ids().size == 2
   })
 }

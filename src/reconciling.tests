@@ -1,11 +1,10 @@
 // Finance looks into two hours that have a failover, a held refund and a late order.
 import codec
-import json
-import server/scenarios { Reply, becomes_true, kill, start }
+import server/scenarios { kill, start }
 import ./samples { at, marker, order, refund, retirement }
 import ./scenes {
-  client, entries, final, get_finality, line, lines_of, post, provisional, range, refusal,
-  token_list, with_server, with_stopped_server,
+  client, entries, entry_ids, final, line, lines_of, next_of, post, provisional, range, refusal,
+  token_list, with_server,
 }
 
 with scenarios
@@ -14,19 +13,10 @@ const first_hour = range("09:00", "10:00")
 const second_hour = range("10:00", "11:00")
 const both_hours = range("09:00", "11:00")
 
-// Returns the id of each order and refund on a page.
-fn ids(page: Reply) -> List<Text> {
-  List.filled_by(page.int_at("entries.size"), i => {
-    page.text_at("entries.{i}.{page.text_at("entries.{i}.type")}_id")
-  })
-}
-
-fn next_of(page: Reply) -> Text? { json.parse(page.body).at("next").opt_text() }
-
 // Follows `next` to the end, and returns the ids on all of the pages.
 fn ids_from(cursor: Str, query: Str) -> List<Text> {
   page = entries("{query}&cursor={cursor}")
-  ids(page) + ids_from(next_of(page) else return ids(page), query)
+  entry_ids(page) + ids_from(next_of(page) else return entry_ids(page), query)
 }
 
 // ## The events
@@ -52,6 +42,14 @@ fn close_second_hour() {
   _ = post("us", 7, [marker("11:00")])
 }
 
+// upgrades.tests compares a server that was sent these with an earlier build's data of the same.
+pub fn post_both_hours() {
+  post_first_hour()
+  close_first_hour()
+  post_second_hour()
+  close_second_hour()
+}
+
 fn with_second_hour_open(scene: fn()) {
   with_server(() => {
     post_first_hour()
@@ -61,22 +59,11 @@ fn with_second_hour_open(scene: fn()) {
   })
 }
 
-// All of those events, as the build 7593b0d stored them. upgrades.tests says how it was copied.
-const third_layout = embed "../test/old-data/layout-3/"
-
-// Runs the scene on a fresh server, and again on the data of a build that kept no entries.
 fn with_both_hours_final(scene: fn()) {
-  if each(false, true) {
-    with_stopped_server(third_layout, () => {
-      start([])
-      scene()
-    })
-  } else {
-    with_second_hour_open(() => {
-      close_second_hour()
-      scene()
-    })
-  }
+  with_server(() => {
+    post_both_hours()
+    scene()
+  })
 }
 
 // ## Totals by region
@@ -152,7 +139,7 @@ test "once an hour is final it has an entry for each order and refund that count
 
     close_first_hour()
     page = entries(first_hour)
-    expect ids(page) == ["A-1", "A-10", "A-2", "R-1"] and next_of(page) is none
+    expect entry_ids(page) == ["A-1", "A-10", "A-2", "R-1"] and next_of(page) is none
     expect page.json_at("entries.0") == first_order and page.json_at("entries.3") == first_refund
 
     post_second_hour()
@@ -172,7 +159,7 @@ const first_refund: Text = `{"type":"refund","refund_id":"R-1","order_id":"A-1",
 test "a late order shows its own time, and a refund its order's period" {
   with_both_hours_final(() => {
     page = entries(second_hour)
-    expect ids(page) == ["B-1", "R-2", "R-3"]
+    expect entry_ids(page) == ["B-1", "R-2", "R-3"]
     for i in 0..3 {
       expect page.text_at("entries.{i}.period") == "2026-12-01T10:00:00Z"
     }
@@ -183,7 +170,7 @@ test "a late order shows its own time, and a refund its order's period" {
     expect page.text_at("entries.2.order_period") == "2026-12-01T09:00:00Z"
 
     earlier = entries(first_hour)
-    expect ids(earlier) == ["A-1", "A-10", "A-2", "R-1"]
+    expect entry_ids(earlier) == ["A-1", "A-10", "A-2", "R-1"]
     expect earlier.json_at("entries.0") == first_order
     expect earlier.json_at("entries.3") == first_refund
   })
@@ -191,10 +178,10 @@ test "a late order shows its own time, and a refund its order's period" {
 
 test "filters may be combined" {
   with_both_hours_final(() => {
-    expect ids(entries("{first_hour}&region=us")) == ["A-2"]
-    expect ids(entries("{first_hour}&region=eu&currency=EUR")) == ["A-1", "R-1"]
-    expect ids(entries("{both_hours}&moved=true")) == ["B-1", "R-2"]
-    expect ids(entries("{both_hours}&moved=false&region=us")) == ["A-2"]
+    expect entry_ids(entries("{first_hour}&region=us")) == ["A-2"]
+    expect entry_ids(entries("{first_hour}&region=eu&currency=EUR")) == ["A-1", "R-1"]
+    expect entry_ids(entries("{both_hours}&moved=true")) == ["B-1", "R-2"]
+    expect entry_ids(entries("{both_hours}&moved=false&region=us")) == ["A-2"]
     expect entries("{both_hours}&currency=JPY").body == `{"entries":[]}`
   })
 }
@@ -214,26 +201,12 @@ test "the entries refuse a malformed range, filter or limit, and a region's toke
   })
 }
 
-test "whatever fails in the first start on older data, it ends up with each entry once" {
-  set_time_limit(5m)
-  with_stopped_server(third_layout, () => {
-    simulate(() => start([]))
-
-    // A simulation may hold the server's task back, so that `start` returns before it has run.
-    expect becomes_true(1m, () => get_finality().end is :status(200))
-    expect ids(entries(both_hours)) == ["A-1", "A-10", "A-2", "R-1", "B-1", "R-2", "R-3"]
-    expect ids(entries("order_id=A-1")) == ["A-1", "R-1", "R-3"]
-    expect final("09:00", "11:00", "&region=eu").json_at("totals.0")
-      == line("EUR", orders: 1, sales: 5_000, refunds: 2, refunded: 1_700)
-  })
-}
-
 // ## Look-ups
 
 test "a look-up has only what's final, and an open order looks like one that was never sent" {
   with_second_hour_open(() => {
     page = entries("order_id=A-1&limit=2")
-    expect ids(page) == ["A-1", "R-1"] and next_of(page) is none
+    expect entry_ids(page) == ["A-1", "R-1"] and next_of(page) is none
     for id in ["B-1", "never"] {
       reply = entries("order_id={id}")
       expect reply.status() == 200 and reply.body == `{"entries":[]}`
@@ -252,9 +225,9 @@ test "a look-up finds nothing before any period is final" {
 
 test "a look-up may have a range, filters and pages" {
   with_both_hours_final(() => {
-    expect ids(entries("order_id=A-1")) == ["A-1", "R-1", "R-3"]
-    expect ids(entries("order_id=A-1&{second_hour}")) == ["R-3"]
-    expect ids(entries("order_id=B-1&moved=true&region=us&currency=EUR")) == ["B-1", "R-2"]
+    expect entry_ids(entries("order_id=A-1")) == ["A-1", "R-1", "R-3"]
+    expect entry_ids(entries("order_id=A-1&{second_hour}")) == ["R-3"]
+    expect entry_ids(entries("order_id=B-1&moved=true&region=us&currency=EUR")) == ["B-1", "R-2"]
     expect entries("order_id=A-1&region=us").body == `{"entries":[]}`
     expect ids_from("", "order_id=A-1&limit=1") == ["A-1", "R-1", "R-3"]
   })
@@ -282,7 +255,7 @@ test "following `next` gives each entry once, across a restart and new events" {
     start([])
     _ = post("eu", 7, [order("09:10", "A-3", 1), marker("12:00")])
     _ = post("us", 8, [marker("12:00")])
-    expect ids(first) == ["A-1", "A-10"]
+    expect entry_ids(first) == ["A-1", "A-10"]
     expect ids_from(first.text_at("next"), query) == ["A-2", "R-1", "B-1", "R-2", "R-3"]
   })
 }
@@ -290,13 +263,7 @@ test "following `next` gives each entry once, across a restart and new events" {
 test "no cursor gives an entry outside the range or the filters" {
   with_both_hours_final(() => {
     _ = post("eu", 7, [order("11:10", "open", 1)])
-    cursors: List<Text> = [
-      entries("{both_hours}&limit=2").text_at("next"),
-      "nonsense",
-      made_up_cursor(year_1, "A-1"),
-      made_up_cursor(at("10:00"), "A".repeat(each(1, 10_000))),
-    ]
-    for cursor in cursors {
+    for cursor in odd_cursors() {
       expect ids_from(cursor, second_hour) == ["B-1", "R-2", "R-3"]
       expect ids_from(cursor, "{second_hour}&region=eu") == ["R-3"]
       expect ids_from(cursor, "order_id=B-1") == ["B-1", "R-2"]
@@ -309,10 +276,21 @@ test "no cursor gives an entry outside the range or the filters" {
   })
 }
 
-const year_1 = Moment.from_seconds(-62_135_596_800)
-const end_of_9999 = Moment.from_seconds(253_402_297_200)
+// One is from another query, one can't be read, and the rest name no entry.
+pub fn odd_cursors() -> List<Text> {
+  [
+    entries("{both_hours}&limit=2").text_at("next"),
+    "nonsense",
+    made_up_cursor(year_1, "A-1"),
+    made_up_cursor(at("10:00"), "A"),
+    made_up_cursor(at("10:00"), "A".repeat(10_000)),
+  ]
+}
 
-fn made_up_cursor(period: Moment, id: Str) -> Text {
+const year_1 = Moment.from_seconds(-62_135_596_800)
+pub const end_of_9999 = Moment.from_seconds(253_402_297_200)
+
+pub fn made_up_cursor(period: Moment, id: Str) -> Text {
   codec.base64_url("{period.seconds()} order {id}")
 }
 

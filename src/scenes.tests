@@ -119,6 +119,15 @@ pub fn notice_ids() -> List<Text> {
   List.filled_by(reply.int_at("notices.size"), i => reply.text_at("notices.{i}.id"))
 }
 
+// Returns the id of each order and refund on a page of entries.
+pub fn entry_ids(page: Reply) -> List<Text> {
+  List.filled_by(page.int_at("entries.size"), i => {
+    page.text_at("entries.{i}.{page.text_at("entries.{i}.type")}_id")
+  })
+}
+
+pub fn next_of(page: Reply) -> Text? { json.parse(page.body).at("next").opt_text() }
+
 // Returns the JSON of each line in a list of totals.
 pub fn lines_of(report: Reply, path: Str = "totals") -> List<Text> {
   List.filled_by(report.int_at("{path}.size"), i => report.json_at("{path}.{i}"))

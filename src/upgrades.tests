@@ -2,11 +2,13 @@
 // Each was copied after a clean stop, without the files that the store makes again: `state.room`,
 // `store/room` and `state.repeats`.
 import shlex
-import server/scenarios { anonymous, becomes_true, run_command, start }
-import ./samples { marker, order, refund }
+import server/scenarios { anonymous, becomes_true, kill, run_command, start }
+import ./reconciling { end_of_9999, made_up_cursor, odd_cursors, post_both_hours }
+import ./samples { at, marker, order, refund }
 import ./scenes {
-  correct, entries, final, get_finality, get_held_refunds, get_notices, get_status, get_stream,
-  line, lines_of, post, provisional, range, token_list, with_stopped_server,
+  client, correct, entries, entry_ids, final, get_finality, get_held_refunds, get_notices,
+  get_status, get_stream, line, lines_of, next_of, post, provisional, range, token_list,
+  with_stopped_server,
 }
 
 with scenarios
@@ -89,9 +91,8 @@ test "a refund that the first build held can be replaced, and its first order th
 
 // ## Notices and final reports
 
-// One for each earlier layout in saved/, from the builds 1fc4b6b and 81b0977. In both, the hour
-// from 09:00 is final, and "us" has posted three events, including a differing replay and a late
-// order.
+// From the builds 1fc4b6b and 81b0977, before corrections left notices. In both, the hour from
+// 09:00 is final, and "us" has posted three events, including a differing replay and a late order.
 const first_layout = embed "../test/old-data/layout-1/"
 const second_layout = embed "../test/old-data/layout-2/"
 
@@ -129,6 +130,104 @@ test "what an earlier build counted has its entries and its region" {
     expect page.int_at("entries.size") == 2
     expect page.int_at("entries.0.amount") == 5_000 and page.int_at("entries.1.amount") == 1_200
     expect entries("order_id=A-1").body == page.body
+  })
+}
+
+// ## Entries
+
+// From 7593b0d, which kept no entries. It was sent the events of `post_both_hours`.
+const third_layout = embed "../test/old-data/layout-3/"
+
+// Each range with each region and filter, whether or not it's valid.
+fn queries_to_compare() -> List<Text> {
+  hours = [("09:00", "10:00"), ("10:00", "11:00"), ("09:00", "11:00"), ("09:00", "12:00")]
+  odd_hours = [("10:00", "09:00"), ("09:30", "10:00")]
+  ranges = (hours[..] + odd_hours).map(((from, to)) => range(from, to))
+    + ["", "from={at("10:00")}", "to={at("10:00")}"]
+
+  regions = ["", "&region=eu", "&region=us", "&region=zz", "&region=", "&region=e", "&region=EU"]
+  scopes = ranges.flat_map(hours_asked => regions.map(region => hours_asked + region))
+  scopes.flat_map(scope => ["/totals/final?{scope}", "/totals/provisional?{scope}"])
+    + scopes.map(scope => "/entries/final?{scope}")
+    + ranges.flat_map(asked => entry_filters().map(filter => "/entries/final?{asked}&{filter}"))
+}
+
+fn entry_filters() -> List<Text> {
+  narrowing: List<Text> = [
+    "currency=JPY", "currency=EUR&region=eu", "moved=true", "moved=false&region=us", "limit=2",
+    "order_id=A-1", "order_id=A-1&limit=1", "order_id=A-1&region=us",
+    "order_id=B-1&moved=true&region=us&currency=EUR",
+  ]
+  malformed: List<Text> = [
+    "currency=eur",
+    "currency=",
+    "moved=",
+    "moved=1",
+    "moved=on",
+    "moved=TRUE",
+    "moved",
+    "limit=0",
+    "limit=1001",
+    "order_id=",
+    "order_id={"x".repeat(201)}",
+    "order_id=A-1&region=zz",
+  ]
+  cursors =
+    odd_cursors() + [made_up_cursor(at("11:00"), "open"), made_up_cursor(end_of_9999, "open")]
+  narrowing + malformed + cursors.flat_map(cursor => {
+    ["cursor={cursor}", "cursor={cursor}&region=eu", "cursor={cursor}&order_id=B-1"]
+  })
+}
+
+// Returns every page of each reply, and then all of them again after a restart and new events.
+fn replies_to_compare() -> List<Text> {
+  var replies = List<Text>()
+  for round in 0..3 {
+    if round == 1 { _ = post("eu", 7, [order("11:10", "open", 1)]) }
+    if round == 2 {
+      kill()
+      start([])
+      _ = post("eu", 8, [order("09:10", "A-3", 1), marker("12:00")])
+      _ = post("us", 8, [marker("12:00")])
+    }
+
+    for path in queries_to_compare() { replies.append(pages_of(path)) }
+  }
+
+  replies
+}
+
+fn pages_of(path: Str, cursor: Str = "") -> List<Text> {
+  page = client("operations").get(path + cursor)
+  shown = "{path} {page.status()} {page.body}"
+  [shown] + pages_of(path, "&cursor={next_of(page) else return [shown]}")
+}
+
+test "data that had no entries gives every reply that a fresh server does" {
+  set_time_limit(120s)
+  with_stopped_server(third_layout, () => {
+    start([])
+    upgraded = replies_to_compare()
+
+    start(["DATA=fresh"])
+    expect get_stream("eu").int_at("highest") == 0
+    post_both_hours()
+    expect upgraded == replies_to_compare()
+  })
+}
+
+test "whatever fails in the first start on older data, it ends up with each entry once" {
+  set_time_limit(5m)
+  with_stopped_server(third_layout, () => {
+    simulate(() => start([]))
+
+    // A simulation may hold the server's task back, so that `start` returns before it has run.
+    expect becomes_true(1m, () => get_finality().end is :status(200))
+    expect entry_ids(entries(range("09:00", "11:00")))
+      == ["A-1", "A-10", "A-2", "R-1", "B-1", "R-2", "R-3"]
+    expect entry_ids(entries("order_id=A-1")) == ["A-1", "R-1", "R-3"]
+    expect final("09:00", "11:00", "&region=eu").json_at("totals.0")
+      == line("EUR", orders: 1, sales: 5_000, refunds: 2, refunded: 1_700)
   })
 }
 
