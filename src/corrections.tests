@@ -3,8 +3,8 @@ import tasks
 import server/scenarios { kill, power_loss, start }
 import ./samples { dated, empty_marker, marker, needing, order, refund, retirement }
 import ./scenes {
-  client, correct, final, get_notices, get_status, get_stream, line, lines_of, notice_ids, post,
-  refusal, with_server,
+  client, correct, final, get_finality, get_notices, get_status, get_stream, line, lines_of,
+  notice_ids, post, refusal, token_list, with_server,
 }
 
 with scenarios
@@ -115,5 +115,28 @@ test "an order under a number that's far too high counts once, after README.md's
 
     _ = post("eu", 3, [retirement("02:00")])
     expect final("02:00", "03:00").status() == 200
+  })
+}
+
+test "corrections break a circle of three regions, and a marker's leave no notice" {
+  with_server(() => {
+    start(["REGION_TOKENS={token_list(["asia", "eu", "us"])}"])
+    circle = [("asia", "eu"), ("eu", "us"), ("us", "asia")]
+    for (region, awaited) in circle { _ = post(region, 1, [needing(awaited, 1, marker("10:00"))]) }
+    for (region, awaited) in circle {
+      stream = get_stream(region)
+      expect stream.text_at("held_up_by.type") == "circular_dependency"
+      expect stream.text_at("held_up_by.depends_on.region") == awaited
+      expect stream.int_at("held_up_by.depends_on.sequence") == 1
+    }
+
+    expect correct("us", 1, needing("eu", 1, marker("10:00"))).status() == 200
+    expect get_stream("asia").text_at("held_up_by.type") == "dependency"
+    expect correct("us", 1, needing("asia", 1, marker("10:00"))).status() == 200
+    expect refusal(correct("us", 1, needing("eu", 1, marker("10:00")))) == "409 superseded"
+
+    expect correct("us", 1, marker("10:00")).status() == 200
+    expect get_finality().text_at("final_before") == "2026-12-01T10:00:00Z"
+    expect notice_ids().is_empty()
   })
 }

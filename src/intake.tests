@@ -1,8 +1,10 @@
 import json
 import server/scenarios { Reply, power_loss, start }
-import ./events { Event }
+import ./events { Event, Reference }
 import ./samples { dated, marker, needing, order }
-import ./scenes { client, correct, get_stream, post, refusal, with_server }
+import ./scenes {
+  client, correct, get_stream, post, post_numbered, refusal, stored_and_repeated, with_server,
+}
 
 with scenarios
 
@@ -63,6 +65,31 @@ test "a malformed event is refused" {
     }
 
     expect post_json("eu", an_order.replace("2026", "0001")).text_at("error") == "time_before_1970"
+  })
+}
+
+test "a batch may be empty or repeat itself, but can't give one number to two events" {
+  with_server(() => {
+    expect stored_and_repeated(post("eu", 1, [])) == (0, 0)
+
+    sale = order("09:10", "A", 5)
+    expect stored_and_repeated(post_numbered("eu", [(1, sale), (1, sale)])) == (1, 1)
+    expect refusal(post_numbered("eu", [(2, sale), (2, order("09:10", "A", 6))]))
+      == "409 sequence_reused"
+    expect get_stream("eu").int_at("highest") == 1
+  })
+}
+
+test "a batch has at most 1,000 events, and an event at most 100 dependencies" {
+  with_server(() => {
+    _ = post("eu", 1, [order("09:10", "A", 5)])
+    expect post("eu", 2, List.filled(1_001, marker("09:10"))).status() == 400
+
+    // An Event can't hold this many.
+    needs = List.filled_by(101, i => Reference { region: "us", sequence: i + 1 })
+    start_of_marker = `{"sequence":2,"type":"marker","at":"2026-12-01T09:10:00Z","depends_on":`
+    expect post_json("eu", start_of_marker + json.encode(needs) + "}").status() == 400
+    expect get_stream("eu").int_at("highest") == 1
   })
 }
 

@@ -148,3 +148,44 @@ test "broken promises change no final total, and lose no money" (history: Histor
   expect actual.sum(total => total.sales) == expected.sum(total => total.sales)
   expect actual.sum(total => total.refunded) == expected.sum(total => total.refunded)
 }
+
+// ## How much one change merges
+
+fn merged_in_one_change(take state: State, max_steps: Int) -> Int {
+  var advanced = state
+  advance(edit advanced, max_steps)
+  expect advanced.has_backlog
+  advanced.streams.regions.all().values().sum(stream => Int(stream.merged))
+}
+
+test "a change takes its steps even if it has to pass every other region first" {
+  var state = new_state()
+  for sequence in 1..=20 {
+    _ = state.streams.receive("us", sequence, marker("01:00"), at("09:00"))
+  }
+
+  expect merged_in_one_change(state, max_steps: 10) == 10
+}
+
+test "a change takes fewer steps if its regions keep waiting for each other" {
+  var state = new_state()
+  for sequence in 1..=20 {
+    for_us = needing("us", sequence, marker("01:00"))
+    for_asia = needing("asia", sequence, marker("01:00"))
+    _ = state.streams.receive("asia", sequence, for_us, at("09:00"))
+    _ = state.streams.receive("us", sequence + 1, for_asia, at("09:00"))
+  }
+
+  _ = state.streams.receive("us", 1, marker("01:00"), at("09:00"))
+  expect merged_in_one_change(state, max_steps: 10) == 5
+}
+
+test "a change takes fewer steps among thousands of regions" {
+  var state = new_state()
+  for number in regions.size..4_000 { state.streams.add_region("{number}") }
+  for sequence in 1..=600 {
+    _ = state.streams.receive("us", sequence, order("01:10", "a", 1), at("09:00"))
+  }
+
+  expect merged_in_one_change(state, max_steps: 2_000) == 501
+}

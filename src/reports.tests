@@ -1,9 +1,9 @@
 import sim
-import server/scenarios { power_loss, start }
+import server/scenarios { Reply, power_loss, start }
 import ./samples { at, marker, needing, order, refund, retirement }
 import ./scenes {
-  client, final, get_finality, get_status, line, lines_of, post, provisional, range, refusal,
-  token_list, with_server,
+  client, entries, entry_ids, final, get_finality, get_status, get_stream, line, lines_of, post,
+  provisional, range, refusal, token_list, with_server,
 }
 
 with scenarios
@@ -46,6 +46,32 @@ test "a range has to be of whole periods, in order" {
     expect provisional("01:00", "02:30").status() == 400
     expect provisional("03:00", "01:00").status() == 400
   })
+}
+
+test "an empty or reversed range that ends in an open period isn't final" {
+  with_server(() => {
+    for region in ["eu", "us"] { _ = post(region, 1, [marker("10:00")]) }
+    expect final("10:00", "10:00").body == `{"is_final":true,"totals":[],"periods":[]}`
+    expect entries(range("10:00", "10:00")).body == `{"entries":[]}`
+
+    refused = [
+      ("11:00", "11:00", "409 not_final"),
+      ("11:00", "10:00", "400 reversed_range"),
+      ("12:00", "11:00", "409 not_final"),
+    ]
+    for (from, to, answer) in refused {
+      expect refusal(final(from, to)) == answer and refusal(entries(range(from, to))) == answer
+    }
+
+    expect refusal(provisional("12:00", "11:00", "&expected=true")) == "400 reversed_range"
+    empty = provisional("11:00", "11:00", "&expected=true")
+    expect empty.json_at("is_final") == "false" and empty.json_at("expected") == "[]"
+    expect waited_for(empty) == ["eu", "us"]
+  })
+}
+
+fn waited_for(reply: Reply) -> List<Text> {
+  List.filled_by(reply.int_at("waiting_for.size"), i => reply.text_at("waiting_for.{i}.region"))
 }
 
 test "a period is final once every region has vouched for all of it, with no holes" {
@@ -173,6 +199,24 @@ test "operations see what the last period needs when every region has retired" {
 
     _ = post("us", 2, [marker("04:00")])
     expect final("03:00", "04:00").int_at("totals.0.sales") == 500
+  })
+}
+
+test "a successor's order moves if the latest-dated retirement has closed its hour" {
+  with_server(() => {
+    _ = post("eu", 1, [retirement("11:02")])
+    _ = post("us", 1, [retirement("10:58")])
+    expect get_finality().text_at("final_before") == "2026-12-01T11:00:00Z"
+
+    start(["REGION_TOKENS={token_list(["asia", "eu", "us"])}"])
+    _ = post("asia", 1, [order("10:59", "A", 5)])
+    expect waited_for(provisional("11:00", "12:00")) == ["asia"]
+    expect get_stream("eu").status() == 200 and not get_stream("eu").contains("held_up_by")
+
+    _ = post("asia", 2, [marker("12:00")])
+    moved = entries("{range("10:00", "12:00")}&moved=true")
+    expect entry_ids(moved) == ["A"] and moved.text_at("entries.0.region") == "asia"
+    expect moved.text_at("entries.0.period") == "2026-12-01T11:00:00Z"
   })
 }
 

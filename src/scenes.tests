@@ -70,7 +70,11 @@ data Numbered is Json { sequence: Int, event: Flat<Event> }
 
 // Posts the events as the region, numbered from `first`.
 pub fn post(region: Str, first: Int, events: [Event]) -> Reply {
-  batch = List.filled_by(events.size, i => Numbered { sequence: first + i, event: Flat(events[i]) })
+  post_numbered(region, List.filled_by(events.size, i => (first + i, copy events[i])))
+}
+
+pub fn post_numbered(region: Str, events: [(Int, Event)]) -> Reply {
+  batch = events.map(((sequence, event)) => Numbered { sequence, event: Flat(event) })
   path = "/regions/{region.percent_encode()}/events"
   client(region).post(path, json.object().put("events", batch).finish())
 }
