@@ -10,10 +10,9 @@ import ./entries { Key }
 import ./events { Currency, Id }
 import ./ledger { Ledger }
 import ./listing { Page, Search, ShownPage }
-import ./queries { names_in }
-import ./reports { Boundary, Report, Scope, TrueOrFalse }
+import ./queries { Boundary, PageSize, Paging, Scope, TrueOrFalse, names_in }
+import ./reports { Report }
 import ./state { database }
-import ./status { PageSize, Paging }
 
 // Someone who may see final figures: finance, or the operations staff. It's private, so that no
 // other module can give finance a route.

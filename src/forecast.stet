@@ -5,7 +5,8 @@ part forecast_spec
 import ./events { Event }
 import ./ledger { Total }
 import ./periods
-import ./reports { Line, Row, Scope }
+import ./queries { Scope }
+import ./reports { Line, Row }
 import ./state { State }
 
 pub data ExpectedLine { currency: Text, orders: Int, sales: Int }

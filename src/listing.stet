@@ -9,8 +9,7 @@ import ./entries { Entry, Key }
 import ./events { Reference }
 import ./ledger { Ledger }
 import ./periods
-import ./reports { Scope }
-import ./status { PageSize }
+import ./queries { PageSize, Scope }
 
 // A page ends after reading this many entries, so that it's quick however few the filters keep.
 const max_read_per_page = 10_000

@@ -14,14 +14,14 @@ import ./finance
 import ./intake
 import ./ledger { Ledger }
 import ./merging
-import ./reports
+import ./provisional
 import ./state { database }
 import ./status
 
 fn add_routes(edit router: http.Router<Text>) {
   finance.add_routes(edit router)
   intake.add_routes(edit router)
-  reports.add_routes(edit router)
+  provisional.add_routes(edit router)
   status.add_routes(edit router)
   router.background(merging.clear_backlog)
   router.health("/healthz", () => true)

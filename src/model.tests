@@ -8,7 +8,7 @@ import ./ledger {
   Conflict, Corrected, CountedOrder, CountedRefund, MergedRefund, Moved, NotedEvent, Notice,
   Replaced, Total,
 }
-import ./reports { Scope }
+import ./queries { Scope }
 import ./streams { Reason }
 
 pub data Model {

@@ -1,55 +1,15 @@
-// Adds up a range of periods, and shows operations the provisional totals.
+// Adds up a range of periods, for both final and provisional totals.
 part reports_spec
 
 import error
 import format { Flat }
 import json { Json }
-import tasks
 import time { Timestamp }
-import server/http { Later, Request }
-import server/verbs { Verbs }
-import ./access { Operations }
-import ./forecast { ExpectedLine }
 import ./ledger { Ledger, Total }
-import ./periods
-import ./queries { names_in }
-import ./state { State, database }
-import ./status { StreamStatus }
+import ./queries { Scope }
 
 // A line is one currency in one period, so this is a year of eleven currencies.
 const max_lines = 100_000
-
-// What working out the sales to expect may take. A request has 30 s, so there's time to do without.
-const memory_for_expected = 256 << 20
-const time_for_expected = 20s
-
-pub fn add_routes(edit router: http.Router<Text>) {
-  // The request's own limit on memory mustn't be reached before that of the sales to expect.
-  router.with(http.Options { memory: 4 * memory_for_expected }, group => {
-    group.read("GET /totals/provisional", show_provisional)
-  })
-}
-
-pub type Boundary = Moment where periods.is_boundary(it), "must be on the hour"
-
-// A Bool in a query would also take other words, such as "1".
-pub type TrueOrFalse = Text where it == "true" or it == "false", "must be true or false"
-
-// The periods that start at `from` or later, and before `to`, in one region or in all of them.
-pub data Scope { from: Boundary, to: Boundary, region: Text? }
-
-// An empty `region` mustn't get the whole, which could be taken for one region's figures.
-pub Scope is http.Query { null_is_none = false }
-
-pub fn Scope.check(self, regions: [Text]) {
-  if @from > @to {
-    fail error.bad_request("`from` is after `to`", code: "reversed_range")
-  }
-
-  if @region is some(name) and not regions.has(name) {
-    fail error.new(422, "no region has that name", code: "unknown_region")
-  }
-}
 
 // A period and a currency, with their total.
 pub type Row = ((Moment, Text), Total)
@@ -165,81 +125,4 @@ pub fn by_currency(rows: [Row]) -> List<Line> {
 
 fn range_too_large() -> error.Error {
   error.new(422, "ask for a shorter range", code: "range_too_large")
-}
-
-// ## For operations
-
-// This isn't part of Scope, since final totals ignore it.
-data Extras { expected: TrueOrFalse = "false" }
-Extras is http.Query { null_is_none = false }
-
-data ProvisionalReport is Json {
-  report: Flat<Report>,
-  waiting_for: List<StreamStatus>,
-  expected: List<ExpectedLine>? = none,
-  expected_unavailable: Bool? = none,
-}
-
-fn show_provisional(
-  _: Operations,
-  request: Request,
-  query: Later<Scope>,
-  extras: Later<Extras>,
-) -> ProvisionalReport {
-  queries.check_names(request, names_in<Scope> + names_in<Extras>)
-  scope = query.read()
-  if extras.read().expected == "false" {
-    return database.read(request, state => provisional_report(state, scope))
-  }
-
-  // Each reply comes from one read, so that its figures are of the same moment.
-  whole = within_limits(memory_for_expected, time_for_expected, () => {
-    database.read(request, state => {
-      var reply = provisional_report(state, scope)
-      reply.expected = forecast.expected(state, scope, reply.report.value.totals)
-      reply
-    })
-  })
-
-  whole else database.read(request, state => {
-    ProvisionalReport { ..provisional_report(state, scope), expected_unavailable: true }
-  })
-}
-
-fn provisional_report(state: State, scope: Scope) -> ProvisionalReport {
-  scope.check(state.streams.region_names())
-  figures = report(state.ledger, scope)
-  ProvisionalReport { report: Flat(figures), waiting_for: streams_holding_up(state, scope) }
-}
-
-// Returns none if the work would take more memory or time, or the server is too busy for it.
-fn within_limits<R: Copy + Owned>(
-  memory: Int,
-  time: Duration,
-  work: concurrent fn() -> R fails error.Error,
-) -> R? {
-  tasks.limit_waits(time, () => {
-    // The rows that it reads are the store's, and don't count, just as in a request.
-    tasks.isolated(tasks.Limits { memory }, count_frozen: false, f: work)
-  }) catch failure {
-    match failure {
-      tasks.StopReport(stop) => if stop.reason == :panic { panic("the work panicked") }
-      // A read that's past its deadline fails with 503.
-      error.Error(refusal) => if refusal.status != 503 { fail refusal }
-    }
-
-    return none
-  }
-}
-
-fn streams_holding_up(state: State, scope: Scope) -> List<StreamStatus> {
-  // An open range is never left unexplained.
-  claim if state.is_valid() and state.streams.has_regions() {
-    result.is_empty() == (scope.to <= state.ledger.final_before)
-  }
-
-  claim every stream in result { stream.held_up_by is not none }
-
-  if scope.to <= state.ledger.final_before { return [] }
-  state.streams.regions_behind(scope.to).map(region => status.of_stream(state.streams, region))
 }

@@ -1,4 +1,3 @@
-import sim
 import server/scenarios { Reply, power_loss, start }
 import ./samples { at, marker, needing, order, refund, retirement }
 import ./scenes {
@@ -227,31 +226,4 @@ test "a marker doesn't take back a retirement" {
     _ = post("eu", 2, [marker("04:00")])
     expect final("01:00", "04:00").status() == 200
   })
-}
-
-// ## Work that may be too much
-// test/long_outage.py reaches the real limits.
-
-fn read_of(seconds: Int) -> Int {
-  if tasks.sleep(1s * seconds) is not :woke { fail error.new(503, "past its deadline") }
-  seconds
-}
-
-test "work is given up if it's past its time, and any other refusal is passed on" {
-  expect within_limits(1 << 20, 5s, () => read_of(4)) == 4
-  expect within_limits(1 << 20, 5s, () => read_of(6)) is none
-  expect within_limits(1 << 20, 5s, () => by_currency(overflowing()).size) fails error.Error {
-    status: 422,
-    ..,
-  }
-}
-
-fn overflowing() -> List<Row> {
-  List.filled(2, ((Moment.epoch(), "EUR"), Total { sales: Int.max_value() }))
-}
-
-test "work is given up if it needs too much memory" {
-  sim.allow_panics(1)
-  expect within_limits(8 << 20, 5s, () => "x".repeat(1 << 20).size) == 1 << 20
-  expect within_limits(8 << 20, 5s, () => "x".repeat(64 << 20).size) is none
 }

@@ -4,7 +4,8 @@ import ./events { Event, Sequence }
 import ./forecast
 import ./merging
 import ./model { Model }
-import ./reports { Scope }
+import ./queries { Scope }
+import ./reports
 import ./samples { at, marker, needing, order, refund, retirement }
 import ./streams { Reason }
 

@@ -6,7 +6,7 @@ import server/verbs { Verbs }
 import ./access { Operations, OwnRegion }
 import ./events { Reference }
 import ./ledger { Notice }
-import ./queries { names_in }
+import ./queries { Paging, names_in }
 import ./state { database }
 import ./streams { Holdup, Hole, Streams }
 
@@ -82,9 +82,6 @@ fn show_own_stream(sender: OwnRegion, request: Request) -> StreamStatus {
 }
 
 // ## Lists
-
-pub type PageSize = Int where 1 <= it <= 1_000
-pub data Paging is http.Query { cursor: Text = "", limit: PageSize = 100 }
 
 data Notices is Json { notices: List<Notice>, next: Text? }
 
