@@ -67,8 +67,8 @@ pub type Entries {
   // Each region's part of a total, by period, currency and region. A change writes the whole of
   // each row that it touches, so a row mustn't grow with the number of regions.
   pub readonly shares: store.Table<(Moment, Text, Text), Total> = store.Table(),
-  // An earlier build kept a total's shares in one row. This is empty once the upgrade has ended.
-  joined_shares: store.Table<(Moment, Text), Map<Text, Total>> = store.Table(),
+  // An earlier build kept a total's shares in one row. upgrades.stet empties this.
+  pub joined_shares: store.Table<(Moment, Text), Map<Text, Total>> = store.Table(),
 }
 
 pub Entries is store.Tables { joined_shares as "region_totals" }
@@ -103,29 +103,7 @@ fn Entries.add_to_share(edit self, place: (Moment, Text), region: Str, part: Tot
   @shares.put(row, sum else panic("a region's total is no more than the whole, which fits"))
 }
 
-pub fn Entries.add_if_missing(edit self, entry: Entry) {
-  claim @add_up_since(old self)
-
-  if not @by_period.has(entry.key()) { @add(entry) }
-}
-
-// ## Upgrading data that was saved before `shares` existed
-
-pub fn Entries.has_joined_shares(self) -> Bool { @joined_shares.size() > 0 }
-
-// Gives about `limit` shares rows of their own, and returns false if none was left.
-pub fn Entries.split_joined_shares(edit self, limit: Int) -> Bool {
-  claim if not (old self).has_joined_shares() { identical(self, old self) }
-
-  if not @has_joined_shares() { return false }
-
-  var count = 0
-  while count < limit {
-    ((period, currency), by_region) = @joined_shares.all().limit(1).to_list().first() else break
-    for region, share in by_region { @shares.insert((period, currency, region), share) }
-    @joined_shares.remove((period, currency))
-    count += by_region.size
-  }
-
-  true
+// For the upgrade, which takes the share out of `joined_shares`.
+pub fn Entries.restore_share(edit self, key: (Moment, Text, Text), share: Total) {
+  @shares.insert(key, share)
 }

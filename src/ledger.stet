@@ -1,5 +1,5 @@
 // Counts each merged order and refund once, and keeps each period's totals.
-part ledger_spec
+part ledger_spec, upgrades
 
 import format { Flat }
 import json { Json }
@@ -221,19 +221,6 @@ fn Ledger.held_refund_of(self, order_id: Str) -> Text? {
   refund_id
 }
 
-// Upgrades data that was saved before `held_by_order` existed. Lists the next `limit` held refunds
-// under their orders, and returns the id to go on after, or none once all are listed.
-pub fn Ledger.list_held_by_order(edit self, after: Str, limit: Int) -> Text? {
-  claim if (old self).is_valid() { @is_valid() }
-
-  if @held_by_order.size() == @held_refunds.size() { return none }
-
-  rows = @held_refunds.all().after(after).limit(limit).to_list()
-  for (refund_id, refund) in rows { @held_by_order.put((refund.order_id, refund_id), ()) }
-  (last_id, _) = try rows.last()
-  last_id
-}
-
 fn Ledger.count_refund(edit self, refund_id: Str, refund: MergedRefund) {
   claim @keeps_entries_since(old self)
   claim @keeps_notices_of(old self)
@@ -255,46 +242,6 @@ fn Ledger.count_refund(edit self, refund_id: Str, refund: MergedRefund) {
   prove @refund_entry(refund_id) is some(entry) and @entries.has(entry)
   prove if (old self).has_right_entries() { @has_right_entries() }
   @note_if_moved(refund_id, refund.source, refund.at, period)
-}
-
-// ## Upgrading an earlier build's entries
-
-pub fn Ledger.split_joined_shares(edit self, limit: Int) -> Bool {
-  @entries.split_joined_shares(limit)
-}
-
-pub fn Ledger.lacks_entries(self) -> Bool {
-  @entries.by_period.size() != @orders.size() + @refunds.size()
-}
-
-// Gives the next `limit` orders their entries, and returns the id to go on after, or none at the
-// end.
-pub fn Ledger.enter_old_orders(edit self, after: Str, limit: Int) -> Text? {
-  claim @only_adds_entries_to(old self)
-
-  if not @lacks_entries() { return none }
-
-  rows = @orders.all().after(after).limit(limit).to_list()
-  for (order_id, order) in rows { @entries.add_if_missing(Entry.of_order(order_id, order)) }
-
-  (last_id, _) = try rows.last()
-  last_id
-}
-
-// The same for the counted refunds.
-pub fn Ledger.enter_old_refunds(edit self, after: Str, limit: Int) -> Text? {
-  claim @only_adds_entries_to(old self)
-
-  if not @lacks_entries() { return none }
-
-  rows = @refunds.all().after(after).limit(limit).to_list()
-  for (refund_id, counted) in rows {
-    order = @orders.get(counted.refund.order_id) else panic("a counted refund has its order")
-    @entries.add_if_missing(Entry.of_refund(refund_id, counted, order))
-  }
-
-  (last_id, _) = try rows.last()
-  last_id
 }
 
 // ## Totals

@@ -51,47 +51,6 @@ test "an order releases its own held refunds, and a replay of one counts once" {
   expect ledger.held_refunds.all().keys() == ["r3"]
 }
 
-test "refunds that an older release held are released after the upgrade, even if it was cut short" {
-  var ledger = Ledger()
-  for number in 0..5 {
-    ledger.pay_back("01:20", "r{number}", ["a", "b"][number % 2], 1 << number)
-  }
-
-  ledger.held_by_order.clear()
-  if each(false, true) { _ = ledger.list_held_by_order("", 2) }
-
-  var cursor: Text? = ""
-  while cursor is some(last_id) { cursor = ledger.list_held_by_order(last_id, 2) }
-  expect ledger.list_held_by_order("", 2) is none
-
-  ledger.sell("01:10", "a", 500)
-  expect ledger.euros("01:00").refunded == 1 + 4 + 16
-  expect ledger.held_refunds.all().keys() == ["r1", "r3"]
-}
-
-test "what an older release counted gets each entry once, even if the upgrade was cut short" {
-  var ledger = Ledger()
-  for number in 0..5 {
-    ledger.sell("0{5 - number}:10", "{number}", 100 << number)
-    ledger.pay_back("03:20", "{number}", "{number / 2}", 1 << number)
-  }
-
-  expected = replace(edit ledger.entries, Entries())
-  _ = ledger.enter_old_orders("", each(0, 3, 5))
-  _ = ledger.enter_old_refunds("", each(0, 3))
-
-  var cursor: Text? = ""
-  while cursor is some(last_id) { cursor = ledger.enter_old_orders(last_id, 2) }
-  cursor = ""
-  while cursor is some(last_id) { cursor = ledger.enter_old_refunds(last_id, 2) }
-  expect ledger.enter_old_orders("", 2) is none and ledger.enter_old_refunds("", 2) is none
-
-  upgraded = ledger.entries
-  expect upgraded.by_period.all().to_list() == expected.by_period.all().to_list()
-  expect upgraded.refunds_by_order.all().to_list() == expected.refunds_by_order.all().to_list()
-  expect upgraded.shares.all().to_list() == expected.shares.all().to_list()
-}
-
 test "a refund counts in its own period, but never before its order's" {
   var ledger = Ledger()
   ledger.sell("02:00", "a", 500)

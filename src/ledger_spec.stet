@@ -145,13 +145,6 @@ pub spec fn Ledger.regions_add_up(self) -> Bool {
   }
 }
 
-// What an upgrade does. If no entry is missing, that's nothing.
-spec fn Ledger.only_adds_entries_to(self, earlier: Ledger) -> Bool {
-  identical(self, Ledger { ..earlier, entries: @entries })
-    and @entries.add_up_since(earlier.entries)
-    and (identical(self, earlier) or earlier.entries_missing() != 0)
-}
-
 pub spec fn Ledger.has_final_entries_of(self, earlier: Ledger) -> Bool {
   @entries.agree_before(earlier.entries, earlier.final_before)
 }
@@ -192,6 +185,19 @@ spec fn Ledger.refund_entry(self, refund_id: Text) -> Entry? {
   order = try @order_entry(order_id)
   refund = entries.RefundDetails { refund_id, order_period: order.period }
   Entry { ..order, refund, amount, at, period: counted.period, event }
+}
+
+// ## Upgrades
+
+pub spec fn Ledger.is_upgraded(self) -> Bool {
+  @entries_missing() == 0 and not @has_joined_shares()
+}
+
+// If no entry is missing, nothing has changed.
+spec fn Ledger.only_adds_entries_to(self, earlier: Ledger) -> Bool {
+  identical(self, Ledger { ..earlier, entries: @entries })
+    and @entries.add_up_since(earlier.entries)
+    and (identical(self, earlier) or earlier.entries_missing() != 0)
 }
 
 // ## Which period it counts in

@@ -12,11 +12,13 @@ import server/saved_state_disk
 import ./access
 import ./finance
 import ./intake
-import ./ledger { Ledger }
+import ./ledger { UpgradeStage }
 import ./merging
 import ./provisional
 import ./state { database }
 import ./status
+
+const rows_per_upgrade_batch = 2_000
 
 fn add_routes(edit router: http.Router<Text>) {
   finance.add_routes(edit router)
@@ -38,20 +40,15 @@ fn add_regions(regions: List<Text>) {
   })
 }
 
-// Does nothing to data that's up to date, and starts again if it was cut short.
+// Each batch is a change of its own, since all of the data may not fit in one.
 fn upgrade_data() {
-  limit = 2_000
-  while database.change(rules.no_caller(), (state, _) => state.ledger.split_joined_shares(limit)) {}
-  in_batches((book, last_id) => book.list_held_by_order(last_id, limit))
-  in_batches((book, last_id) => book.enter_old_orders(last_id, limit))
-  in_batches((book, last_id) => book.enter_old_refunds(last_id, limit))
-}
-
-// Makes a change for each batch, which returns the id that the next one starts after.
-inline fn in_batches(run_batch: fn(edit Ledger, Str) -> Text?) {
-  var cursor: Text? = ""
-  while cursor is some(last_id) {
-    cursor = database.change(rules.no_caller(), (state, _) => run_batch(edit state.ledger, last_id))
+  for stage in UpgradeStage.all {
+    var next: Text? = ""
+    while next is some(cursor) {
+      next = database.change(rules.no_caller(), (state, _) => {
+        state.ledger.upgrade(stage, cursor, rows_per_upgrade_batch)
+      })
+    }
   }
 }
 

@@ -88,7 +88,7 @@ pub State is saved_state.Stored {
     proved require kept_vouching
 
     // The upgrade of an earlier build's data adds entries and shares to final periods.
-    if not before.ledger.lacks_entries() and not before.ledger.entries.has_joined_shares() {
+    if before.ledger.upgrade_has_ended() {
       tx.guard_rule("all that's counted has an entry", not ledger.lacks_entries())
       tx.guard_rule("final entries never change", keeps_final_entries(before.ledger, ledger))
     }
@@ -97,7 +97,7 @@ pub State is saved_state.Stored {
     if not tx.skips_proof {
       proved require ledger.has_final_totals_of(before.ledger)
       proved require ledger.keeps_refunds_of(before.ledger)
-      proved require before.ledger.entries.has_joined_shares()
+      proved require before.ledger.has_joined_shares()
         or ledger.entries.add_up_since(before.ledger.entries)
       proved require if before.is_reconciled() {
         after.is_reconciled() and ledger.has_final_entries_of(before.ledger)

@@ -12,10 +12,7 @@ pub spec fn State.is_valid(self) -> Bool {
 
 // So is this.
 spec fn State.is_reconciled(self) -> Bool {
-  not @ledger.entries.has_joined_shares()
-    and @ledger.entries_missing() == 0
-    and @ledger.has_right_entries()
-    and @ledger.regions_add_up()
+  @ledger.is_upgraded() and @ledger.has_right_entries() and @ledger.regions_add_up()
 }
 
 pub proof fn new_state_is_valid() {

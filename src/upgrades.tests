@@ -274,3 +274,70 @@ test "an earlier build's corrections aren't remembered, but the version that it 
     expect post("us", 5, [order("10:20", "B-3", 7)]).int_at("repeated") == 1
   })
 }
+
+// ## Each stage, in small batches
+
+fn Ledger.finish(edit self, stage: UpgradeStage, limit: Int) {
+  var next: Text? = ""
+  while next is some(cursor) { next = @upgrade(stage, cursor, limit) }
+}
+
+test "each of an earlier build's shares gets a row, however many fit in a change" {
+  var ledger = Ledger()
+  var expected = Map<(Moment, Text, Text), Total>()
+  for hour in 1..=4 {
+    period = at("0{hour}:00")
+    var by_region = Map<Text, Total>()
+    for region in 0..hour {
+      share = Total { orders: hour, sales: region, refunds: 5, refunded: 6 }
+      by_region["{region}"] = share
+      expected[(period, "EUR", "{region}")] = share
+    }
+
+    ledger.entries.joined_shares.put((period, "EUR"), by_region)
+  }
+
+  limit = each(1, 3, 100)
+  expect ledger.upgrade(:split_shares, "", limit) is not none
+  expect ledger.entries.shares.size() == min(limit, expected.size)
+  ledger.finish(:split_shares, limit)
+  expect ledger.entries.shares.all().to_map() == expected and not ledger.has_joined_shares()
+}
+
+test "refunds that an earlier build held are released after the upgrade, even if it was cut short" {
+  var ledger = Ledger()
+  for number in 0..5 {
+    ledger.pay_back("01:20", "r{number}", ["a", "b"][number % 2], 1 << number)
+  }
+
+  ledger.held_by_order.clear()
+  if each(false, true) { _ = ledger.upgrade(:list_held_refunds, "", 2) }
+
+  ledger.finish(:list_held_refunds, 2)
+  expect ledger.upgrade(:list_held_refunds, "", 2) is none
+
+  ledger.sell("01:10", "a", 500)
+  expect ledger.euros("01:00").refunded == 1 + 4 + 16
+  expect ledger.held_refunds.all().keys() == ["r1", "r3"]
+}
+
+test "what an earlier build counted gets each entry once, even if the upgrade was cut short" {
+  var ledger = Ledger()
+  for number in 0..5 {
+    ledger.sell("0{5 - number}:10", "{number}", 100 << number)
+    ledger.pay_back("03:20", "{number}", "{number / 2}", 1 << number)
+  }
+
+  expected = replace(edit ledger.entries, Entries())
+  _ = ledger.upgrade(:enter_orders, "", each(0, 3, 5))
+  _ = ledger.upgrade(:enter_refunds, "", each(0, 3))
+
+  stages = [UpgradeStage.enter_orders, :enter_refunds]
+  for stage in stages { ledger.finish(stage, 2) }
+  for stage in stages { expect ledger.upgrade(stage, "", 2) is none }
+
+  upgraded = ledger.entries
+  expect upgraded.by_period.all().to_list() == expected.by_period.all().to_list()
+  expect upgraded.refunds_by_order.all().to_list() == expected.refunds_by_order.all().to_list()
+  expect upgraded.shares.all().to_list() == expected.shares.all().to_list()
+}
