@@ -92,8 +92,24 @@ test "the rules keep an order from counting twice" {
   }) == "totals are the sums of what's counted"
 }
 
+fn State.join_a_share(edit self) {
+  @ledger.entries.joined_shares.put((at("00:00"), "EUR"), Map.of_pairs([("eu", Total {})]))
+}
+
+test "the rules keep a final period's shares, unless some are still to be split" {
+  var before = one_hour_final()
+  key: (Moment, Text, Text) = (at("00:00"), "EUR", "eu")
+  expect rule_broken_by(before, state => state.ledger.entries.restore_share(key, Total {}))
+    == "final shares never change"
+
+  before.join_a_share()
+  expect rule_broken_by(before, state => state.ledger.entries.restore_share(key, Total {})) is none
+}
+
 test "the rules keep a final period's entries, and give one to all that's counted" {
-  before = one_hour_final()
+  var before = one_hour_final()
+  if each(false, true) { before.join_a_share() }
+
   order = CountedOrder { source, at: at("01:10"), amount: 0, currency: "EUR", period: at("01:00") }
   expect rule_broken_by(before, state => state.ledger.orders.insert("c", order))
     == "all that's counted has an entry"

@@ -87,10 +87,15 @@ pub State is saved_state.Stored {
       tx.keeps_rule("every region has to vouch", finalizes_only_vouched(before, after))
     proved require kept_vouching
 
-    // The upgrade of an earlier build's data adds entries and shares to final periods.
-    if before.ledger.upgrade_has_ended() {
+    // The upgrade adds the entries that an earlier build's final periods lack.
+    if not before.ledger.lacks_entries() {
       tx.guard_rule("all that's counted has an entry", not ledger.lacks_entries())
       tx.guard_rule("final entries never change", keeps_final_entries(before.ledger, ledger))
+    }
+
+    // It also writes their shares, both as it splits them and as it adds those entries.
+    if before.ledger.upgrade_has_ended() {
+      tx.guard_rule("final shares never change", keeps_final_shares(before.ledger, ledger))
     }
 
     // These would take too long to test, since they're about every row.
@@ -228,7 +233,11 @@ inline fn keeps_final_entries(before: Ledger, after: Ledger) -> Bool {
       was.refunds_by_order,
       ((_, period, _), _, _) => period >= end,
     )
-    and now.shares.all_changes(was.shares, ((period, _, _), _, _) => period >= end)
+}
+
+inline fn keeps_final_shares(before: Ledger, after: Ledger) -> Bool {
+  end = before.final_before
+  after.entries.shares.all_changes(before.entries.shares, ((period, _, _), _, _) => period >= end)
 }
 
 inline fn finalizes_only_vouched(before: State, after: State) -> Bool {
