@@ -1,12 +1,11 @@
 // Counts each merged order and refund once, and keeps each period's totals.
 part ledger_spec, upgrades
 
-import format { Flat }
 import json { Json }
-import time { Timestamp }
 import server/store
 import ./entries { Entries, Entry }
-import ./events { Amount, Body, Event, Order, Reference, References, Refund }
+import ./events { Amount, Event, Order, Reference, Refund }
+import ./notices { Notice }
 import ./periods
 
 // The figures of one currency.
@@ -35,31 +34,6 @@ pub data CountedOrder {
 pub data MergedRefund { source: Reference, at: Moment, order_id: Text, amount: Amount }
 
 pub data CountedRefund { refund: MergedRefund, currency: Text, period: Moment }
-
-// An event in a notice. Its time is a Timestamp, as in every reply, since a Moment's JSON ends in
-// ".000Z".
-pub data NotedEvent { at: Timestamp, body: Flat<Body>, depends_on: References }
-
-fn NotedEvent.of(event: Event) -> NotedEvent {
-  Event { at, body, depends_on } = event
-  NotedEvent { at: Timestamp.of(at), body, depends_on }
-}
-
-pub data Conflict { first_copy: Reference }
-pub data Moved { period: Timestamp }
-pub data Replaced { held_copy: Reference }
-pub data Corrected { was: NotedEvent, now: NotedEvent }
-
-pub type Problem =
-  | conflict(Conflict)    // It was removed as a duplicate, but differs from the first copy.
-  | moved(Moved)          // It counts in a later period than its time is in.
-  | corrected(Corrected)  // Its region replaced it before it was merged.
-  | replaced(Replaced)    // It counts in place of a copy that was held for another order.
-
-pub Problem is Json { tag = :member("type") }
-
-// Something about an order or a refund that a person should look at.
-pub data Notice is Json { id: Text, event: Reference, problem: Problem }
 
 pub type Ledger {
   pub readonly orders: store.Table<Text, CountedOrder, store.OnDisk> = store.Table(),
@@ -128,7 +102,7 @@ pub fn Ledger.add_order(edit self, source: Reference, at: Moment, order: Order) 
   prove if (old self).regions_add_up() { @regions_add_up() }
   prove if (old self).has_right_entries() { @has_right_entries() }
 
-  @note_if_moved(order_id, source, at, period)
+  if notices.of_move(order_id, source, at, period) is some(notice) { @note(notice) }
   if @held_refund_of(order_id) is not none { @releasing = order_id }
 }
 
@@ -169,6 +143,17 @@ pub fn Ledger.add_refund(edit self, source: Reference, at: Moment, refund: Refun
   }
 }
 
+fn Ledger.remove_duplicate(
+  edit self,
+  id: Str,
+  event: Reference,
+  first_copy: Reference,
+  is_same: Bool,
+) {
+  @duplicates_removed += 1
+  if not is_same { @note(notices.of_conflict(id, event, first_copy)) }
+}
+
 fn Ledger.remove_duplicate_refund(edit self, id: Str, later: MergedRefund, first: MergedRefund) {
   is_same = first == MergedRefund { ..later, source: first.source }
   @remove_duplicate(id, later.source, first.source, is_same)
@@ -180,7 +165,7 @@ fn Ledger.remove_held_copy(edit self, id: Str, held: MergedRefund, event: Refere
 
   @stop_holding(id, held.order_id)
   @duplicates_removed += 1
-  @note(Notice { id, event, problem: :replaced(Replaced { held_copy: held.source }) })
+  @note(notices.of_replacement(id, event, held.source))
 }
 
 fn Ledger.stop_holding(edit self, refund_id: Str, order_id: Str) {
@@ -241,7 +226,7 @@ fn Ledger.count_refund(edit self, refund_id: Str, refund: MergedRefund) {
 
   prove @refund_entry(refund_id) is some(entry) and @entries.has(entry)
   prove if (old self).has_right_entries() { @has_right_entries() }
-  @note_if_moved(refund_id, refund.source, refund.at, period)
+  if notices.of_move(refund_id, refund.source, refund.at, period) is some(notice) { @note(notice) }
 }
 
 // ## Totals
@@ -273,42 +258,7 @@ fn Ledger.total(self, period: Moment, currency: Str) -> Total {
 
 // ## Notices
 
-// Keeps a record of an order or a refund that was replaced, unless only its dependencies differ.
-pub fn Ledger.note_correction(edit self, event: Reference, was: Event, now: Event) {
-  claim @only_adds_notices_to(old self)
-
-  id = match was.body.value {
-    :order(order) => order.order_id
-    :refund(refund) => refund.refund_id
-    :marker | :retirement => return
-  }
-
-  if now.at != was.at or now.body != was.body {
-    change = Corrected { was: NotedEvent.of(was), now: NotedEvent.of(now) }
-    @note(Notice { id, event, problem: :corrected(change) })
-  }
-}
-
-fn Ledger.remove_duplicate(
-  edit self,
-  id: Str,
-  event: Reference,
-  first_copy: Reference,
-  is_same: Bool,
-) {
-  @duplicates_removed += 1
-  if not is_same {
-    @note(Notice { id, event, problem: :conflict(Conflict { first_copy }) })
-  }
-}
-
-fn Ledger.note_if_moved(edit self, id: Str, event: Reference, at: Moment, period: Moment) {
-  if period != periods.containing(at) {
-    @note(Notice { id, event, problem: :moved(Moved { period: Timestamp.of(period) }) })
-  }
-}
-
-fn Ledger.note(edit self, take notice: Notice) {
+pub fn Ledger.note(edit self, take notice: Notice) {
   claim @only_adds_notices_to(old self)
 
   @notices.insert(@notices.size(), notice)

@@ -124,7 +124,7 @@ test "the rules keep a final period's entries, and give one to all that's counte
 
 test "the rules keep every notice as it is" {
   before = one_hour_final()
-  other = Notice { id: "z", event: source, problem: :conflict(Conflict { first_copy: source }) }
+  other = notices.of_conflict("z", source, source)
   expect rule_broken_by(before, state => state.ledger.note(other)) is none
   expect rule_broken_by(before, state => state.ledger.notices.put(0, other))
     == "notices never change"

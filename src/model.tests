@@ -4,10 +4,8 @@ import time { Timestamp }
 import ./entries { Entry, RefundDetails }
 import ./events { Event, Order, Reference, Refund }
 import ./forecast { ExpectedLine }
-import ./ledger {
-  Conflict, Corrected, CountedOrder, CountedRefund, MergedRefund, Moved, NotedEvent, Notice,
-  Replaced, Total,
-}
+import ./ledger { CountedOrder, CountedRefund, MergedRefund, Total }
+import ./notices { Conflict, Corrected, Moved, NotedEvent, Notice, Replaced }
 import ./queries { Scope }
 import ./streams { Reason }
 

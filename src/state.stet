@@ -5,7 +5,8 @@ import time { Timestamp }
 import server/saved_state { Tx }
 import server/store
 import ./events { Event, Reference, Sequence }
-import ./ledger { CountedOrder, Ledger, MergedRefund, Notice }
+import ./ledger { CountedOrder, Ledger, MergedRefund }
+import ./notices { Notice }
 import ./periods
 import ./streams { Streams }
 
@@ -35,7 +36,8 @@ pub fn State.correct(edit self, region: Str, sequence: Sequence, event: Event, n
   }
 
   was = @streams.correct(region, sequence, event, now)
-  @ledger.note_correction(Reference { region, sequence }, was, event)
+  notice = notices.of_correction(Reference { region, sequence }, was, event) else return
+  @ledger.note(notice)
 }
 
 pub State is saved_state.Stored {

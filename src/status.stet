@@ -5,7 +5,7 @@ import server/http { Later, Request }
 import server/verbs { Verbs }
 import ./access { Operations, OwnRegion }
 import ./events { Reference }
-import ./ledger { Notice }
+import ./notices { Notice }
 import ./queries { Paging, names_in }
 import ./state { database }
 import ./streams { Holdup, Hole, Streams }
