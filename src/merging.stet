@@ -4,44 +4,60 @@ import server/rules
 import ./state { State, database }
 
 // Filling one hole can free any number of events, and every other writer waits for a change. So a
-// change does this much, which is more than a batch adds, and leaves the rest to `clear_backlog`.
+// change takes at most this many steps, and leaves the rest to `clear_backlog`.
 const steps_per_change = 2_000
 
-// A marker's step reads every region, so with thousands of regions a change takes fewer steps.
+// A marker's step reads every region, so with over 1,000 regions a change takes fewer steps. With
+// over 2,000, that's fewer than a batch may need.
 const region_reads_per_change = 2_000_000
 
-// Takes the regions in turn, each as far as it can go, until all are stuck or the steps run out.
+// What one change may still do. Each turn tries a region, and is a step if it merges an event or
+// releases a refund. Finding a region stuck has a cost too, so both are limited.
+type Budget { turns: Int, steps: Int }
+
+fn Budget.new(max_steps: Int, region_count: Int) -> Budget {
+  Budget {
+    turns: max_steps + region_count,  // enough to pass every stuck region, however many there are
+    steps: min(max_steps, 1 + region_reads_per_change / max(region_count, 1)),
+  }
+}
+
+fn Budget.is_spent(self) -> Bool { @turns <= 0 or @steps <= 0 }
+
+fn Budget.spend_turn(edit self, was_step: Bool) {
+  @turns -= 1
+  if was_step { @steps -= 1 }
+}
+
+// Takes the regions in turn, each as far as it can go, until all are stuck or the budget is spent.
 pub fn advance(edit state: State, max_steps: Int = steps_per_change) {
   claim follows(state, old state)
   claim state.ledger.keeps_entries_since((old state).ledger)
   claim if (old state).is_valid() { state.flags_its_backlog() }
 
   regions = state.streams.regions.all().keys()
-  var steps_left = min(max_steps, 1 + region_reads_per_change / max(regions.size, 1))
-  var turn = 0, stuck_in_a_row = 0
-
-  // The extra turns let a change reach every region, however many there are.
-  for _ in 0..max_steps + regions.size {
+  var budget = Budget(max_steps, regions.size)
+  var current = 0, stuck_in_a_row = 0
+  while stuck_in_a_row < regions.size and not budget.is_spent() {
     invariant follows(state, old state)
     invariant state.ledger.keeps_entries_since((old state).ledger)
     invariant 0 <= stuck_in_a_row <= regions.size
-      and (0 <= turn < regions.size or regions.is_empty())
+      and (0 <= current < regions.size or regions.is_empty())
     invariant stuck_in_a_row == 0 or not state.ledger.is_releasing()
 
     // None of the last `stuck_in_a_row` regions can merge.
     invariant every i, region in regions {
-      turns_ago = if i < turn { turn - i } else { turn - i + regions.size }
+      turns_ago = if i < current { current - i } else { current - i + regions.size }
       turns_ago > stuck_in_a_row or not state.streams.can_merge(region)
     }
 
-    if stuck_in_a_row == regions.size or steps_left == 0 { break }
-
-    if step(edit state, regions[turn]) {
-      steps_left -= 1
+    was_step = step(edit state, regions[current])
+    budget.spend_turn(was_step)
+    if was_step {
       stuck_in_a_row = 0
     } else {
       stuck_in_a_row += 1
-      turn = (turn + 1) % regions.size
+      current = (current + 1) % regions.size
     }
   }
 
