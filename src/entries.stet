@@ -3,7 +3,7 @@ part entries_spec
 
 import server/store
 import ./events { Amount, Reference }
-import ./ledger { CountedOrder, CountedRefund, Total }
+import ./ledger { CountedOrder, CountedRefund, Total, TotalKey }
 
 pub data RefundDetails { refund_id: Text, order_period: Moment }
 
@@ -39,12 +39,13 @@ pub fn Entry.of_refund(refund_id: Str, counted: CountedRefund, order: CountedOrd
   }
 }
 
-// Entries are listed in the order of their keys, and "order" sorts before "refund". The type and
-// the id share a text because a proof can only follow a range of keys that are pairs.
-pub type Key = (Moment, Text)
+// An entry's period, and its type and id, as in "order A-1". Entries are listed in the order of
+// these, and "order" sorts before "refund". The type and the id share a text because a proof can
+// only follow a range of keys that are pairs.
+pub type EntryKey = (Moment, Text)
 
-pub fn Entry.key(self) -> Key {
-  claim result == @place()
+pub fn Entry.key(self) -> EntryKey {
+  claim result == @own_key()
 
   match @refund {
     none => (@period, "order " + @order_id)
@@ -60,7 +61,7 @@ fn Entry.figures(self) -> Total {
 }
 
 pub type Entries {
-  pub readonly by_period: store.Table<Key, Entry, store.OnDisk> = store.Table(),
+  pub readonly by_period: store.Table<EntryKey, Entry, store.OnDisk> = store.Table(),
   // The refunds again, by their order's id and then their key.
   pub readonly refunds_by_order: store.Table<(Text, Moment, Text), Entry, store.OnDisk> =
     store.Table(),
@@ -68,7 +69,7 @@ pub type Entries {
   // each row that it touches, so a row mustn't grow with the number of regions.
   pub readonly shares: store.Table<(Moment, Text, Text), Total> = store.Table(),
   // An earlier build kept a total's shares in one row. upgrades.stet empties this.
-  pub joined_shares: store.Table<(Moment, Text), Map<Text, Total>> = store.Table(),
+  pub joined_shares: store.Table<TotalKey, Map<Text, Total>> = store.Table(),
 }
 
 pub Entries is store.Tables { joined_shares as "region_totals" }
@@ -79,7 +80,7 @@ pub fn Entries.add(edit self, entry: Entry) {
   claim @has(entry)
   claim @add_up_since(old self)
   claim if (old self).is_valid() { @is_valid() }
-  claim every key: (Moment, Text) {
+  claim every key: TotalKey {
     was = (old self).sum_of_shares(key)
     @sum_of_shares(key)
       == if key == (entry.period, entry.currency) { was.plus(entry.figures()) } else { was }
@@ -92,15 +93,18 @@ pub fn Entries.add(edit self, entry: Entry) {
   @add_to_share((period, entry.currency), entry.region, entry.figures())
 }
 
-fn Entries.add_to_share(edit self, place: (Moment, Text), region: Str, part: Total) {
-  claim every key: (Moment, Text) {
+fn Entries.add_to_share(edit self, whole: TotalKey, region: Str, part: Total) {
+  claim every key: TotalKey {
     was = (old self).sum_of_shares(key)
-    @sum_of_shares(key) == if key == place { was.plus(part) } else { was }
+    @sum_of_shares(key) == if key == whole { was.plus(part) } else { was }
   }
 
-  row = (place.0, place.1, region)
-  sum = part.plus(@shares.get(row) else Total {})
-  @shares.put(row, sum else panic("a region's total is no more than the whole, which fits"))
+  (period, currency) = whole
+  sum = part.plus(@shares.get((period, currency, region)) else Total {})
+  @shares.put(
+    (period, currency, region),
+    sum else panic("a region's total is no more than the whole, which fits"),
+  )
 }
 
 // For the upgrade, which takes the share out of `joined_shares`.

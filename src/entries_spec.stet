@@ -1,20 +1,20 @@
 // What the proofs say of the entries.
 part of entries
 
-pub spec fn Entry.place(self) -> Key {
+pub spec fn Entry.own_key(self) -> EntryKey {
   refund = @refund else return (@period, "order " + @order_id)
   (@period, "refund " + refund.refund_id)
 }
 
 pub spec fn Entries.has(self, entry: Entry) -> Bool {
-  entry.place().1.size <= Size.max_items() and @by_period.row(entry.place()) == entry
+  entry.own_key().1.size <= Size.max_items() and @by_period.row(entry.own_key()) == entry
 }
 
 // Each entry is under its own key, and the second table has just the refunds of the first.
 pub spec fn Entries.is_valid(self) -> Bool {
-  has_own_keys = every key: Key {
+  has_own_keys = every key: EntryKey {
     if @by_period.row(key) is some(entry) {
-      entry.place() == key
+      entry.own_key() == key
         and (entry.refund is none or @refunds_by_order.row((entry.order_id, key.0, key.1)) == entry)
     }
   }
@@ -30,19 +30,23 @@ pub spec fn Entries.is_valid(self) -> Bool {
 
 // The two have the same entries and totals in every period before `end`.
 pub spec fn Entries.agree_before(self, other: Entries, end: Moment) -> Bool {
-  every key: (Moment, Text) {
-    if key.0 < end {
-      @by_period.row(key) == other.by_period.row(key)
-        and every region: Text { @share(key, region) == other.share(key, region) }
-    }
+  same_entries = every key: EntryKey {
+    (period, _) = key
+    period >= end or @by_period.row(key) == other.by_period.row(key)
+  }
+
+  same_entries and every key: TotalKey {
+    (period, _) = key
+    period >= end or every region: Text { @share(key, region) == other.share(key, region) }
   }
 }
 
 // ## Totals
 
 // The region's part of the total of a period and a currency.
-pub spec fn Entries.share(self, key: (Moment, Text), region: Text) -> Total? {
-  @shares.row((key.0, key.1, region))
+pub spec fn Entries.share(self, key: TotalKey, region: Text) -> Total? {
+  (period, currency) = key
+  @shares.row((period, currency, region))
 }
 
 pub spec data Sums { orders: Int = 0, sales: Int = 0, refunds: Int = 0, refunded: Int = 0 }
@@ -56,37 +60,38 @@ pub spec fn Sums.plus(self, total: Total) -> Sums {
   }
 }
 
-pub spec fn Entries.sum_of_shares(self, key: (Moment, Text)) -> Sums {
+pub spec fn Entries.sum_of_shares(self, key: TotalKey) -> Sums {
   opaque
 
   rows = @shares.entries()
   Sums {
-    orders: rows.sum(row => if (row.0.0, row.0.1) == key { row.1.orders } else { 0 }),
-    sales: rows.sum(row => if (row.0.0, row.0.1) == key { row.1.sales } else { 0 }),
-    refunds: rows.sum(row => if (row.0.0, row.0.1) == key { row.1.refunds } else { 0 }),
-    refunded: rows.sum(row => if (row.0.0, row.0.1) == key { row.1.refunded } else { 0 }),
+    orders: rows.sum(row => part_of(key, row).orders),
+    sales: rows.sum(row => part_of(key, row).sales),
+    refunds: rows.sum(row => part_of(key, row).refunds),
+    refunded: rows.sum(row => part_of(key, row).refunded),
   }
+}
+
+// What a row of `shares` adds to the total at `key`.
+spec fn part_of(key: TotalKey, row: ((Moment, Text, Text), Total)) -> Total {
+  ((period, currency, _), share) = row
+  if (period, currency) == key { share } else { Total {} }
 }
 
 // Each share has moved by as much as the entries of its period, currency and region.
 pub spec fn Entries.add_up_since(self, earlier: Entries) -> Bool {
-  every key: (Moment, Text) {
+  every key: TotalKey {
     every region: Text {
       @orders_add_up_since(earlier, key, region) and @refunds_add_up_since(earlier, key, region)
     }
   }
 }
 
-spec fn Entry.counts_in(self, key: (Moment, Text), region: Text) -> Bool {
+spec fn Entry.counts_in(self, key: TotalKey, region: Text) -> Bool {
   (@period, @currency) == key and @region == region
 }
 
-spec fn Entries.orders_add_up_since(
-  self,
-  earlier: Entries,
-  key: (Moment, Text),
-  region: Text,
-) -> Bool {
+spec fn Entries.orders_add_up_since(self, earlier: Entries, key: TotalKey, region: Text) -> Bool {
   count = @by_period.sum_change(earlier.by_period, entry => {
     if entry.refund is none and entry.counts_in(key, region) { 1 } else { 0 }
   })
@@ -100,12 +105,7 @@ spec fn Entries.orders_add_up_since(
   count == now.orders - was.orders and sold == now.sales - was.sales
 }
 
-spec fn Entries.refunds_add_up_since(
-  self,
-  earlier: Entries,
-  key: (Moment, Text),
-  region: Text,
-) -> Bool {
+spec fn Entries.refunds_add_up_since(self, earlier: Entries, key: TotalKey, region: Text) -> Bool {
   count = @by_period.sum_change(earlier.by_period, entry => {
     if entry.refund is not none and entry.counts_in(key, region) { 1 } else { 0 }
   })

@@ -6,7 +6,7 @@ import time { Timestamp }
 import server/http { Later, Request, SignedIn }
 import server/verbs { Verbs }
 import ./access { finance_role, operations_role }
-import ./entries { Key }
+import ./entries { EntryKey }
 import ./events { Currency, Id }
 import ./ledger { Ledger }
 import ./listing { Page, Search, ShownPage }
@@ -41,19 +41,19 @@ fn show_final(_: FinalReader, request: Request, query: Later<Scope>) -> Report {
   database.read(request, state => final_report(state.ledger, state.streams.region_names(), scope))
 }
 
-fn final_report(book: Ledger, regions: [Text], scope: Scope) -> Report {
-  claim if succeeds { result.is_final and scope.to <= book.final_before }
+fn final_report(ledger: Ledger, regions: [Text], scope: Scope) -> Report {
+  claim if succeeds { result.is_final and scope.to <= ledger.final_before }
   claim if succeeds { result.periods.all(period => period.is_final) }
-  claim if succeeds { result.has_figures_of(book, scope) }
+  claim if succeeds { result.has_figures_of(ledger, scope) }
 
-  check_final(book, regions, scope)
-  reports.report(book, scope)
+  check_final(ledger, regions, scope)
+  reports.report(ledger, scope)
 }
 
 // Refuses a range that's only partly final, since that part could be taken for the whole.
-fn check_final(book: Ledger, regions: [Text], scope: Scope) {
-  if scope.to > book.final_before {
-    fail error.conflict("totals are final only before {book.final_before}", code: "not_final")
+fn check_final(ledger: Ledger, regions: [Text], scope: Scope) {
+  if scope.to > ledger.final_before {
+    fail error.conflict("totals are final only before {ledger.final_before}", code: "not_final")
   }
 
   scope.check(regions)
@@ -70,7 +70,7 @@ data EntryQuery {
 
 EntryQuery is http.Query { null_is_none = false }
 
-fn EntryQuery.search(self, start: Key?, limit: PageSize, final_before: Moment) -> Search {
+fn EntryQuery.search(self, start: EntryKey?, limit: PageSize, final_before: Moment) -> Search {
   scope = match (@from, @to, @order_id) {
     (some(from), some(to), _) => Scope { from, to, region: @region }
     (none, none, some(_)) => Scope { from: Moment.epoch(), to: final_before, region: @region }
@@ -98,12 +98,12 @@ fn list_final(
 }
 
 // This reads the disk, so no proof can compare two calls of it, as those below do.
-fn final_entries(book: Ledger, regions: [Text], search: Search) -> Page {
-  claim if succeeds { search.scope.to <= book.final_before }
-  claim if succeeds and book.has_right_entries() { result.stays_within(book, search) }
+fn final_entries(ledger: Ledger, regions: [Text], search: Search) -> Page {
+  claim if succeeds { search.scope.to <= ledger.final_before }
+  claim if succeeds and ledger.has_right_entries() { result.stays_within(ledger, search) }
 
-  check_final(book, regions, search.scope)
-  listing.find(book, search)
+  check_final(ledger, regions, search.scope)
+  listing.find(ledger, search)
 }
 
 data Finality is Json { final_before: Timestamp }
@@ -113,14 +113,16 @@ fn show_finality(_: FinalReader, request: Request) -> Finality {
   database.read(request, state => finality(state.ledger))
 }
 
-fn finality(book: Ledger) -> Finality { Finality { final_before: Timestamp.of(book.final_before) } }
+fn finality(ledger: Ledger) -> Finality {
+  Finality { final_before: Timestamp.of(ledger.final_before) }
+}
 
 // ## Proofs that compare two replies
 
 type Outcome = replied(Report) | refused(error.Error)
 
-fn outcome(book: Ledger, regions: [Text], scope: Scope) -> Outcome {
-  :replied(final_report(book, regions, scope) catch refusal { return :refused(refusal) })
+fn outcome(ledger: Ledger, regions: [Text], scope: Scope) -> Outcome {
+  :replied(final_report(ledger, regions, scope) catch refusal { return :refused(refusal) })
 }
 
 // Once a range is final, it gets the same reply after any change.

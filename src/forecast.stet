@@ -38,12 +38,12 @@ fn add_up(counted: [Line], take waiting: List<Row>, scope: Scope) -> List<Expect
   claim if succeeds { adds_up(result, counted, old waiting, scope) }
 
   var rows = waiting
-  rows.retain(row => scope.from <= row.0.0 < scope.to)
+  rows.retain(row => scope.from <= row.period < scope.to)
   spec due = rows
   sold = counted.filter(line => line.total.value.orders > 0)
-  rows.append(sold.map(line => as_row(line, scope.from)))
+  rows.append(sold.map(line => as_row(line)))
   prove every currency: Text { sums_split(rows, due, sold, currency) } by {
-    splits_sums(due, sold, scope.from, currency)
+    splits_sums(due, sold, currency)
   }
 
   reports.by_currency(rows).map(line => {
@@ -52,7 +52,11 @@ fn add_up(counted: [Line], take waiting: List<Row>, scope: Scope) -> List<Expect
   })
 }
 
-fn as_row(line: Line, period: Moment) -> Row { ((period, line.currency), line.total.value) }
+// A line is the sum of a whole range, and has no period. Any will do here, since the row is only
+// for `by_currency`, which ignores it.
+fn as_row(line: Line) -> Row {
+  Row { period: Moment.epoch(), currency: line.currency, total: line.total.value }
+}
 
 // Returns what each order that has yet to be counted would add, by its id. It takes no range, so
 // that copies with different times can't put one order in two periods.
@@ -85,7 +89,8 @@ fn waiting_orders(state: State, only_region: Text?) -> Map<Text, Row> {
       if waiting.has(order.order_id) or ledger.orders.has(order.order_id) { continue }
 
       period = max(periods.containing(event.at), ledger.final_before)
-      waiting[order.order_id] = ((period, order.currency), Total { orders: 1, sales: order.amount })
+      total = Total { orders: 1, sales: order.amount }
+      waiting[order.order_id] = Row { period, currency: order.currency, total }
     }
   }
 

@@ -19,7 +19,7 @@ spec fn has_no_waiting_order(state: State, only_region: Text?) -> Bool {
 
 // The row is one order, as the event has it, in its own period or else the first open one.
 spec fn is_copy(row: Row, id: Text, event: Event, final_before: Moment) -> Bool {
-  ((period, currency), total) = row
+  Row { period, currency, total } = row
   own = periods.containing(event.at)
   event.body.value is :order(order)
     and order.order_id == id
@@ -61,10 +61,10 @@ spec fn accounts_for(
 // Each currency that has an order has one line, with the sums of the counted and the waiting ones.
 spec fn adds_up(lines: [ExpectedLine], counted: [Line], waiting: [Row], scope: Scope) -> Bool {
   sold = counted.filter(line => line.total.value.orders > 0)
-  due = waiting.filter(row => scope.from <= row.0.0 < scope.to)
+  due = waiting.filter(row => scope.from <= row.period < scope.to)
   has_right_currencies = every currency: Text {
     lines.any(line => line.currency == currency)
-      == (sold.any(line => line.currency == currency) or due.any(row => row.0.1 == currency))
+      == (sold.any(line => line.currency == currency) or due.any(row => row.currency == currency))
   }
 
   has_no_repeats = every j in 0..lines.size {
@@ -73,26 +73,26 @@ spec fn adds_up(lines: [ExpectedLine], counted: [Line], waiting: [Row], scope: S
 
   has_right_currencies and has_no_repeats and every line in lines {
     own_sold = sold.filter(other => other.currency == line.currency)
-    own_due = due.filter(row => row.0.1 == line.currency)
+    own_due = due.filter(row => row.currency == line.currency)
     line.orders
-        == own_sold.sum(other => other.total.value.orders) + own_due.sum(row => row.1.orders)
+        == own_sold.sum(other => other.total.value.orders) + own_due.sum(row => row.total.orders)
       and line.sales
-        == own_sold.sum(other => other.total.value.sales) + own_due.sum(row => row.1.sales)
+        == own_sold.sum(other => other.total.value.sales) + own_due.sum(row => row.total.sales)
   }
 }
 
 spec fn sums_split(rows: [Row], due: [Row], sold: [Line], currency: Text) -> Bool {
-  own = rows.filter(row => row.0.1 == currency)
+  own = rows.filter(row => row.currency == currency)
   own_sold = sold.filter(other => other.currency == currency)
-  own_due = due.filter(row => row.0.1 == currency)
-  own.sum(row => row.1.orders)
-      == own_sold.sum(other => other.total.value.orders) + own_due.sum(row => row.1.orders)
-    and own.sum(row => row.1.sales)
-      == own_sold.sum(other => other.total.value.sales) + own_due.sum(row => row.1.sales)
+  own_due = due.filter(row => row.currency == currency)
+  own.sum(row => row.total.orders)
+      == own_sold.sum(other => other.total.value.orders) + own_due.sum(row => row.total.orders)
+    and own.sum(row => row.total.sales)
+      == own_sold.sum(other => other.total.value.sales) + own_due.sum(row => row.total.sales)
 }
 
-proof fn splits_sums(due: [Row], sold: [Line], period: Moment, currency: Text) {
-  claim sums_split(due + sold.map(line => as_row(line, period)), due, sold, currency)
+proof fn splits_sums(due: [Row], sold: [Line], currency: Text) {
+  claim sums_split(due + sold.map(line => as_row(line)), due, sold, currency)
 
-  if sold.size > 0 { splits_sums(due, sold[..sold.size - 1], period, currency) }
+  if sold.size > 0 { splits_sums(due, sold[..sold.size - 1], currency) }
 }

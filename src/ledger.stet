@@ -3,7 +3,7 @@ part ledger_spec, upgrades
 
 import json { Json }
 import server/store
-import ./entries { Entries, Entry }
+import ./entries { Entries, Entry, EntryKey }
 import ./events { Amount, Event, Order, Reference, Refund }
 import ./notices { Notice }
 import ./periods
@@ -20,6 +20,9 @@ pub fn Total.plus(self, other: Total) -> Total? {
     refunded: try @refunded.checked_add(other.refunded),
   }
 }
+
+// A period and a currency, which have one total.
+pub type TotalKey = (Moment, Text)
 
 // `source` is the event that brought the order's first copy.
 pub data CountedOrder {
@@ -46,8 +49,7 @@ pub type Ledger {
   // The order that has just been counted, while its held refunds are released. It may have more of
   // them than fit in one change.
   releasing: Text? = none,
-  // by period and currency
-  pub readonly totals: store.Table<(Moment, Text), Total> = store.Table(),
+  pub readonly totals: store.Table<TotalKey, Total> = store.Table(),
   pub readonly entries: Entries = Entries(),
   pub readonly final_before: Moment = Moment.epoch(),  // the start of the first open period
   pub readonly duplicates_removed: Int = 0,
@@ -83,7 +85,7 @@ pub fn Ledger.add_order(edit self, source: Reference, at: Moment, order: Order) 
 
   claim @follows(old self)
   claim @keeps_entries_since(old self)
-  claim @books_promptly_since(old self)
+  claim @counts_promptly_since(old self)
   claim if (old self).is_valid() and not (old self).is_releasing() { @is_valid() }
 
   Order { order_id, amount, currency } = order
@@ -92,7 +94,7 @@ pub fn Ledger.add_order(edit self, source: Reference, at: Moment, order: Order) 
     return @remove_duplicate(order_id, source, first.source, is_same)
   }
 
-  period = @book(periods.containing(at), currency, Total { orders: 1, sales: amount })
+  period = @add_to_total(periods.containing(at), currency, Total { orders: 1, sales: amount })
   counted = CountedOrder { source, at, amount, currency, period }
   @entries.add(Entry.of_order(order_id, counted))
   @orders.insert(order_id, counted)
@@ -122,7 +124,7 @@ pub fn Ledger.add_refund(edit self, source: Reference, at: Moment, refund: Refun
 
   claim @follows(old self)
   claim @keeps_entries_since(old self)
-  claim @books_promptly_since(old self)
+  claim @counts_promptly_since(old self)
   claim if (old self).is_valid() { @is_valid() }
 
   Refund { refund_id, order_id, amount } = refund
@@ -178,7 +180,7 @@ fn Ledger.stop_holding(edit self, refund_id: Str, order_id: Str) {
 pub fn Ledger.release_refund(edit self) -> Bool {
   claim @follows(old self)
   claim @keeps_entries_since(old self)
-  claim @books_promptly_since(old self)
+  claim @counts_promptly_since(old self)
   claim if (old self).is_valid() { @is_valid() }
   claim result == @is_releasing()
   claim every id: Text { @refund(id) == (old self).refund(id) }
@@ -214,7 +216,7 @@ fn Ledger.count_refund(edit self, refund_id: Str, refund: MergedRefund) {
 
   // Regions' clocks differ, so a refund can be dated before its order.
   earliest = max(periods.containing(refund.at), order.period)
-  period = @book(earliest, order.currency, Total { refunds: 1, refunded: refund.amount })
+  period = @add_to_total(earliest, order.currency, Total { refunds: 1, refunded: refund.amount })
   counted = CountedRefund { refund, currency: order.currency, period }
   @entries.add(Entry.of_refund(refund_id, counted, order))
   @refunds.insert(refund_id, counted)
@@ -232,7 +234,7 @@ fn Ledger.count_refund(edit self, refund_id: Str, refund: MergedRefund) {
 // ## Totals
 
 // Adds `part` to the first period from `earliest` that is open and has room, and returns it.
-fn Ledger.book(edit self, earliest: Moment, currency: Str, part: Total) -> Moment {
+fn Ledger.add_to_total(edit self, earliest: Moment, currency: Str, part: Total) -> Moment {
   proved require part.is_single()
 
   period = @first_with_room(max(earliest, @final_before), currency, part)

@@ -88,7 +88,7 @@ test "the rules keep an order from counting twice" {
   before = one_hour_final()
   expect rule_broken_by(before, state => state.ledger.orders.remove("a")) == "nothing counts twice"
   expect rule_broken_by(before, state => {
-    _ = state.ledger.book(at("03:00"), "EUR", Total { sales: 500 })
+    _ = state.ledger.add_to_total(at("03:00"), "EUR", Total { sales: 500 })
   }) == "totals are the sums of what's counted"
 }
 

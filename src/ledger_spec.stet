@@ -21,21 +21,21 @@ pub spec fn Ledger.only_adds_notices_to(self, earlier: Ledger) -> Bool {
 }
 
 pub spec fn Ledger.has_final_totals_of(self, earlier: Ledger) -> Bool {
-  @final_before >= earlier.final_before and every key: (Moment, Text) {
+  @final_before >= earlier.final_before and every key: TotalKey {
     if key.0 < earlier.final_before { @totals.row(key) == earlier.totals.row(key) }
   }
 }
 
 // Each total has moved by as much as the orders and refunds of its period and currency.
 pub spec fn Ledger.adds_up_since(self, earlier: Ledger) -> Bool {
-  every key: (Moment, Text) {
+  every key: TotalKey {
     @orders_add_up_since(earlier, key) and @refunds_add_up_since(earlier, key)
   }
 }
 
-spec fn Ledger.total_at(self, key: (Moment, Text)) -> Total { @totals.row(key) else Total {} }
+spec fn Ledger.total_at(self, key: TotalKey) -> Total { @totals.row(key) else Total {} }
 
-spec fn Ledger.orders_add_up_since(self, earlier: Ledger, key: (Moment, Text)) -> Bool {
+spec fn Ledger.orders_add_up_since(self, earlier: Ledger, key: TotalKey) -> Bool {
   count = @orders.sum_change(earlier.orders, order => {
     if (order.period, order.currency) == key { 1 } else { 0 }
   })
@@ -48,7 +48,7 @@ spec fn Ledger.orders_add_up_since(self, earlier: Ledger, key: (Moment, Text)) -
     and sold == @total_at(key).sales - earlier.total_at(key).sales
 }
 
-spec fn Ledger.refunds_add_up_since(self, earlier: Ledger, key: (Moment, Text)) -> Bool {
+spec fn Ledger.refunds_add_up_since(self, earlier: Ledger, key: TotalKey) -> Bool {
   count = @refunds.sum_change(earlier.refunds, counted => {
     if (counted.period, counted.currency) == key { 1 } else { 0 }
   })
@@ -138,7 +138,7 @@ pub spec fn Ledger.entries_missing(self) -> Int {
 }
 
 pub spec fn Ledger.regions_add_up(self) -> Bool {
-  every key: (Moment, Text) {
+  every key: TotalKey {
     @entries.sum_of_shares(key) == entries.Sums {}.plus(@total_at(key)) and every region: Text {
       @entries.share(key, region) is none or @totals.row(key) is not none
     }
@@ -157,7 +157,7 @@ pub spec fn Ledger.has_right_entries(self) -> Bool {
       and (@refunds.row(id) is none) == (@refund_entry(id) is none)
   }
 
-  @entries.is_valid() and misses_none and every key: entries.Key {
+  @entries.is_valid() and misses_none and every key: EntryKey {
     if @entries.by_period.row(key) is some(entry) {
       if entry.refund is some(refund) {
         @refund_entry(refund.refund_id) == entry
@@ -219,7 +219,7 @@ pub spec fn Ledger.may_count_in(
 }
 
 // Each order and refund that's new since `earlier` went to the first period that could take it.
-spec fn Ledger.books_promptly_since(self, earlier: Ledger) -> Bool {
+spec fn Ledger.counts_promptly_since(self, earlier: Ledger) -> Bool {
   orders_are_prompt = every id: Text {
     if earlier.orders.row(id) is none and @orders.row(id) is some(order) {
       @is_first_open(order.period, order.currency, periods.containing(order.at))
@@ -253,7 +253,7 @@ spec fn Ledger.follows_full_total(self, period: Moment, currency: Text) -> Bool 
 }
 
 // One more order or refund could overflow this total.
-spec fn Ledger.is_full(self, key: (Moment, Text)) -> Bool {
+spec fn Ledger.is_full(self, key: TotalKey) -> Bool {
   Total { orders, sales, refunds, refunded } = @total_at(key)
   max(max(orders, sales), max(refunds, refunded)) > Int.max_value() - max_amount
 }
@@ -267,7 +267,7 @@ spec fn Total.is_single(self) -> Bool {
 }
 
 spec fn Ledger.keeps_full_totals_of(self, earlier: Ledger) -> Bool {
-  every key: (Moment, Text) {
+  every key: TotalKey {
     if earlier.is_full(key) { @is_full(key) }
   }
 }

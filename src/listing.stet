@@ -5,7 +5,7 @@ import codec
 import json { Json }
 import time { Timestamp }
 import server/store
-import ./entries { Entry, Key }
+import ./entries { Entry, EntryKey }
 import ./events { Reference }
 import ./ledger { Ledger }
 import ./periods
@@ -19,7 +19,7 @@ pub data Search {
   currency: Text? = none,
   moved: Bool? = none,
   order_id: Text? = none,
-  start: Key? = none,  // The entries before this one were on earlier pages.
+  start: EntryKey? = none,  // The entries before this one were on earlier pages.
   limit: PageSize,
 }
 
@@ -36,41 +36,41 @@ fn Search.keeps(self, entry: Entry) -> Bool {
 }
 
 // The client chooses `start`, so it can only narrow the range.
-fn Search.first_key(self) -> Key {
-  earliest: Key = (@scope.from, "")
+fn Search.first_key(self) -> EntryKey {
+  earliest: EntryKey = (@scope.from, "")
   if @start is some(key) and key > earliest { key } else { earliest }
 }
 
 // `next` is where the following page starts.
-pub data Page { entries: List<Entry> = [], next: Key? = none }
+pub data Page { entries: List<Entry> = [], next: EntryKey? = none }
 
-pub fn find(book: Ledger, search: Search, max_read: Int = max_read_per_page) -> Page {
-  claim if book.has_right_entries() { result.stays_within(book, search) }
-  claim if book.has_right_entries() and search.order_id is none {
-    result.skips_nothing(book, search)
+pub fn find(ledger: Ledger, search: Search, max_read: Int = max_read_per_page) -> Page {
+  claim if ledger.has_right_entries() { result.stays_within(ledger, search) }
+  claim if ledger.has_right_entries() and search.order_id is none {
+    result.skips_nothing(ledger, search)
   }
 
-  if search.order_id is some(order_id) { return look_up(book, order_id, search) }
+  if search.order_id is some(order_id) { return look_up(ledger, order_id, search) }
 
   var page = Page {}
-  rows = book.entries.by_period.all().from(search.first_key()).before(search.scope.to)
+  rows = ledger.entries.by_period.all().from(search.first_key()).before(search.scope.to)
   page.fill(rows, search, max_read)
   page
 }
 
 // Reads as many of the order's refunds as it takes, so that entries that fit a page are on one.
-fn look_up(book: Ledger, order_id: Str, search: Search) -> Page {
+fn look_up(ledger: Ledger, order_id: Str, search: Search) -> Page {
   proved require search.order_id == order_id
-  claim if book.has_right_entries() { result.stays_within(book, search) }
+  claim if ledger.has_right_entries() { result.stays_within(ledger, search) }
 
   var page = Page {}
-  if book.orders.get(order_id) is some(order) {
+  if ledger.orders.get(order_id) is some(order) {
     entry = Entry.of_order(order_id, order)
     if search.keeps(entry) { page.entries.push(entry) }
   }
 
   (period, name) = search.first_key()
-  refunds = book.entries.refunds_by_order.all()
+  refunds = ledger.entries.refunds_by_order.all()
     .under(order_id)
     .from((order_id, period, name))
     .before((order_id, search.scope.to))
@@ -106,9 +106,9 @@ fn Page.fill<K: store.SavedKey>(
 
 // ## Cursors
 
-fn write_cursor(key: Key) -> Text { codec.base64_url("{key.0.seconds()} {key.1}") }
+fn write_cursor(key: EntryKey) -> Text { codec.base64_url("{key.0.seconds()} {key.1}") }
 
-pub fn read_cursor(cursor: Str) -> Key? {
+pub fn read_cursor(cursor: Str) -> EntryKey? {
   text = try codec.from_base64(cursor)?.into_text()
   (seconds, name) = text.cut(' ')
   (try Moment.checked_from_seconds(try seconds.to_int()), try name)

@@ -17,25 +17,25 @@ type History = List<Happening> where it.size <= 24
 fn hour(number: Int) -> Moment { at("01:00") + 1h * number }
 
 fn ledger_after(history: History) -> Ledger {
-  var book = Ledger()
+  var ledger = Ledger()
   for number, happening in history {
     source = Reference { region: regions[happening.region], sequence: number + 1 }
     time = hour(happening.hour) + 10m
     match happening.step {
       :sell(order, currency) => {
         sale = Order { order_id: id_of(order), amount: 100, currency: currencies[currency] }
-        book.add_order(source, time, sale)
-        while book.release_refund() {}
+        ledger.add_order(source, time, sale)
+        while ledger.release_refund() {}
       }
       :pay_back(order) => {
         refund = Refund { refund_id: "{number}", order_id: id_of(order), amount: 1 }
-        book.add_refund(source, time, refund)
+        ledger.add_refund(source, time, refund)
       }
-      :finalize => book.finalize(time)
+      :finalize => ledger.finalize(time)
     }
   }
 
-  book
+  ledger
 }
 
 data Question {
@@ -58,8 +58,8 @@ fn Question.search(self, limit: PageSize) -> Search {
   }
 }
 
-fn Question.answer(self, book: Ledger) -> List<Entry> {
-  var found = book.entries.by_period.all().values()
+fn Question.answer(self, ledger: Ledger) -> List<Entry> {
+  var found = ledger.entries.by_period.all().values()
   found.retain(entry => hour(@from) <= entry.period <= hour(@to))
   if @region is some(number) { found.retain(entry => entry.region == regions[number]) }
   if @currency is some(number) { found.retain(entry => entry.currency == currencies[number]) }
@@ -75,19 +75,19 @@ test "the pages have each entry that was asked for once, however early they end"
   history: History,
   questions: List<Question>,
 ) {
-  book = ledger_after(history)
+  ledger = ledger_after(history)
   for question in questions {
     for (limit, max_read) in [(1, 1), (1, 3), (2, 100), (3, 2), (100, 1)] {
       var search = question.search(limit), found = List<Entry>(), pages = 0
       loop {
-        page = find(book, search, max_read)
+        page = find(ledger, search, max_read)
         expect page.entries.size <= limit
         found.extend(page.entries)
         pages += 1
         search.start = page.next else break
       }
 
-      expect found == question.answer(book)
+      expect found == question.answer(ledger)
       if question.order is not none { expect pages == max(found.size.ceil_div(limit), 1) }
     }
   }

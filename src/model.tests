@@ -4,7 +4,7 @@ import time { Timestamp }
 import ./entries { Entry, RefundDetails }
 import ./events { Event, Order, Reference, Refund }
 import ./forecast { ExpectedLine }
-import ./ledger { CountedOrder, CountedRefund, MergedRefund, Total }
+import ./ledger { CountedOrder, CountedRefund, MergedRefund, Total, TotalKey }
 import ./notices { Conflict, Corrected, Moved, NotedEvent, Notice, Replaced }
 import ./queries { Scope }
 import ./streams { Reason }
@@ -186,8 +186,8 @@ pub fn Model.held_refunds(self) -> Map<Text, MergedRefund> {
   held
 }
 
-pub fn Model.totals(self) -> Map<(Moment, Text), Total> {
-  var totals = Map<(Moment, Text), Total>()
+pub fn Model.totals(self) -> Map<TotalKey, Total> {
+  var totals = Map<TotalKey, Total>()
   for _, order in @orders {
     edit total = totals.get_or_insert((order.period, order.currency), Total {})
     total.orders += 1

@@ -30,13 +30,11 @@ test "a report has just its range, and keeps currencies apart" {
 }
 
 test "a sum that would overflow is refused" {
-  row: Row = ((at("01:00"), "EUR"), Total { sales: Int.max_value() - 1 })
-  next = at("02:00")
-  expect by_currency([row, ((next, "EUR"), Total { sales: 1 })])[0].net == Int.max_value()
-  expect by_currency([row, ((next, "EUR"), Total { sales: 2 })]) fails error.Error {
-    status: 422,
-    ..,
-  }
+  first = Row { period: at("01:00"), currency: "EUR", total: Total { sales: Int.max_value() - 1 } }
+  fitting = Row { period: at("02:00"), currency: "EUR", total: Total { sales: 1 } }
+  too_large = Row { ..fitting, total: Total { sales: 2 } }
+  expect by_currency([first, fitting])[0].net == Int.max_value()
+  expect by_currency([first, too_large]) fails error.Error { status: 422, .. }
 }
 
 test "a range has to be of whole periods, in order" {

@@ -225,19 +225,19 @@ fn merged_to_match(plain: Model, state: State) -> Model? {
 }
 
 fn agree(plain: Model, state: State) -> Bool {
-  book = state.ledger
-  notices = book.notices.all().values()
+  ledger = state.ledger
+  notices = ledger.notices.all().values()
   state.streams.events.all().to_map() == plain.events
-    and book.final_before == plain.final_before
-    and book.totals.all().to_map() == plain.totals()
-    and book.orders.all().to_map() == plain.orders
-    and book.refunds.all().to_map() == plain.counted_refunds
-    and book.held_refunds.all().to_map() == plain.held_refunds()
-    and book.duplicates_removed == plain.duplicates
+    and ledger.final_before == plain.final_before
+    and ledger.totals.all().to_map() == plain.totals()
+    and ledger.orders.all().to_map() == plain.orders
+    and ledger.refunds.all().to_map() == plain.counted_refunds
+    and ledger.held_refunds.all().to_map() == plain.held_refunds()
+    and ledger.duplicates_removed == plain.duplicates
     and notices.size == plain.notices.size
     and plain.notices.all(notice => notices.has(notice))
-    and book.entries.by_period.all().values() == plain.entries()
-    and book.entries.shares.all().to_map() == plain.shares()
+    and ledger.entries.by_period.all().values() == plain.entries()
+    and ledger.entries.shares.all().to_map() == plain.shares()
 }
 
 fn Trial.check_holdup(edit self, region: Str) {

@@ -64,12 +64,12 @@ data Status is Json {
 fn show_status(_: Operations, request: Request) -> Status {
   queries.check_names(request, [])
   database.read(request, state => {
-    book = state.ledger
+    ledger = state.ledger
     Status {
-      final_before: Timestamp.of(book.final_before),
-      duplicates_removed: book.duplicates_removed,
-      held_refunds: book.held_refunds.size(),
-      notices: book.notices.size(),
+      final_before: Timestamp.of(ledger.final_before),
+      duplicates_removed: ledger.duplicates_removed,
+      held_refunds: ledger.held_refunds.size(),
+      notices: ledger.notices.size(),
       regions: of_all_streams(state.streams),
     }
   })
