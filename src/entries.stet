@@ -78,6 +78,7 @@ pub fn Entries.new() -> Entries { Entries {} }
 
 pub fn Entries.add(edit self, entry: Entry) {
   claim @has(entry)
+  claim @agree_before(old self, entry.period)
   claim @add_up_since(old self)
   claim if (old self).is_valid() { @is_valid() }
   claim every key: TotalKey {

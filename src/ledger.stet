@@ -99,8 +99,7 @@ pub fn Ledger.add_order(edit self, source: Reference, at: Moment, order: Order) 
   @entries.add(Entry.of_order(order_id, counted))
   @orders.insert(order_id, counted)
 
-  // These keep the proof's search short.
-  prove @has_final_entries_of(old self)
+  // These keep the proof's search short, as in `count_refund`.
   prove if (old self).regions_add_up() { @regions_add_up() }
   prove if (old self).has_right_entries() { @has_right_entries() }
 
@@ -220,14 +219,11 @@ fn Ledger.count_refund(edit self, refund_id: Str, refund: MergedRefund) {
   counted = CountedRefund { refund, currency: order.currency, period }
   @entries.add(Entry.of_refund(refund_id, counted, order))
   @refunds.insert(refund_id, counted)
-  prove @has_final_entries_of(old self)
-  prove if (old self).regions_add_up() { @regions_add_up() }
-  prove every id: Text {
-    id == refund_id or @refund_entry(id) == (old self).refund_entry(id)
-  }
 
-  prove @refund_entry(refund_id) is some(entry) and @entries.has(entry)
+  // The first claim's two hardest parts. They need a long search unless they're proved one by one.
+  prove if (old self).regions_add_up() { @regions_add_up() }
   prove if (old self).has_right_entries() { @has_right_entries() }
+
   if notices.of_move(refund_id, refund.source, refund.at, period) is some(notice) { @note(notice) }
 }
 
