@@ -4,11 +4,5 @@
 # A read that shares its core with merging takes over three times as long. That's within five
 # seconds for an optimized build with the machine to itself. But `stet test` runs its scripts side
 # by side, and without --thorough it gives them a build that's half as fast.
-set -e
-stet build
-project=$PWD
-folder=$(mktemp -d)
-trap 'rm -r "$folder"' EXIT
-cd "$folder"
-export PORT="${PORT:-18080}"
-PROGRAM=$project/tmp/main URL=http://127.0.0.1:$PORT python3 -B "$project/test/stuck_stream.py" --busy
+. slow/setup.sh
+"$project/test/stuck_stream.py" --busy

@@ -1,70 +1,66 @@
 #!/usr/bin/env python3
-"""Runs the built server on the largest requests and replies, and kills it during a long merge."""
-from concurrent.futures import ThreadPoolExecutor
-from datetime import datetime, timedelta
+"""Runs the built server on the largest requests and replies, and kills it during a long merge.
 
-from serving import call, is_up, post, start, wait_until
+Each check has a data folder of its own.
+"""
+from concurrent.futures import ThreadPoolExecutor
+
+from serving import (at, between, call, get, get_all, marker, needing, order, post, refund, running,
+                     wait_until)
 
 LINES = 100_000  # the most that a report has
 CURRENCIES = [letter * 3 for letter in "ABCDEFGHIJ"]
 HOURS = LINES // len(CURRENCIES)
 MAX_AMOUNT = 10**12
+MAX_SEQUENCE = 2**53 - 1
 REFUNDS = 5_000  # more than one change releases
 LONGEST_NAME = "x" * 255
 
 
 def hour(number):
-    return (datetime(2020, 1, 1) + timedelta(hours=number)).isoformat() + "Z"
+    return at(hours_later=number - HOURS - 1)
+
+
+MARKER = marker(hour(HOURS + 1))
 
 
 def long_id(number):
     return str(number).zfill(200)
 
 
-def order(number):
+def large_order(number):
     period, currency = divmod(number, len(CURRENCIES))
-    return {"type": "order", "at": hour(period), "order_id": long_id(number),
-            "amount": MAX_AMOUNT, "currency": CURRENCIES[currency]}
+    return order(hour(period), long_id(number), MAX_AMOUNT, CURRENCIES[currency])
 
 
-def refund(number):
-    return {"type": "refund", "at": hour(0), "refund_id": long_id(number),
-            "order_id": long_id(0), "amount": 1}
+def long_refund(number):
+    return refund(hour(0), long_id(number), long_id(0), 1)
 
 
 def final(hours, filters=""):
-    return call("finance", f"/totals/final?from={hour(0)}&to={hour(hours)}{filters}")
+    return call("finance", f"/totals/final?{between(hour(0), hour(hours))}{filters}")
 
 
-def all_notices():
-    notices, cursor = [], ""
-    while cursor is not None:
-        status, page = call("operations", f"/notices?limit=1000&cursor={cursor}")
-        assert status == 200, page
-        notices += page["notices"]
-        cursor = page.get("next")
-    return notices
-
-
-server = start()
-try:
-    wait_until(is_up)
-
+def largest_report_after_a_kill(data):
     # Both regions send the same events at once, behind a hole at number 1.
-    first_marker = {"type": "marker", "at": hour(0)}
-    last_marker = {"type": "marker", "at": hour(HOURS + 1)}
-    events = [*map(refund, range(REFUNDS)), *map(order, range(LINES + 1)), last_marker]
-    with ThreadPoolExecutor() as pool:
-        list(pool.map(lambda region: post(region, 2, events), ["eu", "us"]))
-    for region in ["eu", "us"]:
-        assert post(region, 1, [first_marker])["stream"]["held_up_by"] == {"type": "backlog"}
+    events = [*map(long_refund, range(REFUNDS)), *map(large_order, range(LINES + 1)), MARKER]
+    with running(data=data):
+        with ThreadPoolExecutor() as pool:
+            list(pool.map(lambda region: post(region, 2, events), ["eu", "us"]))
+        for region in ["eu", "us"]:
+            assert post(region, 1, [marker(hour(0))])["stream"]["held_up_by"] == {"type": "backlog"}
 
-    server.kill()
-    server.wait()
-    server = start()
-    wait_until(is_up)
-    wait_until(lambda: call("finance", "/finality")[1]["final_before"] == hour(HOURS + 1))
+    with running(data=data) as server:
+        wait_until(lambda: get("finance", "/finality")["final_before"] == hour(HOURS + 1))
+        check_largest_report()
+        server.terminate()
+        assert server.wait() == 0
 
+    with running(data=data):
+        assert final(1)[0] == 200
+
+
+def check_largest_report():
     status, report = final(HOURS)
     assert status == 200 and len(report["periods"]) == HOURS, status
     assert [line["sales"] for line in report["totals"]] == [HOURS * MAX_AMOUNT] * len(CURRENCIES)
@@ -75,37 +71,49 @@ try:
     assert final(HOURS, "&region=eu") == (200, report)
     assert final(HOURS + 1, "&region=eu")[1]["error"] == "range_too_large"
     assert final(HOURS + 1, "&region=us")[1]["totals"] == []
-    status, page = call("finance", f"/entries/final?from={hour(0)}&to={hour(HOURS + 1)}&limit=1000")
-    assert status == 200 and len(page["entries"]) == 1_000, status
+    page = get("finance", f"/entries/final?{between(hour(0), hour(HOURS + 1))}&limit=1000")
+    assert len(page["entries"]) == 1_000
 
-    # This body is just under 2 MB.
-    needs = [{"region": "us", "sequence": number} for number in range(1, 101)]
-    reply = post("eu", len(events) + 2, [last_marker | {"depends_on": needs}] * 640)
-    assert reply["stream"]["waiting"] == 0, reply
 
-    reply = post("us", 2**53 - 1, [last_marker])
-    assert reply["stream"]["holes"] == [{"first": len(events) + 2, "last": 2**53 - 2}], reply
+def largest_batch(data):
+    """Its body is just under 2 MB."""
+    with running(data=data):
+        post("us", 1, [MARKER] * 100)
+        reply = post("eu", 1, [needing("us", range(1, 101), MARKER)] * 640)
+        assert reply["stream"]["waiting"] == 0, reply
 
-    # Many stuck regions, each costly to check, mustn't use up another's CPU limit.
+
+def largest_hole(data):
+    with running(data=data):
+        post("us", 1, [MARKER])
+        reply = post("us", MAX_SEQUENCE, [MARKER])
+        assert reply["stream"]["holes"] == [{"first": 2, "last": MAX_SEQUENCE - 1}], reply
+
+
+def backlog_beside_stuck_regions(data):
+    """Many stuck regions, each costly to check, mustn't use up another's CPU limit."""
     stuck = [f"asia-{number}" for number in range(50)]
-    server.terminate()
-    assert server.wait() == 0
-    server = start(["eu", "us", *stuck, LONGEST_NAME])
-    wait_until(is_up)
-    needs[-1]["sequence"] = 10**9
-    for region in stuck:
-        post(region, 1, [last_marker | {"depends_on": needs}])
-    post("us", len(events) + 3, [last_marker] * 3_000)
-    post("us", len(events) + 2, [last_marker])
-    wait_until(lambda: call("us", "/regions/us")[1]["merged"] == len(events) + 3_002)
+    with running(["eu", "us", *stuck, LONGEST_NAME], data):
+        post("us", 1, [MARKER] * 100)
+        for region in stuck:
+            post(region, 1, [needing("us", [*range(1, 100), 10**9], MARKER)])
+        post("us", 102, [MARKER] * 3_000)
+        post("us", 101, [MARKER])
+        wait_until(lambda: get("us", "/regions/us")["merged"] == 3_101)
 
-    # A page's worth of the largest notices.
-    largest = {"depends_on": [{"region": LONGEST_NAME, "sequence": 2**53 - 1}] * 100}
-    for number in range(1_001):
-        status, reply = call("asia-0", "/regions/asia-0/events/1", refund(number) | largest, "PUT")
-        assert status == 200, reply
-    replaced = [notice["problem"]["was"] for notice in reversed(all_notices())]
-    assert replaced == [refund(number) | largest for number in range(1_000)]
-finally:
-    server.kill()
-    server.wait()
+
+def page_of_the_largest_notices(data):
+    versions = [needing(LONGEST_NAME, [MAX_SEQUENCE] * 100, long_refund(number))
+                for number in range(1_001)]
+    with running(["eu", LONGEST_NAME], data):
+        post("eu", 1, [needing(LONGEST_NAME, [1], MARKER)])
+        for version in versions:
+            status, reply = call("eu", "/regions/eu/events/1", version, "PUT")
+            assert status == 200, reply
+        notices = get_all("operations", "/notices?limit=1000", "notices")
+        assert [notice["problem"]["was"] for notice in reversed(notices)] == versions[:-1]
+
+
+for check in [largest_report_after_a_kill, largest_batch, largest_hole,
+              backlog_beside_stuck_regions, page_of_the_largest_notices]:
+    check(data=check.__name__)
