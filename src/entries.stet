@@ -101,11 +101,9 @@ fn Entries.add_to_share(edit self, whole: TotalKey, region: Str, part: Total) {
   }
 
   (period, currency) = whole
-  sum = part.plus(@shares.get((period, currency, region)) else Total {})
-  @shares.put(
-    (period, currency, region),
-    sum else panic("a region's total is no more than the whole, which fits"),
-  )
+  row = (period, currency, region)
+  sum = part.plus(@shares.get(row) else Total {})
+  @shares.put(row, sum else panic("a region's total is no more than the whole, which fits"))
 }
 
 // For the upgrade, which takes the share out of `joined_shares`.

@@ -1,6 +1,5 @@
-// Brings an earlier build's data up to date, a batch at a time. Each stage does nothing to data
-// that doesn't need it, and can start again if it was cut short, so every start goes through them
-// all.
+// Brings an earlier build's data up to date, a batch at a time. Every start goes through all of the
+// stages. Each does nothing to data that doesn't need it, and can start again if it was cut short.
 part of ledger
 
 // These run in order. The split has to come before the entries are made, since each entry adds to
@@ -67,9 +66,9 @@ pub fn Ledger.lacks_entries(self) -> Bool {
   @entries.by_period.size() != @orders.size() + @refunds.size()
 }
 
-type Kind = order | refund
+type EntryKind = order | refund
 
-fn Ledger.enter_missing(edit self, kind: Kind, after_id: Str, limit: Int) -> Text? {
+fn Ledger.enter_missing(edit self, kind: EntryKind, after_id: Str, limit: Int) -> Text? {
   claim @only_adds_entries_to(old self)
 
   if not @lacks_entries() { return none }
@@ -84,16 +83,20 @@ fn Ledger.enter_missing(edit self, kind: Kind, after_id: Str, limit: Int) -> Tex
 }
 
 // Returns the entries that the next `limit` counted orders or refunds should have.
-fn Ledger.entries_due(self, kind: Kind, after_id: Str, limit: Int) -> List<Entry> {
+fn Ledger.entries_due(self, kind: EntryKind, after_id: Str, limit: Int) -> List<Entry> {
   match kind {
-    :order => @orders.all()
-      .after(after_id)
-      .limit(limit)
-      .map(row => { Entry.of_order(row.key(), row.value()) })
-    :refund => @refunds.all().after(after_id).limit(limit).map(row => {
-      counted = row.value()
-      order = @orders.get(counted.refund.order_id) else panic("a counted refund has its order")
-      Entry.of_refund(row.key(), counted, order)
-    })
+    :order => {
+      rows = @orders.all().after(after_id).limit(limit)
+      rows.map(row => Entry.of_order(row.key(), row.value()))
+    }
+    :refund => {
+      rows = @refunds.all().after(after_id).limit(limit)
+      rows.map(row => @old_refund_entry(row.key(), row.value()))
+    }
   }
+}
+
+fn Ledger.old_refund_entry(self, refund_id: Str, counted: CountedRefund) -> Entry {
+  order = @orders.get(counted.refund.order_id) else panic("a counted refund has its order")
+  Entry.of_refund(refund_id, counted, order)
 }

@@ -1,6 +1,6 @@
-// Starts the server on data folders that earlier builds wrote, so that no such build is needed.
-// Each was copied after a clean stop, without the files that the store makes again: `state.room`,
-// `store/room` and `state.repeats`.
+// Most of these start the server on a data folder that an earlier build wrote, so that no such
+// build is needed. Each was copied after a clean stop, without the files that the store makes
+// again: `state.room`, `store/room` and `state.repeats`.
 import shlex
 import server/scenarios { anonymous, becomes_true, kill, run_command, start }
 import ./reconciling { end_of_9999, made_up_cursor, odd_cursors, post_both_hours }
@@ -179,23 +179,20 @@ fn entry_filters() -> List<Text> {
   })
 }
 
-// Returns every page of each reply, and then all of them again after a restart and new events.
+// Asks everything, and again with an order in an open period, and again once that's final.
 fn replies_to_compare() -> List<Text> {
-  var replies = List<Text>()
-  for round in 0..3 {
-    if round == 1 { _ = post("eu", 7, [order("11:10", "open", 1)]) }
-    if round == 2 {
-      kill()
-      start([])
-      _ = post("eu", 8, [order("09:10", "A-3", 1), marker("12:00")])
-      _ = post("us", 8, [marker("12:00")])
-    }
+  at_first = every_page()
+  _ = post("eu", 7, [order("11:10", "open", 1)])
+  while_open = every_page()
 
-    for path in queries_to_compare() { replies.append(pages_of(path)) }
-  }
-
-  replies
+  kill()
+  start([])
+  _ = post("eu", 8, [order("09:10", "A-3", 1), marker("12:00")])
+  _ = post("us", 8, [marker("12:00")])
+  at_first + while_open + every_page()
 }
+
+fn every_page() -> List<Text> { queries_to_compare().flat_map(path => pages_of(path)) }
 
 fn pages_of(path: Str, cursor: Str = "") -> List<Text> {
   page = client("operations").get(path + cursor)
