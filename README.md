@@ -1,27 +1,50 @@
 # Order totals across regions
 
-An HTTP service that merges numbered order streams from several regions, and says which sales
-totals are final. It tracks holes, removes failover duplicates, and counts only what is within the
-latest consistent point: the events whose predecessors and dependencies have all been merged.
+This is an HTTP service for a retailer that sells in several regions. A sales dashboard dips when
+one region falls behind, and jumps when another replays its orders after a failover. This service
+counts each order once, and says which hours' totals can no longer change. Finance gets only those.
+Operations staff also see the totals so far, and what is holding them up.
 
-## Running it
+## How it works
+
+Each region posts a **stream** of events, numbered from 1. Most are orders and refunds. They may
+arrive in any order and any number of times, and a run of numbers that's missing is a **hole**. An
+event may also depend on other regions' events, as a refund may on its order.
+
+An event is **merged** once it has arrived, and all the earlier events of its stream and all that it
+depends on are merged. Until then it's **waiting**, and is in no total. The merged events together
+are the **consistent point**. Merging an order counts it, unless one with the same id is counted
+already. A refund is **held** until its order is counted.
+
+Totals are kept for each **period**, which is an hour of UTC. From time to time a region posts a
+**marker**, which promises that no later event of its stream is dated before the marker. Once that's
+merged, the region has **vouched** for every period that had ended by then. A region that closes
+**retires**, and so vouches for them all.
+
+A period is **final** when every region has vouched for it, and its totals then never change. Until
+then it's **open**, and its totals are **provisional**. An order that comes too late for its own
+period counts in the first open one.
+
+## Trying it
+
+You need `stet`, and curl 7.82 or later. Run all of this in one shell, from the project's top. First
+build the server, start it in the background on an empty data folder, and wait until it answers:
 
     stet build
     export REGION_TOKENS=eu:[REDACTED],us:[REDACTED]
     export OPERATIONS_TOKENS=olga:ops-example-token
     export FINANCE_TOKENS=fred:finance-example-token
-    tmp/main
+    DATA=$(mktemp -d) tmp/main > tmp/example.log 2>&1 &
+    curl --silent --retry 10 --retry-connrefused 127.0.0.1:8080/healthz
 
-Each list has `name:token` pairs; use long random tokens. **Every region that has ever been named in
-`REGION_TOKENS` has to vouch for a period**, until it retires. `HOST` and `PORT` default to
-127.0.0.1:8080, and `DATA`, the data folder, to `data`.
-
-Here `us` replays an order of `eu`'s and refunds part of it, and both vouch for the hour:
+The region `eu` posts an order, and vouches for the hour from 09:00:
 
     curl 127.0.0.1:8080/regions/eu/events --oauth2-bearer [REDACTED] --json '{"events": [
       {"sequence": 1, "type": "order", "at": "2026-12-01T09:10:00Z",
        "order_id": "A-1", "amount": 5000, "currency": "EUR"},
       {"sequence": 2, "type": "marker", "at": "2026-12-01T10:00:00Z"}]}'
+
+Then `us` replays that order, refunds part of it, and vouches for the hour too:
 
     curl 127.0.0.1:8080/regions/us/events --oauth2-bearer [REDACTED] --json '{"events": [
       {"sequence": 1, "type": "order", "at": "2026-12-01T09:10:00Z",
@@ -30,14 +53,62 @@ Here `us` replays an order of `eu`'s and refunds part of it, and both vouch for 
        "order_id": "A-1", "amount": 1200, "depends_on": [{"region": "eu", "sequence": 1}]},
       {"sequence": 3, "type": "marker", "at": "2026-12-01T10:00:00Z"}]}'
 
+The hour is now final, so finance can ask for it:
+
     curl '127.0.0.1:8080/totals/final?from=2026-12-01T09:00:00Z&to=2026-12-01T10:00:00Z' \
       --oauth2-bearer finance-example-token
 
-The reply has these `totals` for the range, and again under `periods` for the hour:
+The order counts once. The reply has these `totals` for the range, and again under `periods` for the
+hour: `[{"currency":"EUR","orders":1,"sales":5000,"refunds":1,"refunded":1200,"net":3800}]`.
 
-    [{"currency":"EUR","orders":1,"sales":5000,"refunds":1,"refunded":1200,"net":3800}]
+When you're done, stop the server:
 
-## Events
+    kill $!
+
+## Running it for real
+
+Each of the three lists of tokens has `name:token` pairs, and the tokens should be long and random.
+**Every region that has ever been named in `REGION_TOKENS` has to vouch for a period**, until it
+retires, so check the names before the first start. `HOST` and `PORT` default to 127.0.0.1:8080, and
+`DATA`, the data folder, to `data`. `STET_MEMORY` limits the server's memory.
+
+These limits have been seen in trials:
+
+- **Memory grows with every hour's totals, for good.** With 12 regions that each sell in 19 of 30
+  currencies every hour, posts got 507 after 567 days under `STET_MEMORY=256M`.
+- **An upgrade can need more memory than the earlier build did, so back up first.** Two such years
+  of data from the build 7593b0d failed to upgrade under 256M, and that build then refused the data.
+- **Under a low limit, even one caller can lose the reply to `expected=true`,** which asks for the
+  provisional totals with the waiting orders added. With 300,000 orders waiting, it got 503 under
+  128M.
+- **A data file that's cut short after a kill can reopen a final hour.**
+
+## What's proved, and what's only tested
+
+Stet's compiler proves these of every change that the server can make to its data:
+
+- No event is merged before the earlier events of its stream, or before those that it depends on.
+- A period becomes final only when every region has vouched for it, and its stored totals then never
+  change.
+- Each merged order counts exactly once, and no refund counts without its order.
+- No stored event is removed, and no merged one changes.
+
+It's also proved that a report adds up just the stored totals that were asked for, and that a final
+report is refused if any of its range is open.
+
+The proofs take the store's library on trust, and are about data that this build has kept from the
+start. Which token reaches which route is only tested. So are reading requests and writing replies,
+surviving crashes, upgrading an earlier build's data, clearing a backlog of events, and speed. The
+[full lists](#proofs-and-tests-in-full) are at the end of this page.
+
+To run the proofs and the tests, use `stet prove --thorough` and `stet test --thorough --scripts`.
+The scripts in slow/ are run by hand.
+
+## Reference
+
+NOTES.md has the rules that always hold, and the smaller ones that this page leaves out.
+
+### Events
 
 Each region numbers its events from 1, and may post them in any order and any number of times.
 Every event has a `sequence`, a `type` and a time `at`, and may list up to 100 events in
@@ -50,7 +121,7 @@ Every event has a `sequence`, a `type` and a time `at`, and may list up to 100 e
 | `marker` | | No later event of this stream is earlier than `at`. Send one at least hourly, even when idle. |
 | `retirement` | | The region has closed for good, and vouches for every period. |
 
-## Routes
+### Routes
 
 | Route | For | What it does |
 |-|-|-|
@@ -71,15 +142,16 @@ each dot has to follow a letter or a digit. A name that an earlier build stored,
 exempt. But a stored name that no path can hold, such as `..`, can't post, vouch or retire. The
 server starts with it, and no later period of that data becomes final.
 
-A period is an hour of UTC. `from` and `to` are on the hour, and `to` is excluded. The three lists
-take `limit` (1 to 1,000, and 100 if it's left out), and a reply's `next` as `cursor`. A page may
-end before its `limit`, or be empty, so go on until there's no `next`. An error is
+`from` and `to` are on the hour, and `to` is excluded. The lists of entries, notices and held
+refunds take `limit` (1 to 1,000, and 100 if it's left out), and a reply's `next` as `cursor`. A
+page may end before its `limit`, or be empty, so go on until there's no `next`. An error is
 `{"error": code, "message": text}`.
 
 On every GET route but `/healthz`, a query name that the route doesn't take gets 400 `unknown_name`,
 with a message that names it. Only 401 and 403 come first. Final totals ignore `expected`.
 
-A stream's `held_up_by` has one of these types:
+A stream's `held_up_by` says what keeps its region from vouching for a later time. It has one of
+these types:
 
 | Type | What it needs |
 |-|-|
@@ -87,9 +159,9 @@ A stream's `held_up_by` has one of these types:
 | `dependency` | The other region's event in `depends_on` has to be merged. |
 | `circular_dependency` | Regions are waiting for each other, so one has to correct its event. |
 | `marker` | All that arrived is merged, and only a later marker will take it further. If every region has retired, each shows this, and a marker from any one will do. |
-| `backlog` | Nothing. The server is catching up. |
+| `backlog` | Nothing. More is ready to merge than fits in one change, and the server is catching up. |
 
-## Sales to expect
+### Sales to expect
 
 Provisional totals dip while a stream is stuck. With `expected=true`, their reply has one more
 field, which is the range's `orders` and `sales` with the waiting orders added:
@@ -121,11 +193,11 @@ Replies that are worked out at once share the cores, so a dozen may run out of t
 orders, and beyond about 30, some get 429 or 504. Under a `STET_MEMORY` that's too low for them all,
 some get 500 or 503.
 
-## Reconciling a figure
+### Reconciling a figure
 
 `GET /entries/final` replies `{"entries": [...], "next": ...}`, with an entry for each order and
 refund that counts in the range. Duplicates, held refunds and unmerged events have none. The range
-is refused as for final totals, but is never too large. The example above has these:
+is refused as for final totals, but is never too large. The example above has these two:
 
     {"type": "order", "order_id": "A-1", "amount": 5000, "currency": "EUR",
      "at": "2026-12-01T09:10:00Z", "period": "2026-12-01T09:00:00Z",
@@ -150,7 +222,7 @@ compare by their bytes. These filters may be combined:
 A page ends early once it has read 10,000 entries, unless it has an `order_id`. A look-up reads as
 many of that order's refunds as it takes to fill its page.
 
-### Regions
+#### Regions
 
 With `region`, final and provisional totals have only that region's figures. Finality still needs
 every region. Any stored region may be asked for, even one that has retired or has no token. Any
@@ -160,16 +232,7 @@ An order belongs to the region whose copy was counted, and a refund to its order
 posted it. **After a failover, an order may belong to the region that replayed it,** since events
 don't say which copy is the original.
 
-### Data from an earlier build
-
-The first start on it makes the entries and regions' totals of all that was counted, before it
-listens. That takes about a second for each 100,000 orders and refunds, and needs room on the disk.
-If the data has its entries already, that start only rewrites the regions' totals, at about three
-seconds a million. If it's killed, the next start finishes the job. A backlog that an earlier build
-was stuck on then clears by itself. Earlier builds can't open data in which this one has counted an
-order or saved a correction, or that it has upgraded, so going back needs a backup.
-
-## Corrections
+### Corrections
 
 A region may replace an unmerged event with any other. If that replaces an order or a refund, and
 changes anything besides `depends_on`, one notice is saved with it:
@@ -186,7 +249,7 @@ can't merge, and is older than any from the merging that follows.
 
 The earliest builds left no such notices.
 
-### Retries
+#### Retries
 
 A delayed retry never undoes a later correction:
 
@@ -203,12 +266,12 @@ some other way, as by adding an event that's already merged to its `depends_on`.
 **Earlier builds' corrections aren't remembered.** A retry of one is taken for a new correction, and
 a batch with a version that one of them replaced gets 409.
 
-### A refund that names the wrong order
+#### A refund that names the wrong order
 
-It's held, and can't be corrected once it's merged. Post it again under a new number, with the same
-`refund_id` and the right `order_id`. If that order is counted by the time this copy is merged, the
-copy counts by the usual rules, and the held one is removed as the duplicate. In place of
-`conflict`, and before any `moved`, there's one notice:
+Such a refund is held, and can't be corrected once it's merged. Post it again under a new number,
+with the same `refund_id` and the right `order_id`. If that order is counted by the time this copy
+is merged, the copy counts by the usual rules, and the held one is removed as the duplicate. In
+place of `conflict`, and before any `moved`, there's one notice:
 
     {"id": "R", "event": {"region": "eu", "sequence": 3},
      "problem": {"type": "replaced", "held_copy": {"region": "eu", "sequence": 2}}}
@@ -216,10 +279,10 @@ copy counts by the usual rules, and the held one is removed as the duplicate. In
 A copy that's merged before its order is dropped, so name the order's event in `depends_on`. A
 counted refund is never replaced, even if it named the wrong order.
 
-### An order under a number that's far too high
+#### An order under a number that's far too high
 
-It waits behind a hole, so it's in no total, and its hour can become final without it. A number
-can't be withdrawn. The region should:
+Such an order waits behind a hole, so it's in no total, and its hour can become final without it. A
+number can't be withdrawn. The region should:
 
 1. Post the order again, with the same `order_id`, under the number that it should have had, or its
    next free one. Do that before sending a marker past the order's time, or it may count in a later
@@ -233,7 +296,16 @@ can't be withdrawn. The region should:
 Don't fill the hole, even to retire. It stays in the stream's `holes`, `missing` and `held_up_by`,
 but holds up no period that the markers before it vouch for.
 
-## What's proved, and what's tested
+### Data from an earlier build
+
+The first start on such data makes the entries and regions' totals of all that was counted, before
+it listens. That takes about a second for each 100,000 orders and refunds, and needs room on the
+disk. If the data has its entries already, that start only rewrites the regions' totals, at about
+three seconds a million. If it's killed, the next start finishes the job. A backlog that an earlier
+build was stuck on then clears by itself. An earlier build may refuse data that this one has
+upgraded or written to, so going back needs a backup.
+
+### Proofs and tests in full
 
 The proofs take the store's library on trust, and cover the calls that return. A change that panics
 saves nothing.
@@ -241,7 +313,7 @@ saves nothing.
 Both lists of what's proved are about data that this build has kept from an empty store. That they
 all hold for an earlier build's data, after the upgrade at its first start, isn't proved.
 
-### Proved for every change that the server can make
+#### Proved for every change that the server can make
 
 - The consistent point has no holes, and includes everything that its events depend on. It's the
   latest such point, unless the change has flagged a backlog for the background task.
@@ -272,7 +344,7 @@ all hold for an earlier build's data, after the upgrade at its first start, isn'
 - An event never goes back to what an earlier correction made it. Each change to one remembers both
   of its versions, and none is forgotten.
 
-### Proved of single functions
+#### Proved of single functions
 
 - A batch or a correction is refused only on the grounds that this page and NOTES.md give. If it's
   accepted, each of its events is stored as it was read, unless it's in a batch and is a remembered
@@ -308,16 +380,16 @@ on each function's answer whole, and writing the reply's JSON. The proofs also s
 report, `expected` or a page holds if it's given. That an ordinary request for one isn't refused is
 only tested.
 
-### Checked at run time
+#### Checked at run time
 
 Before a change is saved, it's checked again that every region has vouched, that final totals,
 counted rows, merged events and notices are unchanged, that `sales` and `refunded` add up, that a
 refund has its order, that a replaced order or refund has its notice, that no retry undid a
-correction, and that a region wrote only its own events. Once any upgrade has ended, it's also
-checked that there are as many entries as counted rows, and that final periods' entries and totals
-by region are unchanged.
+correction, and that a region wrote only its own events. Unless an upgrade has yet to make some
+entries, it's also checked that there are as many entries as counted rows, and that final periods'
+entries are unchanged. Their totals by region are checked once the upgrade has ended.
 
-### Only tested
+#### Only tested
 
 - Which token reaches which route, and so that finance has no other way to see figures. Every route
   that the server has is tried with every kind of caller, and finance's replies are compared with
