@@ -17,8 +17,9 @@ None.
 7. Finance never sees a figure that isn't final. No reply to it, cursors and refusals included,
    tells anything of an order or a refund that isn't final.
 8. An acknowledged event is never lost. Only its own region can write it, or replace it by a
-   correction before it's merged, and no retry undoes a later correction. If that changes more of an
-   order or a refund than `depends_on`, a notice shows it as it was.
+   correction before it's merged. If that changes more of an order or a refund than `depends_on`, a
+   notice shows it as it was. No retry of a post, or of a correction that changed the event, undoes
+   a later correction, except for those that an earlier build didn't remember.
 9. A notice changes no total, and only operations see it.
 10. `expected` is the orders and sales of `totals`, plus each waiting order that isn't counted yet,
     once. Asking for it changes nothing else, in the store or in the reply. Under the default memory
